@@ -1,0 +1,17 @@
+# Notes
+
+## Open questions
+SPEC.md is a brief, so these were decided without the owner.
+
+- **Which cycles are permitted?** Those that pass through a rule marked lazy, meaning that its code doesn't use what it needs until it's run. Rules aren't lazy unless they say so.
+- **If the most specific rule's needs can't be met, is a more general rule tried?** No. That failure is reported, since falling back would silently change the generated code.
+- **What is the limit on?** There are two, and the caller can set both: the size of one goal, and the number of different goals. The length of a chain isn't limited.
+- **May a goal have variables?** No, since the most specific rule could depend on what they stand for. For generic code, give the type parameter a name and a rule of its own.
+
+## Rules that must always hold
+1. A rule is used only if it matches the goal and is more specific than every other rule that does. If rules match and none wins, I'm told which ones tie.
+2. The order in which I declare my rules never changes the answer, or the failure.
+3. A derivation is complete: each step has exactly what its rule needs, and no goal is derived twice.
+4. Every cycle in a derivation passes through a lazy rule, and every back reference leads to a step above it.
+5. A failure shows a real chain of rules, from the goal that I asked for down to the one at fault.
+6. The search always stops. Reaching a limit is never reported as a missing rule, nor the other way around.
