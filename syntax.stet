@@ -1,0 +1,36 @@
+// Reads terms as they're printed, such as Show<Pair<?a, Int>>.
+import scan
+import ./terms { Term }
+
+// Each level of a term takes a frame of the stack, here and in whatever walks the term later.
+const max_nesting = 4_096
+
+// Reads a term. A name is a run of any characters but whitespace and < > , ? so i32 and
+// std::string are names. A variable is a name with ? before it.
+pub fn parse(text: Str) -> Term fails scan.ParseError {
+  var input = scan.new(text)
+  term = read_term(edit input) catch TooDeep(_) {
+    fail input.error("a term can't be nested more than {max_nesting} deep")
+  }
+
+  input.expect_end()
+  term
+}
+
+fn read_term(edit input: scan.Scanner) -> Term {
+  max_depth max_nesting
+  claim if succeeds { input.remaining() < (old input).remaining() }
+
+  is_variable = input.eat_token("?")
+  name = input.eat_chars_while(is_in_name)
+  if name.is_empty() { fail input.error("expected a name") }
+  if is_variable { return :variable(name) }
+  if not input.eat_token("<") { return Term.new(name) }
+
+  var arguments: List<Term> = [read_term(edit input)]
+  while input.eat_token(",") { arguments.push(read_term(edit input)) }
+  input.expect_token(">")
+  Term.new(name, arguments)
+}
+
+fn is_in_name(char: Char) -> Bool { not char.is_space() and char is not '<' | '>' | ',' | '?' }
