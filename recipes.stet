@@ -3,10 +3,20 @@
 pub module
 
 import scan
+import ./rules
 import ./syntax
 import ./terms
 
 pub type Term = terms.Term
+pub type Rule = rules.Rule
+pub type Rulebook = rules.Rulebook
+pub type RuleError = rules.RuleError
 
 // Reads a term such as Show<Pair<?a, Int>>, where ?a is a variable.
 pub fn term(text: Str) -> Term fails scan.ParseError { syntax.parse(text) }
+
+// Reads a rule's head and needs, as in rule("list", "Show<List<?a>>", ["Show<?a>"]).
+pub fn rule(name: Str, head: Str, needs: [Str] = [], is_lazy: Bool = false) -> Rule
+    fails scan.ParseError {
+  Rule { name, head: term(head), needs: needs.map(need => term(need)), is_lazy }
+}

@@ -1,9 +1,6 @@
 // Reads terms as they're printed, such as Show<Pair<?a, Int>>.
 import scan
-import ./terms { Term }
-
-// Each level of a term takes a frame of the stack, here and in whatever walks the term later.
-const max_nesting = 4_096
+import ./terms { Term, max_nesting }
 
 // Reads a term. A name is a run of any characters but whitespace and < > , ? so i32 and
 // std::string are names. A variable is a name with ? before it.

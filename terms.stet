@@ -1,5 +1,8 @@
 // Terms, which stand for types, for goals about types, and for the patterns in rules.
 
+// Whatever walks a term takes a frame of the stack for each level, so deeper terms are refused.
+pub const max_nesting = 4_096
+
 // A name with arguments, such as List<Int>, or a variable, such as ?a. The arguments are shared,
 // so copying a term takes the same time however large it is.
 pub type Term = variable(Text) | named(Text, Frozen<List<Term>>)
@@ -7,6 +10,20 @@ pub type Term = variable(Text) | named(Text, Frozen<List<Term>>)
 // Builds a term from a name and its arguments. Any text can be a name.
 pub fn Term.new(take name: Text, take arguments: List<Term> = []) -> Term {
   :named(name, Frozen.of(arguments))
+}
+
+// Whether the term is nested more levels deep than this. Int has one level, and List<Int> has two.
+pub fn is_deeper_than(term: Term, levels: Size) -> Bool {
+  levels == 0
+    or (term is :named(_, arguments) and arguments.any(inner => is_deeper_than(inner, levels - 1)))
+}
+
+// Calls `visit` on the term and on every term inside it, from left to right.
+pub fn each_part(term: Term, visit: fn(Term)) {
+  visit(term)
+  if term is :named(_, arguments) {
+    for argument in arguments { each_part(argument, visit) }
+  }
 }
 
 pub Term is Shown {

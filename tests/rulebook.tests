@@ -1,0 +1,40 @@
+import recipes { Rule, Rulebook, Term, rule }
+
+test "rules are kept in order of name" {
+  book = Rulebook.new([rule("list", "Show<List<?a>>", ["Show<?a>"]), rule("int", "Show<Int>")])
+  expect book.rules.map(each_rule => each_rule.name).join(" ") == "int list"
+}
+
+test "two rules can't have the same name" {
+  expect Rulebook.new([
+    rule("a", "Show<Int>"),
+    rule("b", "Eq<Int>"),
+    rule("a", "Show<Text>"),
+  ]) fails :duplicate_name("a")
+}
+
+test "a need can only use the variables of the head" {
+  expect Rulebook.new([
+    rule("via", "Into<?a, ?c>", ["Into<?a, ?c>", "Into<List<?b>, ?c>"]),
+  ]) fails :unbound_variable("via", "b")
+}
+
+test "the same fault is reported whichever is declared first" {
+  a = rule("a", "A", ["?x"])
+  b = rule("b", "B", ["?y"])
+  expect Rulebook.new([a, b]) fails :unbound_variable("a", "x")
+  expect Rulebook.new([b, a]) fails :unbound_variable("a", "x")
+}
+
+fn nested(levels: Int) -> Term {
+  var term = Term.new("Int")
+  for _ in 1..levels { term = Term.new("List", [term]) }
+  term
+}
+
+test "a rule that's too deep to walk is refused" {
+  _ = Rulebook.new([Rule { name: "a", head: nested(4_096), needs: [nested(4_096)] }])
+  deep = nested(each(4_097, 500_000))
+  expect Rulebook.new([Rule { name: "a", head: deep }]) fails :too_deep("a")
+  expect Rulebook.new([Rule { name: "a", head: nested(1), needs: [deep] }]) fails :too_deep("a")
+}
