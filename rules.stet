@@ -1,4 +1,5 @@
 // Rules, and the checked set of them that goals are derived from.
+import ./matching { bindings_for, matches }
 import ./terms { Term, each_part, is_deeper_than, max_nesting }
 
 // Says that any goal which matches `head` can be met, if all of `needs` can.
@@ -41,6 +42,21 @@ pub fn Rulebook.new(declared: [Rule]) -> Rulebook fails RuleError {
 
   for rule in rules { check(rule) }
   Rulebook { rules }
+}
+
+// Returns the positions of the rules whose heads match the goal, in order.
+internal fn Rulebook.matches_for(self, goal: Term) -> List<Size> {
+  claim every at in result { at < @rules.size and matches(@rules[at].head, goal) }
+  claim every at in 0..@rules.size {
+    if matches(@rules[at].head, goal) { result.has(at) }
+  }
+
+  var found = List<Size>()
+  for at, rule in @rules {
+    if bindings_for(rule.head, goal) is not none { found.push(at) }
+  }
+
+  found
 }
 
 fn check(rule: Rule) fails RuleError {

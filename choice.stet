@@ -1,0 +1,74 @@
+// Chooses the rule for one goal. Only heads are compared, and a rule's needs play no part.
+import ./matching { Bindings, bindings_for, fits, matches }
+import ./rules { Rule, Rulebook }
+import ./terms { Term }
+
+pub type Choice =
+  // The rule's position in the rulebook, and what the goal binds its variables to.
+  | chosen(Size, Bindings)
+  | missing
+  // The names of the matches that no other match beats.
+  | ambiguous(List<Text>)
+
+// A rule is more specific than another if its head is a special case of the other's, and not the
+// other way around.
+pub spec fn beats(rule: Rule, other: Rule) -> Bool {
+  matches(other.head, rule.head) and not matches(rule.head, other.head)
+}
+
+// Whether the rule at this position matches the goal, and beats every other rule that does.
+pub spec fn is_best(rules: [Rule], at: Int, goal: Term) -> Bool {
+  0 <= at < rules.size and matches(rules[at].head, goal) and every other in 0..rules.size {
+    if other != at and matches(rules[other].head, goal) { beats(rules[at], rules[other]) }
+  }
+}
+
+pub spec fn is_missing(rules: [Rule], goal: Term) -> Bool {
+  every rule in rules { not matches(rule.head, goal) }
+}
+
+// Whether rules match the goal but none is best, and the names are those of the unbeaten ones.
+pub spec fn is_tie(rules: [Rule], goal: Term, names: [Text]) -> Bool {
+  not is_missing(rules, goal)
+    and (every at in 0..rules.size { not is_best(rules, at, goal) })
+    and (every rule in rules {
+      if is_unbeaten(rules, rule, goal) { names.has(rule.name) }
+    })
+    and every name in names {
+      any rule in rules { rule.name == name and is_unbeaten(rules, rule, goal) }
+    }
+}
+
+spec fn is_unbeaten(rules: [Rule], rule: Rule, goal: Term) -> Bool {
+  matches(rule.head, goal)
+    and every other in rules { not (matches(other.head, goal) and beats(other, rule)) }
+}
+
+pub fn choose(book: Rulebook, goal: Term) -> Choice {
+  claim match result {
+    :chosen(at, bindings) =>
+      is_best(book.rules, at, goal) and fits(book.rules[at].head, bindings, goal)
+    :missing => is_missing(book.rules, goal)
+    :ambiguous(names) => is_tie(book.rules, goal, names)
+  }
+
+  rules = book.rules
+  found = book.matches_for(goal)
+  if found.is_empty() { return :missing }
+
+  for at in found {
+    if found.all(other => other == at or is_more_specific(rules[at], rules[other])) {
+      return :chosen(at, bindings_for(rules[at].head, goal) else panic("it matched before"))
+    }
+  }
+
+  unbeaten = found.filter(at => not found.any(other => is_more_specific(rules[other], rules[at])))
+  prove every at in unbeaten { is_unbeaten(rules, rules[at], goal) }
+  :ambiguous(unbeaten.map(at => rules[at].name))
+}
+
+fn is_more_specific(rule: Rule, other: Rule) -> Bool {
+  claim result == beats(rule, other)
+
+  bindings_for(other.head, rule.head) is not none and bindings_for(rule.head, other.head) is none
+}

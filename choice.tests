@@ -1,0 +1,47 @@
+import ./syntax { parse }
+
+// Each rule is named by its head.
+fn outcome(heads: [Str], goal: Str) -> Text {
+  book = Rulebook.new(heads.map(head => Rule { name: head, head: parse(head) }))
+  match choose(book, parse(goal)) {
+    :chosen(at, _) => book.rules[at].name
+    :missing => "missing"
+    :ambiguous(names) => names.join(" or ")
+  }
+}
+
+expect outcome([], "Int") == "missing"
+expect outcome(["List<?a>"], "Int") == "missing"
+
+test "the most specific match is chosen" {
+  heads: List<Str> = ["?a", "List<?a>", "List<Char>", "List<List<?a>>"]
+  expect outcome(heads, "Int") == "?a"
+  expect outcome(heads, "List<Int>") == "List<?a>"
+  expect outcome(heads, "List<Char>") == "List<Char>"
+  expect outcome(heads, "List<List<Char>>") == "List<List<?a>>"
+}
+
+test "a repeated variable is more specific than two different ones" {
+  expect outcome(["P<?a, ?b>", "P<?a, ?a>"], "P<Int, Int>") == "P<?a, ?a>"
+  expect outcome(["P<?a, ?b>", "P<?a, ?a>"], "P<Int, Text>") == "P<?a, ?b>"
+}
+
+test "overlapping rules tie only on goals that both match, and beaten rules aren't listed" {
+  heads: List<Str> = ["P<?a, ?b>", "P<Int, ?b>", "P<?a, Int>"]
+  expect outcome(heads, "P<Int, Text>") == "P<Int, ?b>"
+  expect outcome(heads, "P<Int, Int>") == "P<?a, Int> or P<Int, ?b>"
+}
+
+test "a rule for the overlap settles a tie" {
+  expect outcome(["P<Int, ?b>", "P<?a, Int>", "P<Int, Int>"], "P<Int, Int>") == "P<Int, Int>"
+}
+
+test "a longer head isn't more specific for that" {
+  expect outcome(["P<List<List<Int>>, ?b>", "P<?a, Int>"], "P<List<List<Int>>, Int>")
+    == "P<?a, Int> or P<List<List<Int>>, ?b>"
+}
+
+test "heads that differ only in their variables' names tie" {
+  expect outcome(["List<?a>", "List<?b>"], "List<Int>") == "List<?a> or List<?b>"
+  expect outcome(["List<?a>", "List<?b>", "List<Int>"], "List<Int>") == "List<Int>"
+}
