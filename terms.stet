@@ -18,6 +18,35 @@ pub fn is_deeper_than(term: Term, levels: Size) -> Bool {
     or (term is :named(_, arguments) and arguments.any(inner => is_deeper_than(inner, levels - 1)))
 }
 
+// The number of names and variables in a term, as it's written. Pair<Int, Int> has three.
+pub spec fn size(term: Term) -> Int {
+  claim result >= 1
+
+  match term {
+    :variable(_) => 1
+    :named(_, arguments) => 1 + arguments.sum(argument => size(argument))
+  }
+}
+
+// This stops counting at the limit, since shared arguments can make a term far larger than memory.
+pub fn is_larger_than(term: Term, limit: Size) -> Bool {
+  claim result == (size(term) > limit)
+
+  var counted: Size = 0, waiting: List<read Term> = [term]
+  while waiting.pop() is some(next) {
+    invariant counted <= limit and counted + waiting.sum(part => size(part)) == size(term)
+    decreases limit - counted
+
+    if counted == limit { return true }
+    counted += 1
+    if next is :named(_, arguments) {
+      for argument in arguments { waiting.push(argument) }
+    }
+  }
+
+  false
+}
+
 // Calls `visit` on the term and on every term inside it, from left to right.
 pub fn each_part(term: Term, visit: fn(Term)) {
   visit(term)
