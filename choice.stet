@@ -23,6 +23,10 @@ pub spec fn is_best(rules: [Rule], at: Int, goal: Term) -> Bool {
   }
 }
 
+pub spec fn is_chosen(rules: [Rule], rule: Rule, goal: Term) -> Bool {
+  any at in 0..rules.size { rules[at] == rule and is_best(rules, at, goal) }
+}
+
 pub spec fn is_missing(rules: [Rule], goal: Term) -> Bool {
   every rule in rules { not matches(rule.head, goal) }
 }

@@ -1,0 +1,49 @@
+// Why a goal couldn't be derived, and how the search got there.
+import ./choice { is_chosen, is_missing, is_tie }
+import ./limits { Limit, Limits }
+import ./matching { Bindings, fits }
+import ./rules { Rule }
+import ./terms { Term, size }
+
+// The chain starts at the original goal, and each hop's rule needs the next hop's goal. The last
+// one needs `goal`, which is the one at fault. If that's the original goal, the chain is empty.
+pub data Failure { chain: List<Hop>, goal: Term, reason: Reason }
+
+pub data Hop { goal: Term, rule: Rule }
+
+pub type Reason =
+  | missing_rule
+  // The names of the matching rules that no other match beats, in order.
+  | ambiguous(List<Text>)
+  | over_limit(Limit)
+
+// Whether the rule, when it's used for the goal, needs the subgoal.
+pub spec fn calls_for(rule: Rule, goal: Term, subgoal: Term) -> Bool {
+  any bindings: Bindings {
+    fits(rule.head, bindings, goal) and any need in rule.needs { fits(need, bindings, subgoal) }
+  }
+}
+
+pub spec fn leads_to(rules: [Rule], hop: Hop, next: Term) -> Bool {
+  is_chosen(rules, hop.rule, hop.goal) and calls_for(hop.rule, hop.goal, next)
+}
+
+// Whether the chain goes from `first` down to `last`, by the rule that's best at each hop.
+pub spec fn is_chain(rules: [Rule], first: Term, chain: [Hop], last: Term) -> Bool {
+  if chain.size == 0 { return first == last }
+
+  chain[0].goal == first
+    and (every at in 1..chain.size { leads_to(rules, chain[at - 1], chain[at].goal) })
+    and leads_to(rules, chain[chain.size - 1], last)
+}
+
+// Whether all that a failure says is so.
+pub spec fn is_true(rules: [Rule], asked: Term, limits: Limits, failure: Failure) -> Bool {
+  is_chain(rules, asked, failure.chain, failure.goal) and match failure.reason {
+    :missing_rule => is_missing(rules, failure.goal)
+    :ambiguous(names) => is_tie(rules, failure.goal, names)
+    :over_limit(:goal_size(limit)) => limit == limits.max_goal_size and size(failure.goal) > limit
+    :over_limit(:goals(limit)) => limit == limits.max_goals
+    :over_limit(:nesting(_)) => true
+  }
+}

@@ -1,0 +1,85 @@
+import ./recipes { rule, term }
+
+fn show_rules() -> List<Rule> {
+  [
+    rule("int", "Show<Int>"),
+    rule("list", "Show<List<?a>>", ["Show<?a>"]),
+    rule("pair", "Show<Pair<?a, ?b>>", ["Show<?a>", "Show<?b>"]),
+  ]
+}
+
+fn goals_for(rules: [Rule], goal: Str, limits: Limits = Limits {}) -> Text {
+  explore(Rulebook.new(rules), term(goal), limits).map(node => node.goal.text()).join("; ")
+}
+
+fn failure_for(rules: [Rule], goal: Str, limits: Limits = Limits {}) -> Failure {
+  _ = goals_for(rules, goal, limits) catch Failure(found) { return found }
+  panic("{goal} was derived")
+}
+
+fn rules_along(found: Failure) -> Text { found.chain.map(hop => hop.rule.name).join(" ") }
+
+test "each goal is found once, however often it's needed" {
+  expect goals_for(show_rules(), "Show<Pair<List<Int>, Int>>")
+    == "Show<Pair<List<Int>, Int>>; Show<List<Int>>; Show<Int>"
+}
+
+test "a missing rule comes with the chain that leads to it" {
+  found = failure_for(show_rules(), "Show<List<Pair<Int, Socket>>>")
+  expect found.reason == :missing_rule and found.goal == term("Show<Socket>")
+  expect found.chain.map(hop => "{hop.goal} by {hop.rule.name}").join("; ")
+    == "Show<List<Pair<Int, Socket>>> by list; Show<Pair<Int, Socket>> by pair"
+}
+
+test "the chain is empty if the original goal is at fault" {
+  expect failure_for([], "Show<Int>")
+    == Failure { chain: [], goal: term("Show<Int>"), reason: :missing_rule }
+}
+
+test "the nearest fault is reported, by its shortest chain" {
+  found = failure_for(show_rules(), "Show<Pair<List<Pair<File, Socket>>, Socket>>")
+  expect found.goal == term("Show<Socket>") and rules_along(found) == "pair"
+}
+
+test "an ambiguity comes with its chain too" {
+  found = failure_for(show_rules() + [rule("hex", "Show<Int>")], "Show<List<Int>>")
+  expect found.reason == :ambiguous(["hex", "int"]) and rules_along(found) == "list"
+}
+
+test "a more general rule isn't tried when the best one's needs can't be met" {
+  found = failure_for(
+    show_rules() + [rule("opaque", "Show<?a>")] + [rule("set", "Show<Set<?a>>", ["Order<?a>"])],
+    "Show<Set<Int>>",
+  )
+  expect found.reason == :missing_rule and found.goal == term("Order<Int>")
+}
+
+test "a goal that keeps growing stops at the first that's too large" {
+  found = failure_for([rule("wrap", "P<?a>", ["P<L<?a>>"])], "P<Int>", Limits { max_goal_size: 4 })
+  expect found.reason == :over_limit(:goal_size(4)) and found.goal == term("P<L<L<L<Int>>>>")
+  expect rules_along(found) == "wrap wrap wrap"
+}
+
+test "goals that multiply stop at the limit on their number" {
+  fork = rule("fork", "P<?a>", ["P<L<?a>>", "P<R<?a>>"])
+  found = failure_for([fork], "P<Int>", Limits { max_goals: 4 })
+  expect found.reason == :over_limit(:goals(4)) and found.goal == term("P<R<L<Int>>>")
+}
+
+test "a derivation may have exactly as many goals as the limit" {
+  expect goals_for(show_rules(), "Show<List<Int>>", Limits { max_goals: 2 })
+    == "Show<List<Int>>; Show<Int>"
+  limit = each(0, 1)
+  expect failure_for(show_rules(), "Show<List<Int>>", Limits { max_goals: limit }).reason
+    == :over_limit(:goals(limit))
+}
+
+test "a goal may grow for a while" {
+  rules = [rule("end", "P<L<L<Int>>>"), rule("wrap", "P<?a>", ["P<L<?a>>"])]
+  expect goals_for(rules, "P<Int>") == "P<Int>; P<L<Int>>; P<L<L<Int>>>"
+}
+
+test "a missing rule isn't hidden by a goal that grows beside it" {
+  found = failure_for([rule("wrap", "P<?a>", ["P<L<?a>>", "Q<?a>"])], "P<Int>")
+  expect found.reason == :missing_rule and found.goal == term("Q<Int>")
+}
