@@ -3,7 +3,7 @@ import ./choice { is_chosen, is_missing, is_tie }
 import ./limits { Limit, Limits }
 import ./matching { Bindings, fits }
 import ./rules { Rule }
-import ./terms { Term, size }
+import ./terms { Term, is_nested_within, max_nesting, size }
 
 // The chain starts at the original goal, and each hop's rule needs the next hop's goal. The last
 // one needs `goal`, which is the one at fault. If that's the original goal, the chain is empty.
@@ -37,13 +37,31 @@ pub spec fn is_chain(rules: [Rule], first: Term, chain: [Hop], last: Term) -> Bo
     and leads_to(rules, chain[chain.size - 1], last)
 }
 
+// Whether the list starts with `first`, has no goal twice, and has only goals that `first` leads
+// to.
+pub spec fn all_follow_from(rules: [Rule], first: Term, goals: [Term]) -> Bool {
+  goals.size > 0
+    and goals[0] == first
+    and goals.all_distinct(goal => goal)
+    and every at in 1..goals.size {
+      any hop: Hop {
+        goals[..at].has(hop.goal) and leads_to(rules, hop, goals[at])
+      }
+    }
+}
+
+spec fn needs_more_than(rules: [Rule], first: Term, count: Int) -> Bool {
+  any goals: List<Term> { goals.size > count and all_follow_from(rules, first, goals) }
+}
+
 // Whether all that a failure says is so.
 pub spec fn is_true(rules: [Rule], asked: Term, limits: Limits, failure: Failure) -> Bool {
   is_chain(rules, asked, failure.chain, failure.goal) and match failure.reason {
     :missing_rule => is_missing(rules, failure.goal)
     :ambiguous(names) => is_tie(rules, failure.goal, names)
     :over_limit(:goal_size(limit)) => limit == limits.max_goal_size and size(failure.goal) > limit
-    :over_limit(:goals(limit)) => limit == limits.max_goals
-    :over_limit(:nesting(_)) => true
+    :over_limit(:goals(limit)) => limit == limits.max_goals and needs_more_than(rules, asked, limit)
+    :over_limit(:nesting(limit)) =>
+      limit == max_nesting and not is_nested_within(failure.goal, limit)
   }
 }

@@ -1,6 +1,6 @@
 // Where a search gives up. There are two limits because goals can grow in size or in number: a
 // rule that needs two new goals for each old one makes billions before any of them is large.
-import ./terms { Term, is_deeper_than, is_larger_than, max_nesting, size }
+import ./terms { Term, is_deeper_than, is_larger_than, is_nested_within, max_nesting, size }
 
 pub data Limits {
   // The most names that one goal may have. Show<List<Int>> has three.
@@ -27,7 +27,8 @@ pub fn passed_by(goal: Term, limits: Limits) -> Limit? {
   claim match result {
     some(:goal_size(limit)) => limit == limits.max_goal_size and size(goal) > limit
     some(:goals(_)) => false
-    some(:nesting(_)) | none => size(goal) <= limits.max_goal_size
+    some(:nesting(limit)) => limit == max_nesting and not is_nested_within(goal, limit)
+    none => size(goal) <= limits.max_goal_size and is_nested_within(goal, max_nesting)
   }
 
   if is_larger_than(goal, limits.max_goal_size) { return :goal_size(limits.max_goal_size) }

@@ -3,7 +3,7 @@
 // The search is breadth first, so the fault that's reported is one nearest to the original goal,
 // by a shortest chain. Cycles aren't judged here: a goal that's been seen is simply linked to.
 import ./choice { choose, is_chosen }
-import ./failure { Failure, Hop, Reason, calls_for, is_chain, is_true, leads_to }
+import ./failure { Failure, Hop, Reason, all_follow_from, is_chain, is_true, leads_to }
 import ./limits { Limits, passed_by }
 import ./matching { Bindings, fill_in, fits }
 import ./rules { Rule, Rulebook }
@@ -13,11 +13,40 @@ import ./terms { Term }
 // `parent` is the node that first needed this one. The original goal is node 0, and its own parent.
 pub data Node { goal: Term, rule: Rule, bindings: Bindings, needs: List<Size>, parent: Size }
 
+pub fn Node.hop(self) -> Hop { Hop { goal: @goal, rule: @rule } }
+
+// Whether the node has the best rule for its goal, and links to exactly what that rule needs.
+pub spec fn is_solved(rules: [Rule], goals: [Term], node: Node) -> Bool {
+  is_chosen(rules, node.rule, node.goal)
+    and fits(node.rule.head, node.bindings, node.goal)
+    and node.needs.size == node.rule.needs.size
+    and every at, need in node.needs {
+      need < goals.size and fits(node.rule.needs[at], node.bindings, goals[need])
+    }
+}
+
+// Whether each node but the first is needed by its parent, which comes before it.
+pub spec fn has_parents(nodes: [Node]) -> Bool {
+  every at in 1..nodes.size {
+    nodes[at].parent < at and nodes[nodes[at].parent].needs.has(at)
+  }
+}
+
 // Every goal that has been seen, numbered in the order that they were.
-type Goals { terms: List<Term>, parents: List<Size>, numbers: Map<Term, Size> }
+type Goals { terms: List<Term> = [], parents: List<Size> = [], numbers: Map<Term, Size> = Map() }
+  claim @parents.size == @terms.size
+  claim every at, goal in @terms { @numbers.get(goal) == at }
+  claim every goal, at in @numbers { at < @terms.size and @terms[at] == goal }
 
 // Returns the goal's number, and adds it if it's new.
-fn Goals.number(edit self, take goal: Term, parent: Size) -> Size {
+fn Goals.number(edit self, goal: Term, parent: Size) -> Size {
+  claim result < @terms.size and @terms[result] == goal
+  claim if result < old @terms.size {
+    @terms == old @terms and @parents == old @parents
+  } else {
+    @terms == old @terms + [goal] and @parents == old @parents + [parent]
+  }
+
   if @numbers.get(goal) is some(known) { return known }
   @numbers[goal] = @terms.size
   @terms.push(goal)
@@ -25,32 +54,61 @@ fn Goals.number(edit self, take goal: Term, parent: Size) -> Size {
   @terms.size - 1
 }
 
+// Fills in each of a rule's needs, and returns their numbers.
+fn Goals.number_needs(edit self, rule: Rule, bindings: Bindings, parent: Size) -> List<Size> {
+  claim result.size == rule.needs.size
+  claim every at, need in result {
+    need < @terms.size and fits(rule.needs[at], bindings, @terms[need])
+  }
+
+  claim (old @terms).is_prefix_of(@terms) and (old @parents).is_prefix_of(@parents)
+  claim every new in (old @terms.size)..@terms.size { @parents[new] == parent and result.has(new) }
+
+  var needs = List<Size>()
+  for need in rule.needs { needs.push(@number(fill_in(need, bindings), parent)) }
+  needs
+}
+
 pub fn explore(book: Rulebook, asked: Term, limits: Limits) -> List<Node> fails Failure {
+  claim if succeeds {
+    1 <= result.size <= limits.max_goals
+      and result[0].goal == asked
+      and result.all_distinct(node => node.goal)
+      and has_parents(result)
+      and every node in result { is_solved(book.rules, result.map(other => other.goal), node) }
+  }
+
+  claim if fails Failure(found) { is_true(book.rules, asked, limits, found) }
+
   // This comes before the goal is hashed, which walks all of it.
   if passed_by(asked, limits) is some(limit) {
     fail Failure { chain: [], goal: asked, reason: :over_limit(limit) }
   }
 
-  var goals = Goals { terms: [], parents: [], numbers: Map() }, nodes = List<Node>()
+  var goals = Goals {}, nodes = List<Node>()
   _ = goals.number(asked, 0)
   while nodes.size < goals.terms.size {
+    invariant is_under_way(book.rules, asked, goals, nodes)
+    invariant nodes.size <= limits.max_goals
+    decreases limits.max_goals - nodes.size
+
     if goals.terms.size > limits.max_goals {
-      fail failure_at(goals, nodes, limits.max_goals, :over_limit(:goals(limits.max_goals)))
+      proof goals_follow(book.rules, asked, goals, nodes)
+      fail failure_at(book, goals, nodes, limits.max_goals, :over_limit(:goals(limits.max_goals)))
     }
 
     at = nodes.size
     goal = goals.terms[at]
     if passed_by(goal, limits) is some(limit) {
-      fail failure_at(goals, nodes, at, :over_limit(limit))
+      fail failure_at(book, goals, nodes, at, :over_limit(limit))
     }
 
     match choose(book, goal) {
-      :missing => fail failure_at(goals, nodes, at, :missing_rule)
-      :ambiguous(names) => fail failure_at(goals, nodes, at, :ambiguous(names))
+      :missing => fail failure_at(book, goals, nodes, at, :missing_rule)
+      :ambiguous(names) => fail failure_at(book, goals, nodes, at, :ambiguous(names))
       :chosen(position, bindings) => {
         rule = book.rules[position]
-        var needs = List<Size>()
-        for need in rule.needs { needs.push(goals.number(fill_in(need, bindings), at)) }
+        needs = goals.number_needs(rule, bindings, at)
         nodes.push(Node { goal, rule, bindings, needs, parent: goals.parents[at] })
       }
     }
@@ -59,21 +117,83 @@ pub fn explore(book: Rulebook, asked: Term, limits: Limits) -> List<Node> fails 
   nodes
 }
 
-fn failure_at(goals: Goals, nodes: [Node], at: Size, take reason: Reason) -> Failure {
-  chain = if at == 0 { List<Hop>() } else { chain_through(nodes, goals.parents[at]) }
-  Failure { chain, goal: goals.terms[at], reason }
+// The nodes are the first of the goals, and each goal but the first was needed by one of them.
+spec fn is_under_way(rules: [Rule], asked: Term, goals: Goals, nodes: [Node]) -> Bool {
+  1 <= goals.terms.size
+    and nodes.size <= goals.terms.size
+    and goals.terms[0] == asked
+    and (every at, node in nodes {
+      node.goal == goals.terms[at] and node.parent == goals.parents[at]
+    })
+    and (every node in nodes { is_solved(rules, goals.terms, node) })
+    and every at in 1..goals.terms.size {
+      goals.parents[at] < min(at, nodes.size) and nodes[goals.parents[at]].needs.has(at)
+    }
 }
 
-// Returns the hops from the original goal down to this node, which is the last of them.
-pub fn chain_through(nodes: [Node], last: Size) -> List<Hop> {
-  var chain: List<Hop> = [nodes[last].hop()], at = last
-  while at > 0 {
-    at = nodes[at].parent
-    chain.push(nodes[at].hop())
+proof fn goals_follow(rules: [Rule], asked: Term, goals: Goals, nodes: [Node]) {
+  require is_under_way(rules, asked, goals, nodes)
+  claim all_follow_from(rules, asked, goals.terms)
+
+  prove every at in 1..goals.terms.size {
+    goals.terms[..at].has(nodes[goals.parents[at]].hop().goal)
+      and leads_to(rules, nodes[goals.parents[at]].hop(), goals.terms[at])
+  }
+}
+
+fn failure_at(
+  book: Rulebook,
+  goals: Goals,
+  nodes: [Node],
+  at: Size,
+  take reason: Reason,
+) -> Failure {
+  proved require at < goals.terms.size and is_under_way(book.rules, goals.terms[0], goals, nodes)
+  claim result.goal == goals.terms[at] and result.reason == old reason
+  claim is_chain(book.rules, goals.terms[0], result.chain, result.goal)
+
+  path = if at == 0 { List<Size>() } else { path_to(nodes, goals.parents[at]) }
+  proof walk_is_chain(book.rules, goals.terms, nodes, path, at)
+  Failure { chain: path.map(number => nodes[number].hop()), goal: goals.terms[at], reason }
+}
+
+// Whether the path starts at the first node, and each node on it needs the next, and then `last`.
+pub spec fn is_walk(nodes: [Node], path: [Size], last: Size) -> Bool {
+  if path.size == 0 { return last == 0 }
+
+  path[0] == 0
+    and (every number in path { number < nodes.size })
+    and (every at in 1..path.size { nodes[path[at - 1]].needs.has(path[at]) })
+    and nodes[path[path.size - 1]].needs.has(last)
+}
+
+pub proof fn walk_is_chain(rules: [Rule], goals: [Term], nodes: [Node], path: [Size], last: Size) {
+  require nodes.size <= goals.size and last < goals.size and is_walk(nodes, path, last)
+  require every at, node in nodes { node.goal == goals[at] and is_solved(rules, goals, node) }
+  claim is_chain(rules, goals[0], path.map(number => nodes[number].hop()), goals[last])
+
+  prove every node in nodes {
+    every need in node.needs { leads_to(rules, node.hop(), goals[need]) }
+  }
+}
+
+// Returns a shortest path from the first node to this one, with both of its ends.
+pub fn path_to(nodes: [Node], last: Size) -> List<Size> {
+  proved require last < nodes.size and has_parents(nodes)
+  claim result.size > 0 and result[0] == 0 and result[result.size - 1] == last
+  claim every number in result { number <= last }
+  claim every at in 1..result.size { nodes[result[at - 1]].needs.has(result[at]) }
+
+  var path: List<Size> = [last], number = last
+  while number > 0 {
+    invariant path.size > 0 and path[0] == last and path[path.size - 1] == number
+    invariant every earlier in path { earlier <= last }
+    invariant every at in 1..path.size { nodes[path[at]].needs.has(path[at - 1]) }
+    decreases number
+
+    number = nodes[number].parent
+    path.push(number)
   }
 
-  chain.reverse()
-  chain
+  path.reversed()
 }
-
-pub fn Node.hop(self) -> Hop { Hop { goal: @goal, rule: @rule } }

@@ -12,10 +12,24 @@ pub fn Term.new(take name: Text, take arguments: List<Term> = []) -> Term {
   :named(name, Frozen.of(arguments))
 }
 
-// Whether the term is nested more levels deep than this. Int has one level, and List<Int> has two.
+// Whether the term has at most this many levels. Int has one, and List<Int> has two.
+pub spec fn is_nested_within(term: Term, levels: Int) -> Bool {
+  levels >= 1 and match term {
+    :variable(_) => true
+    :named(_, arguments) => every inner in arguments { is_nested_within(inner, levels - 1) }
+  }
+}
+
 pub fn is_deeper_than(term: Term, levels: Size) -> Bool {
-  levels == 0
-    or (term is :named(_, arguments) and arguments.any(inner => is_deeper_than(inner, levels - 1)))
+  claim result == not is_nested_within(term, levels)
+
+  if levels == 0 { return true }
+  :named(_, arguments) = term else return false
+  for argument in arguments {
+    if is_deeper_than(argument, levels - 1) { return true }
+  }
+
+  false
 }
 
 // The number of names and variables in a term, as it's written. Pair<Int, Int> has three.
