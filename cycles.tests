@@ -1,0 +1,49 @@
+import ./rules { Rule }
+import ./terms { Term }
+
+fn eager(needs: [Size]) -> Node {
+  rule = Rule { name: "any", head: Term.new("Any") }
+  Node { goal: rule.head, rule, bindings: Map(), needs, parent: 0 }
+}
+
+fn lazy(needs: [Size]) -> Node {
+  var node = eager(needs)
+  node.rule.is_lazy = true
+  node
+}
+
+expect order([eager([])]) == :order([0])
+expect order([lazy([0])]) == :order([0])
+expect order([eager([0])]) == :eager_cycle([0])
+
+test "needs come first, even those of a lazy rule" {
+  expect order([lazy([1, 2]), eager([2]), eager([])]) == :order([2, 1, 0])
+}
+
+test "a cycle is broken at its lazy rule, wherever that is" {
+  expect order([lazy([1]), eager([0])]) == :order([0, 1])
+  expect order([eager([1]), lazy([0])]) == :order([1, 0])
+}
+
+test "a lazy rule on a cycle comes after the needs that aren't on it" {
+  expect order([lazy([1, 2]), eager([0]), eager([])]) == :order([2, 0, 1])
+}
+
+test "a lazy rule above a cycle doesn't permit it" {
+  expect order([lazy([1]), eager([2]), eager([1])]) == :eager_cycle([1, 2])
+}
+
+test "a lazy way around a cycle doesn't permit an eager one beside it" {
+  expect order([eager([1, 2]), lazy([2]), eager([0])]) == :eager_cycle([0, 2])
+}
+
+test "a cycle starts at the node nearest to the original goal" {
+  expect order([eager([1, 2]), eager([3]), eager([3]), eager([2])]) == :eager_cycle([2, 3])
+}
+
+test "the check refuses an order that's wrong, short, repeated or out of range" {
+  nodes = [eager([1]), eager([])]
+  expect check_order(nodes, [1, 0])
+  expect not check_order(nodes, [0, 1]) and not check_order(nodes, [1])
+  expect not check_order(nodes, [1, 1]) and not check_order(nodes, [1, 2])
+}
