@@ -15,6 +15,8 @@ pub type Reason =
   | missing_rule
   // The names of the matching rules that no other match beats, in order.
   | ambiguous(List<Text>)
+  // The goal needs itself, and no rule on the way is lazy. The cycle is `chain[start..]`.
+  | eager_cycle(start: Size)
   | over_limit(Limit)
 
 // Whether the rule, when it's used for the goal, needs the subgoal.
@@ -59,6 +61,9 @@ pub spec fn is_true(rules: [Rule], asked: Term, limits: Limits, failure: Failure
   is_chain(rules, asked, failure.chain, failure.goal) and match failure.reason {
     :missing_rule => is_missing(rules, failure.goal)
     :ambiguous(names) => is_tie(rules, failure.goal, names)
+    :eager_cycle(start) => start < failure.chain.size
+      and failure.chain[start].goal == failure.goal
+      and every at in start..failure.chain.size { not failure.chain[at].rule.is_lazy }
     :over_limit(:goal_size(limit)) => limit == limits.max_goal_size and size(failure.goal) > limit
     :over_limit(:goals(limit)) => limit == limits.max_goals and needs_more_than(rules, asked, limit)
     :over_limit(:nesting(limit)) =>

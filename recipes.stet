@@ -3,6 +3,9 @@
 pub module
 
 import scan
+import ./derivation
+import ./failure
+import ./limits
 import ./rules
 import ./syntax
 import ./terms
@@ -11,6 +14,17 @@ pub type Term = terms.Term
 pub type Rule = rules.Rule
 pub type Rulebook = rules.Rulebook
 pub type RuleError = rules.RuleError
+pub type Limits = limits.Limits
+
+pub type Derivation = derivation.Derivation
+pub type Step = derivation.Step
+pub type Link = derivation.Link
+pub type LinkKind = derivation.LinkKind
+
+pub type Failure = failure.Failure
+pub type Hop = failure.Hop
+pub type Reason = failure.Reason
+pub type Limit = limits.Limit
 
 // Reads a term such as Show<Pair<?a, Int>>, where ?a is a variable.
 pub fn term(text: Str) -> Term fails scan.ParseError { syntax.parse(text) }
@@ -19,4 +33,9 @@ pub fn term(text: Str) -> Term fails scan.ParseError { syntax.parse(text) }
 pub fn rule(name: Str, head: Str, needs: [Str] = [], is_lazy: Bool = false) -> Rule
     fails scan.ParseError {
   Rule { name, head: term(head), needs: needs.map(need => term(need)), is_lazy }
+}
+
+// Works downward from the goal, and returns the rules to apply.
+pub fn derive(book: Rulebook, goal: Term, limits: Limits = Limits {}) -> Derivation fails Failure {
+  derivation.derive(book, goal, limits)
 }
