@@ -32,6 +32,39 @@ pub type LinkKind =
   // It's still being walked: it's this step, or one above it. This ties a recursive knot.
   | back
 
+// Below this level a line gives its level as a number, or a long chain would be nearly all spaces.
+const deepest_indent = 40
+
+// Prints the tree, with a line for the root and one for each link.
+pub Derivation is Shown {
+  fn text(self) -> Text {
+    var lines = List<Text>(), waiting: List<(Link, Size)> = [(Link { step: 0, kind: :child }, 0)]
+    while waiting.pop() is some((link, level)) {
+      step = @steps[link.step]
+      note = match link.kind {
+        :child => "by {step.rule.name}"
+        :shared => "(shared)"
+        :back => "(back reference)"
+      }
+
+      lines.push("{indent(level)}{step.goal} {note}")
+      if link.kind is :child {
+        for need in reverse step.needs { waiting.push((need, level + 1)) }
+      }
+    }
+
+    lines.join("\n")
+  }
+}
+
+fn indent(level: Size) -> Text {
+  if level <= deepest_indent {
+    "  ".repeat(level)
+  } else {
+    "{"  ".repeat(deepest_indent)}[{level}] "
+  }
+}
+
 // Whether the step has the best rule for its goal, and links to exactly what that rule needs.
 pub spec fn is_right(rules: [Rule], steps: [Step], step: Step) -> Bool {
   is_chosen(rules, step.rule, step.goal)

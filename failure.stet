@@ -3,7 +3,7 @@ import ./choice { is_chosen, is_missing, is_tie }
 import ./limits { Limit, Limits }
 import ./matching { Bindings, fits }
 import ./rules { Rule }
-import ./terms { Term, is_nested_within, max_nesting, size }
+import ./terms { Term, abridged, is_nested_within, max_nesting, size }
 
 // The chain starts at the original goal, and each hop's rule needs the next hop's goal. The last
 // one needs `goal`, which is the one at fault. If that's the original goal, the chain is empty.
@@ -18,6 +18,41 @@ pub type Reason =
   // The goal needs itself, and no rule on the way is lazy. The cycle is `chain[start..]`.
   | eager_cycle(start: Size)
   | over_limit(Limit)
+
+// A growing goal's chain is long and repeats itself, so its message has only this much of it.
+const growth_hops_shown = 5
+const growth_goal_width = 80
+
+pub Failure is Shown {
+  fn text(self) -> Text {
+    is_growth = @reason is :over_limit(_)
+    shown = if is_growth { @chain.first_items(growth_hops_shown) } else { @chain[..] }
+    var lines: List<Text> = ["can't derive {@describe(@chain.first()?.goal else @goal)}"]
+    for hop in shown {
+      lines.push("{@describe(hop.goal)} uses {hop.rule.name}, which needs")
+    }
+
+    if shown.size < @chain.size {
+      lines.push("({(@chain.size - shown.size).with_noun("more goal", "more goals")}, and then)")
+    }
+
+    lines.push("{@describe(@goal)}, {@explanation()}")
+    lines.join("\n  ")
+  }
+}
+
+fn Failure.describe(self, goal: Term) -> Text {
+  if @reason is :over_limit(_) { abridged(goal, growth_goal_width) } else { goal.text() }
+}
+
+fn Failure.explanation(self) -> Text {
+  match @reason {
+    :missing_rule => "which no rule matches"
+    :ambiguous(names) => "for which these rules tie: {names.join(", ")}"
+    :eager_cycle(_) => "which closes a cycle that has no lazy rule"
+    :over_limit(limit) => "where the search stopped: {limit}"
+  }
+}
 
 // Whether the rule, when it's used for the goal, needs the subgoal.
 pub spec fn calls_for(rule: Rule, goal: Term, subgoal: Term) -> Bool {

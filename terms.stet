@@ -72,19 +72,29 @@ pub fn each_part(term: Term, visit: fn(Term)) {
 pub Term is Shown {
   fn text(self) -> Text {
     var out = ""
-    write(self, edit out)
+    write(self, edit out, Int.max_value())
     out
   }
 }
 
-fn write(term: Term, edit out: Text) {
+// Returns the term's text, cut to this many bytes and followed by "..." if it's longer. It doesn't
+// look at the rest, so it's safe on a term that's too large or too deep to print.
+pub fn abridged(term: Term, width: Size) -> Text {
+  var out = ""
+  write(term, edit out, width)
+  if out.size > width { "{out.first_bytes(width)}..." } else { out }
+}
+
+// Adds the term's text, and stops at some point after `out` has grown past `enough` bytes.
+fn write(term: Term, edit out: Text, enough: Int) {
   match term {
     :variable(name) => out.add("?{name}")
     :named(name, arguments) => {
       out.add(name)
       for at, argument in arguments {
+        if out.size > enough { return }
         out.add(if at == 0 { "<" } else { ", " })
-        write(argument, edit out)
+        write(argument, edit out, enough)
       }
 
       if not arguments.is_empty() { out.add(">") }

@@ -1,0 +1,91 @@
+import recipes { Failure, Limits, Rule, Rulebook, Term, derive, rule, term }
+
+fn printed(extra: [Rule], goal: Term, limits: Limits = Limits {}) -> Text {
+  book = Rulebook.new(
+    extra + [
+      rule("int", "Show<Int>"),
+      rule("list", "Show<List<?a>>", ["Show<?a>"]),
+      rule("pair", "Show<Pair<?a, ?b>>", ["Show<?a>", "Show<?b>"]),
+    ]
+  )
+
+  derive(book, goal, limits).text() catch Failure(found) { found.text() }
+}
+
+test "a derivation prints as a tree" {
+  tree = rule("tree", "Show<Tree>", ["Show<Int>", "Show<List<Tree>>"], is_lazy: true)
+  expect printed([tree], term("Show<Pair<Tree, Int>>")) == """
+    Show<Pair<Tree, Int>> by pair
+      Show<Tree> by tree
+        Show<Int> by int
+        Show<List<Tree>> by list
+          Show<Tree> (back reference)
+      Show<Int> (shared)
+    """
+}
+
+test "a deep tree stops indenting" {
+  lines = printed([], term("Show<{"List<".repeat(41)}Int{">".repeat(41)}>"))
+  expect lines.ends_with(
+    "\n{" ".repeat(80)}Show<List<Int>> by list\n{" ".repeat(80)}[41] Show<Int> by int"
+  )
+}
+
+test "a missing rule" {
+  expect printed([], term("Show<List<Pair<Int, Socket>>>")) == """
+    can't derive Show<List<Pair<Int, Socket>>>
+      Show<List<Pair<Int, Socket>>> uses list, which needs
+      Show<Pair<Int, Socket>> uses pair, which needs
+      Show<Socket>, which no rule matches
+    """
+}
+
+test "an ambiguity" {
+  expect printed([rule("hex", "Show<Int>")], term("Show<Int>")) == """
+    can't derive Show<Int>
+      Show<Int>, for which these rules tie: hex, int
+    """
+}
+
+test "a cycle" {
+  expect printed([rule("tree", "Show<Tree>", ["Show<List<Tree>>"])], term("Show<Tree>")) == """
+    can't derive Show<Tree>
+      Show<Tree> uses tree, which needs
+      Show<List<Tree>> uses list, which needs
+      Show<Tree>, which closes a cycle that has no lazy rule
+    """
+}
+
+test "a growing goal names its limit, and is abridged" {
+  expect printed([rule("wrap", "P<?a>", ["P<L<?a>>"])], term("P<X>")) == """
+    can't derive P<X>
+      P<X> uses wrap, which needs
+      P<L<X>> uses wrap, which needs
+      P<L<L<X>>> uses wrap, which needs
+      P<L<L<L<X>>>> uses wrap, which needs
+      P<L<L<L<L<X>>>>> uses wrap, which needs
+      (994 more goals, and then)
+      P<{"L<".repeat(39)}..., where the search stopped: it has more than 1000 names (max_goal_size)
+    """
+}
+
+test "too many goals" {
+  expect printed([], term("Show<List<Int>>"), Limits { max_goals: 1 }).ends_with(
+    "Show<Int>, where the search stopped: there are more than 1 different goals (max_goals)"
+  )
+}
+
+test "a failure can be printed even if its goal can't" {
+  var goal = Term.new("X")
+  for _ in 0..100_000 { goal = Term.new("P", [goal, goal]) }
+  expect printed([], goal).starts_with("can't derive {"P<".repeat(40)}...\n")
+}
+
+test "a faulty rule" {
+  _ = Rulebook.new([rule("via", "A<?a>", ["B<?b>"])]) catch recipes.RuleError(found) {
+    expect found.text() == "rule via needs ?b, which isn't in its head"
+    return
+  }
+
+  expect false
+}
