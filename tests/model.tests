@@ -1,0 +1,237 @@
+// Compares the package with a slow model that's written from the spec's words. The model has its
+// own terms, and calls nothing of the package's.
+import random
+import recipes { Derivation, Failure, Limits, Rule, Rulebook, Term, derive }
+
+type Shape = x | y | int | text | list(Shape) | pair(Shape, Shape)
+
+data Recipe { name: Text, head: Shape, needs: List<Shape>, is_lazy: Bool }
+
+fn Shape.term(self) -> Term {
+  match self {
+    :x => :variable("x")
+    :y => :variable("y")
+    :int => Term.new("Int")
+    :text => Term.new("Text")
+    // These have the same name, so that only the number of arguments tells them apart.
+    :list(item) => Term.new("Of", [item.term()])
+    :pair(left, right) => Term.new("Of", [left.term(), right.term()])
+  }
+}
+
+// The shape itself, and every shape inside it.
+fn Shape.parts(self) -> List<Shape> {
+  match self {
+    :list(item) => item.parts() + [self]
+    :pair(left, right) => left.parts() + right.parts() + [self]
+    :x | :y | :int | :text => [self]
+  }
+}
+
+fn Shape.replaced(self, x: Shape, y: Shape) -> Shape {
+  match self {
+    :x => x
+    :y => y
+    :int | :text => self
+    :list(item) => :list(item.replaced(x, y))
+    :pair(left, right) => :pair(left.replaced(x, y), right.replaced(x, y))
+  }
+}
+
+// Matches by trying every part of the goal for each variable.
+fn solve(head: Shape, goal: Shape) -> (Shape, Shape)? {
+  parts = Set.of(goal.parts())
+  for x in parts {
+    for y in parts {
+      if head.replaced(x, y) == goal { return (x, y) }
+    }
+  }
+
+  none
+}
+
+fn is_narrower(a: Recipe, b: Recipe) -> Bool {
+  solve(b.head, a.head) is not none and solve(a.head, b.head) is none
+}
+
+fn matching(recipes: [Recipe], goal: Shape) -> List<Recipe> {
+  recipes.filter(recipe => solve(recipe.head, goal) is not none)
+}
+
+// What the model finds for one goal: its recipe, and the goals that that needs.
+data Use { recipe: Recipe, needs: List<Shape> }
+
+fn use_for(recipes: [Recipe], goal: Shape) -> Use? {
+  found = matching(recipes, goal)
+  recipe = try found.first_where(a => found.all(b => a.name == b.name or is_narrower(a, b)))
+  (x, y) = try solve(recipe.head, goal)
+  Use { recipe, needs: recipe.needs.map(need => need.replaced(x, y)) }
+}
+
+const limits = Limits { max_goal_size: 9, max_goals: 6 }
+
+// Follows every way down from a goal as a plain tree, with no sharing. It notes each goal with
+// its least depth, and every fault that it meets.
+data Survey { depths: Map<Shape, Int> = Map(), faults: Set<Text> = Set() }
+
+fn Survey.walk(edit self, recipes: [Recipe], above: [(Shape, Bool)], goal: Shape) {
+  if above.find_where(((earlier, _)) => earlier == goal) is some(start) {
+    if not above[start..].any(((_, is_lazy)) => is_lazy) { @faults.add("cycle {goal.term()}") }
+    return
+  }
+
+  @depths[goal] = min(above.size, @depths.get(goal) else above.size)
+  if @depths.size > limits.max_goals { @faults.add("many") }
+
+  // The package has stopped before this depth, since it would have too many goals.
+  if above.size > limits.max_goals { return }
+  if goal.parts().size > limits.max_goal_size {
+    @faults.add("large {goal.term()}")
+    return
+  }
+
+  if use_for(recipes, goal) is some(found) {
+    for need in found.needs { @walk(recipes, above + [(goal, found.recipe.is_lazy)], need) }
+  } else {
+    all = matching(recipes, goal)
+    tied = all.filter(a => not all.any(b => is_narrower(b, a))).map(a => a.name).sorted()
+    @faults.add(if all.is_empty() { "missing {goal.term()}" } else { "tie {goal.term()} {tied}" })
+  }
+}
+
+fn Survey.shape_of(self, goal: Term) -> Shape {
+  @depths.keys().first_where(shape => shape.term() == goal) else panic("{goal} isn't needed")
+}
+
+fn fault_of(failure: Failure) -> Text {
+  match failure.reason {
+    :missing_rule => "missing {failure.goal}"
+    :ambiguous(names) => "tie {failure.goal} {names}"
+    :eager_cycle(_) => "cycle {failure.goal}"
+    :over_limit(:goal_size(_)) => "large {failure.goal}"
+    :over_limit(:goals(_)) => "many"
+    :over_limit(:nesting(_)) => "deep"
+  }
+}
+
+// The tree as it should print, by plain recursion.
+fn draw(recipes: [Recipe], above: [Shape], goal: Shape, edit drawn: Set<Shape>) -> Text {
+  line = "{"  ".repeat(above.size)}{goal.term()}"
+  if above.has(goal) { return "{line} (back reference)" }
+  if drawn.has(goal) { return "{line} (shared)" }
+  drawn.add(goal)
+  found = use_for(recipes, goal) else panic("the survey found no fault")
+  var text = "{line} by {found.recipe.name}"
+  for need in found.needs {
+    text.add("\n{draw(recipes, above + [goal], need, edit drawn)}")
+  }
+
+  text
+}
+
+fn leads_to(found: Derivation, from: Int, to: Int) -> Bool {
+  var reached: List<Int> = [from]
+  for _ in found.steps {
+    for at in copy reached {
+      for link in found.steps[at].needs { reached.push_unique(link.step) }
+    }
+  }
+
+  reached.has(to)
+}
+
+type Outcome = derived(Derivation) | failed(Failure)
+
+fn run(recipes: [Recipe], goal: Shape) -> Outcome {
+  book = Rulebook.new(recipes.map(recipe => Rule {
+    name: recipe.name,
+    head: recipe.head.term(),
+    needs: recipe.needs.map(need => need.term()),
+    is_lazy: recipe.is_lazy,
+  }))
+
+  :derived(derive(book, goal.term(), limits) catch Failure(failure) { return :failed(failure) })
+}
+
+fn random_shape(edit rng: random.Rng, leaves: [Shape], levels: Int) -> Shape {
+  match if levels == 0 { 0 } else { rng.below(4) } {
+    0 | 1 => leaves[rng.below(leaves.size)]
+    2 => :list(random_shape(edit rng, leaves, levels - 1))
+    else =>
+      :pair(random_shape(edit rng, leaves, levels - 1), random_shape(edit rng, leaves, levels - 1))
+  }
+}
+
+fn random_recipe(edit rng: random.Rng, name: Str) -> Recipe {
+  head = random_shape(edit rng, [:x, :y, :int, :text], 2)
+  leaves = head.parts().filter(part => part is :x | :y) + [Shape.int, Shape.text]
+  var needs = List<Shape>()
+  for _ in 0..rng.below(3) { needs.push(random_shape(edit rng, leaves, rng.below(3))) }
+  Recipe { name, head, needs, is_lazy: rng.chance(0.6) }
+}
+
+// The fault is one that the model met. The chain is real, and is a shortest one as far as the fault
+// or the start of its cycle.
+fn check_failure(recipes: [Recipe], goal: Shape, survey: Survey, failure: Failure) {
+  expect survey.faults.has(fault_of(failure))
+
+  terms = failure.chain.map(hop => hop.goal) + [failure.goal]
+  goals = terms.map(term => survey.shape_of(term))
+  expect goals[0] == goal
+  for at, hop in failure.chain {
+    expect use_for(recipes, goals[at]) is some(found)
+      and found.recipe.name == hop.rule.name
+      and found.needs.has(goals[at + 1])
+  }
+
+  way_down = if failure.reason is :eager_cycle(start) { start } else { failure.chain.size }
+  expect way_down == survey.depths.get(goals[way_down])
+}
+
+fn check_derivation(recipes: [Recipe], goal: Shape, survey: Survey, found: Derivation) {
+  expect survey.faults.is_empty() and found.steps.size == survey.depths.size
+  var drawn = Set<Shape>()
+  expect found.text() == draw(recipes, [], goal, edit drawn)
+
+  expect found.build_order.sorted() == List.filled_by(found.steps.size, at => Size(at))
+  for at, number in found.build_order {
+    for link in found.steps[number].needs {
+      expect found.build_order[..at].has(link.step)
+        or (found.steps[number].rule.is_lazy and leads_to(found, link.step, number))
+    }
+  }
+}
+
+// Checks one random case, and returns what kind of case it was.
+fn check_case(seed: Int) -> Text {
+  var rng = random.new(seed), recipes = List<Recipe>()
+  for number in 0..rng.between(1, 7) { recipes.push(random_recipe(edit rng, "r{number}")) }
+  goal = random_shape(edit rng, [:int, :text], 2)
+  outcome = run(recipes, goal)
+
+  rng.shuffle(edit recipes)
+  expect run(recipes, goal) == outcome
+
+  var survey = Survey {}
+  survey.walk(recipes, [], goal)
+  match outcome {
+    :failed(failure) => {
+      check_failure(recipes, goal, survey, failure)
+      fault_of(failure).cut(' ').0
+    }
+    :derived(found) => {
+      check_derivation(recipes, goal, survey, found)
+      if found.text().contains("(back reference)") { return "knot" }
+      if found.text().contains("(shared)") { "shared" } else { "plain" }
+    }
+  }
+}
+
+test "the package agrees with the model" (seed: Int) { _ = check_case(seed) }
+
+test "it agrees on many cases of every kind" {
+  var kinds = Map<Text, Int>()
+  for seed in 0..5_000 { kinds.increment(check_case(seed)) }
+  expect kinds.keys().sorted().join(" ") == "cycle knot large many missing plain shared tie"
+  expect kinds.all((_, count) => count >= 20)
+}
