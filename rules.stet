@@ -1,6 +1,7 @@
 // Rules, and the checked set of them that goals are derived from.
+import ./head_index { HeadIndex }
 import ./matching { bindings_for, matches }
-import ./terms { Term, each_part, is_deeper_than, max_nesting }
+import ./terms { Term, is_deeper_than, max_nesting, variables }
 
 // Says that any goal which matches `head` can be met, if all of `needs` can.
 pub data Rule {
@@ -28,8 +29,9 @@ pub RuleError is Shown {
 }
 
 // The rules are kept in order of name, so no trace is left of the order they were declared in.
-pub type Rulebook { pub readonly rules: List<Rule> }
+pub type Rulebook { pub readonly rules: List<Rule>, heads: HeadIndex }
   claim @rules.all_distinct(rule => rule.name)
+  claim every at, rule in @rules { @heads.lists(at, rule.head) }
 
 // Checks the rules. If several are faulty, which one is reported doesn't depend on their order.
 pub fn Rulebook.new(declared: [Rule]) -> Rulebook fails RuleError {
@@ -41,7 +43,7 @@ pub fn Rulebook.new(declared: [Rule]) -> Rulebook fails RuleError {
   }
 
   for rule in rules { check(rule) }
-  Rulebook { rules }
+  Rulebook { rules, heads: HeadIndex.new(rules.map(rule => rule.head)) }
 }
 
 // Returns the positions of the rules whose heads match the goal, in order.
@@ -51,12 +53,7 @@ internal fn Rulebook.matches_for(self, goal: Term) -> List<Size> {
     if matches(@rules[at].head, goal) { result.has(at) }
   }
 
-  var found = List<Size>()
-  for at, rule in @rules {
-    if bindings_for(rule.head, goal) is not none { found.push(at) }
-  }
-
-  found
+  @heads.candidates(goal).filter(at => bindings_for(@rules[at].head, goal) is not none)
 }
 
 fn check(rule: Rule) fails RuleError {
@@ -72,10 +69,4 @@ fn check(rule: Rule) fails RuleError {
       if not bound.has(variable) { fail :unbound_variable(rule.name, variable) }
     }
   }
-}
-
-fn variables(term: Term) -> Set<Text> {
-  var found = Set<Text>()
-  each_part(term, part => if part is :variable(name) { found.add(name) })
-  found
 }

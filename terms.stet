@@ -61,11 +61,43 @@ pub fn is_larger_than(term: Term, limit: Size) -> Bool {
   false
 }
 
-// Calls `visit` on the term and on every term inside it, from left to right.
-pub fn each_part(term: Term, visit: fn(Term)) {
-  visit(term)
-  if term is :named(_, arguments) {
-    for argument in arguments { each_part(argument, visit) }
+// Whether the name appears anywhere in the term, other than as a variable's.
+pub spec fn mentions(term: Term, name: Text) -> Bool {
+  match term {
+    :variable(_) => false
+    :named(own, arguments) => own == name or any inner in arguments { mentions(inner, name) }
+  }
+}
+
+// Returns each of the term's names once.
+pub fn names(term: Term) -> List<Text> {
+  claim every name: Text { result.has(name) == mentions(term, name) }
+
+  var found = Set<Text>()
+  add_names(term, edit found)
+  found.keys()
+}
+
+fn add_names(term: Term, edit found: Set<Text>) {
+  claim every name: Text {
+    found.has(name) == ((old found).has(name) or mentions(term, name))
+  }
+
+  :named(own, arguments) = term else return
+  if not found.has(own) { found.add(own) }
+  for argument in arguments { add_names(argument, edit found) }
+}
+
+pub fn variables(term: Term) -> Set<Text> {
+  var found = Set<Text>()
+  add_variables(term, edit found)
+  found
+}
+
+fn add_variables(term: Term, edit found: Set<Text>) {
+  match term {
+    :variable(name) => found.add(name)
+    :named(_, arguments) => for argument in arguments { add_variables(argument, edit found) }
   }
 }
 

@@ -1,0 +1,78 @@
+// Narrows down the rules that might match a goal, so that a rule for each of thousands of types
+// doesn't make every lookup slow.
+//
+// A head can only match a goal that has all of the head's names. So each head is listed under one
+// of its names, the one that the fewest heads have, and a goal looks under each of its own.
+import ./matching { Bindings, fits, matches }
+import ./terms { Term, mentions, names }
+
+// `nameless` has the heads that are just a variable.
+pub type HeadIndex { by_name: Map<Text, List<Size>>, nameless: List<Size> }
+
+// Whether this position is listed where any goal that matches the head will look.
+pub spec fn HeadIndex.lists(self, at: Size, head: Term) -> Bool {
+  @nameless.has(at) or any name: Text {
+    mentions(head, name) and @by_name.get(name) is some(list) and list.has(at)
+  }
+}
+
+pub fn HeadIndex.new(heads: [Term]) -> HeadIndex {
+  claim every at, head in heads { result.lists(at, head) }
+
+  var uses = Map<Text, Int>()
+  for head in heads {
+    for name in names(head) { uses.increment(name) }
+  }
+
+  var index = HeadIndex { by_name: Map(), nameless: [] }
+  for at, head in heads {
+    invariant every done in 0..at { index.lists(done, heads[done]) }
+
+    if names(head).min_by(name => uses[name]) is some(rarest) {
+      index.by_name.get_or_insert(rarest, []).push(at)
+    } else {
+      index.nameless.push(at)
+    }
+  }
+
+  index
+}
+
+// Returns positions in order, including those of all the heads that match the goal.
+pub fn HeadIndex.candidates(self, goal: Term) -> List<Size> {
+  claim every at: Size {
+    every head: Term {
+      if @lists(at, head) and matches(head, goal) { result.has(at) }
+    }
+  }
+
+  prove every head: Term {
+    every bindings: Bindings {
+      every name: Text {
+        if fits(head, bindings, goal) and mentions(head, name) { mentions(goal, name) }
+      }
+    }
+  } by {
+    names_are_kept(head, bindings, goal, name)
+  }
+
+  var found = copy @nameless
+  goal_names = names(goal)
+  for done, name in goal_names {
+    invariant every at in @nameless { found.has(at) }
+    invariant every earlier in goal_names[..done] {
+      if @by_name.get(earlier) is some(list) {
+        every at in list { found.has(at) }
+      }
+    }
+
+    if @by_name.get(name) is some(list) { found.extend(list) }
+  }
+
+  found.sort()
+  found
+}
+
+proof fn names_are_kept(head: Term, bindings: Bindings, goal: Term, name: Text) {
+  claim if fits(head, bindings, goal) and mentions(head, name) { mentions(goal, name) }
+}
