@@ -1,0 +1,53 @@
+// Times the package on large inputs, and checks the size of each answer.
+import recipes { Failure, Limits, Rule, Rulebook, derive, rule, term }
+
+// A schema in which every type holds a list of the next, and the last leads back to the first.
+fn schema(type_count: Int) -> List<Rule> {
+  var rules: List<Rule> = [rule("int", "Show<Int>"), rule("list", "Show<List<?a>>", ["Show<?a>"])]
+  for number in 0..type_count {
+    next = "Show<List<T{(number + 1) % type_count}>>"
+    rules.push(rule("t{number}", "Show<T{number}>", ["Show<Int>", next], is_lazy: true))
+  }
+
+  rules
+}
+
+fn time(title: Str, rules: [Rule], goal: Str, expected: Str, limits: Limits = Limits {}) {
+  start = Clock.monotonic()
+  outcome = {
+    found = derive(Rulebook.new(rules), term(goal), limits)
+    "{found.steps.size} steps, {found.text().lines().size} lines"
+  } catch Failure(found) {
+    "{found.chain.size} hops, {found.text().lines().size} lines"
+  }
+
+  Console.print("{title}: {outcome} in {Clock.monotonic() - start}")
+  if outcome != expected { panic("expected {expected}") }
+}
+
+fn nested(name: Str, levels: Int, inner: Str) -> Text {
+  "{name}<".repeat(levels) + inner + ">".repeat(levels)
+}
+
+fn main() {
+  time("a cycle of 49,999 types", schema(49_999), "Show<T0>", "99999 steps, 149998 lines")
+  time("one type too many", schema(50_000), "Show<T0>", "99999 hops, 8 lines")
+
+  var eager = schema(49_999)
+  for edit each_rule in eager { each_rule.is_lazy = false }
+  time("the same cycle with no lazy rule", eager, "Show<T0>", "99998 hops, 100000 lines")
+
+  // Without sharing, this tree would have 2^900 leaves.
+  twice = [rule("zero", "N<Z>"), rule("next", "N<S<?n>>", ["N<?n>", "N<?n>"])]
+  time("every goal needed twice", twice, "N<{nested("S", 900, "Z")}>", "901 steps, 1801 lines")
+
+  fork = [rule("fork", "P<?a>", ["P<L<?a>>", "P<R<?a>>"])]
+  time("goals that multiply", fork, "P<X>", "16 hops, 8 lines")
+
+  // This comes close to both default limits at once, so it's about the most that they allow.
+  time("large goals that multiply", fork, "P<{nested("L", 980, "X")}>", "16 hops, 8 lines")
+
+  // The last goal is twice as deep as a term may be, and is hashed before it's refused.
+  leap = [rule("leap", "P<?a>", ["P<{nested("L", 4_094, "?a")}>"])]
+  time("the deepest rule", leap, "P<X>", "2 hops, 4 lines", Limits { max_goal_size: 1 << 56 })
+}
