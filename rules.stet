@@ -36,6 +36,9 @@ pub type Rulebook { pub readonly rules: List<Rule>, heads: HeadIndex }
 // Checks the rules. If several are faulty, which one is reported doesn't depend on their order.
 pub fn Rulebook.new(declared: [Rule]) -> Rulebook fails RuleError {
   claim if succeeds { is_permutation(result.rules, declared) }
+  claim if succeeds {
+    every at in 1..result.rules.size { result.rules[at - 1].name < result.rules[at].name }
+  }
 
   rules = declared.sorted_by(rule => rule.name[..])
   for at in 1..rules.size {

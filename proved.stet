@@ -1,0 +1,107 @@
+// Laws about several calls, and about harm that must never happen. This file is only here for its
+// proofs, and the package's users can't import it.
+import ./choice { beats }
+import ./derivation { Derivation }
+import ./matching { Bindings, bindings_for, fill_in, fits, matches }
+import ./rules { Rule, Rulebook }
+import ./terms { Term }
+
+// The same rules in another order make the very same rulebook. That's all that `derive` sees of
+// them, so it gives the same derivation or the same failure.
+pub proof fn order_is_forgotten(declared: [Rule], shuffled: [Rule]) {
+  require is_permutation(declared, shuffled)
+  claim if Rulebook.new(declared) returns book and Rulebook.new(shuffled) returns other {
+    identical(book, other)
+  }
+
+  if Rulebook.new(declared) returns book and Rulebook.new(shuffled) returns other {
+    prove is_permutation(book.rules, other.rules)
+    permutation_sorted(book.rules, other.rules, (a, b) => a.name < b.name)
+    prove identical(book.rules, other.rules)
+  }
+}
+
+// "More specific" means what it should: the loser matches every goal that the winner does. This is
+// code, and not a lemma, because it has to build the bindings that show it.
+pub fn winner_matches_less(winner: Rule, loser: Rule, goal: Term) {
+  claim if beats(winner, loser) and matches(winner.head, goal) { matches(loser.head, goal) }
+
+  to_winner = bindings_for(loser.head, winner.head) else return
+  to_goal = bindings_for(winner.head, goal) else return
+  var both = Bindings()
+  for name, part in to_winner { both[name] = fill_in(part, to_goal) }
+  proof bindings_compose(loser.head, to_winner, winner.head, to_goal, goal, both)
+}
+
+proof fn bindings_compose(
+  first: Term,
+  to_second: Bindings,
+  second: Term,
+  to_third: Bindings,
+  third: Term,
+  both: Bindings,
+) {
+  require every name, part in to_second {
+    both.get(name) is some(filled) and fits(part, to_third, filled)
+  }
+
+  require fits(first, to_second, second) and fits(second, to_third, third)
+  claim fits(first, both, third)
+
+  match first {
+    :variable(name) => if both.get(name) is some(filled) {
+      one_way_to_fill_in(second, to_third, filled, third)
+    }
+    :named(_, firsts) => if second is :named(_, seconds) and third is :named(_, thirds) {
+      prove every at in 0..firsts.size { fits(firsts[at], both, thirds[at]) } by {
+        bindings_compose(firsts[at], to_second, seconds[at], to_third, thirds[at], both)
+      }
+    }
+  }
+}
+
+// A pattern and its bindings decide the term.
+proof fn one_way_to_fill_in(pattern: Term, bindings: Bindings, a: Term, b: Term) {
+  require fits(pattern, bindings, a) and fits(pattern, bindings, b)
+  claim a == b
+
+  if pattern is :named(_, patterns) and a is :named(_, in_a) and b is :named(_, in_b) {
+    prove every at in 0..patterns.size { in_a[at] == in_b[at] } by {
+      one_way_to_fill_in(patterns[at], bindings, in_a[at], in_b[at])
+    }
+  }
+}
+
+// Following links can't lead back to where it started without passing a lazy rule, so building a
+// step's code never waits for itself.
+pub proof fn every_cycle_is_lazy(found: Derivation, walk: [Size]) {
+  require found.can_be_built()
+  require walk.size >= 2 and walk[0] == walk[walk.size - 1]
+  require every number in walk { number < found.steps.size }
+  require every at in 1..walk.size { found.steps[walk[at - 1]].links_to(walk[at]) }
+  claim any number in walk { found.steps[number].rule.is_lazy }
+
+  if walk.all(number => not found.steps[number].rule.is_lazy) {
+    eager_walks_lead_earlier(found, walk, walk.size - 1)
+  }
+}
+
+// Each link from a step that isn't lazy leads to one that's earlier in the build order.
+proof fn eager_walks_lead_earlier(found: Derivation, walk: [Size], end: Int) {
+  require found.can_be_built() and 1 <= end < walk.size
+  require every number in walk {
+    number < found.steps.size and not found.steps[number].rule.is_lazy
+  }
+
+  require every at in 1..walk.size { found.steps[walk[at - 1]].links_to(walk[at]) }
+  claim turn(found, walk[end]) < turn(found, walk[0])
+  decreases end
+
+  prove turn(found, walk[end]) < turn(found, walk[end - 1])
+
+  if end > 1 { eager_walks_lead_earlier(found, walk, end - 1) }
+}
+
+spec fn turn(found: Derivation, number: Size) -> Int {
+  found.build_order.find_where(built => built == number) else found.build_order.size
+}
