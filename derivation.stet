@@ -107,6 +107,7 @@ pub fn derive(book: Rulebook, goal: Term, limits: Limits) -> Derivation fails Fa
 
   claim if succeeds { result.can_be_built() }
   claim if fails Failure(found) { is_true(book.rules, goal, limits, found) }
+  claim terminates
 
   nodes = search.explore(book, goal, limits)
   match cycles.order(nodes) {
@@ -152,9 +153,18 @@ fn link_kinds(nodes: [Node]) -> List<List<LinkKind>> {
   // What a link to each node would be, if the walk came to one now.
   var kind_now = List.filled(nodes.size, LinkKind.child), stack: List<Size> = [0]
   kind_now[0] = :back
+  spec var links_left = nodes.map(node => Int(node.needs.size))
   while stack.last() is some(number) {
+    invariant kinds.size == nodes.size and links_left.size == nodes.size
+    invariant every at, left in links_left {
+      0 <= left and left == nodes[at].needs.size - kinds[at].size
+    }
+
+    decreases (links_left.sum(), stack.size)
+
     if nodes[number].needs.get(kinds[number].size) is some(need) {
       kinds[number].push(kind_now[need])
+      spec links_left = links_left.with_item_at(number, links_left[number] - 1)
       if kind_now[need] is :child {
         kind_now[need] = :back
         stack.push(need)

@@ -23,14 +23,15 @@ pub proof fn order_is_forgotten(declared: [Rule], shuffled: [Rule]) {
 
 // "More specific" means what it should: the loser matches every goal that the winner does. This is
 // code, and not a lemma, because it has to build the bindings that show it.
-pub fn winner_matches_less(winner: Rule, loser: Rule, goal: Term) {
+pub fn winner_matches_less(winner: Rule, loser: Rule, goal: Term) -> Bindings? {
   claim if beats(winner, loser) and matches(winner.head, goal) { matches(loser.head, goal) }
 
-  to_winner = bindings_for(loser.head, winner.head) else return
-  to_goal = bindings_for(winner.head, goal) else return
+  to_winner = try bindings_for(loser.head, winner.head)
+  to_goal = try bindings_for(winner.head, goal)
   var both = Bindings()
   for name, part in to_winner { both[name] = fill_in(part, to_goal) }
   proof bindings_compose(loser.head, to_winner, winner.head, to_goal, goal, both)
+  both
 }
 
 proof fn bindings_compose(

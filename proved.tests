@@ -1,10 +1,9 @@
 import ./recipes { rule, term }
 
 // Its claim is only about the calls that return.
-test "winner_matches_less gets to its end" {
-  winner_matches_less(
-    rule("winner", "P<List<?b>, ?a, ?a>"),
-    rule("loser", "P<?a, ?b, ?c>"),
-    term("P<List<Int>, Text, Text>"),
-  )
+test "winner_matches_less builds the loser's bindings" {
+  winner = rule("winner", "P<List<?b>, ?a>")
+  loser = rule("loser", "P<?a, ?b>")
+  expect winner_matches_less(winner, loser, term("P<List<Int>, Text>"))
+    == Map.of_pairs([("a", term("List<Int>")), ("b", term("Text"))])
 }
