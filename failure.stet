@@ -23,35 +23,36 @@ pub type Reason =
 const growth_hops_shown = 5
 const growth_goal_width = 80
 
+// This is one line, since a log would escape the breaks between several.
 pub Failure is Shown {
-  fn text(self) -> Text {
-    is_growth = @reason is :over_limit(_)
-    shown = if is_growth { @chain.first_items(growth_hops_shown) } else { @chain[..] }
-    var lines: List<Text> = ["can't derive {@describe(@chain.first()?.goal else @goal)}"]
-    for hop in shown {
-      lines.push("{@describe(hop.goal)} uses {hop.rule.name}, which needs")
-    }
-
-    if shown.size < @chain.size {
-      lines.push("({(@chain.size - shown.size).with_noun("more goal", "more goals")}, and then)")
-    }
-
-    lines.push("{@describe(@goal)}, {@explanation()}")
-    lines.join("\n  ")
-  }
+  fn text(self) -> Text { @lines().join("; ") }
 }
 
-fn Failure.describe(self, goal: Term) -> Text {
+// The message as a line for the original goal, one for each hop, and one for the fault.
+pub fn Failure.lines(self) -> List<Text> {
+  is_growth = @reason is :over_limit(_)
+  shown = if is_growth { @chain.first_items(growth_hops_shown) } else { @chain[..] }
+  var lines: List<Text> = ["can't derive {@describe(0)}"]
+  for at, hop in shown { lines.push("rule {hop.rule.name} needs {@describe(at + 1)}") }
+  if shown.size < @chain.size {
+    lines.push("and {(@chain.size - shown.size).with_noun("more goal", "more goals")}")
+  }
+
+  goal = @describe(@chain.size)
+  lines.push(match @reason {
+    :missing_rule => "no rule matches {goal}"
+    :ambiguous(names) => "no rule for {goal} is the most specific: {names.join(", ")}"
+    :eager_cycle(_) => "{goal} needs itself, and no rule on the way is lazy"
+    :over_limit(limit) => "stopped at {goal}: {limit}"
+  })
+
+  lines
+}
+
+// The goal that this many hops lead to.
+fn Failure.describe(self, hops: Size) -> Text {
+  goal = if hops < @chain.size { @chain[hops].goal } else { @goal }
   if @reason is :over_limit(_) { abridged(goal, growth_goal_width) } else { goal.text() }
-}
-
-fn Failure.explanation(self) -> Text {
-  match @reason {
-    :missing_rule => "which no rule matches"
-    :ambiguous(names) => "for which these rules tie: {names.join(", ")}"
-    :eager_cycle(_) => "which closes a cycle that has no lazy rule"
-    :over_limit(limit) => "where the search stopped: {limit}"
-  }
 }
 
 // Whether the rule, when it's used for the goal, needs the subgoal.

@@ -18,7 +18,7 @@ fn time(title: Str, rules: [Rule], goal: Str, expected: Str, limits: Limits = Li
     found = derive(Rulebook.new(rules), term(goal), limits)
     "{found.steps.size} steps, {found.text().lines().size} lines"
   } catch Failure(found) {
-    "{found.chain.size} hops, {found.text().lines().size} lines"
+    "{found.chain.size} hops, {found.lines().size} lines"
   }
 
   Console.print("{title}: {outcome} in {Clock.monotonic() - start}")

@@ -9,7 +9,7 @@ fn printed(extra: [Rule], goal: Term, limits: Limits = Limits {}) -> Text {
     ]
   )
 
-  derive(book, goal, limits).text() catch Failure(found) { found.text() }
+  derive(book, goal, limits).text() catch Failure(found) { found.lines().join("\n") }
 }
 
 test "a derivation prints as a tree" {
@@ -34,51 +34,55 @@ test "a deep tree stops indenting" {
 test "a missing rule" {
   expect printed([], term("Show<List<Pair<Int, Socket>>>")) == """
     can't derive Show<List<Pair<Int, Socket>>>
-      Show<List<Pair<Int, Socket>>> uses list, which needs
-      Show<Pair<Int, Socket>> uses pair, which needs
-      Show<Socket>, which no rule matches
+    rule list needs Show<Pair<Int, Socket>>
+    rule pair needs Show<Socket>
+    no rule matches Show<Socket>
     """
 }
 
 test "an ambiguity" {
   expect printed([rule("hex", "Show<Int>")], term("Show<Int>")) == """
     can't derive Show<Int>
-      Show<Int>, for which these rules tie: hex, int
+    no rule for Show<Int> is the most specific: hex, int
     """
 }
 
 test "a cycle" {
   expect printed([rule("tree", "Show<Tree>", ["Show<List<Tree>>"])], term("Show<Tree>")) == """
     can't derive Show<Tree>
-      Show<Tree> uses tree, which needs
-      Show<List<Tree>> uses list, which needs
-      Show<Tree>, which closes a cycle that has no lazy rule
+    rule tree needs Show<List<Tree>>
+    rule list needs Show<Tree>
+    Show<Tree> needs itself, and no rule on the way is lazy
     """
 }
 
 test "a growing goal names its limit, and is abridged" {
   expect printed([rule("wrap", "P<?a>", ["P<L<?a>>"])], term("P<X>")) == """
     can't derive P<X>
-      P<X> uses wrap, which needs
-      P<L<X>> uses wrap, which needs
-      P<L<L<X>>> uses wrap, which needs
-      P<L<L<L<X>>>> uses wrap, which needs
-      P<L<L<L<L<X>>>>> uses wrap, which needs
-      (994 more goals, and then)
-      P<{"L<".repeat(39)}..., where the search stopped: it has more than 1000 names (max_goal_size)
+    rule wrap needs P<L<X>>
+    rule wrap needs P<L<L<X>>>
+    rule wrap needs P<L<L<L<X>>>>
+    rule wrap needs P<L<L<L<L<X>>>>>
+    rule wrap needs P<L<L<L<L<L<X>>>>>>
+    and 994 more goals
+    stopped at P<{"L<".repeat(39)}...: it has more than 1000 names (max_goal_size)
     """
 }
 
 test "too many goals" {
-  expect printed([], term("Show<List<Int>>"), Limits { max_goals: 1 }).ends_with(
-    "Show<Int>, where the search stopped: there are more than 1 different goals (max_goals)"
-  )
+  expect printed([], term("Show<List<Int>>"), Limits { max_goals: 1 })
+    .ends_with("stopped at Show<Int>: there are more than 1 different goals (max_goals)")
 }
 
 test "a failure can be printed even if its goal can't" {
   var goal = Term.new("X")
   for _ in 0..100_000 { goal = Term.new("P", [goal, goal]) }
   expect printed([], goal).starts_with("can't derive {"P<".repeat(40)}...\n")
+}
+
+test "a failure's own text is one line" {
+  expect Failure { chain: [], goal: term("A"), reason: :missing_rule }.text()
+    == "can't derive A; no rule matches A"
 }
 
 test "a faulty rule" {
