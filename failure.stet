@@ -3,7 +3,7 @@ import ./choice { is_chosen, is_missing, is_tie }
 import ./limits { Limit, Limits }
 import ./matching { Bindings, fits }
 import ./rules { Rule }
-import ./terms { Term, abridged, is_nested_within, max_nesting, size }
+import ./terms { Term, abridged, has_variable, is_nested_within, max_nesting, size }
 
 // The chain starts at the original goal, and each hop's rule needs the next hop's goal. The last
 // one needs `goal`, which is the one at fault. If that's the original goal, the chain is empty.
@@ -18,6 +18,8 @@ pub type Reason =
   // The goal needs itself, and no rule on the way is lazy. The cycle is `chain[start..]`.
   | eager_cycle(start: Size)
   | over_limit(Limit)
+  // The original goal has this variable. The best rule could depend on what it stands for.
+  | variable_in_goal(Text)
 
 // A growing goal's chain is long and repeats itself, so its message has only this much of it.
 const growth_hops_shown = 5
@@ -44,6 +46,7 @@ pub fn Failure.lines(self) -> List<Text> {
     :ambiguous(names) => "no rule for {goal} is the most specific: {names.join(", ")}"
     :eager_cycle(_) => "{goal} needs itself, and no rule on the way is lazy"
     :over_limit(limit) => "stopped at {goal}: {limit}"
+    :variable_in_goal(name) => "a goal can't have a variable, such as ?{name}"
   })
 
   lines
@@ -97,6 +100,7 @@ pub spec fn is_true(rules: [Rule], asked: Term, limits: Limits, failure: Failure
   is_chain(rules, asked, failure.chain, failure.goal) and match failure.reason {
     :missing_rule => is_missing(rules, failure.goal)
     :ambiguous(names) => is_tie(rules, failure.goal, names)
+    :variable_in_goal(name) => has_variable(asked, name)
     :eager_cycle(start) => start < failure.chain.size
       and failure.chain[start].goal == failure.goal
       and every at in start..failure.chain.size { not failure.chain[at].rule.is_lazy }

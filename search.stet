@@ -7,7 +7,7 @@ import ./failure { Failure, Hop, Reason, all_follow_from, is_chain, is_true, lea
 import ./limits { Limits, passed_by }
 import ./matching { Bindings, fill_in, fits }
 import ./rules { Rule, Rulebook }
-import ./terms { Term }
+import ./terms { Term, variables }
 
 // A goal with its rule. `needs` has the number of the node for each of the rule's needs, and
 // `parent` is the node that first needed this one. The original goal is node 0, and its own parent.
@@ -83,6 +83,11 @@ pub fn explore(book: Rulebook, asked: Term, limits: Limits) -> List<Node> fails 
   // This comes before the goal is hashed, which walks all of it.
   if passed_by(asked, limits) is some(limit) {
     fail Failure { chain: [], goal: asked, reason: :over_limit(limit) }
+  }
+
+  // A rule's needs only use its head's variables, so no later goal can have one either.
+  if variables(asked).keys().first() is some(name) {
+    fail Failure { chain: [], goal: asked, reason: :variable_in_goal(name) }
   }
 
   var goals = Goals {}, nodes = List<Node>()

@@ -88,13 +88,26 @@ fn add_names(term: Term, edit found: Set<Text>) {
   for argument in arguments { add_names(argument, edit found) }
 }
 
+pub spec fn has_variable(term: Term, name: Text) -> Bool {
+  match term {
+    :variable(own) => own == name
+    :named(_, arguments) => any inner in arguments { has_variable(inner, name) }
+  }
+}
+
 pub fn variables(term: Term) -> Set<Text> {
+  claim every name: Text { result.has(name) == has_variable(term, name) }
+
   var found = Set<Text>()
   add_variables(term, edit found)
   found
 }
 
 fn add_variables(term: Term, edit found: Set<Text>) {
+  claim every name: Text {
+    found.has(name) == ((old found).has(name) or has_variable(term, name))
+  }
+
   match term {
     :variable(name) => found.add(name)
     :named(_, arguments) => for argument in arguments { add_variables(argument, edit found) }

@@ -111,6 +111,7 @@ fn fault_of(failure: Failure) -> Text {
     :over_limit(:goal_size(_)) => "large {failure.goal}"
     :over_limit(:goals(_)) => "many"
     :over_limit(:nesting(_)) => "deep"
+    :variable_in_goal(_) => "variable"
   }
 }
 

@@ -56,6 +56,15 @@ test "a cycle" {
     """
 }
 
+// Otherwise the rule for any list would be chosen here, though ?a might stand for Char.
+test "a goal with a variable" {
+  extra = [rule("chars", "Show<List<Char>>"), rule("opaque", "Show<?a>")]
+  expect printed(extra, term("Show<List<?a>>")) == """
+    can't derive Show<List<?a>>
+    a goal can't have a variable, such as ?a
+    """
+}
+
 test "a growing goal names its limit, and is abridged" {
   expect printed([rule("wrap", "P<?a>", ["P<L<?a>>"])], term("P<X>")) == """
     can't derive P<X>
