@@ -47,7 +47,19 @@ fn main() {
   // This comes close to both default limits at once, so it's about the most that they allow.
   time("large goals that multiply", fork, "P<{nested("L", 980, "X")}>", "16 hops, 8 lines")
 
-  // The last goal is twice as deep as a term may be, and is hashed before it's refused.
-  leap = [rule("leap", "P<?a>", ["P<{nested("L", 4_094, "?a")}>"])]
-  time("the deepest rule", leap, "P<X>", "2 hops, 4 lines", Limits { max_goal_size: 1 << 56 })
+  // The last goal is twice as deep as a term may be, and is hashed and compared before it's
+  // refused.
+  unlimited = Limits { max_goal_size: 1 << 56 }
+  deep = "P<{nested("L", 4_094, "?a")}>"
+  time(
+    "the deepest need",
+    [rule("leap", "P<?a>", [deep, deep])],
+    "P<X>",
+    "2 hops, 4 lines",
+    unlimited,
+  )
+
+  deepest_goal = "P<{nested("L", 4_094, "X")}>"
+  heads = [rule("general", deep), rule("exact", deepest_goal)]
+  time("the deepest heads", heads, deepest_goal, "1 steps, 1 lines", unlimited)
 }
