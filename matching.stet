@@ -47,7 +47,6 @@ fn bind(pattern: Term, term: Term, edit bindings: Bindings) -> Bool {
       :named(term_name, arguments) = term else return false
       if name != term_name or patterns.size != arguments.size { return false }
       for at in 0..patterns.size {
-        invariant extends(bindings, old bindings)
         invariant every other: Bindings {
           if extends(other, old bindings) {
             extends(other, bindings)

@@ -15,9 +15,7 @@ pub proof fn order_is_forgotten(declared: [Rule], shuffled: [Rule]) {
   }
 
   if Rulebook.new(declared) returns book and Rulebook.new(shuffled) returns other {
-    prove is_permutation(book.rules, other.rules)
     permutation_sorted(book.rules, other.rules, (a, b) => a.name < b.name)
-    prove identical(book.rules, other.rules)
   }
 }
 
@@ -97,8 +95,6 @@ proof fn eager_walks_lead_earlier(found: Derivation, walk: [Size], end: Int) {
   require every at in 1..walk.size { found.steps[walk[at - 1]].links_to(walk[at]) }
   claim turn(found, walk[end]) < turn(found, walk[0])
   decreases end
-
-  prove turn(found, walk[end]) < turn(found, walk[end - 1])
 
   if end > 1 { eager_walks_lead_earlier(found, walk, end - 1) }
 }

@@ -94,7 +94,6 @@ pub fn explore(book: Rulebook, asked: Term, limits: Limits) -> List<Node> fails 
   _ = goals.number(asked, 0)
   while nodes.size < goals.terms.size {
     invariant is_under_way(book.rules, asked, goals, nodes)
-    invariant nodes.size <= limits.max_goals
     decreases limits.max_goals - nodes.size
 
     if goals.terms.size > limits.max_goals {
@@ -139,11 +138,6 @@ spec fn is_under_way(rules: [Rule], asked: Term, goals: Goals, nodes: [Node]) ->
 proof fn goals_follow(rules: [Rule], asked: Term, goals: Goals, nodes: [Node]) {
   require is_under_way(rules, asked, goals, nodes)
   claim all_follow_from(rules, asked, goals.terms)
-
-  prove every at in 1..goals.terms.size {
-    goals.terms[..at].has(nodes[goals.parents[at]].hop().goal)
-      and leads_to(rules, nodes[goals.parents[at]].hop(), goals.terms[at])
-  }
 }
 
 fn failure_at(
@@ -193,6 +187,8 @@ pub fn path_to(nodes: [Node], last: Size) -> List<Size> {
   while number > 0 {
     invariant path.size > 0 and path[0] == last and path[path.size - 1] == number
     invariant every earlier in path { earlier <= last }
+
+    // The path is built upward, so each node on it is needed by the one after it.
     invariant every at in 1..path.size { nodes[path[at]].needs.has(path[at - 1]) }
     decreases number
 
