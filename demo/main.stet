@@ -1,6 +1,6 @@
 // A small code generator that uses the package. It writes a Python function that prints values of
 // the type that it's given, such as 'List<Pair<Int, Tree<Text>>>'.
-import recipes { Derivation, Failure, Rule, Rulebook, Term, derive, rule, term }
+import recipes { Derivation, Rule, Rulebook, Term, derive, rule, term }
 
 const helpers = """
   def list_of(item): return lambda xs: '[' + ', '.join(map(item, xs)) + ']'
@@ -50,11 +50,6 @@ fn main() -> u8 {
     return 2
   }
 
-  code = generate(argument.utf8_lossy()) catch Failure(failure) {
-    for line in failure.lines() { Log.line("{line}") }
-    return 1
-  }
-
-  Console.print(code)
+  Console.print(generate(argument.utf8_lossy()))
   0
 }

@@ -1,3 +1,5 @@
+import recipes { Failure }
+
 test "a recursive type's code is defined before anything that uses it at once" {
   expect generate("List<Tree<List<Byte>>>") == """
     # Show<List<Tree<List<Byte>>>> by list
