@@ -15,3 +15,14 @@ SPEC.md is a brief, so these were decided without the owner.
 4. Every cycle in a derivation passes through a lazy rule, and every back reference leads to a step above it.
 5. A failure shows a real chain of rules, from the goal that I asked for down to the one at fault.
 6. The search always stops. Reaching a limit is never reported as a missing rule, nor the other way around.
+
+## Other rules
+- If there are several faults, the search reports the first that it meets, breadth first and in the order of each rule's needs. So the order of a rule's needs can decide which is reported.
+- A cycle with no lazy rule is only reported if there's no other fault.
+- The number of goals is checked before each goal is looked at, so passing `max_goals` can be reported before a missing rule that's waiting its turn.
+- The size limit applies to the original goal too.
+- Two rules may have the same head. That's only a fault for a goal on which they tie.
+- The same name with different numbers of arguments is two different things. `List<>` isn't a term, and a variable can't have arguments.
+- Tied rules are listed in the byte order of their names.
+- The message for a passed limit shows five hops, and 80 bytes of each goal. The failure's own chain is whole.
+- A printed tree stops indenting after 40 levels, and gives the level as a number.
