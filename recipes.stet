@@ -37,5 +37,7 @@ pub fn rule(name: Str, head: Str, needs: [Str] = [], is_lazy: Bool = false) -> R
 
 // Works downward from the goal, and returns the rules to apply.
 pub fn derive(book: Rulebook, goal: Term, limits: Limits = Limits {}) -> Derivation fails Failure {
+  claim same as derivation.derive
+
   derivation.derive(book, goal, limits)
 }
