@@ -37,7 +37,7 @@ can't derive Show<List<Pair<Int, Socket>>>
   no rule matches Show<Socket>
 ```
 
-demo/main.stet is a whole generator, which writes Python. Try it with `stet run demo/main.stet -- 'List<Pair<Int, Tree<Text>>>'`.
+demo/main.stet is a whole generator, which writes Python. Build it with `stet build demo/main.stet -o tmp/demo`, and try `tmp/demo 'List<Pair<Int, Tree<Text>>>'`.
 
 ## Terms and rules
 A term is a name with optional arguments, or a variable such as `?a`. `term` reads one from text, where a name is any run of characters but whitespace and `< > , ?`. To convert your own types, use `Term.new(name, arguments)` and `Term.variable(name)`, which take any text as a name, and `Rule { name, head, needs, is_lazy }`. A term can be nested 4,096 deep.
