@@ -18,7 +18,7 @@ SPEC.md is a brief, so these were decided without the owner.
 
 ## Other rules
 - If there are several faults, the search reports the first that it meets, breadth first and in the order of each rule's needs. So the order of a rule's needs can decide which is reported.
-- A cycle with no lazy rule is only reported if there's no other fault.
+- A cycle with no lazy rule is only reported if there's no other fault. If there are several, it's one through the first goal that's on any of them, in that same order, and it takes the shortest way around. Of ways that are equally short, the one by earlier needs is taken.
 - The number of goals is checked before each goal is looked at, so passing `max_goals` can be reported before a missing rule that's waiting its turn.
 - The size limit applies to the original goal too.
 - Two rules may have the same head. That's only a fault for a goal on which they tie.

@@ -69,6 +69,8 @@ A `Failure` has the `goal` at fault, the `chain` of goals and rules that leads d
 | `:over_limit(limit)` | Goals kept growing: one has too many names (`:goal_size`) or is too deep (`:nesting`), or there are too many (`:goals`). |
 | `:variable_in_goal(name)` | Your goal has a variable. For generic code, use a name such as `T`, with a rule for `Show<T>`. |
 
+The chain is a shortest one. For a cycle, it goes down to the nearest goal that's on one, and then takes the shortest way around that has no lazy rule.
+
 To change the limits, pass `derive` a third argument. The default is `Limits { max_goal_size: 1_000, max_goals: 100_000 }`. A schema of 50,000 types takes about 0.2 s, and a search that nears both limits about 2 s.
 
 ## What's proved

@@ -55,17 +55,19 @@ fn propose(nodes: [Node]) -> Ordering {
     not nodes[from].rule.is_lazy or component[from] != component[edge.target]
   })
 
-  sorted = waits_for.reverse_toposort() catch found {
-    return :eager_cycle(nearest_first(found.nodes))
+  sorted = waits_for.reverse_toposort() catch _ {
+    // The sort stopped at whichever cycle it met, which needn't be the nearest or the shortest.
+    return :eager_cycle(nearest_cycle(waits_for))
   }
 
   :order(sorted.map(number => Size(number)))
 }
 
-// Turns a cycle to start where the original goal's shortest path enters it.
-fn nearest_first(cycle: [u32]) -> List<Size> {
-  start = cycle.find_min_by(number => number) else panic("a cycle has a node")
-  (cycle[start..] + cycle[..start]).map(number => Size(number))
+// Returns a shortest way around from the first node that's on any cycle.
+fn nearest_cycle(edges: Graph) -> List<Size> {
+  start = edges.cycles().find_where(cycle => cycle is not none) else panic("there's a cycle")
+  around = edges.shortest_path(start, number => number == start) else panic("it's on a cycle")
+  around[..around.size - 1].map(number => Size(number))
 }
 
 fn check_order(nodes: [Node], numbers: [Size]) -> Bool {

@@ -37,6 +37,10 @@ fn main() {
   for edit each_rule in eager { each_rule.is_lazy = false }
   time("the same cycle with no lazy rule", eager, "Show<T0>", "99998 hops, 100000 lines")
 
+  // Looking for a way around from each goal in turn would take billions of steps here.
+  eager[eager.size - 1].needs[1] = term("Show<T49998>")
+  time("a cycle at the far end", eager, "Show<T0>", "99997 hops, 99999 lines")
+
   // Without sharing, this tree would have 2^900 leaves.
   twice = [rule("zero", "N<Z>"), rule("next", "N<S<?n>>", ["N<?n>", "N<?n>"])]
   time("every goal needed twice", twice, "N<{nested("S", 900, "Z")}>", "901 steps, 1801 lines")

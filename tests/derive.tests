@@ -71,6 +71,34 @@ test "sharing doesn't hide a cycle that has no lazy rule" {
   expect cycle_of(rules, "A") == " (a c) A"
 }
 
+test "a cycle is reported by its shortest way around" {
+  rules = [rule("a", "A", ["B", "A"]), rule("b", "B", ["C"]), rule("c", "C", ["A"])]
+  expect cycle_of(rules, "A") == " (a) A"
+}
+
+test "the nearest cycle is reported, though an earlier need leads to another" {
+  rules = [
+    rule("a", "A", ["B", "X"]),
+    rule("b", "B", ["C"]),
+    rule("c", "C", ["D"]),
+    rule("d", "D", ["D"]),
+    rule("x", "X", ["X"]),
+  ]
+
+  expect cycle_of(rules, "A") == "a (x) X"
+}
+
+test "a short way around through a lazy rule isn't the one that's reported" {
+  rules = [
+    rule("a", "A", ["L", "B"]),
+    rule("l", "L", ["A"], is_lazy: true),
+    rule("b", "B", ["C"]),
+    rule("c", "C", ["A"]),
+  ]
+
+  expect cycle_of(rules, "A") == " (a b c) A"
+}
+
 test "a lazy rule doesn't excuse a goal that grows" {
   nest = rule("nest", "Show<Nest<?a>>", ["Show<?a>", "Show<Nest<Pair<?a, ?a>>>"], is_lazy: true)
   expect derived(show_rules() + [nest], "Show<Nest<Int>>") fails Failure {
