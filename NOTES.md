@@ -22,6 +22,7 @@ SPEC.md is a brief, so these were decided without the owner.
 - The number of goals is checked before each goal is looked at, so passing `max_goals` can be reported before a missing rule that's waiting its turn.
 - The size limit applies to the original goal too.
 - Two rules may have the same head. That's only a fault for a goal on which they tie.
+- If several rules are faulty, a repeated name is reported before any other fault, and otherwise the least name in byte order.
 - The same name with different numbers of arguments is two different things. `List<>` isn't a term, and a variable can't have arguments.
 - Tied rules are listed in the byte order of their names.
 - The message for a passed limit shows five hops, and 80 bytes of each goal. The failure's own chain is whole.

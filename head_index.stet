@@ -20,7 +20,13 @@ pub fn HeadIndex.new(heads: [Term]) -> HeadIndex {
   claim every at, head in heads { result.lists(at, head) }
 
   var uses = Map<Text, Int>()
-  for head in heads {
+  for at, head in heads {
+    invariant every earlier in heads[..at] {
+      every name: Text {
+        if mentions(earlier, name) { uses.has(name) }
+      }
+    }
+
     for name in names(head) { uses.increment(name) }
   }
 

@@ -3,7 +3,7 @@
 import ./choice { beats }
 import ./derivation { Derivation }
 import ./matching { Bindings, bindings_for, fill_in, fits, matches }
-import ./rules { Rule, Rulebook }
+import ./rules { Rule, RuleError, Rulebook, one_error_is_first }
 import ./terms { Term }
 
 // The same rules in another order make the very same rulebook. That's all that `derive` sees of
@@ -17,6 +17,23 @@ pub proof fn order_is_forgotten(declared: [Rule], shuffled: [Rule]) {
   if Rulebook.new(declared) returns book and Rulebook.new(shuffled) returns other {
     permutation_sorted(book.rules, other.rules, (a, b) => a.name < b.name)
   }
+}
+
+// Rules that are refused are refused in any order, and with the same error.
+pub proof fn order_is_not_blamed(declared: [Rule], shuffled: [Rule]) {
+  require is_permutation(declared, shuffled)
+  claim refusal(declared) == refusal(shuffled)
+
+  permutation_has_same_items(declared, shuffled)
+  permutation_distinct(declared, shuffled, rule => rule.name)
+  if refusal(declared) is some(error) and refusal(shuffled) is some(other) {
+    one_error_is_first(declared, shuffled, error, other)
+  }
+}
+
+fn refusal(declared: [Rule]) -> RuleError? {
+  _ = Rulebook.new(declared) catch error { return error }
+  none
 }
 
 // "More specific" means what it should: the loser matches every goal that the winner does. This is

@@ -1,7 +1,7 @@
 // Rules, and the checked set of them that goals are derived from.
 import ./head_index { HeadIndex }
 import ./matching { bindings_for, matches }
-import ./terms { Term, is_deeper_than, max_nesting, variables }
+import ./terms { Term, has_variable, is_deeper_than, is_nested_within, max_nesting, variables }
 
 // Says that any goal which matches `head` can be met, if all of `needs` can.
 pub data Rule {
@@ -28,24 +28,96 @@ pub RuleError is Shown {
   }
 }
 
+spec fn Rule.is_too_deep(self) -> Bool {
+  not is_nested_within(@head, max_nesting)
+    or any need in @needs { not is_nested_within(need, max_nesting) }
+}
+
+pub spec fn Rule.leaves_unbound(self, variable: Text) -> Bool {
+  not has_variable(@head, variable) and any need in @needs { has_variable(need, variable) }
+}
+
+pub spec fn Rule.is_well_formed(self) -> Bool {
+  not @is_too_deep() and every variable: Text { not @leaves_unbound(variable) }
+}
+
+// Whether the error names this rule, and says something true of it.
+spec fn Rule.has_fault(self, error: RuleError) -> Bool {
+  match error {
+    :duplicate_name(_) => false
+    :unbound_variable(name, variable) => name == @name and @leaves_unbound(variable)
+    :too_deep(name) => name == @name and @is_too_deep()
+  }
+}
+
+spec fn is_repeated(rules: [Rule], name: Text) -> Bool {
+  rules.count(rule => rule.name == name) >= 2
+}
+
+// Whether this is the error to report. A repeated name comes before any other fault, and among
+// faults of either sort the least name comes first. Nothing here depends on the rules' order.
+pub spec fn is_first_error(rules: [Rule], error: RuleError) -> Bool {
+  if error is :duplicate_name(name) {
+    return is_repeated(rules, name)
+      and every rule in rules { not (rule.name < name and is_repeated(rules, rule.name)) }
+  }
+
+  rules.all_distinct(rule => rule.name) and any rule in rules {
+    rule.has_fault(error)
+      and fault_in(rule) == error
+      and every other in rules { other.is_well_formed() or not other.name < rule.name }
+  }
+}
+
 // The rules are kept in order of name, so no trace is left of the order they were declared in.
 pub type Rulebook { pub readonly rules: List<Rule>, heads: HeadIndex }
   claim @rules.all_distinct(rule => rule.name)
+  claim every rule in @rules { rule.is_well_formed() }
   claim every at, rule in @rules { @heads.lists(at, rule.head) }
 
 // Checks the rules. If several are faulty, which one is reported doesn't depend on their order.
 pub fn Rulebook.new(declared: [Rule]) -> Rulebook fails RuleError {
+  claim succeeds
+    == (declared.all_distinct(rule => rule.name)
+      and every rule in declared { rule.is_well_formed() })
+
+  claim if fails RuleError(error) { is_first_error(declared, error) }
   claim if succeeds { is_permutation(result.rules, declared) }
   claim if succeeds {
     every at in 1..result.rules.size { result.rules[at - 1].name < result.rules[at].name }
   }
 
-  rules = declared.sorted_by(rule => rule.name[..])
-  for at in 1..rules.size {
-    if rules[at].name == rules[at - 1].name { fail :duplicate_name(rules[at].name) }
+  claim if succeeds {
+    identical(result.heads, HeadIndex.new(result.rules.map(rule => rule.head)))
   }
 
-  for rule in rules { check(rule) }
+  claim terminates
+  claim never panics except ["deep recursion"]
+
+  rules = declared.sorted_by(rule => rule.name[..])
+  for at in 1..rules.size {
+    if rules[at].name == rules[at - 1].name {
+      prove every rule in rules {
+        if rule.name < rules[at].name { not is_repeated(rules, rule.name) }
+      } by {
+        repeats_are_neighbors(rules, rule.name)
+      }
+
+      fail :duplicate_name(rules[at].name)
+    }
+  }
+
+  for at, rule in rules {
+    invariant every earlier in rules[..at] { earlier.is_well_formed() }
+
+    if fault_in(rule) is some(fault) {
+      prove every other in rules { other.is_well_formed() or not other.name < rule.name }
+      prove every other in declared { other.is_well_formed() or not other.name < rule.name }
+      prove declared.has(rule)
+      fail fault
+    }
+  }
+
   Rulebook { rules, heads: HeadIndex.new(rules.map(rule => rule.head)) }
 }
 
@@ -59,17 +131,63 @@ internal fn Rulebook.matches_for(self, goal: Term) -> List<Size> {
   @heads.candidates(goal).filter(at => bindings_for(@rules[at].head, goal) is not none)
 }
 
-fn check(rule: Rule) fails RuleError {
+fn fault_in(rule: Rule) -> RuleError? {
+  claim (result is none) == rule.is_well_formed()
+  claim if result is some(fault) { rule.has_fault(fault) }
+
   if is_deeper_than(rule.head, max_nesting)
       or rule.needs.any(need => is_deeper_than(need, max_nesting)) {
-    fail :too_deep(rule.name)
+    return :too_deep(rule.name)
   }
 
   // Only the head is matched, so nothing would say what any other variable stands for.
   bound = variables(rule.head)
   for need in rule.needs {
     for variable in variables(need) {
-      if not bound.has(variable) { fail :unbound_variable(rule.name, variable) }
+      if not bound.has(variable) { return :unbound_variable(rule.name, variable) }
     }
+  }
+
+  none
+}
+
+pub proof fn one_error_is_first(a: [Rule], b: [Rule], in_a: RuleError, in_b: RuleError) {
+  require is_permutation(a, b) and is_first_error(a, in_a) and is_first_error(b, in_b)
+  claim in_a == in_b
+
+  permutation_has_same_items(a, b)
+  permutation_distinct(a, b, rule => rule.name)
+  prove every name: Text { is_repeated(a, name) == is_repeated(b, name) }
+  prove every name: Text {
+    if is_repeated(a, name) {
+      not a.all_distinct(rule => rule.name) and any rule in a { rule.name == name }
+    }
+  } by {
+    repeats_are_there(a, name)
+  }
+
+  prove every rule in a {
+    if rule.has_fault(in_a) or rule.has_fault(in_b) { not rule.is_well_formed() }
+  }
+
+  prove (in_a is :duplicate_name(_)) == (in_b is :duplicate_name(_))
+  prove if in_a is :duplicate_name(_) { in_a == in_b }
+  prove every x in a {
+    every y in b {
+      if x.name == y.name and a.all_distinct(rule => rule.name) { identical(x, y) }
+    }
+  }
+}
+
+proof fn repeats_are_there(rules: [Rule], name: Text) {
+  claim if is_repeated(rules, name) {
+    not rules.all_distinct(rule => rule.name) and any rule in rules { rule.name == name }
+  }
+}
+
+proof fn repeats_are_neighbors(sorted: [Rule], name: Text) {
+  require every at in 1..sorted.size { sorted[at - 1].name <= sorted[at].name }
+  claim if is_repeated(sorted, name) {
+    any at in 1..sorted.size { sorted[at - 1].name == name and sorted[at].name == name }
   }
 }

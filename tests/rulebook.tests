@@ -26,6 +26,32 @@ test "the same fault is reported whichever is declared first" {
   expect Rulebook.new([b, a]) fails :unbound_variable("a", "x")
 }
 
+test "a repeated name is reported before any other fault, in any order" {
+  var rules = [
+    rule("a", "A", ["?x"]),
+    rule("c", "C"),
+    rule("b", "B", ["?y"]),
+    rule("c", "D"),
+    rule("b", "B"),
+  ]
+  rules.swap(0, each(0..5))
+  rules.swap(2, each(2..5))
+  expect Rulebook.new(rules) fails :duplicate_name("b")
+}
+
+test "another rule's head doesn't bind a variable, and nor does a name that's spelled like it" {
+  expect Rulebook.new([rule("a", "A<?x>"), rule("b", "B<x>", ["A<?x>"])]) fails :unbound_variable(
+    "b",
+    "x",
+  )
+}
+
+test "no rules, equal heads, unused variables and bare variables are all accepted" {
+  expect Rulebook.new([]).rules.is_empty()
+  rules = [rule("a", "A<?x>"), rule("b", "A<?x>", ["?x", "?x"]), rule("", "?x", ["?x"])]
+  expect Rulebook.new(rules).rules.size == 3
+}
+
 fn nested(levels: Int) -> Term {
   var term = Term.new("Int")
   for _ in 1..levels { term = Term.new("List", [term]) }
