@@ -7,7 +7,7 @@ pub type Choice =
   // The rule's position in the rulebook, and what the goal binds its variables to.
   | chosen(Size, Bindings)
   | missing
-  // The names of the matches that no other match beats.
+  // The names of the matches that no other match beats, in order.
   | ambiguous(List<Text>)
 
 // A rule is more specific than another if its head is a special case of the other's, and not the
@@ -31,9 +31,11 @@ pub spec fn is_missing(rules: [Rule], goal: Term) -> Bool {
   every rule in rules { not matches(rule.head, goal) }
 }
 
-// Whether rules match the goal but none is best, and the names are those of the unbeaten ones.
+// Whether rules match the goal but none is best, and the names are those of the unbeaten ones,
+// once each and in order.
 pub spec fn is_tie(rules: [Rule], goal: Term, names: [Text]) -> Bool {
   not is_missing(rules, goal)
+    and (every at in 1..names.size { names[at - 1] < names[at] })
     and (every at in 0..rules.size { not is_best(rules, at, goal) })
     and (every rule in rules {
       if is_unbeaten(rules, rule, goal) { names.has(rule.name) }
@@ -68,6 +70,7 @@ pub fn choose(book: Rulebook, goal: Term) -> Choice {
 
   unbeaten = found.filter(at => not found.any(other => is_more_specific(rules[other], rules[at])))
   prove every at in unbeaten { is_unbeaten(rules, rules[at], goal) }
+  prove every at in 1..unbeaten.size { unbeaten[at - 1] < unbeaten[at] }
   :ambiguous(unbeaten.map(at => rules[at].name))
 }
 

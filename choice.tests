@@ -32,6 +32,12 @@ test "overlapping rules tie only on goals that both match, and beaten rules aren
   expect outcome(heads, "P<Int, Int>") == "P<?a, Int> or P<Int, ?b>"
 }
 
+// The index finds these under different names, and in the opposite order.
+test "tied rules are listed by name, and not as the goal leads to them" {
+  expect outcome(["P<Z, ?b, ?c>", "P<?a, M, ?c>", "P<?a, ?b, A>"], "P<Z, M, A>")
+    == "P<?a, ?b, A> or P<?a, M, ?c> or P<Z, ?b, ?c>"
+}
+
 test "a rule for the overlap settles a tie" {
   expect outcome(["P<Int, ?b>", "P<?a, Int>", "P<Int, Int>"], "P<Int, Int>") == "P<Int, Int>"
 }

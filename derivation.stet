@@ -2,11 +2,11 @@
 import ./choice { is_chosen }
 import ./cycles { is_eager_cycle }
 import ./failure { Failure, is_true }
-import ./limits { Limits }
+import ./limits { Limits, is_within }
 import ./matching { Bindings, fits }
 import ./rules { Rule, Rulebook }
 import ./search { Node, has_parents, is_solved, is_walk, path_to, walk_is_chain }
-import ./terms { Term }
+import ./terms { Term, has_variable }
 
 pub type Derivation {
   // One step for each different goal. The first is for the original goal, and is the tree's root.
@@ -103,6 +103,15 @@ pub fn derive(book: Rulebook, goal: Term, limits: Limits) -> Derivation fails Fa
     every at in 1..result.steps.size {
       any earlier in 0..at { result.steps[earlier].links_to(at) }
     }
+  }
+
+  // A goal that's too large, or that has a variable, is never derived.
+  claim if succeeds {
+    every step in result.steps { is_within(step.goal, limits) }
+  }
+
+  claim if succeeds {
+    every name: Text { not has_variable(goal, name) }
   }
 
   claim if succeeds { result.can_be_built() }

@@ -44,13 +44,15 @@ pub fn HeadIndex.new(heads: [Term]) -> HeadIndex {
   index
 }
 
-// Returns positions in order, including those of all the heads that match the goal.
+// Returns positions in order and once each, including those of all the heads that match the goal.
 pub fn HeadIndex.candidates(self, goal: Term) -> List<Size> {
   claim every at: Size {
     every head: Term {
       if @lists(at, head) and matches(head, goal) { result.has(at) }
     }
   }
+
+  claim result.strictly_sorted((a, b) => a < b)
 
   prove every head: Term {
     every bindings: Bindings {
@@ -76,6 +78,7 @@ pub fn HeadIndex.candidates(self, goal: Term) -> List<Size> {
   }
 
   found.sort()
+  found.dedup()
   found
 }
 

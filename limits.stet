@@ -22,13 +22,17 @@ pub Limit is Shown {
   }
 }
 
+pub spec fn is_within(goal: Term, limits: Limits) -> Bool {
+  size(goal) <= limits.max_goal_size and is_nested_within(goal, max_nesting)
+}
+
 // Returns the limit that this goal passes by itself, if there is one.
 pub fn passed_by(goal: Term, limits: Limits) -> Limit? {
   claim match result {
     some(:goal_size(limit)) => limit == limits.max_goal_size and size(goal) > limit
     some(:goals(_)) => false
     some(:nesting(limit)) => limit == max_nesting and not is_nested_within(goal, limit)
-    none => size(goal) <= limits.max_goal_size and is_nested_within(goal, max_nesting)
+    none => is_within(goal, limits)
   }
 
   if is_larger_than(goal, limits.max_goal_size) { return :goal_size(limits.max_goal_size) }

@@ -71,7 +71,9 @@ pub spec fn is_first_error(rules: [Rule], error: RuleError) -> Bool {
 
 // The rules are kept in order of name, so no trace is left of the order they were declared in.
 pub type Rulebook { pub readonly rules: List<Rule>, heads: HeadIndex }
-  claim @rules.all_distinct(rule => rule.name)
+  claim every later in 0..@rules.size {
+    every earlier in 0..later { @rules[earlier].name < @rules[later].name }
+  }
   claim every rule in @rules { rule.is_well_formed() }
   claim every at, rule in @rules { @heads.lists(at, rule.head) }
 
@@ -83,10 +85,6 @@ pub fn Rulebook.new(declared: [Rule]) -> Rulebook fails RuleError {
 
   claim if fails RuleError(error) { is_first_error(declared, error) }
   claim if succeeds { is_permutation(result.rules, declared) }
-  claim if succeeds {
-    every at in 1..result.rules.size { result.rules[at - 1].name < result.rules[at].name }
-  }
-
   claim if succeeds {
     identical(result.heads, HeadIndex.new(result.rules.map(rule => rule.head)))
   }
@@ -127,6 +125,8 @@ internal fn Rulebook.matches_for(self, goal: Term) -> List<Size> {
   claim every at in 0..@rules.size {
     if matches(@rules[at].head, goal) { result.has(at) }
   }
+
+  claim result.strictly_sorted((a, b) => a < b)
 
   @heads.candidates(goal).filter(at => bindings_for(@rules[at].head, goal) is not none)
 }

@@ -4,10 +4,10 @@
 // by a shortest chain. Cycles aren't judged here: a goal that's been seen is simply linked to.
 import ./choice { choose, is_chosen }
 import ./failure { Failure, Hop, Reason, all_follow_from, is_chain, is_true, leads_to }
-import ./limits { Limits, passed_by }
+import ./limits { Limits, is_within, passed_by }
 import ./matching { Bindings, fill_in, fits }
 import ./rules { Rule, Rulebook }
-import ./terms { Term, variables }
+import ./terms { Term, has_variable, variables }
 
 // A goal with its rule. `needs` has the number of the node for each of the rule's needs, and
 // `parent` is the node that first needed this one. The original goal is node 0, and its own parent.
@@ -78,6 +78,14 @@ pub fn explore(book: Rulebook, asked: Term, limits: Limits) -> List<Node> fails 
       and every node in result { is_solved(book.rules, result.map(other => other.goal), node) }
   }
 
+  claim if succeeds {
+    every node in result { is_within(node.goal, limits) }
+  }
+
+  claim if succeeds {
+    every name: Text { not has_variable(asked, name) }
+  }
+
   claim if fails Failure(found) { is_true(book.rules, asked, limits, found) }
 
   // This comes before the goal is hashed, which walks all of it.
@@ -94,6 +102,7 @@ pub fn explore(book: Rulebook, asked: Term, limits: Limits) -> List<Node> fails 
   _ = goals.number(asked, 0)
   while nodes.size < goals.terms.size {
     invariant is_under_way(book.rules, asked, goals, nodes)
+    invariant every node in nodes { is_within(node.goal, limits) }
     decreases limits.max_goals - nodes.size
 
     if goals.terms.size > limits.max_goals {

@@ -60,6 +60,13 @@ test "a goal that keeps growing stops at the first that's too large" {
   expect rules_along(found) == "wrap wrap wrap"
 }
 
+test "a goal that's too large is refused even if a rule would meet it" {
+  rules = [rule("wrap", "A", ["P<L<Int>>"]), rule("any", "P<?a>")]
+  expect goals_for(rules, "A", Limits { max_goal_size: 3 }) == "A; P<L<Int>>"
+  found = failure_for(rules, each("A", "P<L<Int>>"), Limits { max_goal_size: 2 })
+  expect found.reason == :over_limit(:goal_size(2)) and found.goal == term("P<L<Int>>")
+}
+
 test "goals that multiply stop at the limit on their number" {
   fork = rule("fork", "P<?a>", ["P<L<?a>>", "P<R<?a>>"])
   found = failure_for([fork], "P<Int>", Limits { max_goals: 4 })
