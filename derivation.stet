@@ -3,9 +3,10 @@ import ./choice { is_chosen }
 import ./cycles { is_eager_cycle }
 import ./failure { Failure, is_true }
 import ./limits { Limits, is_within }
+import ./links { Link, back_references_lead_up, is_tree, knots_are_tied, link_needs }
 import ./matching { Bindings, fits }
 import ./rules { Rule, Rulebook }
-import ./search { Node, has_parents, is_solved, is_walk, path_to, walk_is_chain }
+import ./search { Node, has_parents, is_closed, is_solved, is_walk, path_to, walk_is_chain }
 import ./terms { Term, has_variable }
 
 pub type Derivation {
@@ -19,18 +20,6 @@ pub type Derivation {
 // One use of a rule. `bindings` says what the rule's variables stand for here, and `needs` has a
 // link for each of the rule's needs, in the rule's order.
 pub data Step { goal: Term, rule: Rule, bindings: Bindings, needs: List<Link> }
-
-// `step` is a position in the derivation's steps.
-pub data Link { step: Size, kind: LinkKind }
-
-// How a walk from the root, depth first and from left to right, finds the step that's linked to.
-pub type LinkKind =
-  // It's new. These links make the tree, and each step but the root has exactly one.
-  | child
-  // It has been walked already, in an earlier branch.
-  | shared
-  // It's still being walked: it's this step, or one above it. This ties a recursive knot.
-  | back
 
 // Below this level a line gives its level as a number, or a long chain would be nearly all spaces.
 const deepest_indent = 40
@@ -75,6 +64,8 @@ pub spec fn is_right(rules: [Rule], steps: [Step], step: Step) -> Bool {
     }
 }
 
+spec fn links_of(steps: [Step]) -> [List<Link>] { steps.map(step => step.needs) }
+
 pub spec fn Step.links_to(self, number: Int) -> Bool {
   any link in @needs { link.step == number }
 }
@@ -114,6 +105,9 @@ pub fn derive(book: Rulebook, goal: Term, limits: Limits) -> Derivation fails Fa
     every name: Text { not has_variable(goal, name) }
   }
 
+  claim if succeeds { is_tree(links_of(result.steps)) }
+  claim if succeeds { back_references_lead_up(links_of(result.steps)) }
+  claim if succeeds { knots_are_tied(links_of(result.steps)) }
   claim if succeeds { result.can_be_built() }
   claim if fails Failure(found) { is_true(book.rules, goal, limits, found) }
   claim terminates
@@ -134,6 +128,7 @@ pub fn derive(book: Rulebook, goal: Term, limits: Limits) -> Derivation fails Fa
 }
 
 fn to_steps(nodes: [Node]) -> List<Step> {
+  proved require nodes.size > 0 and is_closed(nodes) and has_parents(nodes)
   claim result.size == nodes.size
   claim every number, node in nodes {
     result[number].goal == node.goal
@@ -143,46 +138,20 @@ fn to_steps(nodes: [Node]) -> List<Step> {
       and every at, need in node.needs { result[number].needs[at].step == need }
   }
 
-  kinds = link_kinds(nodes)
+  claim is_tree(links_of(result)) and back_references_lead_up(links_of(result))
+  claim knots_are_tied(links_of(result))
+
+  needs = link_needs(nodes)
   var steps = List<Step>()
   for number, node in nodes {
-    needs =
-      List.filled_by(node.needs.size, at => Link { step: node.needs[at], kind: kinds[number][at] })
-    steps.push(Step { goal: node.goal, rule: node.rule, bindings: node.bindings, needs })
+    steps.push(Step {
+      goal: node.goal,
+      rule: node.rule,
+      bindings: node.bindings,
+      needs: needs[number],
+    })
   }
 
+  prove links_of(steps) == needs
   steps
-}
-
-// Returns the kind of each need of each node. It keeps its own stack, since a chain of goals can
-// be longer than recursion could follow.
-fn link_kinds(nodes: [Node]) -> List<List<LinkKind>> {
-  var kinds = List.filled(nodes.size, List<LinkKind>())
-
-  // What a link to each node would be, if the walk came to one now.
-  var kind_now = List.filled(nodes.size, LinkKind.child), stack: List<Size> = [0]
-  kind_now[0] = :back
-  spec var links_left = nodes.map(node => Int(node.needs.size))
-  while stack.last() is some(number) {
-    invariant kinds.size == nodes.size and links_left.size == nodes.size
-    invariant every at, left in links_left {
-      0 <= left and left == nodes[at].needs.size - kinds[at].size
-    }
-
-    decreases (links_left.sum(), stack.size)
-
-    if nodes[number].needs.get(kinds[number].size) is some(need) {
-      kinds[number].push(kind_now[need])
-      spec links_left = links_left.with_item_at(number, links_left[number] - 1)
-      if kind_now[need] is :child {
-        kind_now[need] = :back
-        stack.push(need)
-      }
-    } else {
-      kind_now[number] = :shared
-      _ = stack.pop()
-    }
-  }
-
-  kinds
 }

@@ -6,6 +6,7 @@ import scan
 import ./derivation
 import ./failure
 import ./limits
+import ./links
 import ./rules
 import ./syntax
 import ./terms
@@ -18,8 +19,8 @@ pub type Limits = limits.Limits
 
 pub type Derivation = derivation.Derivation
 pub type Step = derivation.Step
-pub type Link = derivation.Link
-pub type LinkKind = derivation.LinkKind
+pub type Link = links.Link
+pub type LinkKind = links.LinkKind
 
 pub type Failure = failure.Failure
 pub type Hop = failure.Hop

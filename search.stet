@@ -25,6 +25,12 @@ pub spec fn is_solved(rules: [Rule], goals: [Term], node: Node) -> Bool {
     }
 }
 
+pub spec fn is_closed(nodes: [Node]) -> Bool {
+  every node in nodes {
+    every need in node.needs { need < nodes.size }
+  }
+}
+
 // Whether each node but the first is needed by its parent, which comes before it.
 pub spec fn has_parents(nodes: [Node]) -> Bool {
   every at in 1..nodes.size {
