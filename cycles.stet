@@ -3,7 +3,8 @@
 // This looks at the whole graph, after the search. Judging only the way by which a goal was first
 // reached isn't enough: if that passes a lazy rule, a second way to the same goal may pass none.
 import graph { Graph }
-import ./search { Node }
+import ./nearest_cycle { is_nearest_cycle, nearest_cycle }
+import ./search { Node, is_closed }
 
 pub type Ordering =
   | order(List<Size>)
@@ -21,32 +22,27 @@ pub spec fn is_build_order(nodes: [Node], order: [Size]) -> Bool {
     }
 }
 
-pub spec fn is_eager_cycle(nodes: [Node], cycle: [Size]) -> Bool {
-  cycle.size > 0
-    and (every number in cycle { number < nodes.size and not nodes[number].rule.is_lazy })
-    and (every at in 1..cycle.size { nodes[cycle[at - 1]].needs.has(cycle[at]) })
-    and nodes[cycle[cycle.size - 1]].needs.has(cycle[0])
-}
-
-// Returns a build order, or else a cycle that rules one out.
+// Returns a build order, or else the nearest cycle that rules one out.
 pub fn order(nodes: [Node]) -> Ordering {
+  proved require is_closed(nodes)
   claim match result {
     :order(numbers) => is_build_order(nodes, numbers)
-    :eager_cycle(cycle) => is_eager_cycle(nodes, cycle)
+    :eager_cycle(cycle) => is_nearest_cycle(nodes, cycle)
   }
 
   // The graph library doesn't prove all that's claimed above, so its answer is checked.
-  proposed = propose(nodes)
-  is_right = match proposed {
-    :order(numbers) => check_order(nodes, numbers)
-    :eager_cycle(cycle) => check_cycle(nodes, cycle)
+  match propose(nodes) {
+    :order(numbers) => if check_order(nodes, numbers) { return :order(numbers) }
+    :ranks(ranks) => if nearest_cycle(nodes, ranks) is some(cycle) { return :eager_cycle(cycle) }
   }
 
-  if not is_right { panic("a topological sort gave a wrong answer") }
-  proposed
+  panic("the graph library gave a wrong answer")
 }
 
-fn propose(nodes: [Node]) -> Ordering {
+// A build order, or if there's none, the ranks that `nearest_cycle` takes.
+type Proposal = order(List<Size>) | ranks(List<u32>)
+
+fn propose(nodes: [Node]) -> Proposal {
   needs = Graph.of(nodes, (edit edges, node) => for need in node.needs { edges.add(need) })
   component = needs.strongly_connected_components().labels
 
@@ -57,17 +53,10 @@ fn propose(nodes: [Node]) -> Ordering {
 
   sorted = waits_for.reverse_toposort() catch _ {
     // The sort stopped at whichever cycle it met, which needn't be the nearest or the shortest.
-    return :eager_cycle(nearest_cycle(waits_for))
+    return :ranks(waits_for.strongly_connected_components().labels)
   }
 
   :order(sorted.map(number => Size(number)))
-}
-
-// Returns a shortest way around from the first node that's on any cycle.
-fn nearest_cycle(edges: Graph) -> List<Size> {
-  start = edges.cycles().find_where(cycle => cycle is not none) else panic("there's a cycle")
-  around = edges.shortest_path(start, number => number == start) else panic("it's on a cycle")
-  around[..around.size - 1].map(number => Size(number))
 }
 
 fn check_order(nodes: [Node], numbers: [Size]) -> Bool {
@@ -87,19 +76,4 @@ fn check_order(nodes: [Node], numbers: [Size]) -> Bool {
   }
 
   numbers.size == nodes.size
-}
-
-fn check_cycle(nodes: [Node], cycle: [Size]) -> Bool {
-  claim result == is_eager_cycle(nodes, cycle)
-
-  last = cycle.last() else return false
-  if not cycle.all(number => number < nodes.size and not nodes[number].rule.is_lazy) {
-    return false
-  }
-
-  for at in 1..cycle.size {
-    if not nodes[cycle[at - 1]].needs.has(cycle[at]) { return false }
-  }
-
-  nodes[last].needs.has(cycle[0])
 }

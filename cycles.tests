@@ -47,3 +47,10 @@ test "the check refuses an order that's wrong, short, repeated or out of range" 
   expect not check_order(nodes, [0, 1]) and not check_order(nodes, [1])
   expect not check_order(nodes, [1, 1]) and not check_order(nodes, [1, 2])
 }
+
+test "ranks that are wrong give no cycle, and never one that isn't the nearest" {
+  nodes = [eager([1, 2]), eager([0]), eager([2])]
+  expect nearest_cycle(nodes, [1, 1, 0]) == [0, 1]
+  expect nearest_cycle(nodes, [2, 1, 0]) is none and nearest_cycle(nodes, [1, 1]) is none
+  expect nearest_cycle([eager([1]), eager([])], [0, 0]) is none
+}

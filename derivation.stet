@@ -1,6 +1,6 @@
 // The tree of rules that derives a goal.
 import ./choice { is_chosen }
-import ./cycles { is_eager_cycle }
+import ./cycles
 import ./failure { Failure, is_true }
 import ./limits { Limits, is_within }
 import ./links { Link, back_references_lead_up, is_tree, knots_are_tied, link_needs }

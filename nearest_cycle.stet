@@ -1,0 +1,159 @@
+// Picks the cycle to report, when there's one with no lazy rule. The nodes are numbered breadth
+// first, so the least number is the nearest to the original goal.
+part proofs/nearest_cycle
+
+import ./search { Node, is_closed }
+
+// Whether no rule on the path is lazy, and each node on it needs the next.
+spec fn is_eager_path(nodes: [Node], path: [Size]) -> Bool {
+  path.size > 0
+    and (every number in path { number < nodes.size and not nodes[number].rule.is_lazy })
+    and every at in 1..path.size { nodes[path[at - 1]].needs.has(path[at]) }
+}
+
+pub spec fn is_eager_cycle(nodes: [Node], cycle: [Size]) -> Bool {
+  is_eager_path(nodes, cycle) and nodes[cycle[cycle.size - 1]].needs.has(cycle[0])
+}
+
+// Whether this is an eager cycle, and no other starts at an earlier node, or at the same one and is
+// shorter.
+pub spec fn is_nearest_cycle(nodes: [Node], cycle: [Size]) -> Bool {
+  is_eager_cycle(nodes, cycle) and every other: List<Size> {
+    if is_eager_cycle(nodes, other) {
+      cycle[0] < other[0] or (cycle[0] == other[0] and cycle.size <= other.size)
+    }
+  }
+}
+
+// `ranks` should number the strongly connected components of the eager nodes, each after those that
+// it needs. They save searching from every node. If they're wrong, this may return none.
+pub fn nearest_cycle(nodes: [Node], ranks: [u32]) -> List<Size>? {
+  proved require is_closed(nodes)
+  claim if result is some(cycle) { is_nearest_cycle(nodes, cycle) }
+
+  if ranks.size != nodes.size { return none }
+  for number, node in nodes {
+    if not node.rule.is_lazy and node.needs.any(need => ranks[need] > ranks[number]) { return none }
+  }
+
+  // Ranks never rise along a cycle, so they can't fall either.
+  for start, node in nodes {
+    invariant every earlier in 0..start { not keeps_rank(nodes, ranks, earlier) }
+
+    if not node.rule.is_lazy and node.needs.any(need => ranks[need] == ranks[start]) {
+      prove every other: List<Size> {
+        if is_eager_cycle(nodes, other) { keeps_rank(nodes, ranks, other[0]) }
+      } by {
+        cycles_keep_their_rank(nodes, ranks, other)
+      }
+
+      return shortest_cycle(nodes, start)
+    }
+  }
+
+  none
+}
+
+// The last link of a shortest eager path to a node, and how many links that path has.
+data Way { from: Size, length: Size }
+
+// Searches breadth first, in the order of each node's needs.
+fn shortest_cycle(nodes: [Node], start: Size) -> List<Size>? {
+  proved require is_closed(nodes) and start < nodes.size and not nodes[start].rule.is_lazy
+  claim if result is some(cycle) {
+    is_eager_cycle(nodes, cycle) and cycle[0] == start and every other: List<Size> {
+      if is_eager_cycle(nodes, other) and other[0] == start { cycle.size <= other.size }
+    }
+  }
+
+  var ways = Map<Size, Way>(), level: List<Size> = [start]
+  ways[start] = Way { from: start, length: 0 }
+  for length in 0..nodes.size {
+    invariant lead_back(nodes, start, ways) and is_level(ways, level, length)
+    invariant is_searched(nodes, start, ways, length)
+
+    if level.first_where(number => nodes[number].needs.has(start)) is some(last) {
+      prove every other: List<Size> {
+        if is_eager_cycle(nodes, other) and other[0] == start { length < other.size }
+      } by {
+        if other.size <= length {
+          short_paths_are_found(nodes, start, ways, length, other, other.size - 1)
+        }
+      }
+
+      return path_back(nodes, start, ways, last).reversed()
+    }
+
+    level = next_level(nodes, start, edit ways, level, length)
+  }
+
+  none
+}
+
+// Adds a way to each new eager node that the level needs, and returns those nodes.
+fn next_level(
+  nodes: [Node],
+  start: Size,
+  edit ways: Map<Size, Way>,
+  level: [Size],
+  length: Size,
+) -> List<Size> {
+  proved require is_closed(nodes) and length < nodes.size
+  proved require lead_back(nodes, start, ways) and is_level(ways, level, length)
+  claim lead_back(nodes, start, ways) and is_level(ways, result, length + 1)
+  claim extends(ways, old ways, length + 1)
+  claim every from in level {
+    every need in nodes[from].needs { nodes[need].rule.is_lazy or ways.has(need) }
+  }
+
+  var next = List<Size>()
+  for done, from in level {
+    invariant lead_back(nodes, start, ways) and is_level(ways, next, length + 1)
+    invariant extends(ways, old ways, length + 1)
+    invariant every earlier in level[..done] {
+      every need in nodes[earlier].needs { nodes[need].rule.is_lazy or ways.has(need) }
+    }
+
+    for at, need in nodes[from].needs {
+      invariant lead_back(nodes, start, ways) and is_level(ways, next, length + 1)
+      invariant extends(ways, old ways, length + 1)
+      invariant every earlier in level[..done] {
+        every other in nodes[earlier].needs { nodes[other].rule.is_lazy or ways.has(other) }
+      }
+
+      invariant every other in nodes[from].needs[..at] {
+        nodes[other].rule.is_lazy or ways.has(other)
+      }
+
+      if not nodes[need].rule.is_lazy and not ways.has(need) {
+        ways[need] = Way { from, length: length + 1 }
+        next.push(need)
+      }
+    }
+  }
+
+  next
+}
+
+// Returns the nodes on the way to `last`, from that one back to the start.
+fn path_back(nodes: [Node], start: Size, ways: Map<Size, Way>, last: Size) -> List<Size> {
+  proved require lead_back(nodes, start, ways) and ways.has(last)
+  claim result.size == ways[last].length + 1
+    and result[0] == last
+    and result[result.size - 1] == start
+  claim is_eager_path(nodes, result.reversed())
+
+  var path: List<Size> = [last], number = last
+  while number != start {
+    invariant ways.has(number) and path.size + ways[number].length == ways[last].length + 1
+    invariant path.size > 0 and path[0] == last and path[path.size - 1] == number
+    invariant every earlier in path { ways.has(earlier) }
+    invariant every at in 1..path.size { nodes[path[at]].needs.has(path[at - 1]) }
+    decreases ways[number].length
+
+    number = ways[number].from
+    path.push(number)
+  }
+
+  path
+}

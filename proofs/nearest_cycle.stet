@@ -1,0 +1,94 @@
+// Why the cycle that's picked is the nearest, and the shortest way around.
+part of nearest_cycle
+
+spec fn keeps_rank(nodes: [Node], ranks: [u32], number: Int) -> Bool {
+  0 <= number < min(nodes.size, ranks.size)
+    and not nodes[number].rule.is_lazy
+    and any need in nodes[number].needs { need < ranks.size and ranks[need] == ranks[number] }
+}
+
+spec fn never_rise(nodes: [Node], ranks: [u32]) -> Bool {
+  ranks.size == nodes.size and every number, node in nodes {
+    node.rule.is_lazy
+      or every need in node.needs { need < nodes.size and ranks[need] <= ranks[number] }
+  }
+}
+
+proof fn cycles_keep_their_rank(nodes: [Node], ranks: [u32], cycle: [Size]) {
+  require never_rise(nodes, ranks) and is_eager_cycle(nodes, cycle)
+  claim keeps_rank(nodes, ranks, cycle[0])
+
+  if cycle.size > 1 { paths_never_rise(nodes, ranks, cycle, cycle.size - 1) }
+}
+
+proof fn paths_never_rise(nodes: [Node], ranks: [u32], path: [Size], end: Int) {
+  require never_rise(nodes, ranks) and is_eager_path(nodes, path) and 1 <= end < path.size
+  claim ranks[path[end]] <= ranks[path[1]]
+  decreases end
+
+  if end > 1 { paths_never_rise(nodes, ranks, path, end - 1) }
+}
+
+// Whether each way but the start's is one link longer than another, and all are to eager nodes.
+spec fn lead_back(nodes: [Node], start: Size, ways: Map<Size, Way>) -> Bool {
+  ways.get(start) is some(first) and first.length == 0 and every number: Size {
+    if ways.get(number) is some(way) {
+      number < nodes.size
+        and not nodes[number].rule.is_lazy
+        and (number == start
+          or (way.from < nodes.size
+            and nodes[way.from].needs.has(number)
+            and ways.get(way.from) is some(before)
+            and way.length == before.length + 1))
+    }
+  }
+}
+
+// Whether no way is longer than this, and the level has just the nodes whose ways are as long.
+spec fn is_level(ways: Map<Size, Way>, level: [Size], length: Int) -> Bool {
+  (every number in level { ways.get(number) is some(way) and way.length == length })
+    and every number: Size {
+      if ways.get(number) is some(way) { way.length < length or level.has(number) }
+    }
+}
+
+// Whether all that has changed is that ways of this length were added.
+spec fn extends(ways: Map<Size, Way>, before: Map<Size, Way>, length: Int) -> Bool {
+  every number: Size {
+    ways.get(number) == before.get(number)
+      or (not before.has(number) and ways.get(number) is some(way) and way.length == length)
+  }
+}
+
+// Whether the nodes with shorter ways than this have had their needs followed, and none of those
+// closed a cycle.
+spec fn is_searched(nodes: [Node], start: Size, ways: Map<Size, Way>, length: Int) -> Bool {
+  every number, node in nodes {
+    if ways.get(number) is some(way) and way.length < length {
+      every need in node.needs {
+        need != start
+          and need < nodes.size
+          and (nodes[need].rule.is_lazy
+            or (ways.get(need) is some(onward) and onward.length <= way.length + 1))
+      }
+    }
+  }
+}
+
+proof fn short_paths_are_found(
+  nodes: [Node],
+  start: Size,
+  ways: Map<Size, Way>,
+  length: Int,
+  path: [Size],
+  end: Int,
+) {
+  require lead_back(nodes, start, ways) and is_searched(nodes, start, ways, length)
+  require is_eager_path(nodes, path) and path[0] == start and 0 <= end < path.size <= length
+  claim ways.get(path[end]) is some(way) and way.length <= end
+  decreases end
+
+  if end > 0 {
+    short_paths_are_found(nodes, start, ways, length, path, end - 1)
+  }
+}
