@@ -58,6 +58,8 @@ pub fn choose(book: Rulebook, goal: Term) -> Choice {
     :ambiguous(names) => is_tie(book.rules, goal, names)
   }
 
+  claim never panics except ["deep recursion", "deep values"]
+
   rules = book.rules
   found = book.matches_for(goal)
   if found.is_empty() { return :missing }
@@ -69,6 +71,7 @@ pub fn choose(book: Rulebook, goal: Term) -> Choice {
   }
 
   unbeaten = found.filter(at => not found.any(other => is_more_specific(rules[other], rules[at])))
+  prove every at in unbeaten { at < rules.size }
   prove every at in unbeaten { is_unbeaten(rules, rules[at], goal) }
   prove every at in 1..unbeaten.size { unbeaten[at - 1] < unbeaten[at] }
   :ambiguous(unbeaten.map(at => rules[at].name))

@@ -36,19 +36,25 @@ pub fn order(nodes: [Node]) -> Ordering {
     :ranks(ranks) => if nearest_cycle(nodes, ranks) is some(cycle) { return :eager_cycle(cycle) }
   }
 
-  panic("the graph library gave a wrong answer")
+  library_is_wrong()
 }
+
+pub fn library_is_wrong() -> never { panic("the graph library gave a wrong answer") }
 
 // A build order, or if there's none, the ranks that `nearest_cycle` takes.
 type Proposal = order(List<Size>) | ranks(List<u32>)
 
 fn propose(nodes: [Node]) -> Proposal {
+  proved require is_closed(nodes)
+
   needs = Graph.of(nodes, (edit edges, node) => for need in node.needs { edges.add(need) })
   component = needs.strongly_connected_components().labels
 
   // A lazy rule still comes after its needs, unless they lead back to it.
-  waits_for = needs.filter_edges((from, edge) => {
-    not nodes[from].rule.is_lazy or component[from] != component[edge.target]
+  waits_for = Graph.filled_by(nodes.size, (edit edges, from) => {
+    for need in nodes[from].needs {
+      if not nodes[from].rule.is_lazy or component[from] != component[need] { edges.add(need) }
+    }
   })
 
   sorted = waits_for.reverse_toposort() catch _ {

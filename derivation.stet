@@ -1,4 +1,5 @@
 // The tree of rules that derives a goal.
+import graph
 import ./choice { is_chosen }
 import ./cycles
 import ./failure { Failure, is_true }
@@ -16,6 +17,10 @@ pub type Derivation {
   // before one of its needs, and only if that need leads back to it.
   pub readonly build_order: List<Size>,
 }
+  claim @steps.size > 0
+  claim every step in @steps {
+    every link in step.needs { link.step < @steps.size }
+  }
 
 // One use of a rule. `bindings` says what the rule's variables stand for here, and `needs` has a
 // link for each of the rule's needs, in the rule's order.
@@ -27,8 +32,12 @@ const deepest_indent = 40
 // Prints the tree, with a line for the root and one for each link.
 pub Derivation is Shown {
   fn text(self) -> Text {
+    claim never panics except ["deep recursion"]
+
     var lines = List<Text>(), waiting: List<(Link, Size)> = [(Link { step: 0, kind: :child }, 0)]
     while waiting.pop() is some((link, level)) {
+      invariant every entry in waiting { entry.0.step < @steps.size and entry.1 <= lines.size }
+
       step = @steps[link.step]
       note = match link.kind {
         :child => "by {step.rule.name}"
@@ -112,6 +121,19 @@ pub fn derive(book: Rulebook, goal: Term, limits: Limits) -> Derivation fails Fa
   claim if fails Failure(found) { is_true(book.rules, goal, limits, found) }
   claim terminates
 
+  // What's left is the graph library, which has room for 2^30 goals or links and doesn't prove its
+  // components, and the stack, which test/large.stet tries with the deepest terms.
+  claim never panics except [
+    cycles.library_is_wrong,
+    graph.Graph.add,
+    graph.Graph.end_node,
+    graph.Graph.checked,
+    graph.Graph.strongly_connected_components,
+    graph.components_of,
+    "deep recursion",
+    "deep values",
+  ]
+
   nodes = search.explore(book, goal, limits)
   match cycles.order(nodes) {
     :order(build_order) => Derivation { steps: to_steps(nodes), build_order }
@@ -121,6 +143,7 @@ pub fn derive(book: Rulebook, goal: Term, limits: Limits) -> Derivation fails Fa
       start = above.size - 1
       path = above[..start] + cycle
       proof walk_is_chain(book.rules, nodes.map(node => node.goal), nodes, path, cycle[0])
+      prove every number in path { number < nodes.size }
       chain = path.map(number => nodes[number].hop())
       fail Failure { chain, goal: nodes[cycle[0]].goal, reason: :eager_cycle(start) }
     }

@@ -32,6 +32,8 @@ pub Failure is Shown {
 
 // The message as a line for the original goal, one for each hop, and one for the fault.
 pub fn Failure.lines(self) -> List<Text> {
+  claim never panics except ["deep recursion"]
+
   is_growth = @reason is :over_limit(_)
   shown = if is_growth { @chain.first_items(growth_hops_shown) } else { @chain[..] }
   var lines: List<Text> = ["can't derive {@describe(0)}"]

@@ -16,8 +16,17 @@ pub spec fn HeadIndex.lists(self, at: Size, head: Term) -> Bool {
   }
 }
 
+pub spec fn HeadIndex.is_below(self, count: Int) -> Bool {
+  (every at in @nameless { at < count }) and every name: Text {
+    if @by_name.get(name) is some(list) {
+      every at in list { at < count }
+    }
+  }
+}
+
 pub fn HeadIndex.new(heads: [Term]) -> HeadIndex {
   claim every at, head in heads { result.lists(at, head) }
+  claim result.is_below(heads.size)
 
   var uses = Map<Text, Int>()
   for at, head in heads {
@@ -33,6 +42,7 @@ pub fn HeadIndex.new(heads: [Term]) -> HeadIndex {
   var index = HeadIndex { by_name: Map(), nameless: [] }
   for at, head in heads {
     invariant every done in 0..at { index.lists(done, heads[done]) }
+    invariant index.is_below(heads.size)
 
     if names(head).min_by(name => uses[name]) is some(rarest) {
       index.by_name.get_or_insert(rarest, []).push(at)
@@ -53,6 +63,11 @@ pub fn HeadIndex.candidates(self, goal: Term) -> List<Size> {
   }
 
   claim result.strictly_sorted((a, b) => a < b)
+  claim every count: Size {
+    if @is_below(count) {
+      every at in result { at < count }
+    }
+  }
 
   prove every head: Term {
     every bindings: Bindings {
@@ -67,6 +82,12 @@ pub fn HeadIndex.candidates(self, goal: Term) -> List<Size> {
   var found = copy @nameless
   goal_names = names(goal)
   for done, name in goal_names {
+    invariant every count: Size {
+      if @is_below(count) {
+        every at in found { at < count }
+      }
+    }
+
     invariant every at in @nameless { found.has(at) }
     invariant every earlier in goal_names[..done] {
       if @by_name.get(earlier) is some(list) {

@@ -1,5 +1,5 @@
 // Matches patterns against terms, and fills patterns in.
-import ./terms { Term }
+import ./terms { Term, has_variable }
 
 // What each of a pattern's variables stands for, by its name without the ?.
 pub type Bindings = Map<Text, Term>
@@ -24,6 +24,9 @@ pub spec fn matches(pattern: Term, term: Term) -> Bool {
 pub fn bindings_for(pattern: Term, term: Term) -> Bindings? {
   claim (result is not none) == matches(pattern, term)
   claim if result is some(found) { fits(pattern, found, term) }
+  claim if result is some(found) {
+    every name, _ in found { has_variable(pattern, name) }
+  }
 
   var bindings = Bindings()
   if bind(pattern, term, edit bindings) { bindings } else { none }
@@ -31,6 +34,10 @@ pub fn bindings_for(pattern: Term, term: Term) -> Bindings? {
 
 fn bind(pattern: Term, term: Term, edit bindings: Bindings) -> Bool {
   claim extends(bindings, old bindings)
+  claim every name: Text {
+    if bindings.has(name) { (old bindings).has(name) or has_variable(pattern, name) }
+  }
+
   claim every other: Bindings {
     if extends(other, old bindings) {
       fits(pattern, other, term) == (result and extends(other, bindings))
@@ -68,8 +75,26 @@ spec fn extends(larger: Bindings, smaller: Bindings) -> Bool {
   }
 }
 
+pub spec fn binds_all(bindings: Bindings, pattern: Term) -> Bool {
+  every name: Text {
+    if has_variable(pattern, name) { bindings.has(name) }
+  }
+}
+
+pub proof fn fitting_binds_all(pattern: Term, bindings: Bindings, term: Term) {
+  require fits(pattern, bindings, term)
+  claim binds_all(bindings, pattern)
+
+  if pattern is :named(_, patterns) and term is :named(_, arguments) {
+    prove every at in 0..patterns.size { binds_all(bindings, patterns[at]) } by {
+      fitting_binds_all(patterns[at], bindings, arguments[at])
+    }
+  }
+}
+
 // Replaces each of the pattern's variables, all of which have to be bound.
 pub fn fill_in(pattern: Term, bindings: Bindings) -> Term {
+  proved require binds_all(bindings, pattern)
   claim fits(pattern, bindings, result)
 
   match pattern {

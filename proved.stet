@@ -2,9 +2,9 @@
 // proofs, and the package's users can't import it.
 import ./choice { beats }
 import ./derivation { Derivation }
-import ./matching { Bindings, bindings_for, fill_in, fits, matches }
+import ./matching { Bindings, bindings_for, binds_all, fill_in, fits, fitting_binds_all, matches }
 import ./rules { Rule, RuleError, Rulebook, one_error_is_first }
-import ./terms { Term }
+import ./terms { Term, has_variable }
 
 // The same rules in another order make the very same rulebook. That's all that `derive` sees of
 // them, so it gives the same derivation or the same failure.
@@ -43,10 +43,39 @@ pub fn winner_matches_less(winner: Rule, loser: Rule, goal: Term) -> Bindings? {
 
   to_winner = try bindings_for(loser.head, winner.head)
   to_goal = try bindings_for(winner.head, goal)
+  proof fitting_binds_all(winner.head, to_goal, goal)
+  prove every name, part in to_winner { binds_all(to_goal, part) } by {
+    parts_are_bound(loser.head, to_winner, winner.head, to_goal, name)
+  }
+
   var both = Bindings()
   for name, part in to_winner { both[name] = fill_in(part, to_goal) }
   proof bindings_compose(loser.head, to_winner, winner.head, to_goal, goal, both)
   both
+}
+
+// What a variable stands for is a part of the term, so whatever binds the term binds that too.
+proof fn parts_are_bound(
+  pattern: Term,
+  bindings: Bindings,
+  term: Term,
+  other: Bindings,
+  name: Text,
+) {
+  require fits(pattern, bindings, term) and binds_all(other, term)
+  claim if has_variable(pattern, name) {
+    bindings.get(name) is some(part) and binds_all(other, part)
+  }
+
+  if pattern is :named(_, patterns) and term is :named(_, arguments) {
+    prove every at in 0..patterns.size {
+      if has_variable(patterns[at], name) {
+        bindings.get(name) is some(part) and binds_all(other, part)
+      }
+    } by {
+      parts_are_bound(patterns[at], bindings, arguments[at], other, name)
+    }
+  }
 }
 
 proof fn bindings_compose(

@@ -2,6 +2,9 @@
 
 pub module
 
+// This covers every module of the package, so each index and sum has to be proved safe.
+must only panic explicitly
+
 import scan
 import ./derivation
 import ./failure
@@ -28,11 +31,17 @@ pub type Reason = failure.Reason
 pub type Limit = limits.Limit
 
 // Reads a term such as Show<Pair<?a, Int>>, where ?a is a variable.
-pub fn term(text: Str) -> Term fails scan.ParseError { syntax.parse(text) }
+pub fn term(text: Str) -> Term fails scan.ParseError {
+  claim never panics except ["deep recursion"]
+
+  syntax.parse(text)
+}
 
 // Reads a rule's head and needs, as in rule("list", "Show<List<?a>>", ["Show<?a>"]).
 pub fn rule(name: Str, head: Str, needs: [Str] = [], is_lazy: Bool = false) -> Rule
     fails scan.ParseError {
+  claim never panics except ["deep recursion"]
+
   Rule { name, head: term(head), needs: needs.map(need => term(need)), is_lazy }
 }
 

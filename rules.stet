@@ -76,6 +76,7 @@ pub type Rulebook { pub readonly rules: List<Rule>, heads: HeadIndex }
   }
   claim every rule in @rules { rule.is_well_formed() }
   claim every at, rule in @rules { @heads.lists(at, rule.head) }
+  claim @heads.is_below(@rules.size)
 
 // Checks the rules. If several are faulty, which one is reported doesn't depend on their order.
 pub fn Rulebook.new(declared: [Rule]) -> Rulebook fails RuleError {

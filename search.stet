@@ -5,7 +5,7 @@
 import ./choice { choose, is_chosen }
 import ./failure { Failure, Hop, Reason, all_follow_from, is_chain, is_true, leads_to }
 import ./limits { Limits, is_within, passed_by }
-import ./matching { Bindings, fill_in, fits }
+import ./matching { Bindings, binds_all, fill_in, fits, fitting_binds_all }
 import ./rules { Rule, Rulebook }
 import ./terms { Term, has_variable, variables }
 
@@ -62,6 +62,7 @@ fn Goals.number(edit self, goal: Term, parent: Size) -> Size {
 
 // Fills in each of a rule's needs, and returns their numbers.
 fn Goals.number_needs(edit self, rule: Rule, bindings: Bindings, parent: Size) -> List<Size> {
+  proved require every need in rule.needs { binds_all(bindings, need) }
   claim result.size == rule.needs.size
   claim every at, need in result {
     need < @terms.size and fits(rule.needs[at], bindings, @terms[need])
@@ -93,6 +94,8 @@ pub fn explore(book: Rulebook, asked: Term, limits: Limits) -> List<Node> fails 
   }
 
   claim if fails Failure(found) { is_true(book.rules, asked, limits, found) }
+
+  claim never panics except ["deep recursion", "deep values"]
 
   // This comes before the goal is hashed, which walks all of it.
   if passed_by(asked, limits) is some(limit) {
@@ -127,6 +130,7 @@ pub fn explore(book: Rulebook, asked: Term, limits: Limits) -> List<Node> fails 
       :ambiguous(names) => fail failure_at(book, goals, nodes, at, :ambiguous(names))
       :chosen(position, bindings) => {
         rule = book.rules[position]
+        proof fitting_binds_all(rule.head, bindings, goal)
         needs = goals.number_needs(rule, bindings, at)
         nodes.push(Node { goal, rule, bindings, needs, parent: goals.parents[at] })
       }

@@ -41,6 +41,11 @@ fn main() {
   eager[eager.size - 1].needs[1] = term("Show<T49998>")
   time("a cycle at the far end", eager, "Show<T0>", "99997 hops, 99999 lines")
 
+  // Each need leads straight back, so there are as many cycles.
+  var wide: List<Rule> = [rule("hub", "Hub"), rule("spoke", "Spoke<?n>", ["Hub"])]
+  for number in 0..99_999 { wide[0].needs.push(term("Spoke<N{number}>")) }
+  time("a rule with 99,999 needs", wide, "Hub", "2 hops, 4 lines")
+
   // Without sharing, this tree would have 2^900 leaves.
   twice = [rule("zero", "N<Z>"), rule("next", "N<S<?n>>", ["N<?n>", "N<?n>"])]
   time("every goal needed twice", twice, "N<{nested("S", 900, "Z")}>", "901 steps, 1801 lines")
