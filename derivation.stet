@@ -2,7 +2,7 @@
 import graph
 import ./choice { is_chosen }
 import ./cycles
-import ./failure { Failure, is_true }
+import ./failure { Failure, is_nearest_fault, is_true }
 import ./limits { Limits, is_within }
 import ./links { Link, back_references_lead_up, is_tree, knots_are_tied, link_needs }
 import ./matching { Bindings, fits }
@@ -119,6 +119,10 @@ pub fn derive(book: Rulebook, goal: Term, limits: Limits) -> Derivation fails Fa
   claim if succeeds { knots_are_tied(links_of(result.steps)) }
   claim if succeeds { result.can_be_built() }
   claim if fails Failure(found) { is_true(book.rules, goal, limits, found) }
+  claim if fails Failure(found) {
+    found.reason is :eager_cycle(_) or is_nearest_fault(book.rules, goal, limits, found)
+  }
+
   claim terminates
 
   // What's left is the graph library, which has room for 2^30 goals or links and doesn't prove its

@@ -1,6 +1,6 @@
 // Why a goal couldn't be derived, and how the search got there.
-import ./choice { is_chosen, is_missing, is_tie }
-import ./limits { Limit, Limits }
+import ./choice { is_best, is_chosen, is_missing, is_tie }
+import ./limits { Limit, Limits, is_within }
 import ./matching { Bindings, fits }
 import ./rules { Rule }
 import ./terms { Term, abridged, has_variable, is_nested_within, max_nesting, size }
@@ -110,5 +110,23 @@ pub spec fn is_true(rules: [Rule], asked: Term, limits: Limits, failure: Failure
     :over_limit(:goals(limit)) => limit == limits.max_goals and needs_more_than(rules, asked, limit)
     :over_limit(:nesting(limit)) =>
       limit == max_nesting and not is_nested_within(failure.goal, limit)
+  }
+}
+
+// Whether the goal is too large, or has no best rule.
+pub spec fn is_at_fault(rules: [Rule], limits: Limits, goal: Term) -> Bool {
+  not is_within(goal, limits) or every at in 0..rules.size { not is_best(rules, at, goal) }
+}
+
+// Whether no shorter chain leads to the failure's goal, or to any other that's at fault. Having too
+// many goals is reported as soon as it's seen, so it may come before a nearer fault.
+pub spec fn is_nearest_fault(rules: [Rule], asked: Term, limits: Limits, failure: Failure) -> Bool {
+  every chain: List<Hop> {
+    every goal: Term {
+      if is_chain(rules, asked, chain, goal) and chain.size < failure.chain.size {
+        goal != failure.goal
+          and (failure.reason is :over_limit(:goals(_)) or not is_at_fault(rules, limits, goal))
+      }
+    }
   }
 }

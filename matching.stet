@@ -92,6 +92,40 @@ pub proof fn fitting_binds_all(pattern: Term, bindings: Bindings, term: Term) {
   }
 }
 
+// Two ways to match one goal bind each of the pattern's variables alike.
+pub proof fn bindings_agree(pattern: Term, a: Bindings, b: Bindings, term: Term) {
+  require fits(pattern, a, term) and fits(pattern, b, term)
+  claim every name: Text {
+    if has_variable(pattern, name) { a.get(name) == b.get(name) }
+  }
+
+  if pattern is :named(_, patterns) and term is :named(_, arguments) {
+    prove every at in 0..patterns.size {
+      every name: Text {
+        if has_variable(patterns[at], name) { a.get(name) == b.get(name) }
+      }
+    } by {
+      bindings_agree(patterns[at], a, b, arguments[at])
+    }
+  }
+}
+
+// A pattern, and what its variables stand for, decide the term.
+pub proof fn same_filling(pattern: Term, a: Bindings, b: Bindings, by_a: Term, by_b: Term) {
+  require fits(pattern, a, by_a) and fits(pattern, b, by_b)
+  require every name: Text {
+    if has_variable(pattern, name) { a.get(name) == b.get(name) }
+  }
+
+  claim by_a == by_b
+
+  if pattern is :named(_, patterns) and by_a is :named(_, in_a) and by_b is :named(_, in_b) {
+    prove every at in 0..patterns.size { in_a[at] == in_b[at] } by {
+      same_filling(patterns[at], a, b, in_a[at], in_b[at])
+    }
+  }
+}
+
 // Replaces each of the pattern's variables, all of which have to be bound.
 pub fn fill_in(pattern: Term, bindings: Bindings) -> Term {
   proved require binds_all(bindings, pattern)

@@ -2,7 +2,9 @@
 // proofs, and the package's users can't import it.
 import ./choice { beats }
 import ./derivation { Derivation }
-import ./matching { Bindings, bindings_for, binds_all, fill_in, fits, fitting_binds_all, matches }
+import ./matching {
+  Bindings, bindings_for, binds_all, fill_in, fits, fitting_binds_all, matches, same_filling,
+}
 import ./rules { Rule, RuleError, Rulebook, one_error_is_first }
 import ./terms { Term, has_variable }
 
@@ -95,24 +97,12 @@ proof fn bindings_compose(
 
   match first {
     :variable(name) => if both.get(name) is some(filled) {
-      one_way_to_fill_in(second, to_third, filled, third)
+      same_filling(second, to_third, to_third, filled, third)
     }
     :named(_, firsts) => if second is :named(_, seconds) and third is :named(_, thirds) {
       prove every at in 0..firsts.size { fits(firsts[at], both, thirds[at]) } by {
         bindings_compose(firsts[at], to_second, seconds[at], to_third, thirds[at], both)
       }
-    }
-  }
-}
-
-// A pattern and its bindings decide the term.
-proof fn one_way_to_fill_in(pattern: Term, bindings: Bindings, a: Term, b: Term) {
-  require fits(pattern, bindings, a) and fits(pattern, bindings, b)
-  claim a == b
-
-  if pattern is :named(_, patterns) and a is :named(_, in_a) and b is :named(_, in_b) {
-    prove every at in 0..patterns.size { in_a[at] == in_b[at] } by {
-      one_way_to_fill_in(patterns[at], bindings, in_a[at], in_b[at])
     }
   }
 }

@@ -2,10 +2,16 @@
 //
 // The search is breadth first, so the fault that's reported is one nearest to the original goal,
 // by a shortest chain. Cycles aren't judged here: a goal that's been seen is simply linked to.
+part proofs/search
+
 import ./choice { choose, is_chosen }
-import ./failure { Failure, Hop, Reason, all_follow_from, is_chain, is_true, leads_to }
+import ./failure {
+  Failure, Hop, Reason, all_follow_from, is_at_fault, is_chain, is_nearest_fault, is_true, leads_to,
+}
 import ./limits { Limits, is_within, passed_by }
-import ./matching { Bindings, binds_all, fill_in, fits, fitting_binds_all }
+import ./matching {
+  Bindings, binds_all, bindings_agree, same_filling, fill_in, fits, fitting_binds_all,
+}
 import ./rules { Rule, Rulebook }
 import ./terms { Term, has_variable, variables }
 
@@ -36,6 +42,17 @@ pub spec fn has_parents(nodes: [Node]) -> Bool {
   every at in 1..nodes.size {
     nodes[at].parent < at and nodes[nodes[at].parent].needs.has(at)
   }
+}
+
+// Whether each goal's parent is the first node that needs it, and goals are in their parents'
+// order.
+pub spec fn is_breadth_first(nodes: [Node], parents: [Size]) -> Bool {
+  (every later in 0..parents.size {
+    every earlier in 0..later { parents[earlier] <= parents[later] }
+  })
+    and every at, node in nodes {
+      every need in node.needs { need < parents.size and parents[need] <= at }
+    }
 }
 
 // Every goal that has been seen, numbered in the order that they were.
@@ -93,7 +110,11 @@ pub fn explore(book: Rulebook, asked: Term, limits: Limits) -> List<Node> fails 
     every name: Text { not has_variable(asked, name) }
   }
 
+  claim if succeeds { is_breadth_first(result, result.map(node => node.parent)) }
   claim if fails Failure(found) { is_true(book.rules, asked, limits, found) }
+  claim if fails Failure(found) {
+    found.reason is not :eager_cycle(_) and is_nearest_fault(book.rules, asked, limits, found)
+  }
 
   claim never panics except ["deep recursion", "deep values"]
 
@@ -112,6 +133,7 @@ pub fn explore(book: Rulebook, asked: Term, limits: Limits) -> List<Node> fails 
   while nodes.size < goals.terms.size {
     invariant is_under_way(book.rules, asked, goals, nodes)
     invariant every node in nodes { is_within(node.goal, limits) }
+    invariant goals.parents[0] == 0 and is_breadth_first(nodes, goals.parents)
     decreases limits.max_goals - nodes.size
 
     if goals.terms.size > limits.max_goals {
@@ -121,6 +143,7 @@ pub fn explore(book: Rulebook, asked: Term, limits: Limits) -> List<Node> fails 
 
     at = nodes.size
     goal = goals.terms[at]
+    prove every earlier in goals.terms[..at] { not is_at_fault(book.rules, limits, earlier) }
     if passed_by(goal, limits) is some(limit) {
       fail failure_at(book, goals, nodes, at, :over_limit(limit))
     }
@@ -167,11 +190,14 @@ fn failure_at(
   take reason: Reason,
 ) -> Failure {
   proved require at < goals.terms.size and is_under_way(book.rules, goals.terms[0], goals, nodes)
+  proved require is_breadth_first(nodes, goals.parents)
   claim result.goal == goals.terms[at] and result.reason == old reason
   claim is_chain(book.rules, goals.terms[0], result.chain, result.goal)
+  claim only_reach(book.rules, goals.terms[0], result.chain.size, goals.terms[..at])
 
   path = if at == 0 { List<Size>() } else { path_to(nodes, goals.parents[at]) }
   proof walk_is_chain(book.rules, goals.terms, nodes, path, at)
+  proof shorter_chains_end_earlier(book.rules, goals.terms, goals.parents, nodes, path + [at])
   Failure { chain: path.map(number => nodes[number].hop()), goal: goals.terms[at], reason }
 }
 
@@ -200,6 +226,10 @@ pub fn path_to(nodes: [Node], last: Size) -> List<Size> {
   proved require last < nodes.size and has_parents(nodes)
   claim result.size > 0 and result[0] == 0 and result[result.size - 1] == last
   claim every number in result { number <= last }
+  claim every at in 1..result.size {
+    result[at - 1] < result[at] and nodes[result[at]].parent == result[at - 1]
+  }
+
   claim every at in 1..result.size { nodes[result[at - 1]].needs.has(result[at]) }
 
   var path: List<Size> = [last], number = last
@@ -209,6 +239,10 @@ pub fn path_to(nodes: [Node], last: Size) -> List<Size> {
 
     // The path is built upward, so each node on it is needed by the one after it.
     invariant every at in 1..path.size { nodes[path[at]].needs.has(path[at - 1]) }
+    invariant every at in 1..path.size {
+      path[at] < path[at - 1] and nodes[path[at - 1]].parent == path[at]
+    }
+
     decreases number
 
     number = nodes[number].parent
