@@ -1,13 +1,21 @@
 // The tree of rules that derives a goal.
+part proofs/derivation
+
 import graph
 import ./choice { is_chosen }
 import ./cycles
-import ./failure { Failure, is_nearest_fault, is_true }
+import ./failure {
+  Failure, Hop, is_at_fault, is_chain, is_eager_loop, is_nearest_fault, is_nearest_loop, is_true,
+}
 import ./limits { Limits, is_within }
 import ./links { Link, back_references_lead_up, is_tree, knots_are_tied, link_needs }
 import ./matching { Bindings, fits }
 import ./rules { Rule, Rulebook }
-import ./search { Node, has_parents, is_closed, is_solved, is_walk, path_to, walk_is_chain }
+import ./nearest_cycle { is_eager_cycle, is_nearest_cycle }
+import ./search {
+  Node, are_solved, has_parents, hop_is_link, is_breadth_first, is_closed, is_solved, is_walk,
+  only_reach, path_to, shorter_chains_end_earlier, walk_is_chain,
+}
 import ./terms { Term, has_variable }
 
 pub type Derivation {
@@ -120,7 +128,11 @@ pub fn derive(book: Rulebook, goal: Term, limits: Limits) -> Derivation fails Fa
   claim if succeeds { result.can_be_built() }
   claim if fails Failure(found) { is_true(book.rules, goal, limits, found) }
   claim if fails Failure(found) {
-    found.reason is :eager_cycle(_) or is_nearest_fault(book.rules, goal, limits, found)
+    if found.reason is :eager_cycle(start) {
+      is_nearest_loop(book.rules, goal, limits, found, start)
+    } else {
+      is_nearest_fault(book.rules, goal, limits, found)
+    }
   }
 
   claim terminates
@@ -146,10 +158,20 @@ pub fn derive(book: Rulebook, goal: Term, limits: Limits) -> Derivation fails Fa
       above = path_to(nodes, cycle[0])
       start = above.size - 1
       path = above[..start] + cycle
-      proof walk_is_chain(book.rules, nodes.map(node => node.goal), nodes, path, cycle[0])
+      spec goals = nodes.map(node => node.goal)
+      proof walk_is_chain(book.rules, goals, nodes, path, cycle[0])
+      proof shorter_chains_end_earlier(
+        book.rules,
+        goals,
+        nodes.map(node => node.parent),
+        nodes,
+        above,
+      )
       prove every number in path { number < nodes.size }
       chain = path.map(number => nodes[number].hop())
-      fail Failure { chain, goal: nodes[cycle[0]].goal, reason: :eager_cycle(start) }
+      failure = Failure { chain, goal: nodes[cycle[0]].goal, reason: :eager_cycle(start) }
+      proof nearest_cycle_is_nearest_loop(book.rules, limits, goals, nodes, cycle, failure, start)
+      fail failure
     }
   }
 }

@@ -130,3 +130,33 @@ pub spec fn is_nearest_fault(rules: [Rule], asked: Term, limits: Limits, failure
     }
   }
 }
+
+// Whether these hops lead from the goal back to itself, and none is by a lazy rule.
+pub spec fn is_eager_loop(rules: [Rule], goal: Term, around: [Hop]) -> Bool {
+  around.size > 0
+    and is_chain(rules, goal, around, goal)
+    and every hop in around { not hop.rule.is_lazy }
+}
+
+// Whether cycles are the only faults, no chain reaches one in fewer than `start` hops, and there's
+// no shorter way around from the failure's goal than the rest of its chain.
+pub spec fn is_nearest_loop(
+  rules: [Rule],
+  asked: Term,
+  limits: Limits,
+  failure: Failure,
+  start: Int,
+) -> Bool {
+  every chain: List<Hop> {
+    every goal: Term {
+      if is_chain(rules, asked, chain, goal) {
+        not is_at_fault(rules, limits, goal) and every around: List<Hop> {
+          if is_eager_loop(rules, goal, around) {
+            start <= chain.size
+              and (goal != failure.goal or failure.chain.size - start <= around.size)
+          }
+        }
+      }
+    }
+  }
+}
