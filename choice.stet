@@ -74,6 +74,13 @@ pub fn choose(book: Rulebook, goal: Term) -> Choice {
   prove every at in unbeaten { at < rules.size }
   prove every at in unbeaten { is_unbeaten(rules, rules[at], goal) }
   prove every at in 1..unbeaten.size { unbeaten[at - 1] < unbeaten[at] }
+
+  // The proof finds these by itself, but only by a long search.
+  prove every at in 0..rules.size { not is_best(rules, at, goal) }
+  prove every at, rule in rules {
+    if is_unbeaten(rules, rule, goal) { unbeaten.has(at) }
+  }
+
   :ambiguous(unbeaten.map(at => rules[at].name))
 }
 

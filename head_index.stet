@@ -82,13 +82,6 @@ pub fn HeadIndex.candidates(self, goal: Term) -> List<Size> {
   var found = copy @nameless
   goal_names = names(goal)
   for done, name in goal_names {
-    invariant every count: Size {
-      if @is_below(count) {
-        every at in found { at < count }
-      }
-    }
-
-    invariant every at in @nameless { found.has(at) }
     invariant every earlier in goal_names[..done] {
       if @by_name.get(earlier) is some(list) {
         every at in list { found.has(at) }

@@ -108,12 +108,6 @@ fn next_level(
 
   var next = List<Size>()
   for done, from in level {
-    invariant lead_back(nodes, start, ways) and is_level(ways, next, length + 1)
-    invariant extends(ways, old ways, length + 1)
-    invariant every earlier in level[..done] {
-      every need in nodes[earlier].needs { nodes[need].rule.is_lazy or ways.has(need) }
-    }
-
     for at, need in nodes[from].needs {
       invariant lead_back(nodes, start, ways) and is_level(ways, next, length + 1)
       invariant extends(ways, old ways, length + 1)

@@ -26,8 +26,6 @@ pub proof fn order_is_not_blamed(declared: [Rule], shuffled: [Rule]) {
   require is_permutation(declared, shuffled)
   claim refusal(declared) == refusal(shuffled)
 
-  permutation_has_same_items(declared, shuffled)
-  permutation_distinct(declared, shuffled, rule => rule.name)
   if refusal(declared) is some(error) and refusal(shuffled) is some(other) {
     one_error_is_first(declared, shuffled, error, other)
   }

@@ -110,7 +110,6 @@ pub fn Rulebook.new(declared: [Rule]) -> Rulebook fails RuleError {
     invariant every earlier in rules[..at] { earlier.is_well_formed() }
 
     if fault_in(rule) is some(fault) {
-      prove every other in rules { other.is_well_formed() or not other.name < rule.name }
       prove every other in declared { other.is_well_formed() or not other.name < rule.name }
       prove declared.has(rule)
       fail fault
@@ -163,26 +162,6 @@ pub proof fn one_error_is_first(a: [Rule], b: [Rule], in_a: RuleError, in_b: Rul
     if is_repeated(a, name) {
       not a.all_distinct(rule => rule.name) and any rule in a { rule.name == name }
     }
-  } by {
-    repeats_are_there(a, name)
-  }
-
-  prove every rule in a {
-    if rule.has_fault(in_a) or rule.has_fault(in_b) { not rule.is_well_formed() }
-  }
-
-  prove (in_a is :duplicate_name(_)) == (in_b is :duplicate_name(_))
-  prove if in_a is :duplicate_name(_) { in_a == in_b }
-  prove every x in a {
-    every y in b {
-      if x.name == y.name and a.all_distinct(rule => rule.name) { identical(x, y) }
-    }
-  }
-}
-
-proof fn repeats_are_there(rules: [Rule], name: Text) {
-  claim if is_repeated(rules, name) {
-    not rules.all_distinct(rule => rule.name) and any rule in rules { rule.name == name }
   }
 }
 

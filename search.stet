@@ -132,7 +132,6 @@ pub fn explore(book: Rulebook, asked: Term, limits: Limits) -> List<Node> fails 
   _ = goals.number(asked, 0)
   while nodes.size < goals.terms.size {
     invariant is_under_way(book.rules, asked, goals, nodes)
-    invariant every node in nodes { is_within(node.goal, limits) }
     invariant goals.parents[0] == 0 and is_breadth_first(nodes, goals.parents)
     decreases limits.max_goals - nodes.size
 

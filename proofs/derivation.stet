@@ -81,7 +81,6 @@ proof fn loop_is_cycle(rules: [Rule], goals: [Term], nodes: [Node], number: Int,
 
   goal = goals[number]
   chain_stays_inside(rules, goals, nodes, goal, around, goal)
-  prove every at, hop in around { numbers[at] < nodes.size and goals[numbers[at]] == hop.goal }
   prove every at, hop in around {
     nodes[numbers[at]].rule == hop.rule
       and nodes[numbers[at]].needs.has(numbers[if at + 1 < around.size { at + 1 } else { 0 }])

@@ -121,8 +121,6 @@ proof fn walk_made_a_tree(nodes: [Node], links: [List<Link>], kind_now: [LinkKin
     was_left(nodes, links, kind_now, trace, number)
   }
 
-  prove is_record_of(links, trace.entries) and leaves_needs_first(links, trace.turns)
-
   record_shows_a_tree(links, trace.entries)
   prove every walk: List<Size> {
     if is_forward_walk(links, walk) { walk[0] != walk[walk.size - 1] }
@@ -156,7 +154,6 @@ proof fn record_shows_a_tree(links: [List<Link>], entries: [Entry]) {
     any route: Route { is_route(links, route.steps, number) }
   } by {
     entry_has_a_route(links, entries, number)
-    prove is_route(links, Route { steps: entries[number].route }.steps, number)
   }
 
   prove every number in 0..links.size {

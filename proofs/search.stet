@@ -25,8 +25,6 @@ pub proof fn hop_is_link(rules: [Rule], goals: [Term], node: Node, hop: Hop, nex
   claim hop.rule == node.rule
   claim any need in node.needs { need < goals.size and goals[need] == next }
 
-  prove hop.rule == node.rule
-  prove node.rule.is_well_formed()
   prove every bindings: Bindings {
     every at, pattern in node.rule.needs {
       if fits(node.rule.head, bindings, node.goal) and fits(pattern, bindings, next) {
@@ -35,7 +33,6 @@ pub proof fn hop_is_link(rules: [Rule], goals: [Term], node: Node, hop: Hop, nex
     }
   } by {
     bindings_agree(node.rule.head, node.bindings, bindings, node.goal)
-    prove every name: Text { not node.rule.leaves_unbound(name) }
     same_filling(pattern, node.bindings, bindings, goals[node.needs[at]], next)
   }
 }
@@ -68,7 +65,6 @@ pub proof fn shorter_chains_end_earlier(
     }
   } by {
     chain_stays_behind(rules, goals, parents, nodes, path, chain, goal)
-    prove every at in 0..path.size { path[at] <= path[path.size - 1] }
   }
 }
 
@@ -96,7 +92,6 @@ proof fn chain_stays_behind(
       }
     } by {
       hop_is_link(rules, goals, nodes[from], hop, last)
-      prove every need in nodes[from].needs { need < path[chain.size + 1] }
     }
   }
 }
