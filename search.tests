@@ -73,6 +73,13 @@ test "goals that multiply stop at the limit on their number" {
   expect found.reason == :over_limit(:goals(4)) and found.goal == term("P<R<L<Int>>>")
 }
 
+test "too many goals are reported before a missing rule that's waiting its turn" {
+  rules = [rule("a", "A", ["B", "C"])]
+  found = failure_for(rules, "A", Limits { max_goals: 2 })
+  expect found.reason == :over_limit(:goals(2)) and found.goal == term("C")
+  expect failure_for(rules, "A", Limits { max_goals: 3 }).reason == :missing_rule
+}
+
 test "a derivation may have exactly as many goals as the limit" {
   expect goals_for(show_rules(), "Show<List<Int>>", Limits { max_goals: 2 })
     == "Show<List<Int>>; Show<Int>"

@@ -1,4 +1,4 @@
-import recipes { Failure, Limits, Rule, Rulebook, Term, derive, rule, term }
+import recipes { Failure, Limits, Rule, RuleError, Rulebook, Term, derive, rule, term }
 
 fn printed(extra: [Rule], goal: Term, limits: Limits = Limits {}) -> Text {
   book = Rulebook.new(
@@ -95,10 +95,13 @@ test "a failure's own text is one line" {
 }
 
 test "a faulty rule" {
-  _ = Rulebook.new([rule("via", "A<?a>", ["B<?b>"])]) catch recipes.RuleError(found) {
+  _ = Rulebook.new([rule("via", "A<?a>", ["B<?b>"])]) catch RuleError(found) {
     expect found.text() == "rule via needs ?b, which isn't in its head"
     return
   }
 
   expect false
 }
+
+expect RuleError.duplicate_name("int").text() == "more than one rule is named int"
+expect RuleError.too_deep("int").text() == "rule int has a term that's nested more than 4096 deep"
