@@ -65,23 +65,51 @@ pub fn choose(book: Rulebook, goal: Term) -> Choice {
   if found.is_empty() { return :missing }
 
   for at in found {
-    if found.all(other => other == at or is_more_specific(rules[at], rules[other])) {
+    if beats_the_rest(rules, goal, found, at) {
       return :chosen(at, bindings_for(rules[at].head, goal) else panic("it matched before"))
     }
   }
 
-  unbeaten = found.filter(at => not found.any(other => is_more_specific(rules[other], rules[at])))
-  prove every at in unbeaten { at < rules.size }
-  prove every at in unbeaten { is_unbeaten(rules, rules[at], goal) }
-  prove every at in 1..unbeaten.size { unbeaten[at - 1] < unbeaten[at] }
+  var names = List<Text>()
+  for done, at in found {
+    invariant names.strictly_sorted((a, b) => a < b)
+    invariant every name in names {
+      any earlier in found[..done] {
+        rules[earlier].name == name and is_unbeaten(rules, rules[earlier], goal)
+      }
+    }
 
-  // The proof finds these by itself, but only by a long search.
-  prove every at in 0..rules.size { not is_best(rules, at, goal) }
-  prove every at, rule in rules {
-    if is_unbeaten(rules, rule, goal) { unbeaten.has(at) }
+    invariant every earlier in found[..done] {
+      if is_unbeaten(rules, rules[earlier], goal) { names.has(rules[earlier].name) }
+    }
+
+    if not is_beaten(rules, goal, found, at) { names.push(rules[at].name) }
   }
 
-  :ambiguous(unbeaten.map(at => rules[at].name))
+  :ambiguous(names)
+}
+
+// Whether these are the positions of just the rules that match the goal, in order.
+spec fn are_matches(rules: [Rule], goal: Term, found: [Size]) -> Bool {
+  found.strictly_sorted((a, b) => a < b)
+    and (every at in found { at < rules.size and matches(rules[at].head, goal) })
+    and every at in 0..rules.size {
+      if matches(rules[at].head, goal) { found.has(at) }
+    }
+}
+
+fn beats_the_rest(rules: [Rule], goal: Term, found: [Size], at: Size) -> Bool {
+  proved require are_matches(rules, goal, found) and found.has(at)
+  claim result == is_best(rules, at, goal)
+
+  found.all(other => other == at or is_more_specific(rules[at], rules[other]))
+}
+
+fn is_beaten(rules: [Rule], goal: Term, found: [Size], at: Size) -> Bool {
+  proved require are_matches(rules, goal, found) and found.has(at)
+  claim result == not is_unbeaten(rules, rules[at], goal)
+
+  found.any(other => is_more_specific(rules[other], rules[at]))
 }
 
 fn is_more_specific(rule: Rule, other: Rule) -> Bool {

@@ -10,8 +10,8 @@ import ./failure {
 import ./limits { Limits, is_within }
 import ./links { Link, back_references_lead_up, is_tree, knots_are_tied, link_needs }
 import ./matching { Bindings, fits }
-import ./rules { Rule, Rulebook }
 import ./nearest_cycle { is_eager_cycle, is_nearest_cycle }
+import ./rules { Rule, Rulebook }
 import ./search {
   Node, are_solved, has_parents, hop_is_link, is_breadth_first, is_closed, is_solved, is_walk,
   only_reach, path_to, shorter_chains_end_earlier, walk_is_chain,
