@@ -6,15 +6,16 @@ SPEC.md is a brief, so these were decided without the owner.
 - **Which cycles are permitted?** Those that pass through a rule marked lazy, meaning that its code doesn't use what it needs until it's run. Rules aren't lazy unless they say so.
 - **If the most specific rule's needs can't be met, is a more general rule tried?** No. That failure is reported, since falling back would silently change the generated code.
 - **What is the limit on?** There are two, and the caller can set both: the size of one goal, and the number of different goals. The length of a chain isn't limited.
+- **Should a rule's size be limited too?** It isn't, and only its depth is. A rule's terms are walked as they'd be written out, so one that `Term.new` doubled 60 times, by sharing its arguments, keeps `Rulebook.new` busy for good. Such a goal is refused at once. A limit would need a number and a new `RuleError`.
 - **May a goal have variables?** No, since the most specific rule could depend on what they stand for. For generic code, give the type parameter a name and a rule of its own.
 
 ## Rules that must always hold
 1. A rule is used only if it matches the goal and is more specific than every other rule that does. If rules match and none wins, I'm told which ones tie.
-2. The order in which I declare my rules never changes the answer, or the failure.
-3. A derivation is complete: each step has exactly what its rule needs, and no goal is derived twice.
-4. Every cycle in a derivation passes through a lazy rule, and every back reference leads to a step above it.
-5. A failure shows a real chain of rules, from the goal that I asked for down to the one at fault.
-6. The search always stops. Reaching a limit is never reported as a missing rule, nor the other way around.
+2. The order in which I declare my rules never changes the answer, or the failure, or the error that refuses them.
+3. A derivation is complete: each step has exactly what its rule needs, and no goal is derived twice. Its child links make a tree that reaches each step once.
+4. Every cycle in a derivation passes through a lazy rule, and every back reference leads to its own step or one above it.
+5. A failure shows a real chain of rules, from the goal that I asked for down to the one at fault, and no chain to it is shorter. For a cycle, it then takes a shortest way around.
+6. The search always stops, and no goal over a limit is derived. Reaching a limit is never reported as a missing rule, nor the other way around.
 
 ## Other rules
 - If there are several faults, the search reports the first that it meets, breadth first and in the order of each rule's needs. So the order of a rule's needs can decide which is reported.

@@ -74,13 +74,35 @@ The chain is a shortest one. For a cycle, it goes down to the nearest goal that'
 To change the limits, pass `derive` a third argument. The default is `Limits { max_goal_size: 1_000, max_goals: 100_000 }`. A schema of 50,000 types takes about 0.2 s, and a search that nears both limits about 2 s.
 
 ## What's proved
-These hold for all rules and goals, in calls that don't panic.
+These hold for all rules and goals, in every call that returns or fails.
+
+**Rules**
+- `Rulebook.new` accepts your rules if, and only if, their names differ, their needs use only their heads' variables and no term is too deep. Its error names a fault that's really there.
+- The same rules in another order give an identical rulebook, and so the same derivations and failures. If they're refused, it's with the same error.
+
+**Derivations**
 - Each step's rule matches its goal, and is more specific than every other rule that does. A more specific rule matches no goal that the other doesn't.
-- A derivation starts at your goal. Each step links to exactly what its rule needs, no goal has two steps, and no step is unneeded.
-- Two rulebooks that are made from the same rules in different orders are identical, so they give the same derivations and failures.
-- A failure's chain runs from your goal to the one at fault, by the winning rule at each hop, and its reason is true. No rule matches a missing goal, a tie names exactly the unbeaten matches, a reported cycle has no lazy rule, and a reported limit really was passed.
-- `derive` always ends.
+- A derivation starts at your goal, which has no variable. Each step links to exactly what its rule needs, no goal has two steps, and no step is unneeded.
+- Every goal in it is within the limits on size and depth, and there are at most `max_goals` of them.
+- The `:child` links make a tree that reaches each step once. A link is `:back` if, and only if, it leads to its own step or one above it in that tree, and every cycle has such a link.
 
-**Checked on every call:** that `build_order` has each step once, and each that isn't lazy after its needs, and that a reported cycle is real. A library finds these, and a wrong answer would panic. It's proved to follow that every cycle in a derivation has a lazy rule.
+**Failures**
+- A failure's chain runs from your goal to the one at fault, by the winning rule at each hop, and its reason is true. No rule matches a missing goal, a reported cycle is real and has no lazy rule, and a reported limit really was passed. A tie names exactly the unbeaten matches, once each and in order.
+- Unless the fault is a cycle, no shorter chain leads to its goal. Nor does one lead to any goal that's missing, tied or too large, unless the fault is that there are too many goals.
+- A cycle is only reported if no goal is missing, tied or too large. No shorter chain reaches a cycle that has no lazy rule, and there's no shorter way around from its goal without one.
 
-**Only tested,** by examples or against a slow model on random rules: the links' kinds, where lazy steps go in `build_order`, that chains are shortest, that a goal over the size limit is always refused, which rules `Rulebook.new` refuses and that their order doesn't affect that, reading and printing, and that nothing panics. test/large.stet runs the largest inputs.
+**Ending and panics**
+- `Rulebook.new` and `derive` always end. That doesn't say how soon.
+- `term`, `rule`, `Rulebook.new`, `derive` and the printing of a derivation or a failure's lines never panic, with these exceptions:
+  - Running out of memory or stack. The tests run the deepest terms that the limits allow. Printing or comparing a much deeper term, which you can build with `Term.new`, can overflow the stack.
+  - In `derive`, the graph library's own panics, as for more than 2^30 goals or links, and a wrong answer from that library.
+
+**Checked on every call:** that `build_order` has each step once, and each that isn't lazy after its needs. The graph library finds that order, or else says where the nearest cycle is, and an answer that fails its check would panic. It's proved to follow that every cycle in a derivation has a lazy rule.
+
+**Only tested,** by examples, or against slow models on random rules and on every graph of three goals with up to two needs each:
+- that the graph library's answers pass those checks, and where lazy steps go in `build_order`
+- that the tree is the one that a walk from left to right finds, so that a `:shared` link leads to an earlier branch
+- which fault and which chain are reported, among those that are equally near, and how soon having too many goals is noticed
+- what is read and printed, and that reading and printing end
+
+test/large.stet runs the largest inputs.
