@@ -108,15 +108,11 @@ fn next_level(
 
   var next = List<Size>()
   for done, from in level {
-    for at, need in nodes[from].needs {
+    for need in nodes[from].needs {
       invariant lead_back(nodes, start, ways) and is_level(ways, next, length + 1)
       invariant extends(ways, old ways, length + 1)
       invariant every earlier in level[..done] {
         every other in nodes[earlier].needs { nodes[other].rule.is_lazy or ways.has(other) }
-      }
-
-      invariant every other in nodes[from].needs[..at] {
-        nodes[other].rule.is_lazy or ways.has(other)
       }
 
       if not nodes[need].rule.is_lazy and not ways.has(need) {

@@ -156,8 +156,6 @@ pub proof fn one_error_is_first(a: [Rule], b: [Rule], in_a: RuleError, in_b: Rul
   claim in_a == in_b
 
   permutation_has_same_items(a, b)
-  permutation_distinct(a, b, rule => rule.name)
-  prove every name: Text { is_repeated(a, name) == is_repeated(b, name) }
   prove every name: Text {
     if is_repeated(a, name) {
       not a.all_distinct(rule => rule.name) and any rule in a { rule.name == name }
