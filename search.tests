@@ -73,11 +73,32 @@ test "goals that multiply stop at the limit on their number" {
   expect found.reason == :over_limit(:goals(4)) and found.goal == term("P<R<L<Int>>>")
 }
 
-test "too many goals are reported before a missing rule that's waiting its turn" {
+test "too many goals are reported only if the goals within the limit have no fault" {
   rules = [rule("a", "A", ["B", "C"])]
-  found = failure_for(rules, "A", Limits { max_goals: 2 })
-  expect found.reason == :over_limit(:goals(2)) and found.goal == term("C")
+  limits = Limits { max_goals: 2 }
+  missing = failure_for(rules, "A", limits)
+  expect missing.reason == :missing_rule and missing.goal == term("B")
+  too_many = failure_for(rules + [rule("b", "B")], "A", limits)
+  expect too_many.reason == :over_limit(:goals(2)) and too_many.goal == term("C")
   expect failure_for(rules, "A", Limits { max_goals: 3 }).reason == :missing_rule
+}
+
+test "a missing rule isn't hidden by too many goals further down" {
+  rules = [rule("top", "Top", ["Wide", "Socket"]), rule("wide", "Wide", ["A", "B", "C"])]
+  found = failure_for(rules, "Top", Limits { max_goals: 5 })
+  expect found.reason == :missing_rule and found.goal == term("Socket")
+}
+
+// Each of 32,768 goals at the last level needs another, of nearly a million names.
+test "the search stops at the first of many goals that are too large" {
+  rules = [
+    rule("fork", "P<S<?n>, ?a>", ["P<?n, L<?a>>", "P<?n, R<?a>>"]),
+    rule("leaf", "P<Z, ?a>", ["T<{"?a, ".repeat(9_999)}?a>"]),
+  ]
+
+  goal = "P<{"S<".repeat(15)}Z{">".repeat(15)}, T<{"X, ".repeat(70)}X>>"
+  found = failure_for(rules, goal)
+  expect found.reason == :over_limit(:goal_size(1_000)) and found.chain.size == 16
 }
 
 test "a derivation may have exactly as many goals as the limit" {
