@@ -118,14 +118,12 @@ pub spec fn is_at_fault(rules: [Rule], limits: Limits, goal: Term) -> Bool {
   not is_within(goal, limits) or every at in 0..rules.size { not is_best(rules, at, goal) }
 }
 
-// Whether no shorter chain leads to the failure's goal, or to any other that's at fault. Having too
-// many goals is reported as soon as it's seen, so it may come before a nearer fault.
+// Whether no shorter chain leads to the failure's goal, or to any other that's at fault.
 pub spec fn is_nearest_fault(rules: [Rule], asked: Term, limits: Limits, failure: Failure) -> Bool {
   every chain: List<Hop> {
     every goal: Term {
       if is_chain(rules, asked, chain, goal) and chain.size < failure.chain.size {
-        goal != failure.goal
-          and (failure.reason is :over_limit(:goals(_)) or not is_at_fault(rules, limits, goal))
+        goal != failure.goal and not is_at_fault(rules, limits, goal)
       }
     }
   }

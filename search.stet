@@ -116,6 +116,11 @@ pub fn explore(book: Rulebook, asked: Term, limits: Limits) -> List<Node> fails 
     found.reason is not :eager_cycle(_) and is_nearest_fault(book.rules, asked, limits, found)
   }
 
+  // The limits bound the work too: once a goal has passed one, no more rules are applied.
+  claim before Goals.number_needs(seen, _, _, _) {
+    seen.terms.size <= limits.max_goals and every goal in seen.terms { is_within(goal, limits) }
+  }
+
   claim never panics except ["deep recursion", "deep values"]
 
   // This comes before the goal is hashed, which walks all of it.

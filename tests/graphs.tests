@@ -2,7 +2,7 @@
 // Random terms seldom make two cycles or two faults, and these graphs often do. The model says
 // exactly which fault is reported and by which chain, and calls nothing of the package's.
 import random
-import recipes { Derivation, Failure, Rule, Rulebook, Term, derive }
+import recipes { Derivation, Failure, Limits, Rule, Rulebook, Term, derive }
 
 type Kind = eager | lazy | missing | tied
 
@@ -44,9 +44,12 @@ fn ways_from(graph: [Vertex], start: Int, kinds: [Kind]) -> List<List<Int>> {
 
 fn describe(way: [Int]) -> Text { way.map(number => "G{number}").join(" ") }
 
-fn expected_failure(graph: [Vertex]) -> Text? {
+fn expected_failure(graph: [Vertex], max_goals: Size) -> Text? {
   ways = ways_from(graph, 0, [:eager, :lazy])
+  var seen = Set<Int>()
   for way in ways {
+    seen.add(end_of(way))
+    if seen.size > max_goals { return "too many: {describe(way)}" }
     if graph[end_of(way)].kind is :missing { return "missing: {describe(way)}" }
     if graph[end_of(way)].kind is :tied { return "tie: {describe(way)}" }
   }
@@ -67,6 +70,7 @@ fn describe_failure(failure: Failure) -> Text {
     :missing_rule => "missing"
     :ambiguous(_) => "tie"
     :eager_cycle(start) => "cycle from {start}"
+    :over_limit(:goals(_)) => "too many"
     :over_limit(_) | :variable_in_goal(_) => "unexpected"
   }
 
@@ -102,13 +106,14 @@ fn check_derivation(graph: [Vertex], found: Derivation) {
 }
 
 // Checks one graph, and returns what kind of case it was.
-fn check_graph(graph: [Vertex]) -> Text {
-  found = derive(Rulebook.new(rules_for(graph)), goal(0)) catch Failure(failure) {
-    expect describe_failure(failure) == expected_failure(graph)
+fn check_graph(graph: [Vertex], max_goals: Size = 100) -> Text {
+  book = Rulebook.new(rules_for(graph))
+  found = derive(book, goal(0), Limits { max_goals }) catch Failure(failure) {
+    expect describe_failure(failure) == expected_failure(graph, max_goals)
     return failure.reason.name
   }
 
-  expect expected_failure(graph) is none
+  expect expected_failure(graph, max_goals) is none
   check_derivation(graph, found)
   "derived"
 }
@@ -156,4 +161,13 @@ test "it agrees on many larger graphs of every kind" {
   for seed in 0..3_000 { kinds.increment(check_graph(random_graph(seed))) }
   expect kinds.keys().sorted().join(" ") == "ambiguous derived eager_cycle missing_rule"
   expect kinds.all((_, count) => count >= 100)
+}
+
+test "it agrees on which comes first, too many goals or another fault" {
+  var kinds = Set<Text>()
+  for seed in 0..500 {
+    for max_goals in 0..=8 { kinds.add(check_graph(random_graph(seed), max_goals)) }
+  }
+
+  expect kinds.keys().sorted().join(" ") == "ambiguous derived eager_cycle missing_rule over_limit"
 }
