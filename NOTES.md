@@ -15,12 +15,12 @@ SPEC.md is a brief, so these were decided without the owner.
 3. A derivation is complete: each step has exactly what its rule needs, and no goal is derived twice. Its child links make a tree that reaches each step once.
 4. Every cycle in a derivation passes through a lazy rule, and every back reference leads to its own step or one above it.
 5. A failure shows a real chain of rules, from the goal that I asked for down to the one at fault, and no chain to it is shorter. For a cycle, it then takes a shortest way around.
-6. The search always stops, and no goal over a limit is derived. Reaching a limit is never reported as a missing rule, nor the other way around.
+6. The search always stops, and no rule is applied once a goal has passed a limit. Reaching a limit is never reported as a missing rule, nor the other way around.
 
 ## Other rules
 - If there are several faults, the search reports the first that it meets, breadth first and in the order of each rule's needs. So the order of a rule's needs can decide which is reported.
 - A cycle with no lazy rule is only reported if there's no other fault. If there are several, it's one through the first goal that's on any of them, in that same order, and it takes the shortest way around. Of ways that are equally short, the one by earlier needs is taken.
-- The number of goals is checked before each goal is looked at, so passing `max_goals` can be reported before a missing rule that's waiting its turn.
+- In that order, the first goal past `max_goals` is at fault for being one too many, whatever else is wrong with it. A fault in any earlier goal is reported instead.
 - The size limit applies to the original goal too.
 - Two rules may have the same head. That's only a fault for a goal on which they tie.
 - If several rules are faulty, a repeated name is reported before any other fault, and otherwise the least name in byte order.

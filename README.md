@@ -71,7 +71,7 @@ A `Failure` has the `goal` at fault, the `chain` of goals and rules that leads d
 
 The chain is a shortest one. For a cycle, it goes down to the nearest goal that's on one, and then takes the shortest way around that has no lazy rule.
 
-To change the limits, pass `derive` a third argument. The default is `Limits { max_goal_size: 1_000, max_goals: 100_000 }`. A schema of 50,000 types takes about 0.2 s, and a search that nears both limits about 2 s.
+To change the limits, pass `derive` a third argument. The default is `Limits { max_goal_size: 1_000, max_goals: 100_000 }`. A schema of 50,000 types takes about 0.2 s, and a search that nears both limits about 3 s.
 
 ## What's proved
 These hold for all rules and goals, in every call that returns or fails.
@@ -88,11 +88,11 @@ These hold for all rules and goals, in every call that returns or fails.
 
 **Failures**
 - A failure's chain runs from your goal to the one at fault, by the winning rule at each hop, and its reason is true. No rule matches a missing goal, a reported cycle is real and has no lazy rule, and a reported limit really was passed. A tie names exactly the unbeaten matches, once each and in order.
-- Unless the fault is a cycle, no shorter chain leads to its goal. Nor does one lead to any goal that's missing, tied or too large, unless the fault is that there are too many goals.
+- Unless the fault is a cycle, no shorter chain leads to its goal. Nor does one lead to any goal that's missing, tied or too large.
 - A cycle is only reported if no goal is missing, tied or too large. No shorter chain reaches a cycle that has no lazy rule, and there's no shorter way around from its goal without one.
 
 **Ending and panics**
-- `Rulebook.new` and `derive` always end. That doesn't say how soon.
+- `Rulebook.new` and `derive` always end. That doesn't say how soon, but `derive` applies no more rules once it has made a goal that passes a limit.
 - `term`, `rule`, `Rulebook.new`, `derive` and the printing of a derivation or a failure's lines never panic, with these exceptions:
   - Running out of memory or stack. The tests run the deepest terms that the limits allow. Printing or comparing a much deeper term, which you can build with `Term.new`, can overflow the stack.
   - In `derive`, the graph library's own panics, as for more than 2^30 goals or links, and a wrong answer from that library.
@@ -102,7 +102,7 @@ These hold for all rules and goals, in every call that returns or fails.
 **Only tested,** by examples, or against slow models on random rules and on every graph of three goals with up to two needs each:
 - that the graph library's answers pass those checks, and where lazy steps go in `build_order`
 - that the tree is the one that a walk from left to right finds, so that a `:shared` link leads to an earlier branch
-- which fault and which chain are reported, among those that are equally near, and how soon having too many goals is noticed
+- which fault and which chain are reported, among those that are equally near, and which goal is named as one too many
 - what is read and printed, and that reading and printing end
 
 test/large.stet runs the largest inputs.

@@ -4,7 +4,7 @@
 // by a shortest chain. Cycles aren't judged here: a goal that's been seen is simply linked to.
 part proofs/search
 
-import ./choice { choose, is_chosen }
+import ./choice { choose, is_best, is_chosen }
 import ./failure {
   Failure, Hop, Reason, all_follow_from, is_at_fault, is_chain, is_nearest_fault, is_true, leads_to,
 }
@@ -133,38 +133,80 @@ pub fn explore(book: Rulebook, asked: Term, limits: Limits) -> List<Node> fails 
     fail Failure { chain: [], goal: asked, reason: :variable_in_goal(name) }
   }
 
-  var goals = Goals {}, nodes = List<Node>()
+  var goals = Goals {}, picks = List<Pick>(), nodes = List<Node>()
   _ = goals.number(asked, 0)
   while nodes.size < goals.terms.size {
     invariant is_under_way(book.rules, asked, goals, nodes)
     invariant goals.parents[0] == 0 and is_breadth_first(nodes, goals.parents)
+    invariant nodes.size <= picks.size and are_picked(book.rules, limits, goals.terms, picks)
     decreases limits.max_goals - nodes.size
 
-    if goals.terms.size > limits.max_goals {
-      proof goals_follow(book.rules, asked, goals, nodes)
-      fail failure_at(book, goals, nodes, limits.max_goals, :over_limit(:goals(limits.max_goals)))
+    // Each new goal is judged now, and not when its turn comes to be expanded. Otherwise the goals
+    // ahead of it could pass a limit first, or fill memory with more that are too large.
+    for new in picks.size..goals.terms.size {
+      invariant picks.size == new and are_picked(book.rules, limits, goals.terms, picks)
+
+      picks.push(pick_rule(book, limits, goals, nodes, new))
     }
 
     at = nodes.size
     goal = goals.terms[at]
-    prove every earlier in goals.terms[..at] { not is_at_fault(book.rules, limits, earlier) }
-    if passed_by(goal, limits) is some(limit) {
-      fail failure_at(book, goals, nodes, at, :over_limit(limit))
-    }
-
-    match choose(book, goal) {
-      :missing => fail failure_at(book, goals, nodes, at, :missing_rule)
-      :ambiguous(names) => fail failure_at(book, goals, nodes, at, :ambiguous(names))
-      :chosen(position, bindings) => {
-        rule = book.rules[position]
-        proof fitting_binds_all(rule.head, bindings, goal)
-        needs = goals.number_needs(rule, bindings, at)
-        nodes.push(Node { goal, rule, bindings, needs, parent: goals.parents[at] })
-      }
-    }
+    rule = book.rules[picks[at].position]
+    bindings = picks[at].bindings
+    proof fitting_binds_all(rule.head, bindings, goal)
+    needs = goals.number_needs(rule, bindings, at)
+    nodes.push(Node { goal, rule, bindings, needs, parent: goals.parents[at] })
   }
 
   nodes
+}
+
+// The best rule for a goal, by its position in the rulebook, and what its variables stand for.
+data Pick { position: Size, bindings: Bindings }
+
+spec fn is_picked(rules: [Rule], limits: Limits, goal: Term, pick: Pick) -> Bool {
+  is_within(goal, limits)
+    and is_best(rules, pick.position, goal)
+    and fits(rules[pick.position].head, pick.bindings, goal)
+}
+
+// Whether the picks are for the first of the goals, and those are within the limits.
+spec fn are_picked(rules: [Rule], limits: Limits, goals: [Term], picks: [Pick]) -> Bool {
+  picks.size <= min(goals.size, limits.max_goals)
+    and every at, pick in picks { is_picked(rules, limits, goals[at], pick) }
+}
+
+// Returns the rule for the goal with this number, or fails if that goal is at fault.
+fn pick_rule(book: Rulebook, limits: Limits, goals: Goals, nodes: [Node], at: Size) -> Pick
+    fails Failure {
+  proved require at < goals.terms.size and is_under_way(book.rules, goals.terms[0], goals, nodes)
+  proved require is_breadth_first(nodes, goals.parents)
+  proved require every earlier in goals.terms[..at] { not is_at_fault(book.rules, limits, earlier) }
+  claim if succeeds {
+    at < limits.max_goals and is_picked(book.rules, limits, goals.terms[at], result)
+  }
+
+  claim if fails Failure(found) {
+    found.reason is not :eager_cycle(_)
+      and is_true(book.rules, goals.terms[0], limits, found)
+      and is_nearest_fault(book.rules, goals.terms[0], limits, found)
+  }
+
+  if at >= limits.max_goals {
+    proof goals_follow(book.rules, goals.terms[0], goals, nodes)
+    fail failure_at(book, goals, nodes, at, :over_limit(:goals(limits.max_goals)))
+  }
+
+  goal = goals.terms[at]
+  if passed_by(goal, limits) is some(limit) {
+    fail failure_at(book, goals, nodes, at, :over_limit(limit))
+  }
+
+  match choose(book, goal) {
+    :chosen(position, bindings) => Pick { position, bindings }
+    :missing => fail failure_at(book, goals, nodes, at, :missing_rule)
+    :ambiguous(names) => fail failure_at(book, goals, nodes, at, :ambiguous(names))
+  }
 }
 
 // The nodes are the first of the goals, and each goal but the first was needed by one of them.
