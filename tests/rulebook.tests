@@ -1,4 +1,4 @@
-import recipes { Rule, Rulebook, Term, rule }
+import recipes { Rule, RuleError, Rulebook, Term, rule }
 
 test "rules are kept in order of name" {
   book = Rulebook.new([rule("list", "Show<List<?a>>", ["Show<?a>"]), rule("int", "Show<Int>")])
@@ -63,4 +63,15 @@ test "a rule that's too deep to walk is refused" {
   deep = nested(each(4_097, 500_000))
   expect Rulebook.new([Rule { name: "a", head: deep }]) fails :too_deep("a")
   expect Rulebook.new([Rule { name: "a", head: nested(1), needs: [deep] }]) fails :too_deep("a")
+}
+
+// This takes little memory, since each level shares the one below it.
+fn doubled(times: Int) -> Term {
+  var term = Term.new("Int")
+  for _ in 0..times { term = Term.new("Pair", [term, term]) }
+  term
+}
+
+test "a rule that's too large to walk is refused" {
+  expect Rulebook.new([Rule { name: "a", head: doubled(60) }]) fails RuleError(_)
 }
