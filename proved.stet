@@ -10,29 +10,30 @@ import ./terms { Term, has_variable }
 
 // The same rules in another order make the very same rulebook. That's all that `derive` sees of
 // them, so it gives the same derivation or the same failure.
-pub proof fn order_is_forgotten(declared: [Rule], shuffled: [Rule]) {
+pub proof fn order_is_forgotten(declared: [Rule], shuffled: [Rule], limit: Size) {
   require is_permutation(declared, shuffled)
-  claim if Rulebook.new(declared) returns book and Rulebook.new(shuffled) returns other {
+  claim if Rulebook.new(declared, limit) returns book
+      and Rulebook.new(shuffled, limit) returns other {
     identical(book, other)
   }
 
-  if Rulebook.new(declared) returns book and Rulebook.new(shuffled) returns other {
+  if Rulebook.new(declared, limit) returns book and Rulebook.new(shuffled, limit) returns other {
     permutation_sorted(book.rules, other.rules, (a, b) => a.name < b.name)
   }
 }
 
 // Rules that are refused are refused in any order, and with the same error.
-pub proof fn order_is_not_blamed(declared: [Rule], shuffled: [Rule]) {
+pub proof fn order_is_not_blamed(declared: [Rule], shuffled: [Rule], limit: Size) {
   require is_permutation(declared, shuffled)
-  claim refusal(declared) == refusal(shuffled)
+  claim refusal(declared, limit) == refusal(shuffled, limit)
 
-  if refusal(declared) is some(error) and refusal(shuffled) is some(other) {
-    one_error_is_first(declared, shuffled, error, other)
+  if refusal(declared, limit) is some(error) and refusal(shuffled, limit) is some(other) {
+    one_error_is_first(declared, shuffled, limit, error, other)
   }
 }
 
-fn refusal(declared: [Rule]) -> RuleError? {
-  _ = Rulebook.new(declared) catch error { return error }
+fn refusal(declared: [Rule], limit: Size) -> RuleError? {
+  _ = Rulebook.new(declared, limit) catch error { return error }
   none
 }
 

@@ -1,7 +1,9 @@
 // Rules, and the checked set of them that goals are derived from.
 import ./head_index { HeadIndex }
 import ./matching { bindings_for, matches }
-import ./terms { Term, has_variable, is_deeper_than, is_nested_within, max_nesting, variables }
+import ./terms {
+  Term, has_variable, is_deeper_than, is_nested_within, max_nesting, size, variables,
+}
 
 // Says that any goal which matches `head` can be met, if all of `needs` can.
 pub data Rule {
@@ -17,6 +19,7 @@ pub type RuleError =
   | duplicate_name(Text)
   | unbound_variable(rule: Text, variable: Text)
   | too_deep(rule: Text)
+  | too_large(rule: Text, limit: Size)
 
 pub RuleError is Shown {
   fn text(self) -> Text {
@@ -24,6 +27,8 @@ pub RuleError is Shown {
       :duplicate_name(name) => "more than one rule is named {name}"
       :unbound_variable(rule, variable) => "rule {rule} needs ?{variable}, which isn't in its head"
       :too_deep(rule) => "rule {rule} has a term that's nested more than {max_nesting} deep"
+      :too_large(rule, limit) =>
+        "rule {rule} has a term with more than {limit} names (max_term_size)"
     }
   }
 }
@@ -31,6 +36,10 @@ pub RuleError is Shown {
 spec fn Rule.is_too_deep(self) -> Bool {
   not is_nested_within(@head, max_nesting)
     or any need in @needs { not is_nested_within(need, max_nesting) }
+}
+
+spec fn Rule.is_too_large(self, max_term_size: Size) -> Bool {
+  size(@head) > max_term_size or any need in @needs { size(need) > max_term_size }
 }
 
 pub spec fn Rule.leaves_unbound(self, variable: Text) -> Bool {
@@ -41,12 +50,17 @@ pub spec fn Rule.is_well_formed(self) -> Bool {
   not @is_too_deep() and every variable: Text { not @leaves_unbound(variable) }
 }
 
+spec fn Rule.is_accepted(self, max_term_size: Size) -> Bool {
+  @is_well_formed() and not @is_too_large(max_term_size)
+}
+
 // Whether the error names this rule, and says something true of it.
-spec fn Rule.has_fault(self, error: RuleError) -> Bool {
+spec fn Rule.has_fault(self, max_term_size: Size, error: RuleError) -> Bool {
   match error {
     :duplicate_name(_) => false
     :unbound_variable(name, variable) => name == @name and @leaves_unbound(variable)
     :too_deep(name) => name == @name and @is_too_deep()
+    :too_large(name, limit) => name == @name and limit == max_term_size and @is_too_large(limit)
   }
 }
 
@@ -56,16 +70,18 @@ spec fn is_repeated(rules: [Rule], name: Text) -> Bool {
 
 // Whether this is the error to report. A repeated name comes before any other fault, and among
 // faults of either sort the least name comes first. Nothing here depends on the rules' order.
-pub spec fn is_first_error(rules: [Rule], error: RuleError) -> Bool {
+pub spec fn is_first_error(rules: [Rule], max_term_size: Size, error: RuleError) -> Bool {
   if error is :duplicate_name(name) {
     return is_repeated(rules, name)
       and every rule in rules { not (rule.name < name and is_repeated(rules, rule.name)) }
   }
 
   rules.all_distinct(rule => rule.name) and any rule in rules {
-    rule.has_fault(error)
-      and fault_in(rule) == error
-      and every other in rules { other.is_well_formed() or not other.name < rule.name }
+    rule.has_fault(max_term_size, error)
+      and fault_in(rule, max_term_size) == error
+      and every other in rules {
+        other.is_accepted(max_term_size) or not other.name < rule.name
+      }
   }
 }
 
@@ -79,12 +95,13 @@ pub type Rulebook { pub readonly rules: List<Rule>, heads: HeadIndex }
   claim @heads.is_below(@rules.size)
 
 // Checks the rules. If several are faulty, which one is reported doesn't depend on their order.
-pub fn Rulebook.new(declared: [Rule]) -> Rulebook fails RuleError {
+// `max_term_size` is the most names that a head or a need may have, as it would be written out.
+pub fn Rulebook.new(declared: [Rule], max_term_size: Size = 1_000_000) -> Rulebook fails RuleError {
   claim succeeds
     == (declared.all_distinct(rule => rule.name)
-      and every rule in declared { rule.is_well_formed() })
+      and every rule in declared { rule.is_accepted(max_term_size) })
 
-  claim if fails RuleError(error) { is_first_error(declared, error) }
+  claim if fails RuleError(error) { is_first_error(declared, max_term_size, error) }
   claim if succeeds { is_permutation(result.rules, declared) }
   claim if succeeds {
     identical(result.heads, HeadIndex.new(result.rules.map(rule => rule.head)))
@@ -107,10 +124,13 @@ pub fn Rulebook.new(declared: [Rule]) -> Rulebook fails RuleError {
   }
 
   for at, rule in rules {
-    invariant every earlier in rules[..at] { earlier.is_well_formed() }
+    invariant every earlier in rules[..at] { earlier.is_accepted(max_term_size) }
 
-    if fault_in(rule) is some(fault) {
-      prove every other in declared { other.is_well_formed() or not other.name < rule.name }
+    if fault_in(rule, max_term_size) is some(fault) {
+      prove every other in declared {
+        other.is_accepted(max_term_size) or not other.name < rule.name
+      }
+
       prove declared.has(rule)
       fail fault
     }
@@ -131,9 +151,9 @@ internal fn Rulebook.matches_for(self, goal: Term) -> List<Size> {
   @heads.candidates(goal).filter(at => bindings_for(@rules[at].head, goal) is not none)
 }
 
-fn fault_in(rule: Rule) -> RuleError? {
-  claim (result is none) == rule.is_well_formed()
-  claim if result is some(fault) { rule.has_fault(fault) }
+fn fault_in(rule: Rule, max_term_size: Size) -> RuleError? {
+  claim (result is none) == rule.is_accepted(max_term_size)
+  claim if result is some(fault) { rule.has_fault(max_term_size, fault) }
 
   if is_deeper_than(rule.head, max_nesting)
       or rule.needs.any(need => is_deeper_than(need, max_nesting)) {
@@ -151,8 +171,14 @@ fn fault_in(rule: Rule) -> RuleError? {
   none
 }
 
-pub proof fn one_error_is_first(a: [Rule], b: [Rule], in_a: RuleError, in_b: RuleError) {
-  require is_permutation(a, b) and is_first_error(a, in_a) and is_first_error(b, in_b)
+pub proof fn one_error_is_first(
+  a: [Rule],
+  b: [Rule],
+  limit: Size,
+  in_a: RuleError,
+  in_b: RuleError,
+) {
+  require is_permutation(a, b) and is_first_error(a, limit, in_a) and is_first_error(b, limit, in_b)
   claim in_a == in_b
 
   permutation_has_same_items(a, b)

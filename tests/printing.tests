@@ -105,3 +105,6 @@ test "a faulty rule" {
 
 expect RuleError.duplicate_name("int").text() == "more than one rule is named int"
 expect RuleError.too_deep("int").text() == "rule int has a term that's nested more than 4096 deep"
+
+expect RuleError.too_large("int", 9).text()
+  == "rule int has a term with more than 9 names (max_term_size)"

@@ -1,4 +1,4 @@
-import recipes { Rule, RuleError, Rulebook, Term, rule }
+import recipes { Rule, Rulebook, Term, rule }
 
 test "rules are kept in order of name" {
   book = Rulebook.new([rule("list", "Show<List<?a>>", ["Show<?a>"]), rule("int", "Show<Int>")])
@@ -72,6 +72,21 @@ fn doubled(times: Int) -> Term {
   term
 }
 
-test "a rule that's too large to walk is refused" {
-  expect Rulebook.new([Rule { name: "a", head: doubled(60) }]) fails RuleError(_)
+// Looking for any other fault would walk the term, so its size has to be checked first.
+test "a rule that's too large to walk is refused, whatever else is wrong with it" {
+  huge = doubled(60)
+  other = each(nested(1), nested(4_097), :variable("x"))
+  faulty = each(
+    Rule { name: "a", head: huge, needs: [other] },
+    Rule { name: "a", head: other, needs: [huge] },
+    Rule { name: "a", head: nested(1), needs: [other, huge] },
+  )
+
+  expect Rulebook.new([faulty]) fails :too_large("a", 1_000_000)
+}
+
+test "a rule's terms may be exactly as large as the caller's limit" {
+  rules = [each(rule("a", "P<?x, L<Int>>", ["?x"]), rule("a", "?x", ["?x", "P<?x, L<Int>>"]))]
+  expect Rulebook.new(rules, max_term_size: 4).rules == rules
+  expect Rulebook.new(rules, max_term_size: 3) fails :too_large("a", 3)
 }
