@@ -6,7 +6,7 @@ SPEC.md is a brief, so these were decided without the owner.
 - **Which cycles are permitted?** Those that pass through a rule marked lazy, meaning that its code doesn't use what it needs until it's run. Rules aren't lazy unless they say so.
 - **If the most specific rule's needs can't be met, is a more general rule tried?** No. That failure is reported, since falling back would silently change the generated code.
 - **What is the limit on?** There are two, and the caller can set both: the size of one goal, and the number of different goals. The length of a chain isn't limited.
-- **Should a rule's size be limited too?** It isn't, and only its depth is. A rule's terms are walked as they'd be written out, so one that `Term.new` doubled 60 times, by sharing its arguments, keeps `Rulebook.new` busy for good. Such a goal is refused at once. A limit would need a number and a new `RuleError`.
+- **Is a rule's size limited too?** Yes, each of its terms, by default to a million names. Terms are walked as they'd be written out, so without a limit one that `Term.new` doubled 60 times would keep `Rulebook.new` busy for good. The number is a guess, and the caller can change it.
 - **May a goal have variables?** No, since the most specific rule could depend on what they stand for. For generic code, give the type parameter a name and a rule of its own.
 
 ## Rules that must always hold
@@ -23,7 +23,7 @@ SPEC.md is a brief, so these were decided without the owner.
 - In that order, the first goal past `max_goals` is at fault for being one too many, whatever else is wrong with it. A fault in any earlier goal is reported instead.
 - The size limit applies to the original goal too.
 - Two rules may have the same head. That's only a fault for a goal on which they tie.
-- If several rules are faulty, a repeated name is reported before any other fault, and otherwise the least name in byte order.
+- If several rules are faulty, a repeated name is reported before any other fault, and otherwise the least name in byte order. Of one rule's faults, its size comes first, and then its depth.
 - The same name with different numbers of arguments is two different things. `List<>` isn't a term, and a variable can't have arguments.
 - Tied rules are listed in the byte order of their names.
 - The message for a passed limit shows five hops, and 80 bytes of each goal. The failure's own chain is whole.

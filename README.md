@@ -42,7 +42,7 @@ demo/main.stet is a whole generator, which writes Python. Build it with `stet bu
 ## Terms and rules
 A term is a name with optional arguments, or a variable such as `?a`. `term` reads one from text, where a name is any run of characters but whitespace and `< > , ?`. To convert your own types, use `Term.new(name, arguments)` and `Term.variable(name)`, which take any text as a name, and `Rule { name, head, needs, is_lazy }`. A term can be nested 4,096 deep.
 
-`Rulebook.new` fails with a `RuleError` if two rules have the same name, a need has a variable that its head lacks, or a term is too deep.
+`Rulebook.new` fails with a `RuleError` if two rules have the same name, a need has a variable that its head lacks, or a term is too deep or too large. A head or a need may have a million names, as it would be written out, unless you pass another `max_term_size`.
 
 - **Which rule wins.** One rule is more specific than another if its head is a special case of the other's, and not the other way around. So `Show<List<Char>>` beats `Show<List<?a>>`, and `Eq<?a, ?a>` beats `Eq<?a, ?b>`, but `Eq<Int, ?b>` and `Eq<?a, Int>` tie on `Eq<Int, Int>`. Only heads count: if the winner's needs can't be met, no other rule is tried.
 - **Which cycles are permitted.** Those that pass through a lazy rule. Mark a rule `is_lazy` if its code can be built before the code for its needs exists, as a function that only calls them later can.
@@ -77,7 +77,7 @@ To change the limits, pass `derive` a third argument. The default is `Limits { m
 These hold for all rules and goals, in every call that returns or fails.
 
 **Rules**
-- `Rulebook.new` accepts your rules if, and only if, their names differ, their needs use only their heads' variables and no term is too deep. Its error names a fault that's really there.
+- `Rulebook.new` accepts your rules if, and only if, their names differ, their needs use only their heads' variables and no term is too deep or too large. Its error names a fault that's really there.
 - The same rules in another order give an identical rulebook, and so the same derivations and failures. If they're refused, it's with the same error.
 
 **Derivations**

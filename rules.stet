@@ -2,7 +2,8 @@
 import ./head_index { HeadIndex }
 import ./matching { bindings_for, matches }
 import ./terms {
-  Term, has_variable, is_deeper_than, is_nested_within, max_nesting, size, variables,
+  Term, has_variable, is_deeper_than, is_larger_than, is_nested_within, max_nesting, size,
+  variables,
 }
 
 // Says that any goal which matches `head` can be met, if all of `needs` can.
@@ -154,6 +155,12 @@ internal fn Rulebook.matches_for(self, goal: Term) -> List<Size> {
 fn fault_in(rule: Rule, max_term_size: Size) -> RuleError? {
   claim (result is none) == rule.is_accepted(max_term_size)
   claim if result is some(fault) { rule.has_fault(max_term_size, fault) }
+
+  // This comes first, since the other checks walk the whole of each term.
+  if is_larger_than(rule.head, max_term_size)
+      or rule.needs.any(need => is_larger_than(need, max_term_size)) {
+    return :too_large(rule.name, max_term_size)
+  }
 
   if is_deeper_than(rule.head, max_nesting)
       or rule.needs.any(need => is_deeper_than(need, max_nesting)) {
