@@ -51,3 +51,10 @@ test "heads that differ only in their variables' names tie" {
   expect outcome(["List<?a>", "List<?b>"], "List<Int>") == "List<?a> or List<?b>"
   expect outcome(["List<?a>", "List<?b>", "List<Int>"], "List<Int>") == "List<Int>"
 }
+
+// A generator that forgets to put each type's name in its rule's head makes rules like these.
+test "a tie of 50,000 rules with the same head is reported without comparing every pair" {
+  head = parse("Show<?a>")
+  book = Rulebook.new(List.filled_by(50_000, number => Rule { name: "r{number}", head }))
+  expect choose(book, parse("Show<Int>")) == :ambiguous(book.rules.map(rule => rule.name))
+}
