@@ -58,3 +58,20 @@ test "a tie of 50,000 rules with the same head is reported without comparing eve
   book = Rulebook.new(List.filled_by(50_000, number => Rule { name: "r{number}", head }))
   expect choose(book, parse("Show<Int>")) == :ambiguous(book.rules.map(rule => rule.name))
 }
+
+// The rules come in three large groups, which are looked at in the order of their heads here.
+test "many matches are judged promptly, in any order and whether or not one wins" {
+  var heads: List<Str> = ["P<?a, ?b>", "P<Int, ?b>", "P<?a, Int>"], rules = List<Rule>()
+  heads.swap(0, each(0..3))
+  heads.swap(1, each(1..3))
+  for group, text in heads {
+    head = parse(text)
+    for number in 0..10_000 { rules.push(Rule { name: "{group}.{number}", head }) }
+  }
+
+  goal = parse("P<Int, Int>")
+  tied = rules.filter(rule => rule.head != parse("P<?a, ?b>")).map(rule => rule.name).sorted()
+  expect choose(Rulebook.new(rules), goal) == :ambiguous(tied)
+  rules.push(Rule { name: "winner", head: goal })
+  expect choose(Rulebook.new(rules), goal) == :chosen(30_000, Map())
+}
