@@ -31,12 +31,16 @@ pub spec fn is_missing(rules: [Rule], goal: Term) -> Bool {
   every rule in rules { not matches(rule.head, goal) }
 }
 
-// Whether rules match the goal but none is best, and the names are those of the unbeaten ones,
-// once each and in order.
+// Whether rules match the goal but none is best, and the names are those of the unbeaten ones.
 pub spec fn is_tie(rules: [Rule], goal: Term, names: [Text]) -> Bool {
   not is_missing(rules, goal)
-    and (every at in 1..names.size { names[at - 1] < names[at] })
     and (every at in 0..rules.size { not is_best(rules, at, goal) })
+    and are_unbeaten(rules, goal, names)
+}
+
+// Whether these are the names of the matches that no other beats, once each and in order.
+spec fn are_unbeaten(rules: [Rule], goal: Term, names: [Text]) -> Bool {
+  (every at in 1..names.size { names[at - 1] < names[at] })
     and (every rule in rules {
       if is_unbeaten(rules, rule, goal) { names.has(rule.name) }
     })
@@ -64,12 +68,44 @@ pub fn choose(book: Rulebook, goal: Term) -> Choice {
   found = book.matches_for(goal)
   if found.is_empty() { return :missing }
 
-  for at in found {
-    if beats_the_rest(rules, goal, found, at) {
-      return :chosen(at, bindings_for(rules[at].head, goal) else panic("it matched before"))
-    }
+  leader = find_leader(rules, goal, found)
+  if beats_the_rest(rules, goal, found, leader) {
+    return :chosen(leader, bindings_for(rules[leader].head, goal) else panic("it matched before"))
   }
 
+  :ambiguous(unbeaten_names(book, goal, found))
+}
+
+// Returns the only match that could be the best. That one takes the lead when it's reached, and
+// nothing can take the lead from it.
+fn find_leader(rules: [Rule], goal: Term, found: [Size]) -> Size {
+  proved require are_matches(rules, goal, found) and found.size > 0
+  claim found.has(result)
+  claim every at in 0..rules.size {
+    if is_best(rules, at, goal) { at == result }
+  }
+
+  var leader = found[0]
+  for done in 1..found.size {
+    invariant found[..done].has(leader)
+    invariant every at in found[..done] {
+      if is_best(rules, at, goal) { at == leader }
+    }
+
+    if is_more_specific(rules[found[done]].head, rules[leader].head) { leader = found[done] }
+  }
+
+  leader
+}
+
+fn unbeaten_names(book: Rulebook, goal: Term, found: [Size]) -> List<Text> {
+  proved require are_matches(book.rules, goal, found)
+  claim are_unbeaten(book.rules, goal, result)
+
+  rules = book.rules
+
+  // Any number of rules may share a head, so each head is only a rival once.
+  rivals = Set.of(found.map(at => rules[at].head)).keys()
   var names = List<Text>()
   for done, at in found {
     invariant names.strictly_sorted((a, b) => a < b)
@@ -83,10 +119,10 @@ pub fn choose(book: Rulebook, goal: Term) -> Choice {
       if is_unbeaten(rules, rules[earlier], goal) { names.has(rules[earlier].name) }
     }
 
-    if not is_beaten(rules, goal, found, at) { names.push(rules[at].name) }
+    if not is_beaten(rules, goal, rivals, at) { names.push(rules[at].name) }
   }
 
-  :ambiguous(names)
+  names
 }
 
 // Whether these are the positions of just the rules that match the goal, in order.
@@ -102,18 +138,26 @@ fn beats_the_rest(rules: [Rule], goal: Term, found: [Size], at: Size) -> Bool {
   proved require are_matches(rules, goal, found) and found.has(at)
   claim result == is_best(rules, at, goal)
 
-  found.all(other => other == at or is_more_specific(rules[at], rules[other]))
+  found.all(other => other == at or is_more_specific(rules[at].head, rules[other].head))
 }
 
-fn is_beaten(rules: [Rule], goal: Term, found: [Size], at: Size) -> Bool {
-  proved require are_matches(rules, goal, found) and found.has(at)
+fn is_beaten(rules: [Rule], goal: Term, rivals: [Term], at: Size) -> Bool {
+  proved require at < rules.size and matches(rules[at].head, goal)
+  proved require every rival in rivals {
+    matches(rival, goal) and any rule in rules { rule.head == rival }
+  }
+
+  proved require every rule in rules {
+    if matches(rule.head, goal) { rivals.has(rule.head) }
+  }
+
   claim result == not is_unbeaten(rules, rules[at], goal)
 
-  found.any(other => is_more_specific(rules[other], rules[at]))
+  rivals.any(rival => is_more_specific(rival, rules[at].head))
 }
 
-fn is_more_specific(rule: Rule, other: Rule) -> Bool {
-  claim result == beats(rule, other)
+fn is_more_specific(head: Term, other: Term) -> Bool {
+  claim result == (matches(other, head) and not matches(head, other))
 
-  bindings_for(other.head, rule.head) is not none and bindings_for(rule.head, other.head) is none
+  bindings_for(other, head) is not none and bindings_for(head, other) is none
 }
