@@ -15,3 +15,9 @@ test "a goal's candidates leave out the rules for other types" {
 test "a rule is listed once, however often the goal has its name" {
   expect candidates(["List<?a>"], "List<List<List<Int>>>") == [0]
 }
+
+// No name is rare among these, as in a rule for each signature of a few primitive types.
+test "types that are made of the same names aren't each other's candidates" {
+  heads: List<Str> = ["Show<Fn<Int, Text>>", "Show<Fn<Text, Int>>", "Show<Fn<Int, Fn<Int, Text>>>"]
+  expect candidates(heads, "Show<Fn<Text, Int>>") == [1]
+}
