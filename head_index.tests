@@ -21,3 +21,23 @@ test "types that are made of the same names aren't each other's candidates" {
   heads: List<Str> = ["Show<Fn<Int, Text>>", "Show<Fn<Text, Int>>", "Show<Fn<Int, Fn<Int, Text>>>"]
   expect candidates(heads, "Show<Fn<Text, Int>>") == [1]
 }
+
+type Plain = int | text | list(Plain) | pair(Plain, Plain)
+
+fn Plain.term(self) -> Term {
+  match self {
+    :int => Term.new("Int")
+    :text => Term.new("Text")
+    :list(item) => Term.new("List", [item.term()])
+    :pair(left, right) => Term.new("Pair", [left.term(), right.term()])
+  }
+}
+
+test "a head with no variable is a candidate for its own goal alone" (types: List<Plain>) {
+  heads = types.map(plain => plain.term())
+  index = HeadIndex.new(heads)
+  for goal in heads {
+    positions = List.filled_by(heads.size, at => Size(at))
+    expect index.candidates(goal) == positions.filter(at => heads[at] == goal)
+  }
+}
