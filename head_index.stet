@@ -1,27 +1,44 @@
 // Narrows down the rules that might match a goal, so that a rule for each of thousands of types
 // doesn't make every lookup slow.
 //
-// A head can only match a goal that has all of the head's names. So each head is listed under one
-// of its names, the one that the fewest heads have, and a goal looks under each of its own.
+// A head with no variable only matches itself, so it's listed under that whole term. Any other can
+// only match a goal that has all of the head's names. So it's listed under one of its names, the
+// one that the fewest heads have, and a goal looks under each of its own.
 import ./matching { Bindings, fits, matches }
-import ./terms { Term, mentions, names }
+import ./terms { Term, has_variable, mentions, names, variables }
 
 // `nameless` has the heads that are just a variable.
-pub type HeadIndex { by_name: Map<Text, List<Size>>, nameless: List<Size> }
+pub type HeadIndex {
+  by_term: Map<Term, List<Size>>,
+  by_name: Map<Text, List<Size>>,
+  nameless: List<Size>,
+}
 
 // Whether this position is listed where any goal that matches the head will look.
 pub spec fn HeadIndex.lists(self, at: Size, head: Term) -> Bool {
-  @nameless.has(at) or any name: Text {
-    mentions(head, name) and @by_name.get(name) is some(list) and list.has(at)
-  }
+  (is_exact(head) and @by_term.get(head) is some(same) and same.has(at))
+    or @nameless.has(at)
+    or any name: Text {
+      mentions(head, name) and @by_name.get(name) is some(list) and list.has(at)
+    }
+}
+
+spec fn is_exact(head: Term) -> Bool {
+  every name: Text { not has_variable(head, name) }
 }
 
 pub spec fn HeadIndex.is_below(self, count: Int) -> Bool {
-  (every at in @nameless { at < count }) and every name: Text {
-    if @by_name.get(name) is some(list) {
-      every at in list { at < count }
+  (every at in @nameless { at < count })
+    and (every term: Term {
+      if @by_term.get(term) is some(list) {
+        every at in list { at < count }
+      }
+    })
+    and every name: Text {
+      if @by_name.get(name) is some(list) {
+        every at in list { at < count }
+      }
     }
-  }
 }
 
 pub fn HeadIndex.new(heads: [Term]) -> HeadIndex {
@@ -39,12 +56,14 @@ pub fn HeadIndex.new(heads: [Term]) -> HeadIndex {
     for name in names(head) { uses.increment(name) }
   }
 
-  var index = HeadIndex { by_name: Map(), nameless: [] }
+  var index = HeadIndex { by_term: Map(), by_name: Map(), nameless: [] }
   for at, head in heads {
     invariant every done in 0..at { index.lists(done, heads[done]) }
     invariant index.is_below(heads.size)
 
-    if names(head).min_by(name => uses[name]) is some(rarest) {
+    if variables(head).is_empty() {
+      index.by_term.get_or_insert(head, []).push(at)
+    } else if names(head).min_by(name => uses[name]) is some(rarest) {
       index.by_name.get_or_insert(rarest, []).push(at)
     } else {
       index.nameless.push(at)
@@ -79,7 +98,16 @@ pub fn HeadIndex.candidates(self, goal: Term) -> List<Size> {
     names_are_kept(head, bindings, goal, name)
   }
 
+  prove every head: Term {
+    every bindings: Bindings {
+      if is_exact(head) and fits(head, bindings, goal) { head == goal }
+    }
+  } by {
+    exact_head_is_goal(head, bindings, goal)
+  }
+
   var found = copy @nameless
+  if @by_term.get(goal) is some(same) { found.extend(same) }
   goal_names = names(goal)
   for done, name in goal_names {
     invariant every earlier in goal_names[..done] {
@@ -98,4 +126,15 @@ pub fn HeadIndex.candidates(self, goal: Term) -> List<Size> {
 
 proof fn names_are_kept(head: Term, bindings: Bindings, goal: Term, name: Text) {
   claim if fits(head, bindings, goal) and mentions(head, name) { mentions(goal, name) }
+}
+
+proof fn exact_head_is_goal(head: Term, bindings: Bindings, goal: Term) {
+  require is_exact(head) and fits(head, bindings, goal)
+  claim head == goal
+
+  if head is :named(_, patterns) and goal is :named(_, arguments) {
+    prove every at in 0..patterns.size { patterns[at] == arguments[at] } by {
+      exact_head_is_goal(patterns[at], bindings, arguments[at])
+    }
+  }
 }

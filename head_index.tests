@@ -8,7 +8,7 @@ test "a goal's candidates leave out the rules for other types" {
   heads: List<Str> = [
     "Show<Int>", "Show<List<?a>>", "Show<Text>", "Show<?a>", "?goal", "Into<?a, Int>",
   ]
-  expect candidates(heads, "Show<List<Text>>") == [1, 2, 3, 4]
+  expect candidates(heads, "Show<List<Text>>") == [1, 3, 4]
   expect candidates(heads, "Hash<Socket>") == [4]
 }
 

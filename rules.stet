@@ -109,7 +109,7 @@ pub fn Rulebook.new(declared: [Rule], max_term_size: Size = 1_000_000) -> Rulebo
   }
 
   claim terminates
-  claim never panics except ["deep recursion"]
+  claim never panics except ["deep recursion", "deep values"]
 
   rules = declared.sorted_by(rule => rule.name[..])
   for at in 1..rules.size {

@@ -12,6 +12,17 @@ fn schema(type_count: Int) -> List<Rule> {
   rules
 }
 
+// A rule for each of 50,000 function types, which are all made of the same ten names.
+fn signatures() -> List<Rule> {
+  goals = List.filled_by(50_000, number => {
+    "Show<Fn<{number.zero_pad(5).char_list().map(digit => "T{digit}").join(", ")}>>"
+  })
+
+  var rules = goals.map(goal => rule(goal, goal))
+  for at in 1..rules.size { rules[at - 1].needs.push(term(goals[at])) }
+  rules
+}
+
 fn time(title: Str, rules: [Rule], goal: Str, expected: Str, limits: Limits = Limits {}) {
   start = Clock.monotonic()
   outcome = {
@@ -40,6 +51,13 @@ fn main() {
   // Looking for a way around from each goal in turn would take billions of steps here.
   eager[eager.size - 1].needs[1] = term("Show<T49998>")
   time("a cycle at the far end", eager, "Show<T0>", "99997 hops, 99999 lines")
+
+  time(
+    "types with no rare name",
+    signatures(),
+    "Show<Fn<T0, T0, T0, T0, T0>>",
+    "50000 steps, 50000 lines",
+  )
 
   // Each need leads straight back, so there are as many cycles.
   var wide: List<Rule> = [rule("hub", "Hub"), rule("spoke", "Spoke<?n>", ["Hub"])]
