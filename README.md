@@ -82,6 +82,7 @@ These hold for all rules and goals, in every call that returns or fails.
 
 **Derivations**
 - Each step's rule matches its goal, and is more specific than every other rule that does. A more specific rule matches no goal that the other doesn't.
+- A step's `bindings` turn its rule's head into its goal, and bind nothing else.
 - A derivation starts at your goal, which has no variable. Each step links to exactly what its rule needs, no goal has two steps, and no step is unneeded.
 - Every goal in it is within the limits on size and depth, and there are at most `max_goals` of them.
 - The `:child` links make a tree that reaches each step once. A link is `:back` if, and only if, it leads to its own step or one above it in that tree, and every cycle has such a link.

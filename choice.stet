@@ -1,5 +1,5 @@
 // Chooses the rule for one goal. Only heads are compared, and a rule's needs play no part.
-import ./matching { Bindings, bindings_for, fits, matches }
+import ./matching { Bindings, bindings_for, fits_exactly, matches }
 import ./rules { Rule, Rulebook }
 import ./terms { Term }
 
@@ -57,7 +57,7 @@ spec fn is_unbeaten(rules: [Rule], rule: Rule, goal: Term) -> Bool {
 pub fn choose(book: Rulebook, goal: Term) -> Choice {
   claim match result {
     :chosen(at, bindings) =>
-      is_best(book.rules, at, goal) and fits(book.rules[at].head, bindings, goal)
+      is_best(book.rules, at, goal) and fits_exactly(book.rules[at].head, bindings, goal)
     :missing => is_missing(book.rules, goal)
     :ambiguous(names) => is_tie(book.rules, goal, names)
   }

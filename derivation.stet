@@ -9,7 +9,7 @@ import ./failure {
 }
 import ./limits { Limits, is_within }
 import ./links { Link, back_references_lead_up, is_tree, knots_are_tied, link_needs }
-import ./matching { Bindings, fits }
+import ./matching { Bindings, fits, fits_exactly }
 import ./nearest_cycle { is_eager_cycle, is_nearest_cycle }
 import ./rules { Rule, Rulebook }
 import ./search {
@@ -74,7 +74,7 @@ fn indent(level: Size) -> Text {
 // Whether the step has the best rule for its goal, and links to exactly what that rule needs.
 pub spec fn is_right(rules: [Rule], steps: [Step], step: Step) -> Bool {
   is_chosen(rules, step.rule, step.goal)
-    and fits(step.rule.head, step.bindings, step.goal)
+    and fits_exactly(step.rule.head, step.bindings, step.goal)
     and step.needs.size == step.rule.needs.size
     and every at, link in step.needs {
       link.step < steps.size and fits(step.rule.needs[at], step.bindings, steps[link.step].goal)

@@ -20,13 +20,15 @@ pub spec fn matches(pattern: Term, term: Term) -> Bool {
   any bindings: Bindings { fits(pattern, bindings, term) }
 }
 
+// Whether the bindings turn the pattern into the term, and bind nothing but its variables.
+pub spec fn fits_exactly(pattern: Term, bindings: Bindings, term: Term) -> Bool {
+  fits(pattern, bindings, term) and every name, _ in bindings { has_variable(pattern, name) }
+}
+
 // Returns the bindings that turn the pattern into the term, if there are any.
 pub fn bindings_for(pattern: Term, term: Term) -> Bindings? {
   claim (result is not none) == matches(pattern, term)
-  claim if result is some(found) { fits(pattern, found, term) }
-  claim if result is some(found) {
-    every name, _ in found { has_variable(pattern, name) }
-  }
+  claim if result is some(found) { fits_exactly(pattern, found, term) }
 
   var bindings = Bindings()
   if bind(pattern, term, edit bindings) { bindings } else { none }

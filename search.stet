@@ -10,7 +10,7 @@ import ./failure {
 }
 import ./limits { Limits, is_within, passed_by }
 import ./matching {
-  Bindings, binds_all, bindings_agree, same_filling, fill_in, fits, fitting_binds_all,
+  Bindings, binds_all, bindings_agree, same_filling, fill_in, fits, fits_exactly, fitting_binds_all,
 }
 import ./rules { Rule, Rulebook }
 import ./terms { Term, has_variable, variables }
@@ -24,7 +24,7 @@ pub fn Node.hop(self) -> Hop { Hop { goal: @goal, rule: @rule } }
 // Whether the node has the best rule for its goal, and links to exactly what that rule needs.
 pub spec fn is_solved(rules: [Rule], goals: [Term], node: Node) -> Bool {
   is_chosen(rules, node.rule, node.goal)
-    and fits(node.rule.head, node.bindings, node.goal)
+    and fits_exactly(node.rule.head, node.bindings, node.goal)
     and node.needs.size == node.rule.needs.size
     and every at, need in node.needs {
       need < goals.size and fits(node.rule.needs[at], node.bindings, goals[need])
@@ -167,7 +167,7 @@ data Pick { position: Size, bindings: Bindings }
 spec fn is_picked(rules: [Rule], limits: Limits, goal: Term, pick: Pick) -> Bool {
   is_within(goal, limits)
     and is_best(rules, pick.position, goal)
-    and fits(rules[pick.position].head, pick.bindings, goal)
+    and fits_exactly(rules[pick.position].head, pick.bindings, goal)
 }
 
 // Whether the picks are for the first of the goals, and those are within the limits.
