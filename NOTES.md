@@ -7,6 +7,7 @@ SPEC.md is a brief, so these were decided without the owner.
 - **If the most specific rule's needs can't be met, is a more general rule tried?** No. That failure is reported, since falling back would silently change the generated code.
 - **What is the limit on?** There are two, and the caller can set both: the size of one goal, and the number of different goals. The length of a chain isn't limited.
 - **Is a rule's size limited too?** Yes, each of its terms, by default to a million names. Terms are walked as they'd be written out, so without a limit one that `Term.new` doubled 60 times would keep `Rulebook.new` busy for good. The number is a guess, and the caller can change it.
+- **Should `build_order` finish a knot before any step that uses it from outside?** It doesn't. In the demo, `List<Pair<Int, Tree<Text>>>` is built before the `List<Tree<Text>>` that its tree will call. That's safe if nothing is run until all is built, but not for a rule whose code calls its need at once, as a default value's might. Keeping each knot together would allow that, and would change the order of generated code.
 - **May a goal have variables?** No, since the most specific rule could depend on what they stand for. For generic code, give the type parameter a name and a rule of its own.
 
 ## Rules that must always hold

@@ -56,7 +56,7 @@ A term is a name with optional arguments, or a variable such as `?a`. `term` rea
 | `:shared` | Already derived in an earlier branch. |
 | `:back` | This step or one above it, which ties a knot. |
 
-The easiest way to generate code is one definition for each step, in `build_order`. Each step there comes after those that it needs, except that a lazy step may come before a need that leads back to it.
+The easiest way to generate code is one definition for each step, in `build_order`. Each step there comes after those that it needs, except that a lazy step may come before a need that leads back to it. So define every step before you run any: one that comes after a lazy step may still come before that step's needs.
 
 ## Failures
 A `Failure` has the `goal` at fault, the `chain` of goals and rules that leads down to it from yours, and a `reason`:
@@ -71,7 +71,7 @@ A `Failure` has the `goal` at fault, the `chain` of goals and rules that leads d
 
 The chain is a shortest one. For a cycle, it goes down to the nearest goal that's on one, and then takes the shortest way around that has no lazy rule.
 
-To change the limits, pass `derive` a third argument. The default is `Limits { max_goal_size: 1_000, max_goals: 100_000 }`. A schema of 50,000 types takes about 0.2 s, and a search that nears both limits about 3 s.
+To change the limits, pass `derive` a third argument. The default is `Limits { max_goal_size: 1_000, max_goals: 100_000 }`. A schema of 50,000 types takes about 0.2 s. Time and memory can grow with the two limits multiplied, so a search that nears both has taken 4 s and 3 GB, and a goal that keeps doubling is only stopped promptly if `max_goal_size` is modest. Time also grows with the number of needs, and with the number of heads that have variables and share their names with a goal. A tie takes time for each pair of different heads in it.
 
 ## What's proved
 These hold for all rules and goals, in every call that returns or fails.
