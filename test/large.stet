@@ -71,7 +71,7 @@ fn main() {
   fork = [rule("fork", "P<?a>", ["P<L<?a>>", "P<R<?a>>"])]
   time("goals that multiply", fork, "P<X>", "16 hops, 8 lines")
 
-  // This comes close to both default limits at once, so it's about the most that they allow.
+  // This comes close to both default limits at once.
   time("large goals that multiply", fork, "P<{nested("L", 980, "X")}>", "16 hops, 8 lines")
 
   // The last goal is twice as deep as a term may be, and is hashed and compared before it's
