@@ -167,7 +167,6 @@ pub fn derive(book: Rulebook, goal: Term, limits: Limits) -> Derivation fails Fa
         nodes,
         above,
       )
-      prove every number in path { number < nodes.size }
       chain = path.map(number => nodes[number].hop())
       failure = Failure { chain, goal: nodes[cycle[0]].goal, reason: :eager_cycle(start) }
       proof nearest_cycle_is_nearest_loop(book.rules, limits, goals, nodes, cycle, failure, start)

@@ -82,7 +82,7 @@ pub spec fn is_chain(rules: [Rule], first: Term, chain: [Hop], last: Term) -> Bo
 
 // Whether the list starts with `first`, has no goal twice, and has only goals that `first` leads
 // to.
-pub spec fn all_follow_from(rules: [Rule], first: Term, goals: [Term]) -> Bool {
+spec fn all_follow_from(rules: [Rule], first: Term, goals: [Term]) -> Bool {
   goals.size > 0
     and goals[0] == first
     and goals.all_distinct(goal => goal)

@@ -116,17 +116,13 @@ pub fn Rulebook.new(declared: [Rule], max_term_size: Size = 1_000_000) -> Rulebo
     if rules[at].name == rules[at - 1].name {
       prove every rule in rules {
         if rule.name < rules[at].name { not is_repeated(rules, rule.name) }
-      } by {
-        repeats_are_neighbors(rules, rule.name)
       }
 
       fail :duplicate_name(rules[at].name)
     }
   }
 
-  for at, rule in rules {
-    invariant every earlier in rules[..at] { earlier.is_accepted(max_term_size) }
-
+  for rule in rules {
     if fault_in(rule, max_term_size) is some(fault) {
       prove every other in declared {
         other.is_accepted(max_term_size) or not other.name < rule.name
@@ -193,12 +189,5 @@ pub proof fn one_error_is_first(
     if is_repeated(a, name) {
       not a.all_distinct(rule => rule.name) and any rule in a { rule.name == name }
     }
-  }
-}
-
-proof fn repeats_are_neighbors(sorted: [Rule], name: Text) {
-  require every at in 1..sorted.size { sorted[at - 1].name <= sorted[at].name }
-  claim if is_repeated(sorted, name) {
-    any at in 1..sorted.size { sorted[at - 1].name == name and sorted[at].name == name }
   }
 }

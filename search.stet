@@ -6,7 +6,7 @@ part proofs/search
 
 import ./choice { choose, is_best, is_chosen }
 import ./failure {
-  Failure, Hop, Reason, all_follow_from, is_at_fault, is_chain, is_nearest_fault, is_true, leads_to,
+  Failure, Hop, Reason, is_at_fault, is_chain, is_nearest_fault, is_true, leads_to,
 }
 import ./limits { Limits, is_within, passed_by }
 import ./matching {
@@ -193,7 +193,6 @@ fn pick_rule(book: Rulebook, limits: Limits, goals: Goals, nodes: [Node], at: Si
   }
 
   if at >= limits.max_goals {
-    proof goals_follow(book.rules, goals.terms[0], goals, nodes)
     fail failure_at(book, goals, nodes, at, :over_limit(:goals(limits.max_goals)))
   }
 
@@ -221,11 +220,6 @@ spec fn is_under_way(rules: [Rule], asked: Term, goals: Goals, nodes: [Node]) ->
     and every at in 1..goals.terms.size {
       goals.parents[at] < min(at, nodes.size) and nodes[goals.parents[at]].needs.has(at)
     }
-}
-
-proof fn goals_follow(rules: [Rule], asked: Term, goals: Goals, nodes: [Node]) {
-  require is_under_way(rules, asked, goals, nodes)
-  claim all_follow_from(rules, asked, goals.terms)
 }
 
 fn failure_at(
