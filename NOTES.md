@@ -16,7 +16,7 @@ SPEC.md is a brief, so these were decided without the owner.
 3. A derivation is complete: each step has exactly what its rule needs, and no goal is derived twice. Its child links make a tree that reaches each step once.
 4. Every cycle in a derivation passes through a lazy rule, and every back reference leads to its own step or one above it.
 5. A failure shows a real chain of rules, from the goal that I asked for down to the one at fault, and no chain to it is shorter. For a cycle, it then takes a shortest way around.
-6. The search always stops, and no rule is applied once a goal has passed a limit. Reaching a limit is never reported as a missing rule, nor the other way around.
+6. The search always stops. No goal over a limit is derived, and no more rules are applied once one is made. Reaching a limit is never reported as a missing rule, nor the other way around.
 
 ## Other rules
 - If there are several faults, the search reports the first that it meets, breadth first and in the order of each rule's needs. So the order of a rule's needs can decide which is reported.
