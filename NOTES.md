@@ -1,14 +1,7 @@
 # Notes
 
 ## Open questions
-SPEC.md is a brief, so these were decided without the owner.
-
-- **Which cycles are permitted?** Those that pass through a rule marked lazy, meaning that its code doesn't use what it needs until it's run. Rules aren't lazy unless they say so.
-- **If the most specific rule's needs can't be met, is a more general rule tried?** No. That failure is reported, since falling back would silently change the generated code.
-- **What is the limit on?** There are two, and the caller can set both: the size of one goal, and the number of different goals. The length of a chain isn't limited.
-- **Is a rule's size limited too?** Yes, each of its terms, by default to a million names. Terms are walked as they'd be written out, so without a limit one that `Term.new` doubled 60 times would keep `Rulebook.new` busy for good. The number is a guess, and the caller can change it.
-- **Should `build_order` finish a knot before any step that uses it from outside?** It doesn't. In the demo, `List<Pair<Int, Tree<Text>>>` is built before the `List<Tree<Text>>` that its tree will call. That's safe if nothing is run until all is built, but not for a rule whose code calls its need at once, as a default value's might. Keeping each knot together would allow that, and would change the order of generated code.
-- **May a goal have variables?** No, since the most specific rule could depend on what they stand for. For generic code, give the type parameter a name and a rule of its own.
+None.
 
 ## Rules that must always hold
 1. A rule is used only if it matches the goal and is more specific than every other rule that does. If rules match and none wins, I'm told which ones tie.
@@ -17,8 +10,16 @@ SPEC.md is a brief, so these were decided without the owner.
 4. Every cycle in a derivation passes through a lazy rule, and every back reference leads to its own step or one above it.
 5. A failure shows a real chain of rules, from the goal that I asked for down to the one at fault, and no chain to it is shorter. For a cycle, it then takes a shortest way around.
 6. The search always stops. No goal over a limit is derived, and no more rules are applied once one is made. Reaching a limit is never reported as a missing rule, nor the other way around.
+7. When I reach a step in the build order, all that it could ever call is already built, apart from its own knot. A knot is a step with all those that it leads to and that lead back to it.
 
 ## Other rules
+- A cycle is permitted only if it passes through a rule marked lazy, meaning that its code doesn't use what it needs until it's run. Rules aren't lazy unless they say so.
+- If the most specific rule's needs can't be met, that failure is reported. No more general rule is tried, since falling back would silently change the generated code.
+- A search has two limits, and the caller can set both: the size of one goal (1,000 names by default), and the number of different goals (100,000). The length of a chain isn't limited.
+- Each of a rule's terms may have a million names, as it would be written out, unless the caller sets another limit.
+- A goal has no variables, since the most specific rule could depend on what they stand for.
+- In the build order, a knot's steps stand next to each other, and one that isn't lazy comes after its needs even there. Where the rules leave a choice, any order will do.
+- If a rule can't be read, the message gives its name, and its head or the need at fault, counting from 1. The line and the column are within that term. Of several faulty terms, the head is reported first, and then the earliest need.
 - If there are several faults, the search reports the first that it meets, breadth first and in the order of each rule's needs. So the order of a rule's needs can decide which is reported.
 - A cycle with no lazy rule is only reported if there's no other fault. If there are several, it's one through the first goal that's on any of them, in that same order, and it takes the shortest way around. Of ways that are equally short, the one by earlier needs is taken.
 - In that order, the first goal past `max_goals` is at fault for being one too many, whatever else is wrong with it. A fault in any earlier goal is reported instead.
