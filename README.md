@@ -42,6 +42,8 @@ demo/main.stet is a whole generator, which writes Python. Build it with `stet bu
 ## Terms and rules
 A term is a name with optional arguments, or a variable such as `?a`. `term` reads one from text, where a name is any run of characters but whitespace and `< > , ?`. To convert your own types, use `Term.new(name, arguments)` and `Term.variable(name)`, which take any text as a name, and `Rule { name, head, needs, is_lazy }`. A term can be nested 4,096 deep.
 
+If `term` or `rule` can't read its text, it fails with a `scan.ParseError`. From `rule`, the message also says which rule and which of its terms, as in ``in need 2 of rule pair: expected `>`, on line 1, column 8``. Needs count from 1, and the line and the column are within that term. Of several faulty terms, the head is reported first, and then the earliest need.
+
 `Rulebook.new` fails with a `RuleError` if two rules have the same name, a need has a variable that its head lacks, or a term is too deep or too large. A head or a need may have a million names, as it would be written out, unless you pass another `max_term_size`.
 
 - **Which rule wins.** One rule is more specific than another if its head is a special case of the other's, and not the other way around. So `Show<List<Char>>` beats `Show<List<?a>>`, and `Eq<?a, ?a>` beats `Eq<?a, ?b>`, but `Eq<Int, ?b>` and `Eq<?a, Int>` tie on `Eq<Int, Int>`. Only heads count: if the winner's needs can't be met, no other rule is tried.

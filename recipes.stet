@@ -37,12 +37,24 @@ pub fn term(text: Str) -> Term fails scan.ParseError {
   syntax.parse(text)
 }
 
-// Reads a rule's head and needs, as in rule("list", "Show<List<?a>>", ["Show<?a>"]).
+// Reads a rule's head and needs, as in rule("list", "Show<List<?a>>", ["Show<?a>"]). If it
+// can't, the error's message names the rule and its first faulty term, and the line and the column
+// are within that term.
 pub fn rule(name: Str, head: Str, needs: [Str] = [], is_lazy: Bool = false) -> Rule
     fails scan.ParseError {
   claim never panics except ["deep recursion"]
 
-  Rule { name, head: term(head), needs: needs.map(need => term(need)), is_lazy }
+  head_term = term(head) catch e { fail in_rule(e, name, "the head") }
+  var need_terms = List<Term>()
+  for at, need in needs {
+    need_terms.push(term(need) catch e { fail in_rule(e, name, "need {at + 1}") })
+  }
+
+  Rule { name, head: head_term, needs: need_terms, is_lazy }
+}
+
+fn in_rule(error: scan.ParseError, name: Str, place: Str) -> scan.ParseError {
+  scan.ParseError { ..error, message: "in {place} of rule {name}: {error.message}" }
 }
 
 // Works downward from the goal, and returns the rules to apply.

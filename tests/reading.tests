@@ -1,0 +1,42 @@
+import recipes { rule, term }
+import scan { ParseError }
+
+fn slip_in(head: Str, needs: [Str]) -> ParseError {
+  _ = rule("pair", head, needs) catch e { return e }
+  panic("the rule was read")
+}
+
+fn slip_in_term(text: Str) -> ParseError {
+  _ = term(text) catch e { return e }
+  panic("the term was read")
+}
+
+test "a slip in a need gives the rule's name and the need's number" {
+  expect slip_in("Show<Pair<?a, ?b>>", ["Show<?a>", "Show<?b"]).text()
+    == "in need 2 of rule pair: expected `>`, on line 1, column 8"
+}
+
+test "a slip in the head is reported, whether or not a need has one too" {
+  expect slip_in("Show<Pair<?a ?b>>", ["Show<?a>", each("Show<?b", "Show<?b>")]).text()
+    == "in the head of rule pair: expected `>`, on line 1, column 14"
+}
+
+test "of several faulty needs, the earliest is reported" {
+  var needs: List<Str> = ["A", "A", "A", "A<"]
+  at = each(0..3)
+  needs[at] = "A B"
+  expect slip_in("A", needs).message.starts_with("in need {at + 1} of rule pair: ")
+}
+
+test "a term that's read by itself names no rule" {
+  expect slip_in_term("Show<?b").text() == "expected `>`, on line 1, column 8"
+}
+
+test "in a rule, a slip keeps its words and its place in the term" {
+  text = each("", "?", "A B", "Größe<\n  Int,\n  >", "L<".repeat(5_000))
+  alone = slip_in_term(text)
+  expect slip_in(text, [])
+    == ParseError { ..alone, message: "in the head of rule pair: {alone.message}" }
+  expect slip_in("A", [text])
+    == ParseError { ..alone, message: "in need 1 of rule pair: {alone.message}" }
+}
