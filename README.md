@@ -58,7 +58,13 @@ If `term` or `rule` can't read its text, it fails with a `scan.ParseError`. From
 | `:shared` | Already derived in an earlier branch. |
 | `:back` | This step or one above it, which ties a knot. |
 
-The easiest way to generate code is one definition for each step, in `build_order`. Each step there comes after those that it needs, except that a lazy step may come before a need that leads back to it. So define every step before you run any: one that comes after a lazy step may still come before that step's needs.
+The easiest way to generate code is one definition for each step, in `build_order`. Two steps are *tied* if each leads to the other through needs, and a *knot* is a step with all those tied to it.
+
+- A step comes after every step that it leads to, however far down, except those in its own knot. That holds whether or not its rule is lazy.
+- The steps of a knot stand next to each other.
+- Inside a knot, a step that isn't lazy still comes after its needs.
+
+So while a step is being built, its code may call any need that doesn't lead back to it, since all that such a call could reach is already built. Inside a knot, define every step before you run any: one that comes after a lazy step may still come before that step's needs.
 
 ## Failures
 A `Failure` has the `goal` at fault, the `chain` of goals and rules that leads down to it from yours, and a `reason`:

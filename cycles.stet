@@ -62,7 +62,11 @@ fn propose(nodes: [Node]) -> Proposal {
     return :ranks(waits_for.strongly_connected_components().labels)
   }
 
-  :order(sorted.map(number => Size(number)))
+  // Each component is a knot, and has a greater number than those that it leads to. The sort is
+  // stable, so inside a knot each node still comes after those that it waits for.
+  var numbers = sorted.map(number => Size(number))
+  numbers.sort_by_int(number => Int(component[number]))
+  :order(numbers)
 }
 
 fn check_order(nodes: [Node], numbers: [Size]) -> Bool {

@@ -21,8 +21,8 @@ import ./terms { Term, has_variable }
 pub type Derivation {
   // One step for each different goal. The first is for the original goal, and is the tree's root.
   pub readonly steps: List<Step>,
-  // The position of every step, each after those that it needs. Only a lazy rule's step can come
-  // before one of its needs, and only if that need leads back to it.
+  // The position of every step, each after all that it leads to outside its own knot. A knot's
+  // steps stand together, and among them only a lazy rule's can come before one of its needs.
   pub readonly build_order: List<Size>,
 }
   claim @steps.size > 0

@@ -40,7 +40,26 @@ fn nested(name: Str, levels: Int, inner: Str) -> Text {
   "{name}<".repeat(levels) + inner + ">".repeat(levels)
 }
 
+// Times a derivation, and checks its size and the two ends of its build order.
+fn time_order(title: Str, rules: [Rule], expected: Str) {
+  start = Clock.monotonic()
+  found = derive(Rulebook.new(rules), term("Show<Root>"))
+  built = found.build_order.map(at => found.steps[at].goal)
+  outcome = "{built.size} steps, from {built[0]} to {built[built.size - 1]}"
+  Console.print("{title}: {outcome} in {Clock.monotonic() - start}")
+  if outcome != expected { panic("expected {expected}") }
+}
+
 fn main() {
+  root = rule("root", "Show<Root>", ["Show<T0>"])
+  time_order("one large knot", schema(40_000) + [root], "80002 steps, from Show<Int> to Show<Root>")
+
+  // Each type also holds a list of itself, and the last leads back to no other.
+  var knots = schema(49_999) + [root]
+  for number in 0..49_999 { knots[number + 2].needs.push(term("Show<List<T{number}>>")) }
+  _ = knots[50_000].needs.remove(1)
+  time_order("a chain of 49,999 knots", knots, "100000 steps, from Show<Int> to Show<Root>")
+
   time("a cycle of 49,999 types", schema(49_999), "Show<T0>", "99999 steps, 149998 lines")
   time("one type too many", schema(50_000), "Show<T0>", "99999 hops, 8 lines")
 

@@ -90,6 +90,23 @@ fn draw(graph: [Vertex], above: [Int], number: Int, edit drawn: Set<Int>) -> Tex
   text
 }
 
+fn leads_to(graph: [Vertex], from: Int, to: Int) -> Bool {
+  ways_from(graph, from, [:eager, :lazy]).any(way => end_of(way) == to)
+}
+
+// Whatever a step leads to comes before it or is tied to it, and so is any step between tied ones.
+fn check_knots(graph: [Vertex], built: [Int]) {
+  for first, step in built {
+    for last in first + 1..built.size {
+      if leads_to(graph, step, built[last]) {
+        for other in built[first + 1..=last] {
+          expect leads_to(graph, step, other) and leads_to(graph, other, step)
+        }
+      }
+    }
+  }
+}
+
 fn check_derivation(graph: [Vertex], found: Derivation) {
   var drawn = Set<Int>()
   expect found.text() == draw(graph, [], 0, edit drawn)
@@ -99,10 +116,15 @@ fn check_derivation(graph: [Vertex], found: Derivation) {
   for number in drawn {
     earlier = built[..built.find(goal(number)) else panic("it was found above")]
     for need in graph[number].needs {
-      leads_back = ways_from(graph, need, [:eager, :lazy]).any(way => end_of(way) == number)
+      leads_back = leads_to(graph, need, number)
       expect earlier.has(goal(need)) or (graph[number].kind is :lazy and leads_back)
     }
   }
+
+  check_knots(
+    graph,
+    built.filter_map(step => drawn.keys().first_where(number => goal(number) == step)),
+  )
 }
 
 // Checks one graph, and returns what kind of case it was.

@@ -200,6 +200,15 @@ fn check_derivation(recipes: [Recipe], goal: Shape, survey: Survey, found: Deriv
       expect found.build_order[..at].has(link.step)
         or (found.steps[number].rule.is_lazy and leads_to(found, link.step, number))
     }
+
+    // A step only leads to a later one if that's in its knot, and so are all that lie between.
+    for last in at + 1..found.steps.size {
+      if leads_to(found, number, found.build_order[last]) {
+        for other in found.build_order[at + 1..=last] {
+          expect leads_to(found, number, other) and leads_to(found, other, number)
+        }
+      }
+    }
   }
 }
 

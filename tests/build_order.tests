@@ -1,0 +1,50 @@
+import recipes { Rule, Rulebook, derive, rule, term }
+
+fn built(rules: [Rule], goal: Str) -> Text {
+  found = derive(Rulebook.new(rules), term(goal))
+  found.build_order.map(at => found.steps[at].goal.text()).join("; ")
+}
+
+fn show_rules() -> List<Rule> {
+  [
+    rule("int", "Show<Int>"),
+    rule("list", "Show<List<?a>>", ["Show<?a>"]),
+    rule("pair", "Show<Pair<?a, ?b>>", ["Show<?a>", "Show<?b>"]),
+    rule("tree", "Show<Tree>", ["Show<Int>", "Show<List<Tree>>"], is_lazy: true),
+  ]
+}
+
+test "a knot is finished before a step that uses it, lazy or not" {
+  config = rule("config", "Show<Config>", ["Show<Tree>"], is_lazy: each(false, true))
+  expect built(show_rules() + [config], "Show<Config>")
+    == "Show<Int>; Show<Tree>; Show<List<Tree>>; Show<Config>"
+}
+
+expect built(show_rules(), "Show<Pair<Tree, Int>>")
+  == "Show<Int>; Show<Tree>; Show<List<Tree>>; Show<Pair<Tree, Int>>"
+
+test "two knots aren't mixed, and come in one order however the rules are declared" {
+  var rules = [
+    rule("a", "A", ["B", "C"]),
+    rule("b", "B", ["B2"], is_lazy: true),
+    rule("b2", "B2", ["B"]),
+    rule("c", "C", ["C2"], is_lazy: true),
+    rule("c2", "C2", ["C"]),
+  ]
+
+  first = built(rules, "A")
+  expect first is "B; B2; C; C2; A" | "C; C2; B; B2; A"
+  for at in 0..4 { rules.swap(at, each(at..5)) }
+  expect built(rules, "A") == first
+}
+
+test "a knot waits for all that any of its steps needs" {
+  rules = [
+    rule("x", "X", ["Y"], is_lazy: true),
+    rule("y", "Y", ["X", "P"]),
+    rule("p", "P", ["Q"], is_lazy: true),
+    rule("q", "Q", ["P"]),
+  ]
+
+  expect built(rules, "X") == "P; Q; X; Y"
+}
