@@ -106,12 +106,12 @@ These hold for all rules and goals, in every call that returns or fails.
   - Running out of memory or stack. The tests run the deepest terms that the limits allow. Printing or comparing a much deeper term, which you can build with `Term.new`, can overflow the stack.
   - In `derive`, the graph library's own panics, as for more than 2^30 goals or links, and a wrong answer from that library.
 
-**Checked on every call:** that `build_order` has each step once, and each that isn't lazy after its needs. The graph library finds that order, or else says where the nearest cycle is, and an answer that fails its check would panic. It's proved to follow that every cycle in a derivation has a lazy rule.
+**Checked on every call:** that `build_order` has each step once, each that isn't lazy after its needs, each after all that it leads to outside its own knot, and each knot's steps next to each other. The graph library finds that order, or else says where the nearest cycle is, and an answer that fails its check would panic. The checks are proved to pass no wrong order. It's proved to follow that every cycle in a derivation has a lazy rule.
 
 **Only tested,** by examples, or against slow models on random rules and on every graph of three goals with up to two needs each:
-- that the graph library's answers pass those checks, and where lazy steps go in `build_order`
+- that the graph library's answers pass those checks
 - that the tree is the one that a walk from left to right finds, so that a `:shared` link leads to an earlier branch
 - which fault and which chain are reported, among those that are equally near, and which goal is named as one too many
-- what is read and printed, and that reading and printing end
+- what is read and printed, including which term of a rule an error names, and that reading and printing end
 
 test/large.stet runs the largest inputs.

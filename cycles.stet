@@ -3,6 +3,7 @@
 // This looks at the whole graph, after the search. Judging only the way by which a goal was first
 // reached isn't enough: if that passes a lazy rule, a second way to the same goal may pass none.
 import graph { Graph }
+import ./knots { check_knots, finishes_knots, keeps_knots_together }
 import ./nearest_cycle { is_nearest_cycle, nearest_cycle }
 import ./search { Node, is_closed }
 
@@ -27,12 +28,19 @@ pub fn order(nodes: [Node]) -> Ordering {
   proved require is_closed(nodes)
   claim match result {
     :order(numbers) => is_build_order(nodes, numbers)
+      and finishes_knots(nodes.map(node => node.needs), numbers)
+      and keeps_knots_together(nodes.map(node => node.needs), numbers)
     :eager_cycle(cycle) => is_nearest_cycle(nodes, cycle)
   }
 
   // The graph library doesn't prove all that's claimed above, so its answer is checked.
   match propose(nodes) {
-    :order(numbers) => if check_order(nodes, numbers) { return :order(numbers) }
+    :order(numbers, knots) => {
+      needs = nodes.map(node => node.needs)
+      if check_order(nodes, numbers) and check_knots(needs, numbers, knots) {
+        return :order(numbers)
+      }
+    }
     :ranks(ranks) => if nearest_cycle(nodes, ranks) is some(cycle) { return :eager_cycle(cycle) }
   }
 
@@ -41,8 +49,9 @@ pub fn order(nodes: [Node]) -> Ordering {
 
 pub fn library_is_wrong() -> never { panic("the graph library gave a wrong answer") }
 
-// A build order, or if there's none, the ranks that `nearest_cycle` takes.
-type Proposal = order(List<Size>) | ranks(List<u32>)
+// A build order with the number of each node's knot, or if there's none, the ranks that
+// `nearest_cycle` takes.
+type Proposal = order(List<Size>, List<u32>) | ranks(List<u32>)
 
 fn propose(nodes: [Node]) -> Proposal {
   proved require is_closed(nodes)
@@ -66,7 +75,7 @@ fn propose(nodes: [Node]) -> Proposal {
   // stable, so inside a knot each node still comes after those that it waits for.
   var numbers = sorted.map(number => Size(number))
   numbers.sort_by_int(number => Int(component[number]))
-  :order(numbers)
+  :order(numbers, component)
 }
 
 fn check_order(nodes: [Node], numbers: [Size]) -> Bool {

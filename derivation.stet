@@ -7,6 +7,7 @@ import ./cycles
 import ./failure {
   Failure, Hop, is_at_fault, is_chain, is_eager_loop, is_nearest_fault, is_nearest_loop, is_true,
 }
+import ./knots { finishes_knots, keeps_knots_together }
 import ./limits { Limits, is_within }
 import ./links { Link, back_references_lead_up, is_tree, knots_are_tied, link_needs }
 import ./matching { Bindings, fits, fits_exactly }
@@ -83,6 +84,10 @@ pub spec fn is_right(rules: [Rule], steps: [Step], step: Step) -> Bool {
 
 spec fn links_of(steps: [Step]) -> [List<Link>] { steps.map(step => step.needs) }
 
+spec fn needs_of(steps: [Step]) -> [List<Size>] {
+  steps.map(step => step.needs.map(link => link.step))
+}
+
 pub spec fn Step.links_to(self, number: Int) -> Bool {
   any link in @needs { link.step == number }
 }
@@ -126,6 +131,11 @@ pub fn derive(book: Rulebook, goal: Term, limits: Limits) -> Derivation fails Fa
   claim if succeeds { back_references_lead_up(links_of(result.steps)) }
   claim if succeeds { knots_are_tied(links_of(result.steps)) }
   claim if succeeds { result.can_be_built() }
+  claim if succeeds { finishes_knots(needs_of(result.steps), result.build_order) }
+  claim if succeeds {
+    keeps_knots_together(needs_of(result.steps), result.build_order)
+  }
+
   claim if fails Failure(found) { is_true(book.rules, goal, limits, found) }
   claim if fails Failure(found) {
     if found.reason is :eager_cycle(start) {
@@ -188,6 +198,7 @@ fn to_steps(nodes: [Node]) -> List<Step> {
 
   claim is_tree(links_of(result)) and back_references_lead_up(links_of(result))
   claim knots_are_tied(links_of(result))
+  claim needs_of(result) == nodes.map(node => node.needs)
 
   needs = link_needs(nodes)
   var steps = List<Step>()
