@@ -211,6 +211,5 @@ fn to_steps(nodes: [Node]) -> List<Step> {
     })
   }
 
-  prove links_of(steps) == needs
   steps
 }

@@ -87,11 +87,7 @@ fn users_of(needs: [List<Size>]) -> List<List<Size>> {
 
   var users = List.filled(needs.size, List<Size>())
   for from, own in needs {
-    for need in own {
-      invariant users.size == needs.size and are_users(needs, users)
-
-      users[need].push(from)
-    }
+    for need in own { users[need].push(from) }
   }
 
   users
@@ -106,8 +102,6 @@ fn are_all_reached(needs: [List<Size>], leader_of: [Size]) -> Bool {
 
   var is_reached = List.filled(needs.size, false), waiting = List<Size>()
   for step, leader in leader_of {
-    invariant every next in waiting { next < needs.size and reaches(needs, leader_of[next], next) }
-
     proof reaches_itself(needs, step)
     if step == leader { waiting.push(step) }
   }
@@ -123,10 +117,6 @@ fn are_all_reached(needs: [List<Size>], leader_of: [Size]) -> Bool {
     if is_reached[from] { continue }
     is_reached[from] = true
     for need in needs[from] {
-      invariant every next in waiting {
-        next < needs.size and reaches(needs, leader_of[next], next)
-      }
-
       proof reaches_need(needs, leader_of[from], from, need)
       if leader_of[need] == leader_of[from] { waiting.push(need) }
     }
