@@ -79,7 +79,7 @@ A `Failure` has the `goal` at fault, the `chain` of goals and rules that leads d
 
 The chain is a shortest one. For a cycle, it goes down to the nearest goal that's on one, and then takes the shortest way around that has no lazy rule.
 
-To change the limits, pass `derive` a third argument. The default is `Limits { max_goal_size: 1_000, max_goals: 100_000 }`. A schema of 50,000 types takes about 0.2 s. Time and memory can grow with the two limits multiplied, so a search that nears both has taken 4 s and 3 GB, and a goal that keeps doubling is only stopped promptly if `max_goal_size` is modest. Time also grows with the number of needs, and with the number of heads that have variables and share their names with a goal. A tie takes time for each pair of different heads in it.
+To change the limits, pass `derive` a third argument. The default is `Limits { max_goal_size: 1_000, max_goals: 100_000 }`. A schema of 50,000 types takes 0.2 to 0.3 s. Time and memory can grow with the two limits multiplied, so a search that nears both has taken 4 s and 3 GB, and a goal that keeps doubling is only stopped promptly if `max_goal_size` is modest. Time also grows with the number of needs, and with the number of heads that have variables and share their names with a goal. A tie takes time for each pair of different heads in it.
 
 ## What's proved
 These hold for all rules and goals, in every call that returns or fails.
