@@ -3,12 +3,13 @@
 // This looks at the whole graph, after the search. Judging only the way by which a goal was first
 // reached isn't enough: if that passes a lazy rule, a second way to the same goal may pass none.
 import graph { Graph }
-import ./knots { check_knots, finishes_knots, keeps_knots_together }
+import ./knots { Knot, check_knots, cut_into_knots, finishes_knots, keeps_knots_together }
 import ./nearest_cycle { is_nearest_cycle, nearest_cycle }
 import ./search { Node, is_closed }
 
 pub type Ordering =
-  | order(List<Size>)
+  // A build order, and the same order cut into its knots.
+  | order(List<Size>, List<Knot>)
   // Nodes whose rules aren't lazy. Each needs the next, and the last needs the first.
   | eager_cycle(List<Size>)
 
@@ -27,7 +28,7 @@ pub spec fn is_build_order(nodes: [Node], order: [Size]) -> Bool {
 pub fn order(nodes: [Node]) -> Ordering {
   proved require is_closed(nodes)
   claim match result {
-    :order(numbers) => is_build_order(nodes, numbers)
+    :order(numbers, _) => is_build_order(nodes, numbers)
       and finishes_knots(nodes.map(node => node.needs), numbers)
       and keeps_knots_together(nodes.map(node => node.needs), numbers)
     :eager_cycle(cycle) => is_nearest_cycle(nodes, cycle)
@@ -38,7 +39,7 @@ pub fn order(nodes: [Node]) -> Ordering {
     :order(numbers, knots) => {
       needs = nodes.map(node => node.needs)
       if check_order(nodes, numbers) and check_knots(needs, numbers, knots) {
-        return :order(numbers)
+        return :order(numbers, cut_into_knots(needs, numbers, knots))
       }
     }
     :ranks(ranks) => if nearest_cycle(nodes, ranks) is some(cycle) { return :eager_cycle(cycle) }

@@ -12,21 +12,21 @@ fn lazy(needs: [Size]) -> Node {
   node
 }
 
-expect order([eager([])]) == :order([0])
-expect order([lazy([0])]) == :order([0])
+expect order([eager([])]) is :order([0], _)
+expect order([lazy([0])]) is :order([0], _)
 expect order([eager([0])]) == :eager_cycle([0])
 
 test "needs come first, even those of a lazy rule" {
-  expect order([lazy([1, 2]), eager([2]), eager([])]) == :order([2, 1, 0])
+  expect order([lazy([1, 2]), eager([2]), eager([])]) is :order([2, 1, 0], _)
 }
 
 test "a cycle is broken at its lazy rule, wherever that is" {
-  expect order([lazy([1]), eager([0])]) == :order([0, 1])
-  expect order([eager([1]), lazy([0])]) == :order([1, 0])
+  expect order([lazy([1]), eager([0])]) is :order([0, 1], _)
+  expect order([eager([1]), lazy([0])]) is :order([1, 0], _)
 }
 
 test "a lazy rule on a cycle comes after the needs that aren't on it" {
-  expect order([lazy([1, 2]), eager([0]), eager([])]) == :order([2, 0, 1])
+  expect order([lazy([1, 2]), eager([0]), eager([])]) is :order([2, 0, 1], _)
 }
 
 test "a lazy rule above a cycle doesn't permit it" {

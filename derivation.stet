@@ -7,7 +7,7 @@ import ./cycles
 import ./failure {
   Failure, Hop, is_at_fault, is_chain, is_eager_loop, is_nearest_fault, is_nearest_loop, is_true,
 }
-import ./knots { finishes_knots, keeps_knots_together }
+import ./knots { Knot, finishes_knots, keeps_knots_together }
 import ./limits { Limits, is_within }
 import ./links { Link, back_references_lead_up, is_tree, knots_are_tied, link_needs }
 import ./matching { Bindings, fits, fits_exactly }
@@ -25,6 +25,8 @@ pub type Derivation {
   // The position of every step, each after all that it leads to outside its own knot. A knot's
   // steps stand together, and among them only a lazy rule's can come before one of its needs.
   pub readonly build_order: List<Size>,
+  // The build order, cut into its knots.
+  pub readonly knots: List<Knot>,
 }
   claim @steps.size > 0
   claim every step in @steps {
@@ -162,7 +164,7 @@ pub fn derive(book: Rulebook, goal: Term, limits: Limits) -> Derivation fails Fa
 
   nodes = search.explore(book, goal, limits)
   match cycles.order(nodes) {
-    :order(build_order) => Derivation { steps: to_steps(nodes), build_order }
+    :order(build_order, knots) => Derivation { steps: to_steps(nodes), build_order, knots }
     :eager_cycle(cycle) => {
       // The chain goes down to the cycle, and then once around it.
       above = path_to(nodes, cycle[0])

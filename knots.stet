@@ -1,8 +1,12 @@
-// Checks that a build order keeps each knot together, and after all that it leads to. A knot is a
-// step with all those that are tied to it.
+// Checks that a build order keeps each knot together, and after all that it leads to, and cuts the
+// order into its knots. A knot is a step with all those that are tied to it.
 //
 // In this file, `needs` has a list for each step, of the positions of those that it needs.
 part proofs/knots
+
+// `steps` has the positions of the knot's steps, in the order that they're built. A knot is
+// recursive if it has several steps, or its one step needs itself.
+pub data Knot { steps: List<Size>, is_recursive: Bool }
 
 // Unlike a plain list, this has no limit on its size, so a proof needn't show that it fits one.
 spec data Trail { steps: List<Size> }
@@ -78,6 +82,15 @@ pub fn check_knots(needs: [List<Size>], order: [Size], knots: [u32]) -> Bool {
   proof leaders_tie_knots(needs, users, knots, leader_of)
   proof sorted_knots_are_finished(needs, order, knots)
   true
+}
+
+// Cuts an order that has passed `check_knots`, by the same numbers.
+pub fn cut_into_knots(needs: [List<Size>], order: [Size], knots: [u32]) -> List<Knot> {
+  proved require knots.size == needs.size and every step in order { step < needs.size }
+
+  order
+    .chunks_by(step => knots[step])
+    .map(steps => Knot { steps, is_recursive: steps.size > 1 or needs[steps[0]].has(steps[0]) })
 }
 
 // Returns a list for each step, of those that need it.

@@ -8,6 +8,7 @@ must only panic explicitly
 import scan
 import ./derivation
 import ./failure
+import ./knots
 import ./limits
 import ./links
 import ./rules
@@ -24,6 +25,7 @@ pub type Derivation = derivation.Derivation
 pub type Step = derivation.Step
 pub type Link = links.Link
 pub type LinkKind = links.LinkKind
+pub type Knot = knots.Knot
 
 pub type Failure = failure.Failure
 pub type Hop = failure.Hop

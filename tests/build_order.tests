@@ -48,3 +48,24 @@ test "a knot waits for all that any of its steps needs" {
 
   expect built(rules, "X") == "P; Q; X; Y"
 }
+
+// Lists each knot's goals, and marks the recursive ones.
+fn knots_for(rules: [Rule], goal: Str) -> Text {
+  found = derive(Rulebook.new(rules), term(goal))
+  found.knots
+    .map(knot => {
+      goals = knot.steps.map(at => found.steps[at].goal.text()).join("; ")
+      if knot.is_recursive { "rec({goals})" } else { "({goals})" }
+    })
+    .join(" ")
+}
+
+test "the order is cut into its knots" {
+  expect knots_for(show_rules(), "Show<Pair<Tree, Int>>")
+    == "(Show<Int>) rec(Show<Tree>; Show<List<Tree>>) (Show<Pair<Tree, Int>>)"
+}
+
+test "a knot of one step is recursive only if it needs itself" {
+  expect knots_for([rule("s", "S", ["S"], is_lazy: true)], "S") == "rec(S)"
+  expect knots_for([rule("s", "S", ["T"], is_lazy: true), rule("t", "T")], "S") == "(T) (S)"
+}

@@ -2,7 +2,7 @@
 // Random terms seldom make two cycles or two faults, and these graphs often do. The model says
 // exactly which fault is reported and by which chain, and calls nothing of the package's.
 import random
-import recipes { Derivation, Failure, Limits, Rule, Rulebook, Term, derive }
+import recipes { Derivation, Failure, Knot, Limits, Rule, Rulebook, Step, Term, derive }
 
 type Kind = eager | lazy | missing | tied
 
@@ -107,9 +107,32 @@ fn check_knots(graph: [Vertex], built: [Int]) {
   }
 }
 
+fn number_of(graph: [Vertex], term: Term) -> Int {
+  for number in 0..graph.size {
+    if goal(number) == term { return number }
+  }
+
+  panic("{term} isn't in the graph")
+}
+
+// Each knot is a goal with all those tied to it, and is recursive if a need leads back to it.
+fn check_cuts(graph: [Vertex], steps: [Step], order: [Size], knots: [Knot]) {
+  expect knots.flat_map(knot => knot.steps) == order
+  for knot in knots {
+    members = knot.steps.map(at => number_of(graph, steps[at].goal))
+    first = members[0]
+    for other in 0..graph.size {
+      expect members.has(other) == (leads_to(graph, first, other) and leads_to(graph, other, first))
+    }
+
+    expect knot.is_recursive == graph[first].needs.any(need => leads_to(graph, need, first))
+  }
+}
+
 fn check_derivation(graph: [Vertex], found: Derivation) {
   var drawn = Set<Int>()
   expect found.text() == draw(graph, [], 0, edit drawn)
+  check_cuts(graph, found.steps, found.build_order, found.knots)
 
   built = found.build_order.map(at => found.steps[at].goal)
   expect built.size == drawn.size and drawn.all(number => built.has(goal(number)))
