@@ -19,8 +19,7 @@ pub spec fn is_build_order(nodes: [Node], order: [Size]) -> Bool {
     and (every number in 0..nodes.size { order.has(number) })
     and every at, number in order {
       number < nodes.size
-        and (nodes[number].rule.is_lazy
-          or every need in nodes[number].needs { order[..at].has(need) })
+        and (nodes[number].is_lazy() or every need in nodes[number].needs { order[..at].has(need) })
     }
 }
 
@@ -63,7 +62,7 @@ fn propose(nodes: [Node]) -> Proposal {
   // A lazy rule still comes after its needs, unless they lead back to it.
   waits_for = Graph.filled_by(nodes.size, (edit edges, from) => {
     for need in nodes[from].needs {
-      if not nodes[from].rule.is_lazy or component[from] != component[need] { edges.add(need) }
+      if not nodes[from].is_lazy() or component[from] != component[need] { edges.add(need) }
     }
   })
 
@@ -87,7 +86,7 @@ fn check_order(nodes: [Node], numbers: [Size]) -> Bool {
     invariant every other: Size { built.has(other) == numbers[..at].has(other) }
 
     node = nodes.get(number) else return false
-    if not node.rule.is_lazy and not node.needs.all(need => built.has(need)) { return false }
+    if not node.is_lazy() and not node.needs.all(need => built.has(need)) { return false }
     built.add(number)
   }
 

@@ -1,16 +1,14 @@
 import ./rules { Rule }
 import ./terms { Term }
 
-fn eager(needs: [Size]) -> Node {
-  rule = Rule { name: "any", head: Term.new("Any") }
-  Node { goal: rule.head, rule, bindings: Map(), needs, parent: 0 }
+fn node(needs: [Size], is_lazy: Bool) -> Node {
+  rule = Rule { name: "any", head: Term.new("Any"), is_lazy }
+  Node { goal: rule.head, rule, bindings: Map(), needs, parent: none }
 }
 
-fn lazy(needs: [Size]) -> Node {
-  var node = eager(needs)
-  node.rule.is_lazy = true
-  node
-}
+fn eager(needs: [Size]) -> Node { node(needs, is_lazy: false) }
+
+fn lazy(needs: [Size]) -> Node { node(needs, is_lazy: true) }
 
 expect order([eager([])]) is :order([0], _)
 expect order([lazy([0])]) is :order([0], _)

@@ -14,8 +14,8 @@ import ./matching { Bindings, fits, fits_exactly }
 import ./nearest_cycle { is_eager_cycle, is_nearest_cycle }
 import ./rules { Rule, Rulebook }
 import ./search {
-  Node, are_solved, has_parents, hop_is_link, is_breadth_first, is_closed, is_solved, is_walk,
-  only_reach, path_to, shorter_chains_end_earlier, walk_is_chain,
+  Node, are_judged, has_parents, hop_is_link, hops_along, is_breadth_first, is_closed, is_solved,
+  is_walk, only_reach, path_to, shorter_chains_end_earlier, walk_is_chain,
 }
 import ./terms { Term, has_variable }
 
@@ -138,7 +138,7 @@ pub fn derive(book: Rulebook, goal: Term, limits: Limits) -> Derivation fails Fa
     keeps_knots_together(needs_of(result.steps), result.build_order)
   }
 
-  claim if fails Failure(found) { is_true(book.rules, goal, limits, found) }
+  claim if fails Failure(found) { is_true(book.rules, [goal], limits, found) }
   claim if fails Failure(found) {
     if found.reason is :eager_cycle(start) {
       is_nearest_loop(book.rules, goal, limits, found, start)
@@ -174,12 +174,13 @@ pub fn derive(book: Rulebook, goal: Term, limits: Limits) -> Derivation fails Fa
       proof walk_is_chain(book.rules, goals, nodes, path, cycle[0])
       proof shorter_chains_end_earlier(
         book.rules,
+        [goal],
         goals,
         nodes.map(node => node.parent),
         nodes,
         above,
       )
-      chain = path.map(number => nodes[number].hop())
+      chain = hops_along(nodes, path)
       failure = Failure { chain, goal: nodes[cycle[0]].goal, reason: :eager_cycle(start) }
       proof nearest_cycle_is_nearest_loop(book.rules, limits, goals, nodes, cycle, failure, start)
       fail failure
@@ -189,10 +190,11 @@ pub fn derive(book: Rulebook, goal: Term, limits: Limits) -> Derivation fails Fa
 
 fn to_steps(nodes: [Node]) -> List<Step> {
   proved require nodes.size > 0 and is_closed(nodes) and has_parents(nodes)
+  proved require every node in nodes { node.rule is not none }
   claim result.size == nodes.size
   claim every number, node in nodes {
     result[number].goal == node.goal
-      and result[number].rule == node.rule
+      and node.rule == result[number].rule
       and identical(result[number].bindings, node.bindings)
       and result[number].needs.size == node.needs.size
       and every at, need in node.needs { result[number].needs[at].step == need }
@@ -207,7 +209,7 @@ fn to_steps(nodes: [Node]) -> List<Step> {
   for number, node in nodes {
     steps.push(Step {
       goal: node.goal,
-      rule: node.rule,
+      rule: node.rule else panic("a goal at fault has no step"),
       bindings: node.bindings,
       needs: needs[number],
     })

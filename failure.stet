@@ -3,7 +3,7 @@ import ./choice { is_best, is_chosen, is_missing, is_tie }
 import ./limits { Limit, Limits, is_within }
 import ./matching { Bindings, fits }
 import ./rules { Rule }
-import ./terms { Term, abridged, has_variable, is_nested_within, max_nesting, size }
+import ./terms { Term, abridged, has_variable, is_concrete, is_nested_within, max_nesting, size }
 
 // The chain starts at the original goal, and each hop's rule needs the next hop's goal. The last
 // one needs `goal`, which is the one at fault. If that's the original goal, the chain is empty.
@@ -80,29 +80,34 @@ pub spec fn is_chain(rules: [Rule], first: Term, chain: [Hop], last: Term) -> Bo
     and leads_to(rules, chain[chain.size - 1], last)
 }
 
-// Whether the list starts with `first`, has no goal twice, and has only goals that `first` leads
-// to.
-spec fn all_follow_from(rules: [Rule], first: Term, goals: [Term]) -> Bool {
-  goals.size > 0
-    and goals[0] == first
-    and goals.all_distinct(goal => goal)
-    and every at in 1..goals.size {
-      any hop: Hop {
-        goals[..at].has(hop.goal) and leads_to(rules, hop, goals[at])
-      }
-    }
+// Whether the chain goes from one of the goals that were asked for down to `last`. No rule is
+// applied to a goal that has a variable.
+pub spec fn descends(rules: [Rule], asked: [Term], chain: [Hop], last: Term) -> Bool {
+  if chain.size == 0 { return asked.has(last) }
+
+  first = chain[0].goal
+  asked.has(first) and is_concrete(first) and is_chain(rules, first, chain, last)
 }
 
-spec fn needs_more_than(rules: [Rule], first: Term, count: Int) -> Bool {
-  any goals: List<Term> { goals.size > count and all_follow_from(rules, first, goals) }
+// Whether the list has no goal twice, and only those that were asked for and what they lead to.
+pub spec fn all_follow_from(rules: [Rule], asked: [Term], goals: [Term]) -> Bool {
+  goals.all_distinct(goal => goal) and every at in 0..goals.size {
+    asked.has(goals[at]) or any hop: Hop {
+      goals[..at].has(hop.goal) and leads_to(rules, hop, goals[at])
+    }
+  }
+}
+
+pub spec fn needs_more_than(rules: [Rule], asked: [Term], count: Int) -> Bool {
+  any goals: List<Term> { goals.size > count and all_follow_from(rules, asked, goals) }
 }
 
 // Whether all that a failure says is so.
-pub spec fn is_true(rules: [Rule], asked: Term, limits: Limits, failure: Failure) -> Bool {
-  is_chain(rules, asked, failure.chain, failure.goal) and match failure.reason {
+pub spec fn is_true(rules: [Rule], asked: [Term], limits: Limits, failure: Failure) -> Bool {
+  descends(rules, asked, failure.chain, failure.goal) and match failure.reason {
     :missing_rule => is_missing(rules, failure.goal)
     :ambiguous(names) => is_tie(rules, failure.goal, names)
-    :variable_in_goal(name) => has_variable(asked, name)
+    :variable_in_goal(name) => failure.chain.size == 0 and has_variable(failure.goal, name)
     :eager_cycle(start) => start < failure.chain.size
       and failure.chain[start].goal == failure.goal
       and every at in start..failure.chain.size { not failure.chain[at].rule.is_lazy }

@@ -7,7 +7,7 @@ import ./search { Node, is_closed }
 // Whether no rule on the path is lazy, and each node on it needs the next.
 spec fn is_eager_path(nodes: [Node], path: [Size]) -> Bool {
   path.size > 0
-    and (every number in path { number < nodes.size and not nodes[number].rule.is_lazy })
+    and (every number in path { number < nodes.size and not nodes[number].is_lazy() })
     and every at in 1..path.size { nodes[path[at - 1]].needs.has(path[at]) }
 }
 
@@ -33,14 +33,14 @@ pub fn nearest_cycle(nodes: [Node], ranks: [u32]) -> List<Size>? {
 
   if ranks.size != nodes.size { return none }
   for number, node in nodes {
-    if not node.rule.is_lazy and node.needs.any(need => ranks[need] > ranks[number]) { return none }
+    if not node.is_lazy() and node.needs.any(need => ranks[need] > ranks[number]) { return none }
   }
 
   // Ranks never rise along a cycle, so they can't fall either.
   for start, node in nodes {
     invariant every earlier in 0..start { not keeps_rank(nodes, ranks, earlier) }
 
-    if not node.rule.is_lazy and node.needs.any(need => ranks[need] == ranks[start]) {
+    if not node.is_lazy() and node.needs.any(need => ranks[need] == ranks[start]) {
       prove every other: List<Size> {
         if is_eager_cycle(nodes, other) { keeps_rank(nodes, ranks, other[0]) }
       } by {
@@ -59,7 +59,7 @@ data Way { from: Size, length: Size }
 
 // Searches breadth first, in the order of each node's needs.
 fn shortest_cycle(nodes: [Node], start: Size) -> List<Size>? {
-  proved require is_closed(nodes) and start < nodes.size and not nodes[start].rule.is_lazy
+  proved require is_closed(nodes) and start < nodes.size and not nodes[start].is_lazy()
   claim if result is some(cycle) {
     is_eager_cycle(nodes, cycle) and cycle[0] == start and every other: List<Size> {
       if is_eager_cycle(nodes, other) and other[0] == start { cycle.size <= other.size }
@@ -103,7 +103,7 @@ fn next_level(
   claim lead_back(nodes, start, ways) and is_level(ways, result, length + 1)
   claim extends(ways, old ways, length + 1)
   claim every from in level {
-    every need in nodes[from].needs { nodes[need].rule.is_lazy or ways.has(need) }
+    every need in nodes[from].needs { nodes[need].is_lazy() or ways.has(need) }
   }
 
   var next = List<Size>()
@@ -112,10 +112,10 @@ fn next_level(
       invariant lead_back(nodes, start, ways) and is_level(ways, next, length + 1)
       invariant extends(ways, old ways, length + 1)
       invariant every earlier in level[..done] {
-        every other in nodes[earlier].needs { nodes[other].rule.is_lazy or ways.has(other) }
+        every other in nodes[earlier].needs { nodes[other].is_lazy() or ways.has(other) }
       }
 
-      if not nodes[need].rule.is_lazy and not ways.has(need) {
+      if not nodes[need].is_lazy() and not ways.has(need) {
         ways[need] = Way { from, length: length + 1 }
         next.push(need)
       }

@@ -118,3 +118,36 @@ test "a missing rule isn't hidden by a goal that grows beside it" {
   found = failure_for([rule("wrap", "P<?a>", ["P<L<?a>>", "Q<?a>"])], "P<Int>")
   expect found.reason == :missing_rule and found.goal == term("Q<Int>")
 }
+
+fn survey_of(goals: [Str], limits: Limits = Limits {}) -> Survey {
+  survey(Rulebook.new(show_rules()), goals.map(goal => term(goal)), limits, :go_on)
+}
+
+fn Finding.summary(self) -> Text { "{@goal} {@reason.name}" }
+
+test "several goals are all met before their needs, and a repeat is met once" {
+  found = survey_of(["Show<List<List<Int>>>", "Show<Int>", "Show<List<List<Int>>>"])
+  expect found.nodes.map(node => node.goal.text()).join("; ")
+    == "Show<List<List<Int>>>; Show<Int>; Show<List<Int>>"
+  expect found.roots == [0, 1, 0] and found.findings.is_empty()
+}
+
+test "a search can go on past faults, but not below a goal that has a variable" {
+  found = survey_of(["Show<Pair<List<File>, Socket>>", "Show<Pair<?x, Pipe>>", "Show<Socket>"])
+  expect found.findings.map(finding => finding.summary()).join("; ")
+    == "Show<Pair<?x, Pipe>> variable_in_goal; Show<Socket> missing_rule; Show<File> missing_rule"
+  expect found.last_straw is none
+}
+
+test "a limit stops it, and counts the goals at fault" {
+  found =
+    survey_of(["Show<File>", "Show<File>", "Show<Int>", "Show<Pipe>"], Limits { max_goals: 2 })
+  expect found.findings.map(finding => finding.summary()) == ["Show<File> missing_rule"]
+  expect found.last_straw is some(last) and last.summary() == "Show<Pipe> over_limit"
+}
+
+test "under a limit of no goals, the first is still judged for its size and its variables" {
+  limits = Limits { max_goal_size: 2, max_goals: 0 }
+  expect failure_for([], "Show<List<Int>>", limits).reason == :over_limit(:goal_size(2))
+  expect failure_for([], "Show<?x>", limits).reason == :variable_in_goal("x")
+}

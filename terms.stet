@@ -95,6 +95,10 @@ pub spec fn has_variable(term: Term, name: Text) -> Bool {
   }
 }
 
+pub spec fn is_concrete(term: Term) -> Bool {
+  every name: Text { not has_variable(term, name) }
+}
+
 pub fn variables(term: Term) -> Set<Text> {
   claim every name: Text { result.has(name) == has_variable(term, name) }
 

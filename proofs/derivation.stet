@@ -3,7 +3,8 @@ part of derivation
 
 // Whether there's a solved node for each goal, and no goal twice.
 spec fn is_finished(rules: [Rule], goals: [Term], nodes: [Node]) -> Bool {
-  are_solved(rules, goals, nodes)
+  are_judged(rules, goals, nodes)
+    and (every node in nodes { node.rule is not none })
     and nodes.size == goals.size > 0
     and goals.size <= Size.max_items()
     and goals.all_distinct(goal => goal)
@@ -20,7 +21,7 @@ proof fn nearest_cycle_is_nearest_loop(
 ) {
   require is_finished(rules, goals, nodes) and is_nearest_cycle(nodes, cycle)
   require every node in nodes { is_within(node.goal, limits) }
-  require only_reach(rules, goals[0], start, goals[..cycle[0]])
+  require only_reach(rules, [goals[0]], start, goals[..cycle[0]])
   require failure.goal == goals[cycle[0]] and failure.chain.size == start + cycle.size
   claim is_nearest_loop(rules, goals[0], limits, failure, start)
 

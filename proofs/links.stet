@@ -141,9 +141,7 @@ proof fn was_left(
   claim kind_now[number] is :shared
   decreases number
 
-  if number > 0 {
-    was_left(nodes, links, kind_now, trace, nodes[number].parent)
-  }
+  if nodes[number].parent is some(parent) { was_left(nodes, links, kind_now, trace, parent) }
 }
 
 proof fn record_shows_a_tree(links: [List<Link>], entries: [Entry]) {

@@ -3,13 +3,13 @@ part of nearest_cycle
 
 spec fn keeps_rank(nodes: [Node], ranks: [u32], number: Int) -> Bool {
   0 <= number < min(nodes.size, ranks.size)
-    and not nodes[number].rule.is_lazy
+    and not nodes[number].is_lazy()
     and any need in nodes[number].needs { need < ranks.size and ranks[need] == ranks[number] }
 }
 
 spec fn never_rise(nodes: [Node], ranks: [u32]) -> Bool {
   ranks.size == nodes.size and every number, node in nodes {
-    node.rule.is_lazy
+    node.is_lazy()
       or every need in node.needs { need < nodes.size and ranks[need] <= ranks[number] }
   }
 }
@@ -34,7 +34,7 @@ spec fn lead_back(nodes: [Node], start: Size, ways: Map<Size, Way>) -> Bool {
   ways.get(start) is some(first) and first.length == 0 and every number: Size {
     if ways.get(number) is some(way) {
       number < nodes.size
-        and not nodes[number].rule.is_lazy
+        and not nodes[number].is_lazy()
         and (number == start
           or (way.from < nodes.size
             and nodes[way.from].needs.has(number)
@@ -68,7 +68,7 @@ spec fn is_searched(nodes: [Node], start: Size, ways: Map<Size, Way>, length: In
       every need in node.needs {
         need != start
           and need < nodes.size
-          and (nodes[need].rule.is_lazy
+          and (nodes[need].is_lazy()
             or (ways.get(need) is some(onward) and onward.length <= way.length + 1))
       }
     }
