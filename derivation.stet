@@ -9,7 +9,7 @@ import ./failure {
 }
 import ./knots { Knot, finishes_knots, keeps_knots_together }
 import ./limits { Limits, is_within }
-import ./links { Link, back_references_lead_up, is_tree, knots_are_tied, link_needs }
+import ./links { Link, back_references_lead_up, grow_from, is_forest, knots_are_tied, link_needs }
 import ./matching { Bindings, fits, fits_exactly }
 import ./nearest_cycle { is_eager_cycle, is_nearest_cycle }
 import ./rules { Rule, Rulebook }
@@ -40,30 +40,43 @@ pub data Step { goal: Term, rule: Rule, bindings: Bindings, needs: List<Link> }
 // Below this level a line gives its level as a number, or a long chain would be nearly all spaces.
 const deepest_indent = 40
 
-// Prints the tree, with a line for the root and one for each link.
+// The link that a derivation's walk starts with.
+const root_link = Link { step: 0, kind: :child }
+
 pub Derivation is Shown {
   fn text(self) -> Text {
     claim never panics except ["deep recursion"]
 
-    var lines = List<Text>(), waiting: List<(Link, Size)> = [(Link { step: 0, kind: :child }, 0)]
-    while waiting.pop() is some((link, level)) {
-      invariant every entry in waiting { entry.0.step < @steps.size and entry.1 <= lines.size }
+    print_trees(@steps, [root_link])
+  }
+}
 
-      step = @steps[link.step]
-      note = match link.kind {
-        :child => "by {step.rule.name}"
-        :shared => "(shared)"
-        :back => "(back reference)"
-      }
+// Prints a line for each root, and for each link of the steps below it.
+pub fn print_trees(steps: [Step], roots: [Link]) -> Text {
+  proved require every root in roots { root.step < steps.size }
+  proved require every step in steps {
+    every link in step.needs { link.step < steps.size }
+  }
 
-      lines.push("{indent(level)}{step.goal} {note}")
-      if link.kind is :child {
-        for need in reverse step.needs { waiting.push((need, level + 1)) }
-      }
+  var lines = List<Text>(), waiting = List<(Link, Size)>()
+  for root in reverse roots { waiting.push((root, 0)) }
+  while waiting.pop() is some((link, level)) {
+    invariant every entry in waiting { entry.0.step < steps.size and entry.1 <= lines.size }
+
+    step = steps[link.step]
+    note = match link.kind {
+      :child => "by {step.rule.name}"
+      :shared => "(shared)"
+      :back => "(back reference)"
     }
 
-    lines.join("\n")
+    lines.push("{indent(level)}{step.goal} {note}")
+    if link.kind is :child {
+      for need in reverse step.needs { waiting.push((need, level + 1)) }
+    }
   }
+
+  lines.join("\n")
 }
 
 fn indent(level: Size) -> Text {
@@ -129,8 +142,8 @@ pub fn derive(book: Rulebook, goal: Term, limits: Limits) -> Derivation fails Fa
     every name: Text { not has_variable(goal, name) }
   }
 
-  claim if succeeds { is_tree(links_of(result.steps)) }
-  claim if succeeds { back_references_lead_up(links_of(result.steps)) }
+  claim if succeeds { is_forest([root_link], links_of(result.steps)) }
+  claim if succeeds { back_references_lead_up([root_link], links_of(result.steps)) }
   claim if succeeds { knots_are_tied(links_of(result.steps)) }
   claim if succeeds { result.can_be_built() }
   claim if succeeds { finishes_knots(needs_of(result.steps), result.build_order) }
@@ -164,7 +177,7 @@ pub fn derive(book: Rulebook, goal: Term, limits: Limits) -> Derivation fails Fa
 
   nodes = search.explore(book, goal, limits)
   match cycles.order(nodes) {
-    :order(build_order, knots) => Derivation { steps: to_steps(nodes), build_order, knots }
+    :order(build_order, knots) => Derivation { steps: to_steps(nodes, [0]).1, build_order, knots }
     :eager_cycle(cycle) => {
       // The chain goes down to the cycle, and then once around it.
       above = path_to(nodes, cycle[0])
@@ -188,23 +201,24 @@ pub fn derive(book: Rulebook, goal: Term, limits: Limits) -> Derivation fails Fa
   }
 }
 
-fn to_steps(nodes: [Node]) -> List<Step> {
-  proved require nodes.size > 0 and is_closed(nodes) and has_parents(nodes)
-  proved require every node in nodes { node.rule is not none }
-  claim result.size == nodes.size
+// Returns a link for each root, and a step for each node.
+pub fn to_steps(nodes: [Node], starts: [Size]) -> (List<Link>, List<Step>) {
+  proved require grow_from(nodes, starts) and every node in nodes { node.rule is not none }
+  claim result.0.map(root => root.step) == starts and result.1.size == nodes.size
   claim every number, node in nodes {
-    result[number].goal == node.goal
-      and node.rule == result[number].rule
-      and identical(result[number].bindings, node.bindings)
-      and result[number].needs.size == node.needs.size
-      and every at, need in node.needs { result[number].needs[at].step == need }
+    result.1[number].goal == node.goal
+      and node.rule == result.1[number].rule
+      and identical(result.1[number].bindings, node.bindings)
+      and result.1[number].needs.size == node.needs.size
+      and every at, need in node.needs { result.1[number].needs[at].step == need }
   }
 
-  claim is_tree(links_of(result)) and back_references_lead_up(links_of(result))
-  claim knots_are_tied(links_of(result))
-  claim needs_of(result) == nodes.map(node => node.needs)
+  claim is_forest(result.0, links_of(result.1))
+  claim back_references_lead_up(result.0, links_of(result.1))
+  claim knots_are_tied(links_of(result.1))
+  claim needs_of(result.1) == nodes.map(node => node.needs)
 
-  needs = link_needs(nodes)
+  (roots, needs) = link_needs(nodes, starts)
   var steps = List<Step>()
   for number, node in nodes {
     steps.push(Step {
@@ -215,5 +229,5 @@ fn to_steps(nodes: [Node]) -> List<Step> {
     })
   }
 
-  steps
+  (roots, steps)
 }

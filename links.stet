@@ -1,4 +1,4 @@
-// Makes a tree of the goals that the search found, by giving each link a kind.
+// Makes trees of the goals that the search found, by giving each link a kind.
 part proofs/links
 
 import ./search { Node, has_parents, is_closed }
@@ -6,26 +6,33 @@ import ./search { Node, has_parents, is_closed }
 // `step` is a position in the derivation's steps.
 pub data Link { step: Size, kind: LinkKind }
 
-// How a walk from the root, depth first and from left to right, finds the step that's linked to.
+// How a walk from each root in turn, depth first and from left to right, finds the step that's
+// linked to.
 pub type LinkKind =
-  // It's new. These links make the tree, and each step but the root has exactly one.
+  // It's new. These links make the trees, and each step has exactly one unless it's at the top of
+  // one.
   | child
-  // It has been walked already, in an earlier branch.
+  // It has been walked already, in an earlier branch or tree.
   | shared
   // It's still being walked: it's this step, or one above it. This ties a recursive knot.
   | back
 
 // In the rest of this file, `links` has a list for each step, of the links that leave it.
+// `roots` has a link for each goal that the walk starts from, and a child link there begins a tree.
 
 pub spec fn has_link(links: [List<Link>], from: Int, to: Int, kind: LinkKind) -> Bool {
   0 <= from < links.size and any link in links[from] { link.step == to and link.kind == kind }
 }
 
-// Whether the route goes from the root down to this step, by child links. So it has the step
-// itself, and those above it.
-pub spec fn is_route(links: [List<Link>], route: [Size], last: Int) -> Bool {
+pub spec fn is_top(roots: [Link], number: Int) -> Bool {
+  any root in roots { root.step == number and root.kind is :child }
+}
+
+// Whether the route goes from the top of a tree down to this step, by child links. So it has the
+// step itself, and those above it.
+pub spec fn is_route(roots: [Link], links: [List<Link>], route: [Size], last: Int) -> Bool {
   route.size > 0
-    and route[0] == 0
+    and is_top(roots, route[0])
     and route[route.size - 1] == last
     and every at in 1..route.size { has_link(links, route[at - 1], route[at], :child) }
 }
@@ -33,15 +40,24 @@ pub spec fn is_route(links: [List<Link>], route: [Size], last: Int) -> Bool {
 // Unlike a plain list, this has no limit on its size, so a proof needn't show that it fits one.
 spec data Route { steps: List<Size> }
 
-// Whether child links lead from the root to every step, and never to the root or twice to one step.
-pub spec fn is_tree(links: [List<Link>]) -> Bool {
+// Whether child links lead from the roots to every step, and never twice to one step.
+pub spec fn is_forest(roots: [Link], links: [List<Link>]) -> Bool {
   (every number in 0..links.size {
-    any route: Route { is_route(links, route.steps, number) }
+    any route: Route { is_route(roots, links, route.steps, number) }
   })
+    and (every at, root in roots {
+      root.step < links.size and match root.kind {
+        :child => every earlier in roots[..at] { earlier.step != root.step }
+        :shared => true
+        :back => false
+      }
+    })
     and every number, own in links {
       every at, link in own {
         if link.kind is :child {
-          0 < link.step < links.size and is_only_child_link(links, number, at)
+          link.step < links.size
+            and not is_top(roots, link.step)
+            and is_only_child_link(links, number, at)
         }
       }
     }
@@ -58,10 +74,10 @@ spec fn is_only_child_link(links: [List<Link>], number: Int, at: Int) -> Bool {
 }
 
 // Whether the back references are exactly the links that lead to their own step or one above it.
-pub spec fn back_references_lead_up(links: [List<Link>]) -> Bool {
+pub spec fn back_references_lead_up(roots: [Link], links: [List<Link>]) -> Bool {
   every number, own in links {
     every route: List<Size> {
-      if is_route(links, route, number) {
+      if is_route(roots, links, route, number) {
         every link in own { (link.kind is :back) == route.has(link.step) }
       }
     }
@@ -83,32 +99,53 @@ pub spec fn knots_are_tied(links: [List<Link>]) -> Bool {
   }
 }
 
-// Returns a link for each need of each node. It keeps its own stack, since a chain of goals can be
-// longer than recursion could follow.
-pub fn link_needs(nodes: [Node]) -> List<List<Link>> {
-  proved require nodes.size > 0 and is_closed(nodes) and has_parents(nodes)
-  claim result.size == nodes.size
+// Whether each node is one of the roots, or else is needed by an earlier node.
+pub spec fn grow_from(nodes: [Node], roots: [Size]) -> Bool {
+  is_closed(nodes)
+    and has_parents(nodes)
+    and (every root in roots { root < nodes.size })
+    and every at, node in nodes { node.parent is not none or roots.has(at) }
+}
+
+// Returns a link for each root, and for each need of each node. It keeps its own stack, since a
+// chain of goals can be longer than recursion could follow.
+pub fn link_needs(nodes: [Node], starts: [Size]) -> (List<Link>, List<List<Link>>) {
+  proved require grow_from(nodes, starts)
+  claim result.0.map(root => root.step) == starts and result.1.size == nodes.size
   claim every number, node in nodes {
-    result[number].size == node.needs.size
-      and every at, need in node.needs { result[number][at].step == need }
+    result.1[number].size == node.needs.size
+      and every at, need in node.needs { result.1[number][at].step == need }
   }
 
-  claim is_tree(result) and back_references_lead_up(result) and knots_are_tied(result)
+  claim is_forest(result.0, result.1) and back_references_lead_up(result.0, result.1)
+  claim knots_are_tied(result.1)
 
-  var links = List.filled(nodes.size, List<Link>())
+  var roots = List<Link>(), links = List.filled(nodes.size, List<Link>())
 
   // What a link to each node would be, if the walk came to one now.
-  var kind_now = List.filled(nodes.size, LinkKind.child), stack: List<Size> = [0]
-  kind_now[0] = :back
+  var kind_now = List.filled(nodes.size, LinkKind.child), stack = List<Size>()
   spec var trace = first_trace(nodes.size)
   spec var links_left = nodes.map(node => Int(node.needs.size))
-  while stack.last() is some(number) {
-    invariant is_walking(nodes, links, kind_now, stack, trace)
+  while not stack.is_empty() or roots.size < starts.size {
+    invariant is_walking(nodes, roots, links, kind_now, stack, trace)
+    invariant roots.size <= starts.size and every at, root in roots { root.step == starts[at] }
     invariant links_left.size == nodes.size and every at, left in links_left {
       0 <= left and left == nodes[at].needs.size - links[at].size
     }
 
-    decreases (links_left.sum(), stack.size)
+    decreases (starts.size - roots.size, links_left.sum(), stack.size)
+
+    number = stack.last() else {
+      start = starts[roots.size]
+      roots.push(Link { step: start, kind: kind_now[start] })
+      if kind_now[start] is :child {
+        kind_now[start] = :back
+        stack.push(start)
+        spec trace = trace.entering(stack, -1, roots.size - 1)
+      }
+
+      continue
+    }
 
     if nodes[number].needs.get(links[number].size) is some(need) {
       spec links_left = links_left.with_item_at(number, links_left[number] - 1)
@@ -125,6 +162,6 @@ pub fn link_needs(nodes: [Node]) -> List<List<Link>> {
     }
   }
 
-  proof walk_made_a_tree(nodes, links, kind_now, trace)
-  links
+  proof walk_made_a_forest(nodes, starts, roots, links, kind_now, trace)
+  (roots, links)
 }

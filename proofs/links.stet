@@ -1,7 +1,8 @@
 // Why the depth-first walk gives each link the right kind.
 part of links
 
-// What the walk knew when it entered a step: the stack, and the link that it came by.
+// What the walk knew when it entered a step: the stack, and the link that it came by. If that's one
+// of the roots, the parent is -1.
 spec data Entry { route: List<Size>, parent: Int, slot: Int }
 
 // What the proof remembers of the walk. `turns` says when each step was left, by `clock`.
@@ -28,6 +29,7 @@ spec fn Trace.leaving(self, number: Size) -> Trace {
 
 spec fn is_walking(
   nodes: [Node],
+  roots: [Link],
   links: [List<Link>],
   kind_now: [LinkKind],
   stack: [Size],
@@ -35,13 +37,12 @@ spec fn is_walking(
 ) -> Bool {
   count = nodes.size
   entries = trace.entries
-  count > 0
-    and links.size == count
+  links.size == count
     and kind_now.size == count
     and entries.size == count
     and trace.turns.size == count
-    and kind_now[0] is not :child
-    and entries[0].route == [0]
+    and (every root in roots { root.step < count and kind_now[root.step] is not :child })
+    and has_right_roots(roots, entries)
     // The stack has the steps that are being walked, and was each one's route when it was entered.
     and (every depth, number in stack {
       number < count and kind_now[number] is :back and entries[number].route == stack[..depth + 1]
@@ -54,8 +55,8 @@ spec fn is_walking(
           links[number].size == nodes[number].needs.size and trace.turns[number] < trace.clock
       }
     })
-    and (every number in 1..count {
-      kind_now[number] is :child or came_by_link(links, entries[number], number)
+    and (every number in 0..count {
+      kind_now[number] is :child or came_by_link(roots, links, entries[number], number)
     })
     and (every number in 0..count {
       every at, link in links[number] {
@@ -74,11 +75,25 @@ spec fn is_walking(
     }
 }
 
-spec fn came_by_link(links: [List<Link>], entry: Entry, number: Int) -> Bool {
+spec fn came_by_link(roots: [Link], links: [List<Link>], entry: Entry, number: Int) -> Bool {
+  if entry.parent == -1 { return is_top(roots, number) }
+
   0 <= entry.parent < links.size
     and 0 <= entry.slot < links[entry.parent].size
     and links[entry.parent][entry.slot].step == number
     and links[entry.parent][entry.slot].kind is :child
+}
+
+spec fn has_right_roots(roots: [Link], entries: [Entry]) -> Bool {
+  every at, root in roots {
+    root.step < entries.size
+      and root.kind is not :back
+      and if root.kind is :child {
+        entries[root.step].parent == -1
+          and entries[root.step].route == [root.step]
+          and every earlier in roots[..at] { earlier.step != root.step }
+      }
+  }
 }
 
 spec fn has_right_kinds(links: [List<Link>], entries: [Entry]) -> Bool {
@@ -87,8 +102,7 @@ spec fn has_right_kinds(links: [List<Link>], entries: [Entry]) -> Bool {
       link.step < links.size
         and (link.kind is :back) == entries[number].route.has(link.step)
         and if link.kind is :child {
-          link.step != 0
-            and entries[link.step].parent == number
+          entries[link.step].parent == number
             and entries[link.step].slot == at
             and entries[link.step].route == entries[number].route + [link.step]
         }
@@ -97,11 +111,10 @@ spec fn has_right_kinds(links: [List<Link>], entries: [Entry]) -> Bool {
 }
 
 // What's known once every step has been entered.
-spec fn is_record_of(links: [List<Link>], entries: [Entry]) -> Bool {
-  links.size > 0
-    and has_right_kinds(links, entries)
-    and entries[0].route == [0]
-    and every number in 1..links.size { came_by_link(links, entries[number], number) }
+spec fn is_record_of(roots: [Link], links: [List<Link>], entries: [Entry]) -> Bool {
+  has_right_kinds(links, entries)
+    and has_right_roots(roots, entries)
+    and every number in 0..links.size { came_by_link(roots, links, entries[number], number) }
 }
 
 spec fn leaves_needs_first(links: [List<Link>], turns: [Int]) -> Bool {
@@ -112,16 +125,24 @@ spec fn leaves_needs_first(links: [List<Link>], turns: [Int]) -> Bool {
   }
 }
 
-proof fn walk_made_a_tree(nodes: [Node], links: [List<Link>], kind_now: [LinkKind], trace: Trace) {
-  require has_parents(nodes) and is_walking(nodes, links, kind_now, [], trace)
+proof fn walk_made_a_forest(
+  nodes: [Node],
+  starts: [Size],
+  roots: [Link],
+  links: [List<Link>],
+  kind_now: [LinkKind],
+  trace: Trace,
+) {
+  require grow_from(nodes, starts) and roots.map(root => root.step) == starts
+  require is_walking(nodes, roots, links, kind_now, [], trace)
   claim every kind in kind_now { kind is :shared }
-  claim is_tree(links) and back_references_lead_up(links) and knots_are_tied(links)
+  claim is_forest(roots, links) and back_references_lead_up(roots, links) and knots_are_tied(links)
 
   prove every number in 0..nodes.size { kind_now[number] is :shared } by {
-    was_left(nodes, links, kind_now, trace, number)
+    was_left(nodes, starts, roots, links, kind_now, trace, number)
   }
 
-  record_shows_a_tree(links, trace.entries)
+  record_shows_a_forest(roots, links, trace.entries)
   prove every walk: List<Size> {
     if is_forward_walk(links, walk) { walk[0] != walk[walk.size - 1] }
   } by {
@@ -131,53 +152,66 @@ proof fn walk_made_a_tree(nodes: [Node], links: [List<Link>], kind_now: [LinkKin
 
 proof fn was_left(
   nodes: [Node],
+  starts: [Size],
+  roots: [Link],
   links: [List<Link>],
   kind_now: [LinkKind],
   trace: Trace,
   number: Int,
 ) {
-  require has_parents(nodes) and is_walking(nodes, links, kind_now, [], trace)
+  require grow_from(nodes, starts) and roots.map(root => root.step) == starts
+  require is_walking(nodes, roots, links, kind_now, [], trace)
   require 0 <= number < nodes.size
   claim kind_now[number] is :shared
   decreases number
 
-  if nodes[number].parent is some(parent) { was_left(nodes, links, kind_now, trace, parent) }
+  if nodes[number].parent is some(parent) {
+    was_left(nodes, starts, roots, links, kind_now, trace, parent)
+  }
 }
 
-proof fn record_shows_a_tree(links: [List<Link>], entries: [Entry]) {
-  require is_record_of(links, entries)
-  claim is_tree(links) and back_references_lead_up(links)
+proof fn record_shows_a_forest(roots: [Link], links: [List<Link>], entries: [Entry]) {
+  require is_record_of(roots, links, entries)
+  claim is_forest(roots, links) and back_references_lead_up(roots, links)
 
   prove every number in 0..links.size {
-    any route: Route { is_route(links, route.steps, number) }
+    any route: Route { is_route(roots, links, route.steps, number) }
   } by {
-    entry_has_a_route(links, entries, number)
+    entry_has_a_route(roots, links, entries, number)
   }
 
   prove every number in 0..links.size {
     every route: List<Size> {
-      if is_route(links, route, number) { route == entries[number].route }
+      if is_route(roots, links, route, number) { route == entries[number].route }
     }
   } by {
-    route_is_the_only_one(links, entries, route, route.size - 1)
+    route_is_the_only_one(roots, links, entries, route, route.size - 1)
   }
 }
 
-proof fn entry_has_a_route(links: [List<Link>], entries: [Entry], number: Int) {
-  require is_record_of(links, entries) and 0 <= number < links.size
-  claim is_route(links, entries[number].route, number)
+proof fn entry_has_a_route(roots: [Link], links: [List<Link>], entries: [Entry], number: Int) {
+  require is_record_of(roots, links, entries) and 0 <= number < links.size
+  claim is_route(roots, links, entries[number].route, number)
   decreases entries[number].route.size
 
-  if number > 0 { entry_has_a_route(links, entries, entries[number].parent) }
+  if entries[number].parent >= 0 {
+    entry_has_a_route(roots, links, entries, entries[number].parent)
+  }
 }
 
-proof fn route_is_the_only_one(links: [List<Link>], entries: [Entry], route: [Size], end: Int) {
-  require is_record_of(links, entries) and 0 <= end < route.size
-  require is_route(links, route, route[route.size - 1])
+proof fn route_is_the_only_one(
+  roots: [Link],
+  links: [List<Link>],
+  entries: [Entry],
+  route: [Size],
+  end: Int,
+) {
+  require is_record_of(roots, links, entries) and 0 <= end < route.size
+  require is_route(roots, links, route, route[route.size - 1])
   claim route[end] < links.size and route[..end + 1] == entries[route[end]].route
   decreases end
 
-  if end > 0 { route_is_the_only_one(links, entries, route, end - 1) }
+  if end > 0 { route_is_the_only_one(roots, links, entries, route, end - 1) }
 }
 
 proof fn forward_links_lead_earlier(links: [List<Link>], turns: [Int], walk: [Size], end: Int) {
