@@ -3,8 +3,10 @@
 // This looks at the whole graph, after the search. Judging only the way by which a goal was first
 // reached isn't enough: if that passes a lazy rule, a second way to the same goal may pass none.
 import graph { Graph }
-import ./knots { Knot, check_knots, cut_into_knots, finishes_knots, keeps_knots_together }
-import ./nearest_cycle { is_nearest_cycle, nearest_cycle }
+import ./knots {
+  Knot, check_knots, check_numbers, cut_into_knots, finishes_knots, keeps_knots_together,
+}
+import ./nearest_cycle { cycle_for_each_rank, is_nearest_cycle, nearest_cycle }
 import ./search { Node, is_closed }
 
 pub type Ordering =
@@ -45,6 +47,18 @@ pub fn order(nodes: [Node]) -> Ordering {
   }
 
   library_is_wrong()
+}
+
+// Returns one cycle for each group of nodes that lead to each other with no lazy rule. It's the
+// shortest through the group's first node, and the cycles are in the order of those nodes.
+pub fn eager_cycles(nodes: [Node]) -> List<List<Size>> {
+  proved require is_closed(nodes)
+
+  needs = nodes.map(node => if node.is_lazy() { List<Size>() } else { node.needs })
+  eager = Graph.of(needs, (edit edges, own) => for need in own { edges.add(need) })
+  ranks = eager.strongly_connected_components().labels
+  if not check_numbers(needs, ranks) { library_is_wrong() }
+  cycle_for_each_rank(nodes, ranks) else library_is_wrong()
 }
 
 pub fn library_is_wrong() -> never { panic("the graph library gave a wrong answer") }

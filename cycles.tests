@@ -52,3 +52,16 @@ test "ranks that are wrong give no cycle, and never one that isn't the nearest" 
   expect nearest_cycle(nodes, [2, 1, 0]) is none and nearest_cycle(nodes, [1, 1]) is none
   expect nearest_cycle([eager([1]), eager([])], [0, 0]) is none
 }
+
+test "eager nodes that lead to each other give one cycle, through the first of them" {
+  expect eager_cycles([eager([1, 2]), eager([1, 2]), eager([0])]) == [[0, 2]]
+}
+
+test "a lazy node doesn't join two eager cycles, and is on none itself" {
+  expect eager_cycles([lazy([0, 1, 2]), eager([0, 3]), eager([2, 0]), eager([1])]) == [[1, 3], [2]]
+  expect eager_cycles([lazy([1]), eager([0])]).is_empty()
+}
+
+test "a cycle that leads to another is listed beside it" {
+  expect eager_cycles([eager([1, 0]), eager([1])]) == [[0], [1]]
+}

@@ -51,7 +51,7 @@ pub spec fn keeps_knots_together(needs: [List<Size>], order: [Size]) -> Bool {
   }
 }
 
-spec fn is_graph(needs: [List<Size>]) -> Bool {
+pub spec fn is_graph(needs: [List<Size>]) -> Bool {
   every own in needs {
     every need in own { need < needs.size }
   }
@@ -66,8 +66,19 @@ pub fn check_knots(needs: [List<Size>], order: [Size], knots: [u32]) -> Bool {
     finishes_knots(needs, order) and keeps_knots_together(needs, order)
   }
 
-  if knots.size != needs.size or knots.any(knot => knot >= needs.size) { return false }
+  if not check_numbers(needs, knots) { return false }
   if not order.map(step => knots[step]).is_sorted() { return false }
+
+  proof sorted_knots_are_finished(needs, order, knots)
+  true
+}
+
+// Whether steps have the same number just when they're tied, and no need leads to a greater one.
+pub fn check_numbers(needs: [List<Size>], knots: [u32]) -> Bool {
+  proved require is_graph(needs)
+  claim if result { never_rise(needs, knots) and equals_are_tied(needs, knots) }
+
+  if knots.size != needs.size or knots.any(knot => knot >= needs.size) { return false }
   for from, own in needs {
     if own.any(need => knots[need] > knots[from]) { return false }
   }
@@ -80,7 +91,6 @@ pub fn check_knots(needs: [List<Size>], order: [Size], knots: [u32]) -> Bool {
   if not are_all_reached(needs, leader_of) or not are_all_reached(users, leader_of) { return false }
 
   proof leaders_tie_knots(needs, users, knots, leader_of)
-  proof sorted_knots_are_finished(needs, order, knots)
   true
 }
 

@@ -1,5 +1,5 @@
-// Picks the cycle to report, when there's one with no lazy rule. The nodes are numbered breadth
-// first, so the least number is the nearest to the original goal.
+// Picks the cycles to report, when there are any with no lazy rule. The nodes are numbered breadth
+// first, so the least number is the nearest to the goals that were asked for.
 part proofs/nearest_cycle
 
 import ./search { Node, is_closed }
@@ -47,19 +47,38 @@ pub fn nearest_cycle(nodes: [Node], ranks: [u32]) -> List<Size>? {
         cycles_keep_their_rank(nodes, ranks, other)
       }
 
-      return shortest_cycle(nodes, start)
+      return shortest_cycle(nodes, ranks, start)
     }
   }
 
   none
 }
 
+// Returns a cycle for each rank that has one, through its first node, and in the order of those
+// nodes. If the ranks are wrong, this may return none.
+pub fn cycle_for_each_rank(nodes: [Node], ranks: [u32]) -> List<List<Size>>? {
+  proved require is_closed(nodes) and never_rise(nodes, ranks)
+
+  var cycles = List<List<Size>>(), reported = Set<u32>()
+  for start, node in nodes {
+    if node.is_lazy() or reported.has(ranks[start]) { continue }
+    if node.needs.any(need => ranks[need] == ranks[start]) {
+      cycles.push(try shortest_cycle(nodes, ranks, start))
+      reported.add(ranks[start])
+    }
+  }
+
+  cycles
+}
+
 // The last link of a shortest eager path to a node, and how many links that path has.
 data Way { from: Size, length: Size }
 
-// Searches breadth first, in the order of each node's needs.
-fn shortest_cycle(nodes: [Node], start: Size) -> List<Size>? {
+// Searches breadth first, in the order of each node's needs. It keeps to the start's rank, or else
+// each of many cycles could search the same large part of the graph.
+fn shortest_cycle(nodes: [Node], ranks: [u32], start: Size) -> List<Size>? {
   proved require is_closed(nodes) and start < nodes.size and not nodes[start].is_lazy()
+  proved require never_rise(nodes, ranks)
   claim if result is some(cycle) {
     is_eager_cycle(nodes, cycle) and cycle[0] == start and every other: List<Size> {
       if is_eager_cycle(nodes, other) and other[0] == start { cycle.size <= other.size }
@@ -70,40 +89,51 @@ fn shortest_cycle(nodes: [Node], start: Size) -> List<Size>? {
   ways[start] = Way { from: start, length: 0 }
   for length in 0..nodes.size {
     invariant lead_back(nodes, start, ways) and is_level(ways, level, length)
-    invariant is_searched(nodes, start, ways, length)
+    invariant is_searched(nodes, ranks, start, ways, length)
 
     if level.first_where(number => nodes[number].needs.has(start)) is some(last) {
       prove every other: List<Size> {
         if is_eager_cycle(nodes, other) and other[0] == start { length < other.size }
       } by {
         if other.size <= length {
-          short_paths_are_found(nodes, start, ways, length, other, other.size - 1)
+          short_paths_are_found(nodes, ranks, start, ways, length, other, other.size - 1)
         }
       }
 
       return path_back(nodes, start, ways, last).reversed()
     }
 
-    level = next_level(nodes, start, edit ways, level, length)
+    level = next_level(nodes, ranks, start, edit ways, level, length)
   }
 
   none
 }
 
-// Adds a way to each new eager node that the level needs, and returns those nodes.
+// Whether a cycle through the start could pass this node.
+fn could_be_on_cycle(nodes: [Node], ranks: [u32], start: Size, number: Size) -> Bool {
+  proved require ranks.size == nodes.size and start < nodes.size and number < nodes.size
+
+  not nodes[number].is_lazy() and ranks[number] == ranks[start]
+}
+
+// Adds a way to each new node that the level needs and that could be on the cycle, and returns
+// those.
 fn next_level(
   nodes: [Node],
+  ranks: [u32],
   start: Size,
   edit ways: Map<Size, Way>,
   level: [Size],
   length: Size,
 ) -> List<Size> {
-  proved require is_closed(nodes) and length < nodes.size
+  proved require is_closed(nodes) and length < nodes.size and ranks.size == nodes.size
   proved require lead_back(nodes, start, ways) and is_level(ways, level, length)
   claim lead_back(nodes, start, ways) and is_level(ways, result, length + 1)
   claim extends(ways, old ways, length + 1)
   claim every from in level {
-    every need in nodes[from].needs { nodes[need].is_lazy() or ways.has(need) }
+    every need in nodes[from].needs {
+      not could_be_on_cycle(nodes, ranks, start, need) or ways.has(need)
+    }
   }
 
   var next = List<Size>()
@@ -112,10 +142,12 @@ fn next_level(
       invariant lead_back(nodes, start, ways) and is_level(ways, next, length + 1)
       invariant extends(ways, old ways, length + 1)
       invariant every earlier in level[..done] {
-        every other in nodes[earlier].needs { nodes[other].is_lazy() or ways.has(other) }
+        every other in nodes[earlier].needs {
+          not could_be_on_cycle(nodes, ranks, start, other) or ways.has(other)
+        }
       }
 
-      if not nodes[need].is_lazy() and not ways.has(need) {
+      if could_be_on_cycle(nodes, ranks, start, need) and not ways.has(need) {
         ways[need] = Way { from, length: length + 1 }
         next.push(need)
       }

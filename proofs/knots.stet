@@ -7,13 +7,13 @@ spec fn are_users(needs: [List<Size>], users: [List<Size>]) -> Bool {
   }
 }
 
-spec fn never_rise(needs: [List<Size>], knots: [u32]) -> Bool {
+pub spec fn never_rise(needs: [List<Size>], knots: [u32]) -> Bool {
   knots.size == needs.size and every from, own in needs {
     every need in own { need < needs.size and knots[need] <= knots[from] }
   }
 }
 
-spec fn equals_are_tied(needs: [List<Size>], knots: [u32]) -> Bool {
+pub spec fn equals_are_tied(needs: [List<Size>], knots: [u32]) -> Bool {
   every a in 0..knots.size {
     every b in 0..knots.size {
       if knots[a] == knots[b] { reaches(needs, a, b) }

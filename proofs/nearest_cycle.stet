@@ -7,7 +7,7 @@ spec fn keeps_rank(nodes: [Node], ranks: [u32], number: Int) -> Bool {
     and any need in nodes[number].needs { need < ranks.size and ranks[need] == ranks[number] }
 }
 
-spec fn never_rise(nodes: [Node], ranks: [u32]) -> Bool {
+pub spec fn never_rise(nodes: [Node], ranks: [u32]) -> Bool {
   ranks.size == nodes.size and every number, node in nodes {
     node.is_lazy()
       or every need in node.needs { need < nodes.size and ranks[need] <= ranks[number] }
@@ -62,13 +62,20 @@ spec fn extends(ways: Map<Size, Way>, before: Map<Size, Way>, length: Int) -> Bo
 
 // Whether the nodes with shorter ways than this have had their needs followed, and none of those
 // closed a cycle.
-spec fn is_searched(nodes: [Node], start: Size, ways: Map<Size, Way>, length: Int) -> Bool {
-  every number, node in nodes {
+spec fn is_searched(
+  nodes: [Node],
+  ranks: [u32],
+  start: Size,
+  ways: Map<Size, Way>,
+  length: Int,
+) -> Bool {
+  ranks.size == nodes.size and start < nodes.size and every number, node in nodes {
     if ways.get(number) is some(way) and way.length < length {
       every need in node.needs {
         need != start
           and need < nodes.size
           and (nodes[need].is_lazy()
+            or ranks[need] != ranks[start]
             or (ways.get(need) is some(onward) and onward.length <= way.length + 1))
       }
     }
@@ -77,18 +84,20 @@ spec fn is_searched(nodes: [Node], start: Size, ways: Map<Size, Way>, length: In
 
 proof fn short_paths_are_found(
   nodes: [Node],
+  ranks: [u32],
   start: Size,
   ways: Map<Size, Way>,
   length: Int,
   path: [Size],
   end: Int,
 ) {
-  require lead_back(nodes, start, ways) and is_searched(nodes, start, ways, length)
-  require is_eager_path(nodes, path) and path[0] == start and 0 <= end < path.size <= length
+  require lead_back(nodes, start, ways) and is_searched(nodes, ranks, start, ways, length)
+  require is_eager_cycle(nodes, path) and path[0] == start and 0 <= end < path.size <= length
+  require never_rise(nodes, ranks)
   claim ways.get(path[end]) is some(way) and way.length <= end
   decreases end
 
   if end > 0 {
-    short_paths_are_found(nodes, start, ways, length, path, end - 1)
+    short_paths_are_found(nodes, ranks, start, ways, length, path, end - 1)
   }
 }
