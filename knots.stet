@@ -104,7 +104,7 @@ pub fn cut_into_knots(needs: [List<Size>], order: [Size], knots: [u32]) -> List<
 }
 
 // Returns a list for each step, of those that need it.
-fn users_of(needs: [List<Size>]) -> List<List<Size>> {
+pub fn users_of(needs: [List<Size>]) -> List<List<Size>> {
   proved require is_graph(needs)
   claim result.size == needs.size and is_graph(result) and are_users(needs, result)
 

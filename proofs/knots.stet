@@ -1,7 +1,7 @@
 // Why an order that's sorted by the checked numbers finishes each knot.
 part of knots
 
-spec fn are_users(needs: [List<Size>], users: [List<Size>]) -> Bool {
+pub spec fn are_users(needs: [List<Size>], users: [List<Size>]) -> Bool {
   every step, own in users {
     every user in own { user < needs.size and needs[user].has(step) }
   }
