@@ -8,6 +8,8 @@ must only panic explicitly
 import scan
 import ./derivation
 import ./failure
+import ./faults
+import ./forest
 import ./knots
 import ./limits
 import ./links
@@ -26,6 +28,11 @@ pub type Step = derivation.Step
 pub type Link = links.Link
 pub type LinkKind = links.LinkKind
 pub type Knot = knots.Knot
+
+pub type Forest = forest.Forest
+pub type Outcome = forest.Outcome
+pub type Fault = faults.Fault
+pub type Stopped = forest.Stopped
 
 pub type Failure = failure.Failure
 pub type Hop = failure.Hop
@@ -64,4 +71,13 @@ pub fn derive(book: Rulebook, goal: Term, limits: Limits = Limits {}) -> Derivat
   claim same as derivation.derive
 
   derivation.derive(book, goal, limits)
+}
+
+// Derives all the goals that it can, with one set of steps, and lists every fault that blocks the
+// others. It only fails if a limit is passed.
+pub fn derive_all(book: Rulebook, goals: [Term], limits: Limits = Limits {}) -> Forest
+    fails Stopped {
+  claim same as forest.derive_all
+
+  forest.derive_all(book, goals, limits)
 }
