@@ -2,20 +2,33 @@
 // Random terms seldom make two cycles or two faults, and these graphs often do. The model says
 // exactly which fault is reported and by which chain, and calls nothing of the package's.
 import random
-import recipes { Derivation, Failure, Knot, Limits, Rule, Rulebook, Step, Term, derive }
+import recipes {
+  Derivation, Failure, Forest, Knot, Limits, Rule, Rulebook, Step, Stopped, Term, derive,
+  derive_all,
+}
 
-type Kind = eager | lazy | missing | tied
+// An open goal has a variable, so it can be asked for, but no rule can need it.
+type Kind = eager | lazy | missing | tied | open
 
 // A goal, and its rule's needs by their positions. The original goal is the first.
 data Vertex { kind: Kind, needs: List<Int> }
 
 fn goal(number: Int) -> Term { Term.new("G{number}") }
 
+fn asked_goal(graph: [Vertex], number: Int) -> Term {
+  if graph[number].kind is :open { Term.new("G{number}", [:variable("x")]) } else { goal(number) }
+}
+
 fn rules_for(graph: [Vertex]) -> List<Rule> {
   var rules = List<Rule>()
   for number, vertex in graph {
     if vertex.kind is :missing { continue }
     needs = vertex.needs.map(need => goal(need))
+    if vertex.kind is :open {
+      rules.push(Rule { name: "r{number}", head: asked_goal(graph, number), needs })
+      continue
+    }
+
     rules.push(Rule { name: "r{number}", head: goal(number), needs, is_lazy: vertex.kind is :lazy })
     if vertex.kind is :tied {
       rules.push(Rule { name: "rival{number}", head: goal(number) })
@@ -27,10 +40,10 @@ fn rules_for(graph: [Vertex]) -> List<Rule> {
 
 fn end_of(way: [Int]) -> Int { way[way.size - 1] }
 
-// Every way down from a goal through rules of these kinds, as far as the first goal that it
-// repeats. Shorter ways come first, and then those that take earlier needs.
-fn ways_from(graph: [Vertex], start: Int, kinds: [Kind]) -> List<List<Int>> {
-  var ways: List<List<Int>> = [[start]], done = 0
+// Every way down from some goals through rules of these kinds, as far as the first goal that it
+// repeats. Shorter ways come first, and then those from earlier goals and by earlier needs.
+fn ways_from(graph: [Vertex], starts: [Int], kinds: [Kind]) -> List<List<Int>> {
+  var ways: List<List<Int>> = starts.map(start => [start]), done = 0
   while done < ways.size {
     way = ways[done]
     done += 1
@@ -45,7 +58,7 @@ fn ways_from(graph: [Vertex], start: Int, kinds: [Kind]) -> List<List<Int>> {
 fn describe(way: [Int]) -> Text { way.map(number => "G{number}").join(" ") }
 
 fn expected_failure(graph: [Vertex], max_goals: Size) -> Text? {
-  ways = ways_from(graph, 0, [:eager, :lazy])
+  ways = ways_from(graph, [0], [:eager, :lazy])
   var seen = Set<Int>()
   for way in ways {
     seen.add(end_of(way))
@@ -55,7 +68,7 @@ fn expected_failure(graph: [Vertex], max_goals: Size) -> Text? {
   }
 
   for way in ways {
-    for around in ways_from(graph, end_of(way), [:eager])[1..] {
+    for around in ways_from(graph, [end_of(way)], [:eager])[1..] {
       if end_of(around) == end_of(way) {
         return "cycle from {way.size - 1}: {describe(way + around[1..])}"
       }
@@ -71,7 +84,8 @@ fn describe_failure(failure: Failure) -> Text {
     :ambiguous(_) => "tie"
     :eager_cycle(start) => "cycle from {start}"
     :over_limit(:goals(_)) => "too many"
-    :over_limit(_) | :variable_in_goal(_) => "unexpected"
+    :variable_in_goal(_) => "variable"
+    :over_limit(_) => "unexpected"
   }
 
   "{fault}: {(failure.chain.map(hop => hop.goal.text()) + [failure.goal.text()]).join(" ")}"
@@ -91,7 +105,7 @@ fn draw(graph: [Vertex], above: [Int], number: Int, edit drawn: Set<Int>) -> Tex
 }
 
 fn leads_to(graph: [Vertex], from: Int, to: Int) -> Bool {
-  ways_from(graph, from, [:eager, :lazy]).any(way => end_of(way) == to)
+  ways_from(graph, [from], [:eager, :lazy]).any(way => end_of(way) == to)
 }
 
 // Whatever a step leads to comes before it or is tied to it, and so is any step between tied ones.
@@ -132,9 +146,12 @@ fn check_cuts(graph: [Vertex], steps: [Step], order: [Size], knots: [Knot]) {
 fn check_derivation(graph: [Vertex], found: Derivation) {
   var drawn = Set<Int>()
   expect found.text() == draw(graph, [], 0, edit drawn)
+  check_order(graph, drawn, found.steps, found.build_order)
   check_cuts(graph, found.steps, found.build_order, found.knots)
+}
 
-  built = found.build_order.map(at => found.steps[at].goal)
+fn check_order(graph: [Vertex], drawn: Set<Int>, steps: [Step], order: [Size]) {
+  built = order.map(at => steps[at].goal)
   expect built.size == drawn.size and drawn.all(number => built.has(goal(number)))
   for number in drawn {
     earlier = built[..built.find(goal(number)) else panic("it was found above")]
@@ -163,7 +180,8 @@ fn check_graph(graph: [Vertex], max_goals: Size = 100) -> Text {
   "derived"
 }
 
-test "it agrees with the model on every graph of three goals, each with up to two needs" {
+// Every vertex with up to two needs, in a graph of three.
+fn small_vertices() -> List<Vertex> {
   var vertices: List<Vertex> = [Vertex { kind: :missing, needs: [] }]
   for kind in [Kind.eager, :lazy] {
     vertices.push(Vertex { kind, needs: [] })
@@ -173,6 +191,11 @@ test "it agrees with the model on every graph of three goals, each with up to tw
     }
   }
 
+  vertices
+}
+
+test "it agrees with the model on every graph of three goals, each with up to two needs" {
+  vertices = small_vertices()
   for a in vertices {
     for b in vertices {
       for c in vertices { _ = check_graph([a, b, c]) }
@@ -215,4 +238,103 @@ test "it agrees on which comes first, too many goals or another fault" {
   }
 
   expect kinds.keys().sorted().join(" ") == "ambiguous derived eager_cycle missing_rule over_limit"
+}
+
+// The rest is about lists of goals.
+
+// The faults in order, each with its goal, and whether a limit stopped the search.
+fn expected_faults(graph: [Vertex], asked: [Int], max_goals: Size) -> (List<(Int, Text)>, Bool) {
+  var firsts = List<List<Int>>()
+  for way in ways_from(graph, asked, [:eager, :lazy]) {
+    if not firsts.any(first => end_of(first) == end_of(way)) { firsts.push(way) }
+  }
+
+  var faults = List<(Int, Text)>()
+  for count, way in firsts {
+    end = end_of(way)
+    text = if graph[end].kind is :open { "{describe(way)}<?x>" } else { describe(way) }
+    if graph[end].kind is :open and (count < max_goals or count == 0) {
+      faults.push((end, "variable: {text}"))
+    }
+
+    if count == max_goals { return (faults + [(end, "too many: {text}")], true) }
+    if graph[end].kind is :missing { faults.push((end, "missing: {text}")) }
+    if graph[end].kind is :tied { faults.push((end, "tie: {text}")) }
+  }
+
+  var covered = Set<Int>()
+  for way in firsts {
+    end = end_of(way)
+    onward = ways_from(graph, [end], [:eager])[1..]
+    around = onward.first_where(other => end_of(other) == end) else continue
+    if covered.has(end) { continue }
+    faults.push((end, "cycle from {way.size - 1}: {describe(way + around[1..])}"))
+    for other in onward {
+      if ways_from(graph, [end_of(other)], [:eager]).any(back => end_of(back) == end) {
+        covered.add(end_of(other))
+      }
+    }
+  }
+
+  (faults, false)
+}
+
+fn check_forest(graph: [Vertex], asked: [Int], faulty: [Int], found: Forest) {
+  var drawn = Set<Int>(), trees = List<Text>()
+  expect found.outcomes.size == asked.size
+  for at, number in asked {
+    if faulty.find_where(fault => leads_to(graph, number, fault)) is some(first) {
+      expect found.outcomes[at] == :blocked(first)
+    } else {
+      expect found.outcomes[at] is :derived(step) and found.steps[step].goal == goal(number)
+      trees.push(draw(graph, [], number, edit drawn))
+    }
+  }
+
+  expect found.text() == trees.join("\n") and found.steps.size == drawn.size
+  check_order(graph, drawn, found.steps, found.build_order)
+  check_cuts(graph, found.steps, found.build_order, found.knots)
+}
+
+// Checks one list of goals, and returns what kind of case it was.
+fn check_list(graph: [Vertex], asked: [Int], max_goals: Size = 100) -> Text {
+  (faults, is_stopped) = expected_faults(graph, asked, max_goals)
+  goals = asked.map(number => asked_goal(graph, number))
+  book = Rulebook.new(rules_for(graph))
+  found = derive_all(book, goals, Limits { max_goals }) catch Stopped(stopped) {
+    expect is_stopped
+    expect stopped.faults.map(fault => describe_failure(fault.failure())) == faults.map(f => f.1)
+    return if faults.size > 1 { "faults_then_limit" } else { "limit" }
+  }
+
+  expect not is_stopped
+  expect found.faults.map(fault => describe_failure(fault.failure())) == faults.map(f => f.1)
+  check_forest(graph, asked, faults.map(fault => fault.0), found)
+  if found.faults.count(fault => fault.reason is :eager_cycle(_)) > 1 { return "cycles" }
+  if faults.is_empty() { "derived" } else if found.steps.is_empty() { "blocked" } else { "mixed" }
+}
+
+test "a list of two goals agrees with the model on every graph of three" {
+  vertices = small_vertices()
+  for a in vertices {
+    for b in vertices {
+      for c in vertices { _ = check_list([a, b, c], [0, 1]) }
+    }
+  }
+}
+
+fn check_random_list(seed: Int) -> Text {
+  var rng = random.new(seed +% 1), graph = random_graph(seed), asked = List<Int>()
+  graph.push(Vertex { kind: :open, needs: [rng.below(graph.size)] })
+  for _ in 0..rng.below(6) { asked.push(rng.below(graph.size)) }
+  check_list(graph, asked, if rng.chance(0.3) { Size(rng.below(9)) } else { 100 })
+}
+
+test "a list agrees on larger graphs" (seed: Int) { _ = check_random_list(seed) }
+
+test "a list agrees on many larger graphs of every kind" {
+  var kinds = Map<Text, Int>()
+  for seed in 0..4_000 { kinds.increment(check_random_list(seed)) }
+  expect kinds.keys().sorted().join(" ") == "blocked cycles derived faults_then_limit limit mixed"
+  expect kinds.all((_, count) => count >= 100)
 }

@@ -1,7 +1,9 @@
 // Compares the package with a slow model that's written from the spec's words. The model has its
 // own terms, and calls nothing of the package's.
 import random
-import recipes { Derivation, Failure, Limits, Rule, Rulebook, Term, derive }
+import recipes {
+  Derivation, Failure, Forest, Limits, Rule, Rulebook, Step, Stopped, Term, derive, derive_all,
+}
 
 type Shape = x | y | int | text | list(Shape) | pair(Shape, Shape)
 
@@ -143,14 +145,17 @@ fn leads_to(found: Derivation, from: Int, to: Int) -> Bool {
 
 type Outcome = derived(Derivation) | failed(Failure)
 
-fn run(recipes: [Recipe], goal: Shape) -> Outcome {
-  book = Rulebook.new(recipes.map(recipe => Rule {
+fn book_of(recipes: [Recipe]) -> Rulebook {
+  Rulebook.new(recipes.map(recipe => Rule {
     name: recipe.name,
     head: recipe.head.term(),
     needs: recipe.needs.map(need => need.term()),
     is_lazy: recipe.is_lazy,
   }))
+}
 
+fn run(recipes: [Recipe], goal: Shape) -> Outcome {
+  book = book_of(recipes)
   :derived(derive(book, goal.term(), limits) catch Failure(failure) { return :failed(failure) })
 }
 
@@ -212,6 +217,24 @@ fn check_derivation(recipes: [Recipe], goal: Shape, survey: Survey, found: Deriv
   }
 }
 
+fn check_list_of_one(recipes: [Recipe], goal: Shape, alone: Outcome) {
+  found = derive_all(book_of(recipes), [goal.term()], limits) catch Stopped(stopped) {
+    expect alone == :failed(stopped.faults[0].failure())
+    return
+  }
+
+  match alone {
+    :failed(failure) => {
+      expect found.faults[0].failure() == failure and found.outcomes == [:blocked(0)]
+    }
+    :derived(one) => {
+      expect found.steps == one.steps and found.build_order == one.build_order
+      expect found.knots == one.knots and found.text() == one.text()
+      expect found.outcomes == [:derived(0)] and found.faults.is_empty()
+    }
+  }
+}
+
 // Checks one random case, and returns what kind of case it was.
 fn check_case(seed: Int) -> Text {
   var rng = random.new(seed), recipes = List<Recipe>()
@@ -221,6 +244,7 @@ fn check_case(seed: Int) -> Text {
 
   rng.shuffle(edit recipes)
   expect run(recipes, goal) == outcome
+  check_list_of_one(recipes, goal, outcome)
 
   var survey = Survey {}
   survey.walk(recipes, [], goal)
@@ -244,4 +268,82 @@ test "it agrees on many cases of every kind" {
   for seed in 0..5_000 { kinds.increment(check_case(seed)) }
   expect kinds.keys().sorted().join(" ") == "cycle knot large many missing plain shared tie"
   expect kinds.all((_, count) => count >= 20)
+}
+
+// All that a step says, apart from positions and the kinds of its links.
+fn use_in(steps: [Step], step: Step) -> Text {
+  "{step.goal} {step.rule.name} {step.bindings} {step.needs.map(link => steps[link.step].goal)}"
+}
+
+// Each goal is derived just when it is by itself, and the steps are just those of the goals alone.
+fn check_against_each_alone(recipes: [Recipe], goals: [Shape], found: Forest) {
+  var uses = Set<Text>()
+  for at, goal in goals {
+    match run(recipes, goal) {
+      :failed(_) => expect found.outcomes[at] is :blocked(_)
+      :derived(alone) => {
+        expect found.outcomes[at] is :derived(step) and found.steps[step].goal == goal.term()
+        uses.extend(alone.steps.map(step => use_in(alone.steps, step)))
+      }
+    }
+  }
+
+  expect found.steps.map(step => use_in(found.steps, step)).sorted() == uses.keys().sorted()
+}
+
+// The model names a cycle once for each goal where a walk enters it, so graphs.tests counts those.
+fn check_faults(recipes: [Recipe], goals: [Shape], found: Forest) {
+  var survey = Survey {}
+  for goal in goals { survey.walk(recipes, [], goal) }
+  listed = found.faults.map(fault => fault_of(fault.failure()))
+  expect Set.of(listed).size == listed.size and listed.all(fault => survey.faults.has(fault))
+  has_cycle = listed.any(fault => fault.starts_with("cycle"))
+  for fault in survey.faults {
+    expect listed.has(fault) or (fault.starts_with("cycle") and has_cycle)
+  }
+}
+
+// Checks one random list of goals, and returns what kind of case it was.
+fn check_list_case(seed: Int) -> Text {
+  var rng = random.new(seed), recipes = List<Recipe>(), goals = List<Shape>()
+  for number in 0..rng.between(1, 7) { recipes.push(random_recipe(edit rng, "r{number}")) }
+  for _ in 0..rng.between(2, 4) { goals.push(random_shape(edit rng, [:int, :text], 1)) }
+  terms = goals.map(goal => goal.term())
+  book = book_of(recipes)
+  rng.shuffle(edit recipes)
+
+  found = derive_all(book, terms, limits) catch Stopped(stopped) {
+    _ = derive_all(book_of(recipes), terms, limits) catch Stopped(again) {
+      expect again.faults.map(f => f.failure()) == stopped.faults.map(f => f.failure())
+      return "stopped"
+    }
+
+    panic("the order of the rules decided whether a limit was passed")
+  }
+
+  again = derive_all(book_of(recipes), terms, limits)
+  expect again.outcomes == found.outcomes and again.steps == found.steps
+  expect again.knots == found.knots
+  expect again.faults.map(f => f.failure()) == found.faults.map(f => f.failure())
+
+  check_against_each_alone(recipes, goals, found)
+  check_faults(recipes, goals, found)
+  if found.steps.is_empty() {
+    "blocked"
+  } else if found.faults.is_empty() {
+    "derived"
+  } else {
+    "mixed"
+  }
+}
+
+test "a list agrees with the model, and with its goals one at a time" (seed: Int) {
+  _ = check_list_case(seed)
+}
+
+test "a list agrees on many cases of every kind" {
+  var kinds = Map<Text, Int>()
+  for seed in 0..3_000 { kinds.increment(check_list_case(seed)) }
+  expect kinds.keys().sorted().join(" ") == "blocked derived mixed stopped"
+  expect kinds.all((_, count) => count >= 100)
 }
