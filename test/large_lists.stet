@@ -1,0 +1,107 @@
+// Times derive_all on large inputs, and checks each answer.
+import recipes { Fault, Rule, Rulebook, Stopped, Term, derive_all, rule, term }
+
+fn numbered(count: Size, make: fn(Int) -> Text) -> List<Term> {
+  List.filled_by(count, number => Term.new(make(number)))
+}
+
+// Looks at the chains of just the first fault and the last.
+fn ends_of(faults: [Fault]) -> Text {
+  if faults.is_empty() { return "no faults" }
+
+  ends = [0, faults.size - 1].map(at => {
+    failure = faults[at].failure()
+    "{failure.goal} {failure.reason.name} after {failure.chain.size}"
+  })
+
+  "{faults.size} faults, from {ends[0]} to {ends[1]}"
+}
+
+fn time(title: Str, rules: [Rule], goals: [Term], expected: Str) {
+  start = Clock.monotonic()
+  outcome = {
+    found = derive_all(Rulebook.new(rules), goals)
+    knots = found.knots.last_items(2).map(knot => "{knot.steps.size} {knot.is_recursive}")
+    "{found.outcomes[0]}, {found.steps.size} steps, {found.knots.size} knots ({knots.join(", ")}), "
+      + ends_of(found.faults)
+  } catch Stopped(stopped) {
+    "stopped, {ends_of(stopped.faults)}"
+  }
+
+  Console.print("{title}: {outcome} in {Clock.monotonic() - start}")
+  if outcome != expected { panic("expected {expected}") }
+}
+
+// Every type holds a list of the next, and the last leads back to the first. All are asked for.
+fn time_schema(type_count: Size, expected: Str) {
+  var rules: List<Rule> = [rule("int", "Show<Int>"), rule("list", "Show<List<?a>>", ["Show<?a>"])]
+  var goals = List<Term>()
+  for number in 0..type_count {
+    next = "Show<List<T{(number + 1) % type_count}>>"
+    rules.push(rule("t{number}", "Show<T{number}>", ["Show<Int>", next], is_lazy: true))
+    goals.push(term("Show<T{number}>"))
+  }
+
+  time("a schema of {type_count} types", rules, goals, expected)
+}
+
+// Each T needs its own M, and then the next T.
+fn chain(length: Size) -> List<Rule> {
+  var rules = List<Rule>()
+  for number in 0..length { rules.push(rule("t{number}", "T{number}", ["M{number}"])) }
+  for number in 1..length { rules[number - 1].needs.push(term("T{number}")) }
+  rules
+}
+
+fn main() {
+  time_schema(40_000, "derived(0), 80001 steps, 2 knots (1 false, 80000 true), no faults")
+  time_schema(49_999, "derived(0), 99999 steps, 2 knots (1 false, 99998 true), no faults")
+
+  time(
+    "a fault at each link of a chain",
+    chain(30_000),
+    [term("T0")],
+    "blocked(0), 0 steps, 0 knots (), "
+      + "30000 faults, from M0 missing_rule after 1 to M29999 missing_rule after 30000",
+  )
+
+  time(
+    "the same, until there are too many goals",
+    chain(60_000),
+    [term("T0")],
+    "stopped, 50001 faults, from M0 missing_rule after 1 to T50000 over_limit after 50000",
+  )
+
+  var cycles = chain(50_000)
+  for number in 0..50_000 { cycles.push(rule("m{number}", "M{number}", ["M{number}"])) }
+  time(
+    "a cycle at each link of a chain",
+    cycles,
+    [term("T0")],
+    "blocked(0), 0 steps, 0 knots (), "
+      + "50000 faults, from M0 eager_cycle after 2 to M49999 eager_cycle after 50001",
+  )
+
+  // Searching the hub for each way around, or for each goal's fault, would take a billion steps.
+  var hub: List<Rule> = [rule("hub", "Hub"), rule("spoke", "Spoke<?n>")]
+  for number in 0..33_000 {
+    hub[0].needs.push(term("Spoke<N{number}>"))
+    hub.push(rule("p{number}", "P{number}", ["Hub", "Q{number}"]))
+    hub.push(rule("q{number}", "Q{number}", ["P{number}"]))
+  }
+
+  time(
+    "many cycles that all need one wide goal",
+    hub,
+    [term("Hub")] + numbered(33_000, number => "P{number}"),
+    "derived(0), 33001 steps, 33001 knots (1 false, 1 false), "
+      + "33000 faults, from P0 eager_cycle after 2 to P32999 eager_cycle after 2",
+  )
+
+  time(
+    "100,000 goals, each asked for ten times",
+    [rule("any", "?a")],
+    numbered(1_000_000, number => "T{number % 100_000}"),
+    "derived(0), 100000 steps, 100000 knots (1 false, 1 false), no faults",
+  )
+}
