@@ -202,10 +202,10 @@ pub fn derive(book: Rulebook, goal: Term, limits: Limits) -> Derivation fails Fa
 }
 
 // Returns a link for each root, and a step for each node.
-pub fn to_steps(nodes: [Node], starts: [Size]) -> (List<Link>, List<Step>) {
+pub fn to_steps(take nodes: List<Node>, starts: [Size]) -> (List<Link>, List<Step>) {
   proved require grow_from(nodes, starts) and every node in nodes { node.rule is not none }
-  claim result.0.map(root => root.step) == starts and result.1.size == nodes.size
-  claim every number, node in nodes {
+  claim result.0.map(root => root.step) == starts and result.1.size == old nodes.size
+  claim every number, node in old nodes {
     result.1[number].goal == node.goal
       and node.rule == result.1[number].rule
       and identical(result.1[number].bindings, node.bindings)
@@ -216,11 +216,11 @@ pub fn to_steps(nodes: [Node], starts: [Size]) -> (List<Link>, List<Step>) {
   claim is_forest(result.0, links_of(result.1))
   claim back_references_lead_up(result.0, links_of(result.1))
   claim knots_are_tied(links_of(result.1))
-  claim needs_of(result.1) == nodes.map(node => node.needs)
+  claim needs_of(result.1) == (old nodes).map(node => node.needs)
 
   (roots, needs) = link_needs(nodes, starts)
   var steps = List<Step>()
-  for number, node in nodes {
+  for number, node in take nodes {
     steps.push(Step {
       goal: node.goal,
       rule: node.rule else panic("a goal at fault has no step"),
