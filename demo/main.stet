@@ -1,6 +1,7 @@
 // A small code generator that uses the package. It writes a Python function that prints values of
-// the type that it's given, such as 'List<Pair<Int, Tree<Text>>>'.
-import recipes { Derivation, Rule, Rulebook, Term, derive, rule, term }
+// each type that it's given, such as 'List<Pair<Int, Tree<Text>>>'.
+import io
+import recipes { Failure, Forest, Rule, Rulebook, Term, derive_all, rule, term }
 
 const helpers = """
   def list_of(item): return lambda xs: '[' + ', '.join(map(item, xs)) + ']'
@@ -24,7 +25,7 @@ fn cookbook() -> List<(Rule, Text)> {
   ]
 }
 
-fn to_python(found: Derivation, templates: Map<Text, Text>) -> Text {
+fn to_python(found: Forest, templates: Map<Text, Text>) -> Text {
   var lines: List<Text> = found.text().lines().map(line => "# {line}")
   lines.push(helpers)
   for number in found.build_order {
@@ -34,22 +35,42 @@ fn to_python(found: Derivation, templates: Map<Text, Text>) -> Text {
     lines.push("show_{number} = {code}")
   }
 
+  // The code for a lone type is always show_0.
+  if found.outcomes.size > 1 {
+    printers = found.outcomes.map(outcome => match outcome {
+      :derived(step) => "show_{step}"
+      :blocked(_) => "None"
+    })
+
+    lines.push("printers = [{printers.join(", ")}]")
+  }
+
   lines.join("\n")
 }
 
-fn generate(type_text: Str) -> Text {
+// There's code unless every type is blocked.
+data Output { code: Text?, failures: List<Failure> }
+
+fn generate(type_texts: [Str]) -> Output {
   entries = cookbook()
   book = Rulebook.new(entries.map(entry => entry.0))
-  found = derive(book, Term.new("Show", [term(type_text)]))
-  to_python(found, Map.of(entries, entry => (entry.0.name, entry.1)))
+  found = derive_all(book, type_texts.map(text => Term.new("Show", [term(text)])))
+  templates = Map.of(entries, entry => (entry.0.name, entry.1))
+  Output {
+    code: if found.steps.is_empty() { none } else { to_python(found, templates) },
+    failures: found.faults.map(fault => fault.failure()),
+  }
 }
 
 fn main() -> u8 {
-  [argument] = Env.args() else {
-    Log.line("give one type, such as 'List<Pair<Int, Tree<Text>>>'")
+  type_texts = Env.args().map(argument => argument.utf8_lossy())
+  if type_texts.is_empty() {
+    Log.line("give one or more types, such as 'List<Pair<Int, Tree<Text>>>'")
     return 2
   }
 
-  Console.print(generate(argument.utf8_lossy()))
-  0
+  output = generate(type_texts.map(text => text[..]))
+  if output.code is some(code) { Console.print(code) }
+  for failure in output.failures { io.print_error("error: {failure}") }
+  if output.failures.is_empty() { 0 } else { 1 }
 }
