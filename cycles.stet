@@ -6,7 +6,7 @@ import graph { Graph }
 import ./knots {
   Knot, check_knots, check_numbers, cut_into_knots, finishes_knots, keeps_knots_together,
 }
-import ./nearest_cycle { cycle_for_each_rank, is_nearest_cycle, nearest_cycle }
+import ./nearest_cycle { cycle_for_each_rank, is_eager_cycle, is_nearest_cycle, nearest_cycle }
 import ./search { Node, is_closed }
 
 pub type Ordering =
@@ -53,6 +53,7 @@ pub fn order(nodes: [Node]) -> Ordering {
 // shortest through the group's first node, and the cycles are in the order of those nodes.
 pub fn eager_cycles(nodes: [Node]) -> List<List<Size>> {
   proved require is_closed(nodes)
+  claim every cycle in result { is_eager_cycle(nodes, cycle) }
 
   needs = nodes.map(node => if node.is_lazy() { List<Size>() } else { node.needs })
   eager = Graph.of(needs, (edit edges, own) => for need in own { edges.add(need) })

@@ -5,7 +5,8 @@ import graph
 import ./choice { is_chosen }
 import ./cycles
 import ./failure {
-  Failure, Hop, is_at_fault, is_chain, is_eager_loop, is_nearest_fault, is_nearest_loop, is_true,
+  Failure, Hop, Reason, descends, is_true_report, is_at_fault, is_chain, is_eager_loop,
+  is_nearest_fault, is_nearest_loop, is_true, leads_to,
 }
 import ./knots { Knot, finishes_knots, keeps_knots_together }
 import ./limits { Limits, is_within }
@@ -14,10 +15,11 @@ import ./matching { Bindings, fits, fits_exactly }
 import ./nearest_cycle { is_eager_cycle, is_nearest_cycle }
 import ./rules { Rule, Rulebook }
 import ./search {
-  Node, are_judged, has_parents, hop_is_link, hops_along, is_breadth_first, is_closed, is_solved,
-  is_walk, only_reach, path_to, shorter_chains_end_earlier, walk_is_chain,
+  Node, are_hops_along, are_judged, chain_down, chain_is_real, chain_through, chains_join,
+  complete_nodes_are_linked, hop_is_link, hops_along, is_complete, is_shortest, link_is_hop,
+  only_reach, shorter_chains_end_earlier,
 }
-import ./terms { Term, has_variable }
+import ./terms { Term, has_variable, is_concrete }
 
 pub type Derivation {
   // One step for each different goal. The first is for the original goal, and is the tree's root.
@@ -176,25 +178,26 @@ pub fn derive(book: Rulebook, goal: Term, limits: Limits) -> Derivation fails Fa
   ]
 
   nodes = search.explore(book, goal, limits)
+  proof complete_nodes_are_linked(book.rules, [goal], nodes)
   match cycles.order(nodes) {
     :order(build_order, knots) => Derivation { steps: to_steps(nodes, [0]).1, build_order, knots }
     :eager_cycle(cycle) => {
       // The chain goes down to the cycle, and then once around it.
-      above = path_to(nodes, cycle[0])
-      start = above.size - 1
-      path = above[..start] + cycle
+      first = nodes[cycle[0]]
+      above = chain_down(nodes, first.parent)
+      around = hops_along(nodes, cycle)
+      start = above.size
+      proof cycle_is_true(book.rules, [goal], limits, nodes, cycle, around, :eager_cycle(start))
+      failure = Failure { chain: above + around, goal: first.goal, reason: :eager_cycle(start) }
       spec goals = nodes.map(node => node.goal)
-      proof walk_is_chain(book.rules, goals, nodes, path, cycle[0])
       proof shorter_chains_end_earlier(
         book.rules,
         [goal],
         goals,
         nodes.map(node => node.parent),
         nodes,
-        above,
+        cycle[0],
       )
-      chain = hops_along(nodes, path)
-      failure = Failure { chain, goal: nodes[cycle[0]].goal, reason: :eager_cycle(start) }
       proof nearest_cycle_is_nearest_loop(book.rules, limits, goals, nodes, cycle, failure, start)
       fail failure
     }

@@ -98,23 +98,54 @@ pub spec fn all_follow_from(rules: [Rule], asked: [Term], goals: [Term]) -> Bool
   }
 }
 
+// Unlike a plain list, this has no limit on its size, so a proof needn't show that it fits one.
+pub spec data GoalList { goals: List<Term> }
+
 pub spec fn needs_more_than(rules: [Rule], asked: [Term], count: Int) -> Bool {
-  any goals: List<Term> { goals.size > count and all_follow_from(rules, asked, goals) }
+  any list: GoalList {
+    list.goals.size > count and all_follow_from(rules, asked, list.goals)
+  }
 }
 
 // Whether all that a failure says is so.
 pub spec fn is_true(rules: [Rule], asked: [Term], limits: Limits, failure: Failure) -> Bool {
-  descends(rules, asked, failure.chain, failure.goal) and match failure.reason {
-    :missing_rule => is_missing(rules, failure.goal)
-    :ambiguous(names) => is_tie(rules, failure.goal, names)
-    :variable_in_goal(name) => failure.chain.size == 0 and has_variable(failure.goal, name)
-    :eager_cycle(start) => start < failure.chain.size
-      and failure.chain[start].goal == failure.goal
-      and every at in start..failure.chain.size { not failure.chain[at].rule.is_lazy }
-    :over_limit(:goal_size(limit)) => limit == limits.max_goal_size and size(failure.goal) > limit
+  is_true_report(rules, asked, limits, failure.chain, failure.goal, failure.reason)
+}
+
+pub spec fn is_true_report(
+  rules: [Rule],
+  asked: [Term],
+  limits: Limits,
+  chain: [Hop],
+  goal: Term,
+  reason: Reason,
+) -> Bool {
+  descends(rules, asked, chain, goal)
+    and if reason is :eager_cycle(start) {
+      start < chain.size
+        and chain[start].goal == goal
+        and every at in start..chain.size { not chain[at].rule.is_lazy }
+    } else {
+      has_flaw(rules, asked, limits, goal, reason)
+    }
+}
+
+// Whether this is true of the goal, and isn't about a cycle.
+pub spec fn has_flaw(
+  rules: [Rule],
+  asked: [Term],
+  limits: Limits,
+  goal: Term,
+  reason: Reason,
+) -> Bool {
+  match reason {
+    :missing_rule => is_missing(rules, goal)
+    :ambiguous(names) => is_tie(rules, goal, names)
+    :variable_in_goal(name) => asked.has(goal) and has_variable(goal, name)
+    :eager_cycle(_) => false
+    :over_limit(:goal_size(limit)) => limit == limits.max_goal_size and size(goal) > limit
     :over_limit(:goals(limit)) => limit == limits.max_goals and needs_more_than(rules, asked, limit)
-    :over_limit(:nesting(limit)) =>
-      limit == max_nesting and not is_nested_within(failure.goal, limit)
+    :over_limit(:nesting(limit)) => limit == max_nesting and not is_nested_within(goal, limit)
   }
 }
 

@@ -1,13 +1,16 @@
 // Derives a list of goals in one search, and reports all that blocks any of them.
+part proofs/forest
+
+import graph
 import ./cycles
 import ./derivation { Step, print_trees, to_steps }
-import ./faults { Fault, cycle_faults, faults_for, first_faults }
+import ./faults { Fault, cycle_faults, faults_for, first_faults, spread_up }
 import ./knots { Knot }
 import ./limits { Limits }
 import ./links { Link }
-import ./pruning { keep_needed }
+import ./pruning { Pruned, keep_needed }
 import ./rules { Rulebook }
-import ./search { survey }
+import ./search { Node, complete_nodes_are_linked, findings_are_true, survey, survey_is_complete }
 import ./terms { Term }
 
 pub type Forest {
@@ -55,15 +58,37 @@ pub Stopped is Shown {
 }
 
 pub fn derive_all(book: Rulebook, goals: [Term], limits: Limits) -> Forest fails Stopped {
+  claim terminates
+
+  // What's left is the same as for one goal.
+  claim never panics except [
+    cycles.library_is_wrong,
+    graph.Graph.add,
+    graph.Graph.end_node,
+    graph.Graph.checked,
+    graph.Graph.strongly_connected_components,
+    graph.components_of,
+    "deep recursion",
+    "deep values",
+  ]
+
   found = survey(book, goals, limits, :go_on)
+  proof findings_are_true(book.rules, goals, limits, found)
+  spec searched = found
   nodes = Frozen.of(found.nodes)
   if found.last_straw is some(last) {
     fail Stopped { faults: faults_for(nodes, found.findings + [last]) }
   }
 
+  proof survey_is_complete(book.rules, goals, limits, searched)
+  proof complete_nodes_are_linked(book.rules, goals, nodes.value)
   faults = faults_for(nodes, found.findings) + cycle_faults(nodes)
   blockers = first_faults(nodes.value, faults)
-  needed = keep_needed(nodes.value, found.roots.filter(root => blockers[root] is none))
+  unblocked = found.roots.filter(root => blockers[root] is none)
+  needed = keep_needed(nodes.value, unblocked)
+  prove every at in 0..needed.nodes.size { blockers[needed.originals[at]] is none } by {
+    kept_is_unblocked(nodes.value, blockers, unblocked, needed, at)
+  }
 
   // Every goal on a cycle with no lazy rule was blocked, unless the library missed that cycle.
   :order(build_order, knots) = cycles.order(needed.nodes) else cycles.library_is_wrong()

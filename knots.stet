@@ -23,11 +23,11 @@ spec fn has_need(needs: [List<Size>], from: Size, to: Size) -> Bool {
 }
 
 // Whether one step leads to another by any number of needs. So each step reaches itself.
-spec fn reaches(needs: [List<Size>], from: Int, to: Int) -> Bool {
+pub spec fn reaches(needs: [List<Size>], from: Int, to: Int) -> Bool {
   any trail: Trail { is_trail(needs, trail.steps, from, to) }
 }
 
-spec fn are_tied(needs: [List<Size>], a: Int, b: Int) -> Bool {
+pub spec fn are_tied(needs: [List<Size>], a: Int, b: Int) -> Bool {
   reaches(needs, a, b) and reaches(needs, b, a)
 }
 
@@ -107,6 +107,9 @@ pub fn cut_into_knots(needs: [List<Size>], order: [Size], knots: [u32]) -> List<
 pub fn users_of(needs: [List<Size>]) -> List<List<Size>> {
   proved require is_graph(needs)
   claim result.size == needs.size and is_graph(result) and are_users(needs, result)
+  claim every from, own in needs {
+    every need in own { result[need].has(from) }
+  }
 
   var users = List.filled(needs.size, List<Size>())
   for from, own in needs {

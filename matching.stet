@@ -1,5 +1,5 @@
 // Matches patterns against terms, and fills patterns in.
-import ./terms { Term, has_variable }
+import ./terms { Term, has_variable, is_concrete }
 
 // What each of a pattern's variables stands for, by its name without the ?.
 pub type Bindings = Map<Text, Term>
@@ -125,6 +125,35 @@ pub proof fn same_filling(pattern: Term, a: Bindings, b: Bindings, by_a: Term, b
     prove every at in 0..patterns.size { in_a[at] == in_b[at] } by {
       same_filling(patterns[at], a, b, in_a[at], in_b[at])
     }
+  }
+}
+
+// What a variable stands for is a part of the term that was matched.
+pub proof fn parts_are_concrete(pattern: Term, bindings: Bindings, term: Term) {
+  require fits(pattern, bindings, term) and is_concrete(term)
+  claim binds_concretely(bindings, pattern)
+
+  if pattern is :named(_, patterns) and term is :named(_, arguments) {
+    prove every at in 0..patterns.size { binds_concretely(bindings, patterns[at]) } by {
+      parts_are_concrete(patterns[at], bindings, arguments[at])
+    }
+  }
+}
+
+pub proof fn filling_is_concrete(pattern: Term, bindings: Bindings, term: Term) {
+  require fits(pattern, bindings, term) and binds_concretely(bindings, pattern)
+  claim is_concrete(term)
+
+  if pattern is :named(_, patterns) and term is :named(_, arguments) {
+    prove every at in 0..patterns.size { is_concrete(arguments[at]) } by {
+      filling_is_concrete(patterns[at], bindings, arguments[at])
+    }
+  }
+}
+
+pub spec fn binds_concretely(bindings: Bindings, pattern: Term) -> Bool {
+  every name: Text {
+    if has_variable(pattern, name) { bindings.get(name) is some(part) and is_concrete(part) }
   }
 }
 

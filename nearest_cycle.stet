@@ -31,10 +31,7 @@ pub fn nearest_cycle(nodes: [Node], ranks: [u32]) -> List<Size>? {
   proved require is_closed(nodes)
   claim if result is some(cycle) { is_nearest_cycle(nodes, cycle) }
 
-  if ranks.size != nodes.size { return none }
-  for number, node in nodes {
-    if not node.is_lazy() and node.needs.any(need => ranks[need] > ranks[number]) { return none }
-  }
+  if not check_ranks(nodes, ranks) { return none }
 
   // Ranks never rise along a cycle, so they can't fall either.
   for start, node in nodes {
@@ -54,10 +51,25 @@ pub fn nearest_cycle(nodes: [Node], ranks: [u32]) -> List<Size>? {
   none
 }
 
+fn check_ranks(nodes: [Node], ranks: [u32]) -> Bool {
+  proved require is_closed(nodes)
+  claim if result { never_rise(nodes, ranks) }
+
+  if ranks.size != nodes.size { return false }
+  for number, node in nodes {
+    if not node.is_lazy() and node.needs.any(need => ranks[need] > ranks[number]) { return false }
+  }
+
+  true
+}
+
 // Returns a cycle for each rank that has one, through its first node, and in the order of those
 // nodes. If the ranks are wrong, this may return none.
 pub fn cycle_for_each_rank(nodes: [Node], ranks: [u32]) -> List<List<Size>>? {
   proved require is_closed(nodes) and never_rise(nodes, ranks)
+  claim if result is some(cycles) {
+    every cycle in cycles { is_eager_cycle(nodes, cycle) }
+  }
 
   var cycles = List<List<Size>>(), reported = Set<u32>()
   for start, node in nodes {

@@ -6,11 +6,13 @@ part proofs/search
 
 import ./choice { choose, is_best, is_chosen }
 import ./failure {
-  Failure, Hop, Reason, descends, is_at_fault, is_chain, is_nearest_fault, is_true, leads_to,
+  Failure, GoalList, Hop, Reason, all_follow_from, descends, has_flaw, is_at_fault, is_chain,
+  is_nearest_fault, is_true, is_true_report, leads_to, needs_more_than,
 }
 import ./limits { Limit, Limits, is_within, passed_by }
 import ./matching {
-  Bindings, binds_all, bindings_agree, same_filling, fill_in, fits, fits_exactly, fitting_binds_all,
+  Bindings, binds_all, bindings_agree, same_filling, fill_in, filling_is_concrete,
+  parts_are_concrete, fits, fits_exactly, fitting_binds_all,
 }
 import ./rules { Rule, Rulebook }
 import ./terms { Term, has_variable, is_concrete, variables }
@@ -23,7 +25,7 @@ pub data Node { goal: Term, rule: Rule?, bindings: Bindings, needs: List<Size>, 
 
 pub fn Node.is_lazy(self) -> Bool { @rule is some(rule) and rule.is_lazy }
 
-pub fn Node.hop(self) -> Hop {
+fn Node.hop(self) -> Hop {
   proved require @rule is not none
 
   Hop { goal: @goal, rule: @rule else panic("a goal at fault needs nothing") }
@@ -32,6 +34,7 @@ pub fn Node.hop(self) -> Hop {
 // Whether the node has the best rule for its goal, and links to exactly what that rule needs.
 pub spec fn is_solved(rules: [Rule], goals: [Term], node: Node) -> Bool {
   node.rule is some(rule)
+    and is_concrete(node.goal)
     and is_chosen(rules, rule, node.goal)
     and fits_exactly(rule.head, node.bindings, node.goal)
     and node.needs.size == rule.needs.size
@@ -130,22 +133,37 @@ data Pick { position: Size, bindings: Bindings }
 pub type OnFault = stop | go_on
 
 pub fn survey(book: Rulebook, asked: [Term], limits: Limits, on_fault: OnFault) -> Survey {
+  claim result.is_sound(book.rules, asked, limits)
+  claim if result.last_straw is none and (on_fault is :go_on or result.findings.is_empty()) {
+    result.is_finished(asked)
+  }
+
   // The limits bound the work too: once a goal has passed one, no more rules are applied.
   claim before Goals.number_needs(seen, _, _, _) {
     seen.terms.size <= limits.max_goals and every goal in seen.terms { is_within(goal, limits) }
   }
 
   var found = Survey {}
-  for goal in asked {
+  for at, goal in asked {
+    invariant found.is_sound(book.rules, asked, limits) and found.has_judged_all()
+    invariant found.roots.size == at and found.nodes.is_empty()
+
     if not found.ask(goal, limits) or not found.judge_new(book, limits, on_fault) { return found }
   }
 
   // Each new goal is judged at once, and not when its turn comes to be expanded. Otherwise the
   // goals ahead of it could pass a limit first, or fill memory with more that are too large.
   while found.nodes.size < found.picks.size {
+    invariant found.is_sound(book.rules, asked, limits) and found.has_judged_all()
+    invariant found.roots.size == asked.size
+    invariant are_all_met(asked, found.goals.terms, found.goals.parents)
     decreases limits.max_goals - found.nodes.size
 
+    spec before = found
     found.expand_next(book)
+    proof expansion_is_search(
+      book.rules, asked, before.goals, before.nodes, found.goals, found.nodes,
+    )
     if not found.judge_new(book, limits, on_fault) { break }
   }
 
@@ -173,11 +191,28 @@ fn Survey.ask(edit self, goal: Term, limits: Limits) -> Bool {
   true
 }
 
-fn first_variable(goal: Term) -> Text? { variables(goal).keys().first() }
+fn first_variable(goal: Term) -> Text? {
+  claim if result is some(name) { has_variable(goal, name) } else { is_concrete(goal) }
+
+  variables(goal).keys().first()
+}
 
 // Picks a rule for each goal that hasn't been judged, and returns whether the search goes on.
 fn Survey.judge_new(edit self, book: Rulebook, limits: Limits, on_fault: OnFault) -> Bool {
+  proved require @has_judged_well(book.rules, limits) and @last_straw is none
+  proved require every at, goal in @goals.terms { @goals.parents[at] is none or is_concrete(goal) }
+  claim @has_judged_well(book.rules, limits) and @picks.size >= old @picks.size
+  claim identical(@goals, old @goals) and identical(@nodes, old @nodes) and @roots == old @roots
+  claim if @last_straw is some(last) { last.is_among(@goals) }
+  claim if result {
+    @has_judged_all()
+  } else {
+    @last_straw is not none or (on_fault is :stop and not @findings.is_empty())
+  }
+
   for number in @picks.size..@goals.terms.size {
+    invariant @picks.size == number and @last_straw is none and @has_judged_well(book.rules, limits)
+
     pick = pick_rule(book, limits, @goals, number) catch reason {
       goal = @goals.terms[number]
       finding = Finding { number, goal, parent: @goals.parents[number], reason }
@@ -201,6 +236,21 @@ fn Survey.judge_new(edit self, book: Rulebook, limits: Limits, on_fault: OnFault
 // Returns the rule for the goal with this number, or fails if that goal is at fault.
 fn pick_rule(book: Rulebook, limits: Limits, goals: Goals, number: Size) -> Pick fails Reason {
   proved require number < goals.terms.size
+  proved require goals.parents[number] is none or is_concrete(goals.terms[number])
+  claim if succeeds {
+    number < limits.max_goals
+      and is_within(goals.terms[number], limits)
+      and is_picked(book.rules, goals.terms[number], result)
+  }
+
+  claim if fails Reason(reason) {
+    is_refusal(book.rules, limits, goals.terms[number], number, reason)
+      and (reason is not :variable_in_goal(_) or goals.parents[number] is none)
+      and (reason is :over_limit(_)
+        or (number < limits.max_goals
+          and is_within(goals.terms[number], limits)
+          and is_stuck(book.rules, goals.terms[number])))
+  }
 
   goal = goals.terms[number]
   if number >= limits.max_goals { fail :over_limit(:goals(limits.max_goals)) }
@@ -220,6 +270,11 @@ fn pick_rule(book: Rulebook, limits: Limits, goals: Goals, number: Size) -> Pick
 
 // Makes the node for the first goal that has none, which may add new goals.
 fn Survey.expand_next(edit self, book: Rulebook) {
+  proved require @nodes.size < @picks.size <= @goals.terms.size
+  proved require is_verdict(book.rules, @goals.terms[@nodes.size], @picks[@nodes.size])
+  claim identical(self, Survey { ..old self, nodes: @nodes, goals: @goals })
+  claim is_expansion(book.rules, old @goals, old @nodes, @goals, @nodes)
+
   at = @nodes.size
   goal = @goals.terms[at]
   parent = @goals.parents[at]
@@ -231,6 +286,10 @@ fn Survey.expand_next(edit self, book: Rulebook) {
   rule = book.rules[pick.position]
   proof fitting_binds_all(rule.head, pick.bindings, goal)
   needs = @goals.number_needs(rule, pick.bindings, at)
+  prove every need in needs { is_concrete(@goals.terms[need]) } by {
+    needs_are_concrete(rule, pick.bindings, goal, @goals.terms[need])
+  }
+
   @nodes.push(Node { goal, rule, bindings: pick.bindings, needs, parent })
 }
 
@@ -245,10 +304,6 @@ pub fn explore(book: Rulebook, asked: Term, limits: Limits) -> List<Node> fails 
   }
 
   claim if succeeds {
-    every at, node in result { (node.parent is none) == (at == 0) }
-  }
-
-  claim if succeeds {
     every node in result { is_within(node.goal, limits) }
   }
 
@@ -256,7 +311,7 @@ pub fn explore(book: Rulebook, asked: Term, limits: Limits) -> List<Node> fails 
     every name: Text { not has_variable(asked, name) }
   }
 
-  claim if succeeds { is_breadth_first(result, result.map(node => node.parent)) }
+  claim if succeeds { is_complete(book.rules, [asked], result) }
   claim if fails Failure(found) { is_true(book.rules, [asked], limits, found) }
   claim if fails Failure(found) {
     found.reason is not :eager_cycle(_) and is_nearest_fault(book.rules, asked, limits, found)
@@ -265,49 +320,64 @@ pub fn explore(book: Rulebook, asked: Term, limits: Limits) -> List<Node> fails 
   claim never panics except ["deep recursion", "deep values"]
 
   found = survey(book, [asked], limits, :stop)
-  if (found.findings.first() else found.last_straw) is some(first) {
-    chain = hops_along(found.nodes, path_to(found.nodes, first.parent))
+  if found.first_finding() is some(first) {
+    proof finding_is_true(book.rules, [asked], limits, found, first)
+    proof first_finding_is_nearest(book.rules, [asked], limits, found, first)
+    chain = chain_down(found.nodes, first.parent)
     fail Failure { chain, goal: first.goal, reason: first.reason }
   }
 
+  proof survey_is_complete(book.rules, [asked], limits, found)
   found.nodes
 }
 
+fn Survey.first_finding(self) -> Finding? { @findings.first() else @last_straw }
+
 pub fn hops_along(nodes: [Node], path: [Size]) -> List<Hop> {
   proved require every number in path { number < nodes.size and nodes[number].rule is not none }
+  claim are_hops_along(nodes, path, result)
 
   path.map(number => nodes[number].hop())
 }
 
-// Whether the path has a node, and each node on it needs the next, and then `last`.
-pub spec fn is_walk(nodes: [Node], path: [Size], last: Size) -> Bool {
-  path.size > 0
-    and (every number in path { number < nodes.size })
-    and (every at in 1..path.size { nodes[path[at - 1]].needs.has(path[at]) })
-    and nodes[path[path.size - 1]].needs.has(last)
-}
-
-pub proof fn walk_is_chain(rules: [Rule], goals: [Term], nodes: [Node], path: [Size], last: Size) {
-  require are_judged(rules, goals, nodes) and last < goals.size and is_walk(nodes, path, last)
-  claim is_chain(rules, goals[path[0]], path.map(number => nodes[number].hop()), goals[last])
-
-  prove every node in nodes {
-    every need in node.needs { leads_to(rules, node.hop(), goals[need]) }
+pub spec fn are_hops_along(nodes: [Node], path: [Size], hops: [Hop]) -> Bool {
+  hops.size == path.size and every at, number in path {
+    number < nodes.size
+      and nodes[number].goal == hops[at].goal
+      and nodes[number].rule == hops[at].rule
   }
 }
 
-// Returns a shortest path from a goal that was asked for down to this node, with both of its ends.
-// It's empty if there's no node.
-pub fn path_to(nodes: [Node], last: Size?) -> List<Size> {
-  proved require place_of(last) < nodes.size and has_parents(nodes)
+// The hops from a goal that was asked for, through each node's parent, and ending with this node's.
+pub spec fn chain_through(nodes: [Node], last: Size?) -> [Hop] {
+  decreases place_of(last) + 1
 
-  var path = List<Size>(), next = last
+  number = last else return []
+  node = nodes.get(number) else return []
+  rule = node.rule else return []
+  if place_of(node.parent) >= number { return [] }
+  chain_through(nodes, node.parent) + [Hop { goal: node.goal, rule }]
+}
+
+pub spec fn can_be_parent(nodes: [Node], parent: Size?) -> Bool {
+  if parent is some(number) { number < nodes.size and nodes[number].rule is not none }
+}
+
+// Returns a shortest chain to a goal that has this parent.
+pub fn chain_down(nodes: [Node], parent: Size?) -> List<Hop> {
+  proved require has_parents(nodes) and can_be_parent(nodes, parent)
+  claim result == chain_through(nodes, parent)
+
+  var hops = List<Hop>(), next = parent
   while next is some(number) {
+    invariant can_be_parent(nodes, next)
+    invariant chain_through(nodes, parent) == chain_through(nodes, next) + hops.reversed()
     decreases place_of(next) + 1
 
-    path.push(number)
+    hops.push(nodes[number].hop())
     next = nodes[number].parent
   }
 
-  path.reversed()
+  hops.reverse()
+  hops
 }

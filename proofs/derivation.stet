@@ -1,13 +1,52 @@
 // Why the nearest cycle among the search's nodes is the nearest that any chain of rules can reach.
 part of derivation
 
-// Whether there's a solved node for each goal, and no goal twice.
-spec fn is_finished(rules: [Rule], goals: [Term], nodes: [Node]) -> Bool {
+// Whether there's a node for each goal, and no goal twice.
+pub spec fn is_finished(rules: [Rule], goals: [Term], nodes: [Node]) -> Bool {
   are_judged(rules, goals, nodes)
-    and (every node in nodes { node.rule is not none })
-    and nodes.size == goals.size > 0
+    and nodes.size == goals.size
     and goals.size <= Size.max_items()
     and goals.all_distinct(goal => goal)
+}
+
+pub proof fn cycle_is_true(
+  rules: [Rule],
+  asked: [Term],
+  limits: Limits,
+  nodes: [Node],
+  cycle: [Size],
+  around: [Hop],
+  reason: Reason,
+) {
+  require is_complete(rules, asked, nodes) and is_eager_cycle(nodes, cycle)
+  require are_hops_along(nodes, cycle, around)
+
+  spec first = nodes[cycle[0]]
+  spec above = chain_through(nodes, first.parent)
+
+  require reason is :eager_cycle(start) and start == above.size
+
+  claim is_true_report(rules, asked, limits, above + around, first.goal, reason)
+  claim is_shortest(rules, asked, above.size, first.goal)
+
+  goals = nodes.map(node => node.goal)
+  parents = nodes.map(node => node.parent)
+  prove every at, hop in around {
+    is_concrete(hop.goal)
+      and leads_to(rules, hop, goals[cycle[if at + 1 < cycle.size { at + 1 } else { 0 }]])
+  } by {
+    link_is_hop(
+      rules,
+      goals,
+      nodes[cycle[at]],
+      hop,
+      cycle[if at + 1 < cycle.size { at + 1 } else { 0 }],
+    )
+  }
+
+  chain_is_real(rules, asked, goals, parents, nodes, cycle[0])
+  shorter_chains_end_earlier(rules, asked, goals, parents, nodes, cycle[0])
+  chains_join(rules, asked, above, first.goal, around, first.goal)
 }
 
 proof fn nearest_cycle_is_nearest_loop(
@@ -20,12 +59,12 @@ proof fn nearest_cycle_is_nearest_loop(
   start: Int,
 ) {
   require is_finished(rules, goals, nodes) and is_nearest_cycle(nodes, cycle)
-  require every node in nodes { is_within(node.goal, limits) }
+  require every node in nodes { node.rule is not none and is_within(node.goal, limits) }
   require only_reach(rules, [goals[0]], start, goals[..cycle[0]])
   require failure.goal == goals[cycle[0]] and failure.chain.size == start + cycle.size
   claim is_nearest_loop(rules, goals[0], limits, failure, start)
 
-  prove every goal in goals { not is_at_fault(rules, limits, goal) }
+  prove every goal in goals { is_concrete(goal) and not is_at_fault(rules, limits, goal) }
   prove every chain: List<Hop> {
     every goal: Term {
       if is_chain(rules, goals[0], chain, goal) { goals.has(goal) }
@@ -45,7 +84,7 @@ proof fn nearest_cycle_is_nearest_loop(
   }
 }
 
-proof fn chain_stays_inside(
+pub proof fn chain_stays_inside(
   rules: [Rule],
   goals: [Term],
   nodes: [Node],
@@ -55,8 +94,10 @@ proof fn chain_stays_inside(
 ) {
   require is_finished(rules, goals, nodes)
     and goals.has(first)
+    and is_concrete(first)
     and is_chain(rules, first, chain, last)
-  claim goals.has(last) and every hop in chain { goals.has(hop.goal) }
+  claim goals.has(last) and is_concrete(last)
+  claim every hop in chain { goals.has(hop.goal) and is_concrete(hop.goal) }
   decreases chain.size
 
   if chain.last() is some(hop) {
@@ -67,15 +108,21 @@ proof fn chain_stays_inside(
   }
 }
 
-spec fn numbers_of(goals: [Term], hops: [Hop]) -> List<Size> {
+pub spec fn numbers_of(goals: [Term], hops: [Hop]) -> List<Size> {
   claim result.size == hops.size
 
   hops.map(hop => min(goals.find_where(goal => goal == hop.goal) else 0, Size.max_items()))
 }
 
-proof fn loop_is_cycle(rules: [Rule], goals: [Term], nodes: [Node], number: Int, around: [Hop]) {
+pub proof fn loop_is_cycle(
+  rules: [Rule],
+  goals: [Term],
+  nodes: [Node],
+  number: Int,
+  around: [Hop],
+) {
   require is_finished(rules, goals, nodes) and 0 <= number < goals.size
-  require is_eager_loop(rules, goals[number], around)
+  require is_concrete(goals[number]) and is_eager_loop(rules, goals[number], around)
 
   spec numbers = numbers_of(goals, around)
   claim is_eager_cycle(nodes, numbers) and numbers[0] == number and numbers.size == around.size

@@ -17,16 +17,22 @@ pub spec fn never_rise(nodes: [Node], ranks: [u32]) -> Bool {
 proof fn cycles_keep_their_rank(nodes: [Node], ranks: [u32], cycle: [Size]) {
   require never_rise(nodes, ranks) and is_eager_cycle(nodes, cycle)
   claim keeps_rank(nodes, ranks, cycle[0])
+  claim every number in cycle { ranks[number] == ranks[cycle[0]] }
 
-  if cycle.size > 1 { paths_never_rise(nodes, ranks, cycle, cycle.size - 1) }
+  prove every at in 0..cycle.size { ranks[cycle[at]] == ranks[cycle[0]] } by {
+    paths_never_rise(nodes, ranks, cycle, 0, at)
+    paths_never_rise(nodes, ranks, cycle, at, cycle.size - 1)
+  }
+
+  prove cycle.size == 1 or nodes[cycle[0]].needs.has(cycle[1])
 }
 
-proof fn paths_never_rise(nodes: [Node], ranks: [u32], path: [Size], end: Int) {
-  require never_rise(nodes, ranks) and is_eager_path(nodes, path) and 1 <= end < path.size
-  claim ranks[path[end]] <= ranks[path[1]]
+proof fn paths_never_rise(nodes: [Node], ranks: [u32], path: [Size], start: Int, end: Int) {
+  require never_rise(nodes, ranks) and is_eager_path(nodes, path) and 0 <= start <= end < path.size
+  claim ranks[path[end]] <= ranks[path[start]]
   decreases end
 
-  if end > 1 { paths_never_rise(nodes, ranks, path, end - 1) }
+  if end > start { paths_never_rise(nodes, ranks, path, start, end - 1) }
 }
 
 // Whether each way but the start's is one link longer than another, and all are to eager nodes.
@@ -98,6 +104,7 @@ proof fn short_paths_are_found(
   decreases end
 
   if end > 0 {
+    cycles_keep_their_rank(nodes, ranks, path)
     short_paths_are_found(nodes, ranks, start, ways, length, path, end - 1)
   }
 }
