@@ -4,7 +4,7 @@
 // reached isn't enough: if that passes a lazy rule, a second way to the same goal may pass none.
 import graph { Graph }
 import ./knots {
-  Knot, check_knots, check_numbers, cut_into_knots, finishes_knots, keeps_knots_together,
+  Knot, are_knots, check_knots, check_numbers, cut_into_knots, finishes_knots, keeps_knots_together,
 }
 import ./nearest_cycle { cycle_for_each_rank, is_eager_cycle, is_nearest_cycle, nearest_cycle }
 import ./search { Node, is_closed }
@@ -29,7 +29,8 @@ pub spec fn is_build_order(nodes: [Node], order: [Size]) -> Bool {
 pub fn order(nodes: [Node]) -> Ordering {
   proved require is_closed(nodes)
   claim match result {
-    :order(numbers, _) => is_build_order(nodes, numbers)
+    :order(numbers, knots) => is_build_order(nodes, numbers)
+      and are_knots(nodes.map(node => node.needs), numbers, knots)
       and finishes_knots(nodes.map(node => node.needs), numbers)
       and keeps_knots_together(nodes.map(node => node.needs), numbers)
     :eager_cycle(cycle) => is_nearest_cycle(nodes, cycle)

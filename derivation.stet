@@ -8,7 +8,7 @@ import ./failure {
   Failure, Hop, Reason, descends, is_true_report, is_at_fault, is_chain, is_eager_loop,
   is_nearest_fault, is_nearest_loop, is_true, leads_to,
 }
-import ./knots { Knot, finishes_knots, keeps_knots_together }
+import ./knots { Knot, are_knots, finishes_knots, keeps_knots_together }
 import ./limits { Limits, is_within }
 import ./links { Link, back_references_lead_up, grow_from, is_forest, knots_are_tied, link_needs }
 import ./matching { Bindings, fits, fits_exactly }
@@ -99,9 +99,9 @@ pub spec fn is_right(rules: [Rule], steps: [Step], step: Step) -> Bool {
     }
 }
 
-spec fn links_of(steps: [Step]) -> [List<Link>] { steps.map(step => step.needs) }
+pub spec fn links_of(steps: [Step]) -> [List<Link>] { steps.map(step => step.needs) }
 
-spec fn needs_of(steps: [Step]) -> [List<Size>] {
+pub spec fn needs_of(steps: [Step]) -> [List<Size>] {
   steps.map(step => step.needs.map(link => link.step))
 }
 
@@ -110,12 +110,12 @@ pub spec fn Step.links_to(self, number: Int) -> Bool {
 }
 
 // Whether the order has every step once, and puts each that isn't lazy after all that it needs.
-pub spec fn Derivation.can_be_built(self) -> Bool {
-  @build_order.size == @steps.size
-    and (every number in 0..@steps.size { @build_order.has(number) })
-    and every at, number in @build_order {
-      number < @steps.size and every link in @steps[number].needs {
-        @steps[number].rule.is_lazy or @build_order[..at].has(link.step)
+pub spec fn can_be_built(steps: [Step], order: [Size]) -> Bool {
+  order.size == steps.size
+    and (every number in 0..steps.size { order.has(number) })
+    and every at, number in order {
+      number < steps.size and every link in steps[number].needs {
+        steps[number].rule.is_lazy or order[..at].has(link.step)
       }
     }
 }
@@ -147,10 +147,14 @@ pub fn derive(book: Rulebook, goal: Term, limits: Limits) -> Derivation fails Fa
   claim if succeeds { is_forest([root_link], links_of(result.steps)) }
   claim if succeeds { back_references_lead_up([root_link], links_of(result.steps)) }
   claim if succeeds { knots_are_tied(links_of(result.steps)) }
-  claim if succeeds { result.can_be_built() }
+  claim if succeeds { can_be_built(result.steps, result.build_order) }
   claim if succeeds { finishes_knots(needs_of(result.steps), result.build_order) }
   claim if succeeds {
     keeps_knots_together(needs_of(result.steps), result.build_order)
+  }
+
+  claim if succeeds {
+    are_knots(needs_of(result.steps), result.build_order, result.knots)
   }
 
   claim if fails Failure(found) { is_true(book.rules, [goal], limits, found) }

@@ -3,15 +3,18 @@ part proofs/forest
 
 import graph
 import ./cycles
-import ./derivation { Step, print_trees, to_steps }
+import ./derivation { Step, can_be_built, is_right, links_of, needs_of, print_trees, to_steps }
 import ./faults { Fault, cycle_faults, faults_for, first_faults, spread_up }
-import ./knots { Knot }
-import ./limits { Limits }
-import ./links { Link }
+import ./knots { Knot, are_knots, finishes_knots, keeps_knots_together }
+import ./limits { Limits, is_within }
+import ./links { Link, back_references_lead_up, is_forest, knots_are_tied }
 import ./pruning { Pruned, keep_needed }
-import ./rules { Rulebook }
-import ./search { Node, complete_nodes_are_linked, findings_are_true, survey, survey_is_complete }
-import ./terms { Term }
+import ./rules { Rule, Rulebook }
+import ./search {
+  Node, complete_nodes_are_linked, findings_are_true, is_complete, is_solved, survey,
+  survey_is_complete,
+}
+import ./terms { Term, is_concrete }
 
 pub type Forest {
   // What became of each goal that was asked for, in the same order.
@@ -57,7 +60,43 @@ pub Stopped is Shown {
   }
 }
 
+// Whether each goal that was derived has its own step, and the walk starts from just those steps.
+pub spec fn Forest.answers(self, goals: [Term]) -> Bool {
+  @outcomes.size == goals.size
+    and (every at, outcome in @outcomes {
+      if outcome is :derived(step) { step < @steps.size and @steps[step].goal == goals[at] }
+    })
+    and every root in @roots { @outcomes.has(:derived(root.step)) }
+}
+
+// Whether the links make a forest, whose back references tie every knot.
+pub spec fn Forest.is_linked(self) -> Bool {
+  links = links_of(@steps)
+  is_forest(@roots, links) and back_references_lead_up(@roots, links) and knots_are_tied(links)
+}
+
 pub fn derive_all(book: Rulebook, goals: [Term], limits: Limits) -> Forest fails Stopped {
+  claim if succeeds {
+    result.answers(goals)
+      and result.steps.size <= limits.max_goals
+      and result.steps.all_distinct(step => step.goal)
+      and every step in result.steps { is_right(book.rules, result.steps, step) }
+  }
+
+  // A goal that's too large, or that has a variable, is never derived.
+  claim if succeeds {
+    every step in result.steps { is_within(step.goal, limits) and is_concrete(step.goal) }
+  }
+
+  // Every step is in the tree of a goal that was derived, so none is there just for blocked ones.
+  claim if succeeds { result.is_linked() }
+  claim if succeeds { can_be_built(result.steps, result.build_order) }
+  claim if succeeds {
+    finishes_knots(needs_of(result.steps), result.build_order)
+      and keeps_knots_together(needs_of(result.steps), result.build_order)
+      and are_knots(needs_of(result.steps), result.build_order, result.knots)
+  }
+
   claim terminates
 
   // What's left is the same as for one goal.
@@ -89,6 +128,8 @@ pub fn derive_all(book: Rulebook, goals: [Term], limits: Limits) -> Forest fails
   prove every at in 0..needed.nodes.size { blockers[needed.originals[at]] is none } by {
     kept_is_unblocked(nodes.value, blockers, unblocked, needed, at)
   }
+
+  proof kept_are_solved(book.rules, goals, limits, nodes.value, unblocked, needed)
 
   // Every goal on a cycle with no lazy rule was blocked, unless the library missed that cycle.
   :order(build_order, knots) = cycles.order(needed.nodes) else cycles.library_is_wrong()

@@ -51,6 +51,21 @@ pub spec fn keeps_knots_together(needs: [List<Size>], order: [Size]) -> Bool {
   }
 }
 
+// Whether the knots are the order cut into pieces, each of which is a step with all those tied to
+// it.
+pub spec fn are_knots(needs: [List<Size>], order: [Size], knots: [Knot]) -> Bool {
+  knots.flat_map(knot => knot.steps) == order
+    and every knot in knots { is_knot(needs, order, knot) }
+}
+
+spec fn is_knot(needs: [List<Size>], order: [Size], knot: Knot) -> Bool {
+  knot.steps.size > 0
+    and knot.is_recursive == (knot.steps.size > 1 or has_need(needs, knot.steps[0], knot.steps[0]))
+    and every step in knot.steps {
+      every other in order { knot.steps.has(other) == are_tied(needs, step, other) }
+    }
+}
+
 pub spec fn is_graph(needs: [List<Size>]) -> Bool {
   every own in needs {
     every need in own { need < needs.size }
@@ -65,6 +80,8 @@ pub fn check_knots(needs: [List<Size>], order: [Size], knots: [u32]) -> Bool {
   claim if result {
     finishes_knots(needs, order) and keeps_knots_together(needs, order)
   }
+
+  claim if result { is_in_knot_order(needs, order, knots) }
 
   if not check_numbers(needs, knots) { return false }
   if not order.map(step => knots[step]).is_sorted() { return false }
@@ -96,11 +113,29 @@ pub fn check_numbers(needs: [List<Size>], knots: [u32]) -> Bool {
 
 // Cuts an order that has passed `check_knots`, by the same numbers.
 pub fn cut_into_knots(needs: [List<Size>], order: [Size], knots: [u32]) -> List<Knot> {
-  proved require knots.size == needs.size and every step in order { step < needs.size }
+  proved require is_in_knot_order(needs, order, knots)
+  claim are_knots(needs, order, result)
 
-  order
-    .chunks_by(step => knots[step])
-    .map(steps => Knot { steps, is_recursive: steps.size > 1 or needs[steps[0]].has(steps[0]) })
+  var cut = List<Knot>(), start = 0
+  for end in 1..order.size + 1 {
+    invariant 0 <= start < end and cut.flat_map(knot => knot.steps) == order[..start]
+    invariant every knot in cut { is_knot(needs, order, knot) }
+    invariant is_run(order, knots, start, min(end, order.size))
+    invariant end <= order.size or start == order.size
+
+    if end < order.size and knots[order[end]] == knots[order[start]] { continue }
+    first = order[start]
+    knot = Knot {
+      steps: order[start..end],
+      is_recursive: end - start > 1 or needs[first].has(first),
+    }
+
+    proof run_is_knot(needs, order, knots, start, end, knot)
+    cut.push(knot)
+    start = end
+  }
+
+  cut
 }
 
 // Returns a list for each step, of those that need it.

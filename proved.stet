@@ -1,7 +1,7 @@
 // Laws about several calls, and about harm that must never happen. This file is only here for its
 // proofs, and the package's users can't import it.
 import ./choice { beats }
-import ./derivation { Derivation }
+import ./derivation { Step, can_be_built }
 import ./matching {
   Bindings, bindings_for, binds_all, fill_in, fits, fitting_binds_all, matches, same_filling,
 }
@@ -108,32 +108,30 @@ proof fn bindings_compose(
 
 // Following links can't lead back to where it started without passing a lazy rule, so building a
 // step's code never waits for itself.
-pub proof fn every_cycle_is_lazy(found: Derivation, walk: [Size]) {
-  require found.can_be_built()
+pub proof fn every_cycle_is_lazy(steps: [Step], order: [Size], walk: [Size]) {
+  require can_be_built(steps, order)
   require walk.size >= 2 and walk[0] == walk[walk.size - 1]
-  require every number in walk { number < found.steps.size }
-  require every at in 1..walk.size { found.steps[walk[at - 1]].links_to(walk[at]) }
-  claim any number in walk { found.steps[number].rule.is_lazy }
+  require every number in walk { number < steps.size }
+  require every at in 1..walk.size { steps[walk[at - 1]].links_to(walk[at]) }
+  claim any number in walk { steps[number].rule.is_lazy }
 
-  if walk.all(number => not found.steps[number].rule.is_lazy) {
-    eager_walks_lead_earlier(found, walk, walk.size - 1)
+  if walk.all(number => not steps[number].rule.is_lazy) {
+    eager_walks_lead_earlier(steps, order, walk, walk.size - 1)
   }
 }
 
 // Each link from a step that isn't lazy leads to one that's earlier in the build order.
-proof fn eager_walks_lead_earlier(found: Derivation, walk: [Size], end: Int) {
-  require found.can_be_built() and 1 <= end < walk.size
-  require every number in walk {
-    number < found.steps.size and not found.steps[number].rule.is_lazy
-  }
+proof fn eager_walks_lead_earlier(steps: [Step], order: [Size], walk: [Size], end: Int) {
+  require can_be_built(steps, order) and 1 <= end < walk.size
+  require every number in walk { number < steps.size and not steps[number].rule.is_lazy }
 
-  require every at in 1..walk.size { found.steps[walk[at - 1]].links_to(walk[at]) }
-  claim turn(found, walk[end]) < turn(found, walk[0])
+  require every at in 1..walk.size { steps[walk[at - 1]].links_to(walk[at]) }
+  claim turn(order, walk[end]) < turn(order, walk[0])
   decreases end
 
-  if end > 1 { eager_walks_lead_earlier(found, walk, end - 1) }
+  if end > 1 { eager_walks_lead_earlier(steps, order, walk, end - 1) }
 }
 
-spec fn turn(found: Derivation, number: Size) -> Int {
-  found.build_order.find_where(built => built == number) else found.build_order.size
+spec fn turn(order: [Size], number: Size) -> Int {
+  order.find_where(built => built == number) else order.size
 }

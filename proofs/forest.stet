@@ -18,3 +18,27 @@ proof fn kept_is_unblocked(
     kept_is_unblocked(nodes, blockers, roots, needed, parent)
   }
 }
+
+proof fn kept_are_solved(
+  rules: [Rule],
+  asked: [Term],
+  limits: Limits,
+  nodes: [Node],
+  roots: [Size],
+  needed: Pruned,
+) {
+  require is_complete(rules, asked, nodes) and needed.is_part_of(nodes, roots)
+  require every node in nodes { is_within(node.goal, limits) }
+  require every node in needed.nodes { node.rule is not none }
+
+  spec goals = needed.nodes.map(node => node.goal)
+  claim needed.nodes.size <= nodes.size and needed.nodes.all_distinct(node => node.goal)
+  claim every node in needed.nodes {
+    is_solved(rules, goals, node) and is_within(node.goal, limits)
+  }
+
+  pigeonhole_in_range(needed.originals, original => original, 0, nodes.size)
+  prove every original in needed.originals {
+    is_solved(rules, nodes.map(node => node.goal), nodes[original])
+  }
+}

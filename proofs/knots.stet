@@ -162,3 +162,57 @@ proof fn sorted_knots_are_finished(needs: [List<Size>], order: [Size], knots: [u
     reached_is_no_higher(needs, knots, from, to)
   }
 }
+
+pub proof fn numbers_tell_ties(needs: [List<Size>], knots: [u32], a: Size, b: Size) {
+  require never_rise(needs, knots) and equals_are_tied(needs, knots)
+  require a < needs.size and b < needs.size
+  claim are_tied(needs, a, b) == (knots[a] == knots[b])
+
+  if are_tied(needs, a, b) {
+    reached_is_no_higher(needs, knots, a, b)
+    reached_is_no_higher(needs, knots, b, a)
+  }
+}
+
+pub spec fn is_in_knot_order(needs: [List<Size>], order: [Size], knots: [u32]) -> Bool {
+  never_rise(needs, knots)
+    and equals_are_tied(needs, knots)
+    and (every step in order { step < needs.size })
+    and every later in 0..order.size {
+      every earlier in 0..later { knots[order[earlier]] <= knots[order[later]] }
+    }
+}
+
+// Whether this part of the order has steps with one number, which no earlier step has.
+spec fn is_run(order: [Size], knots: [u32], start: Int, end: Int) -> Bool {
+  0 <= start <= end <= order.size
+    and (every step in order { step < knots.size })
+    and every at in 0..end {
+      start == end or (knots[order[at]] == knots[order[start]]) == (at >= start)
+    }
+}
+
+proof fn run_is_knot(
+  needs: [List<Size>],
+  order: [Size],
+  knots: [u32],
+  start: Int,
+  end: Int,
+  knot: Knot,
+) {
+  require is_in_knot_order(needs, order, knots) and is_run(order, knots, start, end) and start < end
+  require end == order.size or knots[order[end]] != knots[order[start]]
+  require knot.steps == order[start..end]
+  require knot.is_recursive == (end - start > 1 or has_need(needs, order[start], order[start]))
+  claim is_knot(needs, order, knot)
+
+  prove every at in 0..order.size {
+    (knots[order[at]] == knots[order[start]]) == (start <= at < end)
+  }
+
+  prove every step in knot.steps {
+    every other in order { knot.steps.has(other) == are_tied(needs, step, other) }
+  } by {
+    numbers_tell_ties(needs, knots, step, other)
+  }
+}
