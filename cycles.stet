@@ -4,9 +4,12 @@
 // reached isn't enough: if that passes a lazy rule, a second way to the same goal may pass none.
 import graph { Graph }
 import ./knots {
-  Knot, are_knots, check_knots, check_numbers, cut_into_knots, finishes_knots, keeps_knots_together,
+  Knot, are_knots, are_tied, numbers_tell_ties, check_knots, check_numbers, cut_into_knots,
+  finishes_knots, keeps_knots_together,
 }
-import ./nearest_cycle { cycle_for_each_rank, is_eager_cycle, is_nearest_cycle, nearest_cycle }
+import ./nearest_cycle {
+  cycle_for_each_rank, is_eager_cycle, is_nearest_cycle, is_shortest_cycle, nearest_cycle,
+}
 import ./search { Node, is_closed }
 
 pub type Ordering =
@@ -50,16 +53,42 @@ pub fn order(nodes: [Node]) -> Ordering {
   library_is_wrong()
 }
 
+pub spec fn eager_needs(nodes: [Node]) -> [List<Size>] {
+  nodes.map(node => if node.is_lazy() { List<Size>() } else { node.needs })
+}
+
+// Whether each eager cycle is tied to just one of these nodes, with no lazy rule between them.
+pub spec fn cover_cycles_once(nodes: [Node], starts: [Size]) -> Bool {
+  (every other: List<Size> {
+    if is_eager_cycle(nodes, other) {
+      any start in starts { are_tied(eager_needs(nodes), start, other[0]) }
+    }
+  })
+    and every later, start in starts {
+      every earlier in 0..later { not are_tied(eager_needs(nodes), starts[earlier], start) }
+    }
+}
+
 // Returns one cycle for each group of nodes that lead to each other with no lazy rule. It's the
 // shortest through the group's first node, and the cycles are in the order of those nodes.
 pub fn eager_cycles(nodes: [Node]) -> List<List<Size>> {
   proved require is_closed(nodes)
-  claim every cycle in result { is_eager_cycle(nodes, cycle) }
+  claim every cycle in result { is_shortest_cycle(nodes, cycle) }
+  claim cover_cycles_once(nodes, result.map(cycle => cycle[0]))
 
   needs = nodes.map(node => if node.is_lazy() { List<Size>() } else { node.needs })
   eager = Graph.of(needs, (edit edges, own) => for need in own { edges.add(need) })
   ranks = eager.strongly_connected_components().labels
   if not check_numbers(needs, ranks) { library_is_wrong() }
+  prove needs == eager_needs(nodes)
+  prove every a: Size {
+    every b: Size {
+      if a < nodes.size and b < nodes.size { are_tied(needs, a, b) == (ranks[a] == ranks[b]) }
+    }
+  } by {
+    numbers_tell_ties(needs, ranks, a, b)
+  }
+
   cycle_for_each_rank(nodes, ranks) else library_is_wrong()
 }
 

@@ -89,6 +89,19 @@ pub spec fn descends(rules: [Rule], asked: [Term], chain: [Hop], last: Term) -> 
   asked.has(first) and is_concrete(first) and is_chain(rules, first, chain, last)
 }
 
+// Unlike a plain list, this has no limit on its size, so a proof needn't show that it fits one.
+pub spec data Chain { hops: List<Hop> }
+
+// Whether one goal leads to another by any number of hops, so each leads to itself. If `is_eager`,
+// none of those may be by a lazy rule.
+pub spec fn leads_down(rules: [Rule], from: Term, to: Term, is_eager: Bool) -> Bool {
+  any chain: Chain { is_way(rules, from, chain.hops, to, is_eager) }
+}
+
+pub spec fn is_way(rules: [Rule], from: Term, hops: [Hop], to: Term, is_eager: Bool) -> Bool {
+  descends(rules, [from], hops, to) and every hop in hops { not (is_eager and hop.rule.is_lazy) }
+}
+
 // Whether the list has no goal twice, and only those that were asked for and what they lead to.
 pub spec fn all_follow_from(rules: [Rule], asked: [Term], goals: [Term]) -> Bool {
   goals.all_distinct(goal => goal) and every at in 0..goals.size {

@@ -1,11 +1,23 @@
 // Lists every fault that a search found, and works out which goals each one blocks.
-import ./cycles { eager_cycles }
-import ./failure { Failure, Hop, Reason }
-import ./knots { users_of }
-import ./search {
-  Finding, Node, can_be_parent, chain_down, chain_through, has_parents, hops_along, is_closed,
+part proofs/faults
+
+import ./cycles { cover_cycles_once, eager_cycles, eager_needs }
+import ./derivation { chain_stays_inside, cycle_is_true, is_finished, loop_is_cycle, numbers_of }
+import ./failure {
+  Chain, Failure, Hop, Reason, descends, is_eager_loop, is_true_report, is_way, leads_down,
 }
-import ./terms { Term }
+import ./knots {
+  Trail, are_tied, has_need, is_trail, reaches, reaches_itself, reaches_need, user_reaches,
+  users_of,
+}
+import ./limits { Limits }
+import ./nearest_cycle { is_eager_cycle, is_shortest_cycle }
+import ./rules { Rule }
+import ./search {
+  Finding, Node, are_hops_along, can_be_parent, chain_down, chain_through, chains_join, has_parents,
+  hop_is_link, hops_along, is_closed, is_complete, is_shortest, is_stuck, link_is_hop,
+}
+import ./terms { Term, is_concrete }
 
 // A failure whose chain hasn't been written out. The faults of one call share its nodes, since
 // their chains together could be far larger than the search was.
@@ -22,6 +34,7 @@ pub type Fault {
 
 // Writes out the chain, which takes time and memory for each of its hops.
 pub fn Fault.failure(self) -> Failure {
+  claim result.chain == @chain() and result.goal == @goal and result.reason == @reason
   claim never panics
   claim terminates
 
@@ -29,10 +42,64 @@ pub fn Fault.failure(self) -> Failure {
   Failure { chain, goal: @goal, reason: @reason }
 }
 
+internal spec fn Fault.chain(self) -> [Hop] { chain_through(@nodes.value, @parent) + @around }
+
+// Whether all that its failure says is so, and no chain to its goal, or way around its cycle, is
+// shorter.
+internal spec fn Fault.is_true(self, rules: [Rule], asked: [Term], limits: Limits) -> Bool {
+  chain = @chain()
+  is_true_report(rules, asked, limits, chain, @goal, @reason)
+    and if @reason is :eager_cycle(start) {
+      is_shortest(rules, asked, start, @goal) and every around: List<Hop> {
+        if is_eager_loop(rules, @goal, around) { chain.size - start <= around.size }
+      }
+    } else {
+      is_shortest(rules, asked, chain.size, @goal)
+    }
+}
+
+// Whether the goals lead to each other with no lazy rule.
+pub spec fn wait_for_each_other(rules: [Rule], a: Term, b: Term) -> Bool {
+  leads_down(rules, a, b, is_eager: true) and leads_down(rules, b, a, is_eager: true)
+}
+
+// Whether there's a fault for each goal that can have no rule, and for each cycle with no lazy
+// rule, that the asked goals lead to.
+pub spec fn miss_nothing(rules: [Rule], asked: [Term], faults: [Fault]) -> Bool {
+  every chain: List<Hop> {
+    every goal: Term {
+      if descends(rules, asked, chain, goal) { account_for(rules, faults, goal) }
+    }
+  }
+}
+
+pub spec fn account_for(rules: [Rule], faults: [Fault], goal: Term) -> Bool {
+  if is_stuck(rules, goal) {
+    return any fault in faults { fault.goal == goal }
+  }
+
+  every around: List<Hop> {
+    if is_eager_loop(rules, goal, around) {
+      any fault in faults {
+        fault.reason is :eager_cycle(_) and wait_for_each_other(rules, fault.goal, goal)
+      }
+    }
+  }
+}
+
+// Whether no two faults are at the same goal, or at goals that wait for each other.
+pub spec fn repeat_nothing(rules: [Rule], faults: [Fault]) -> Bool {
+  every later, fault in faults {
+    every earlier in 0..later {
+      not wait_for_each_other(rules, faults[earlier].goal, fault.goal)
+    }
+  }
+}
+
 pub fn faults_for(nodes: Frozen<List<Node>>, findings: [Finding]) -> List<Fault> {
   proved require has_parents(nodes.value)
   proved require every finding in findings { can_be_parent(nodes.value, finding.parent) }
-  claim result.map(fault => fault.number) == findings.map(finding => finding.number)
+  claim are_made_from(nodes.value, findings, result)
 
   findings.map(finding => Fault {
     goal: finding.goal,
@@ -47,7 +114,8 @@ pub fn faults_for(nodes: Frozen<List<Node>>, findings: [Finding]) -> List<Fault>
 // Returns a fault for each group of goals that lead to each other with no lazy rule.
 pub fn cycle_faults(nodes: Frozen<List<Node>>) -> List<Fault> {
   proved require is_closed(nodes.value) and has_parents(nodes.value)
-  claim every fault in result { fault.number < nodes.size }
+  claim every fault in result { fault.is_cycle_in(nodes.value) }
+  claim cover_cycles_once(nodes.value, result.map(fault => fault.number))
 
   depths = depths_of(nodes.value)
   eager_cycles(nodes.value).map(cycle => {
@@ -82,11 +150,13 @@ pub fn first_faults(nodes: [Node], faults: [Fault]) -> List<Size?> {
   proved require is_closed(nodes) and every fault in faults { fault.number < nodes.size }
   claim spread_up(nodes, result, [], -1)
   claim every at, fault in faults { result[fault.number] is some(own) and own <= at }
+  claim are_reached(nodes.map(node => node.needs), faults, result)
 
-  users = users_of(nodes.map(node => node.needs))
+  needs = nodes.map(node => node.needs)
+  users = users_of(needs)
   var first = List<Size?>.filled(nodes.size, none)
   for at, fault in faults {
-    invariant spread_up(nodes, first, [], -1)
+    invariant spread_up(nodes, first, [], -1) and are_reached(needs, faults, first)
     invariant every entry in first {
       if entry is some(own) { own < at }
     }
@@ -95,7 +165,10 @@ pub fn first_faults(nodes: [Node], faults: [Fault]) -> List<Size?> {
 
     // Whatever leads to a node that's already blocked is blocked too, so the walk stops there.
     var waiting: List<Size> = [fault.number]
+    proof reaches_itself(needs, fault.number)
     while waiting.pop() is some(number) {
+      invariant are_reached(needs, faults, first)
+        and every next in waiting { reaches(needs, next, fault.number) }
       invariant spread_up(nodes, first, waiting, at) and every next in waiting { next < nodes.size }
       invariant every entry in first {
         if entry is some(own) { own <= at }
@@ -107,6 +180,10 @@ pub fn first_faults(nodes: [Node], faults: [Fault]) -> List<Size?> {
 
       if first[number] is not none { continue }
       first[number] = at
+      prove every user in users[number] { reaches(needs, user, fault.number) } by {
+        user_reaches(needs, user, number, fault.number)
+      }
+
       waiting.extend(users[number])
     }
   }
@@ -125,4 +202,22 @@ pub spec fn spread_up(nodes: [Node], first: [Size?], waiting: [Size], current: I
         }
     }
   }
+}
+
+pub spec fn are_reached(needs: [List<Size>], faults: [Fault], first: [Size?]) -> Bool {
+  every number, entry in first {
+    if entry is some(at) {
+      at < faults.size and reaches(needs, number, faults[at].number)
+    }
+  }
+}
+
+// Whether this is the first of the faults that the goal leads to, or none if it leads to none.
+pub spec fn is_first_fault(rules: [Rule], faults: [Fault], goal: Term, first: Size?) -> Bool {
+  (if first is some(at) {
+    at < faults.size and leads_down(rules, goal, faults[at].goal, is_eager: false)
+  })
+    and every at, fault in faults {
+      if leads_down(rules, goal, fault.goal, is_eager: false) { first is some(own) and own <= at }
+    }
 }

@@ -4,7 +4,11 @@ part proofs/forest
 import graph
 import ./cycles
 import ./derivation { Step, can_be_built, is_right, links_of, needs_of, print_trees, to_steps }
-import ./faults { Fault, cycle_faults, faults_for, first_faults, spread_up }
+import ./faults {
+  Fault, cycle_faults, faults_for, first_faults, spread_up, blocker_is_first, cycle_fault_is_true,
+  found_faults_are_true, is_first_fault, listed_faults_miss_nothing, listed_faults_repeat_nothing,
+  miss_nothing, repeat_nothing,
+}
 import ./knots { Knot, are_knots, finishes_knots, keeps_knots_together }
 import ./limits { Limits, is_within }
 import ./links { Link, back_references_lead_up, is_forest, knots_are_tied }
@@ -36,6 +40,10 @@ pub type Forest {
 
 // A position in the forest's steps, or else in its faults.
 pub type Outcome = derived(step: Size) | blocked(fault: Size)
+
+internal spec fn Outcome.fault(self) -> Size? {
+  if self is :blocked(fault) { fault } else { none }
+}
 
 pub Forest is Shown {
   fn text(self) -> Text {
@@ -97,6 +105,31 @@ pub fn derive_all(book: Rulebook, goals: [Term], limits: Limits) -> Forest fails
       and are_knots(needs_of(result.steps), result.build_order, result.knots)
   }
 
+  claim if succeeds {
+    every fault in result.faults {
+      fault.is_true(book.rules, goals, limits) and fault.reason is not :over_limit(_)
+    }
+  }
+
+  claim if succeeds {
+    miss_nothing(book.rules, goals, result.faults) and repeat_nothing(book.rules, result.faults)
+  }
+
+  claim if succeeds {
+    result.outcomes.size == goals.size and every at, outcome in result.outcomes {
+      is_first_fault(book.rules, result.faults, goals[at], outcome.fault())
+    }
+  }
+
+  // It only fails if a limit really was passed.
+  claim if fails Stopped(stopped) {
+    every at, fault in stopped.faults {
+      fault.is_true(book.rules, goals, limits)
+        and fault.reason is not :eager_cycle(_)
+        and (fault.reason is :over_limit(_)) == (at == stopped.faults.size - 1)
+    }
+  }
+
   claim terminates
 
   // What's left is the same as for one goal.
@@ -116,13 +149,31 @@ pub fn derive_all(book: Rulebook, goals: [Term], limits: Limits) -> Forest fails
   spec searched = found
   nodes = Frozen.of(found.nodes)
   if found.last_straw is some(last) {
-    fail Stopped { faults: faults_for(nodes, found.findings + [last]) }
+    findings = found.findings + [last]
+    met = faults_for(nodes, findings)
+    proof found_faults_are_true(book.rules, goals, limits, nodes.value, findings, met)
+    fail Stopped { faults: met }
   }
 
   proof survey_is_complete(book.rules, goals, limits, searched)
   proof complete_nodes_are_linked(book.rules, goals, nodes.value)
-  faults = faults_for(nodes, found.findings) + cycle_faults(nodes)
+  stuck = faults_for(nodes, found.findings)
+  cyclic = cycle_faults(nodes)
+  proof found_faults_are_true(book.rules, goals, limits, nodes.value, searched.findings, stuck)
+  prove every fault in cyclic { fault.is_true(book.rules, goals, limits) } by {
+    cycle_fault_is_true(book.rules, goals, limits, nodes.value, fault)
+  }
+
+  proof listed_faults_miss_nothing(book.rules, goals, nodes.value, stuck, cyclic)
+  proof listed_faults_repeat_nothing(book.rules, goals, nodes.value, stuck, cyclic)
+  faults = stuck + cyclic
   blockers = first_faults(nodes.value, faults)
+  prove every root in searched.roots {
+    is_first_fault(book.rules, faults, nodes[root].goal, blockers[root])
+  } by {
+    blocker_is_first(book.rules, goals, nodes.value, faults, blockers, root)
+  }
+
   unblocked = found.roots.filter(root => blockers[root] is none)
   needed = keep_needed(nodes.value, unblocked)
   prove every at in 0..needed.nodes.size { blockers[needed.originals[at]] is none } by {

@@ -9,16 +9,16 @@ part proofs/knots
 pub data Knot { steps: List<Size>, is_recursive: Bool }
 
 // Unlike a plain list, this has no limit on its size, so a proof needn't show that it fits one.
-spec data Trail { steps: List<Size> }
+pub spec data Trail { steps: List<Size> }
 
-spec fn is_trail(needs: [List<Size>], steps: [Size], from: Int, to: Int) -> Bool {
+pub spec fn is_trail(needs: [List<Size>], steps: [Size], from: Int, to: Int) -> Bool {
   steps.size > 0
     and steps[0] == from
     and steps[steps.size - 1] == to
     and every at in 1..steps.size { has_need(needs, steps[at - 1], steps[at]) }
 }
 
-spec fn has_need(needs: [List<Size>], from: Size, to: Size) -> Bool {
+pub spec fn has_need(needs: [List<Size>], from: Size, to: Size) -> Bool {
   from < needs.size and needs[from].has(to)
 }
 

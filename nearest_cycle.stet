@@ -25,6 +25,13 @@ pub spec fn is_nearest_cycle(nodes: [Node], cycle: [Size]) -> Bool {
   }
 }
 
+// Whether this is an eager cycle, and no other from the same node is shorter.
+pub spec fn is_shortest_cycle(nodes: [Node], cycle: [Size]) -> Bool {
+  is_eager_cycle(nodes, cycle) and every other: List<Size> {
+    if is_eager_cycle(nodes, other) and other[0] == cycle[0] { cycle.size <= other.size }
+  }
+}
+
 // `ranks` should number the strongly connected components of the eager nodes, each after those that
 // it needs. They save searching from every node. If they're wrong, this may return none.
 pub fn nearest_cycle(nodes: [Node], ranks: [u32]) -> List<Size>? {
@@ -68,11 +75,24 @@ fn check_ranks(nodes: [Node], ranks: [u32]) -> Bool {
 pub fn cycle_for_each_rank(nodes: [Node], ranks: [u32]) -> List<List<Size>>? {
   proved require is_closed(nodes) and never_rise(nodes, ranks)
   claim if result is some(cycles) {
-    every cycle in cycles { is_eager_cycle(nodes, cycle) }
+    have_own_ranks(nodes, ranks, cycles) and every other: List<Size> {
+      if is_eager_cycle(nodes, other) {
+        any cycle in cycles { ranks[cycle[0]] == ranks[other[0]] }
+      }
+    }
   }
 
   var cycles = List<List<Size>>(), reported = Set<u32>()
   for start, node in nodes {
+    invariant have_own_ranks(nodes, ranks, cycles)
+    invariant every rank: u32 {
+      reported.has(rank) == any cycle in cycles { ranks[cycle[0]] == rank }
+    }
+
+    invariant every earlier in 0..start {
+      not keeps_rank(nodes, ranks, earlier) or reported.has(ranks[earlier])
+    }
+
     if node.is_lazy() or reported.has(ranks[start]) { continue }
     if node.needs.any(need => ranks[need] == ranks[start]) {
       cycles.push(try shortest_cycle(nodes, ranks, start))
@@ -80,7 +100,21 @@ pub fn cycle_for_each_rank(nodes: [Node], ranks: [u32]) -> List<List<Size>>? {
     }
   }
 
+  prove every other: List<Size> {
+    if is_eager_cycle(nodes, other) { keeps_rank(nodes, ranks, other[0]) }
+  } by {
+    cycles_keep_their_rank(nodes, ranks, other)
+  }
+
   cycles
+}
+
+pub spec fn have_own_ranks(nodes: [Node], ranks: [u32], cycles: [List<Size>]) -> Bool {
+  ranks.size == nodes.size
+    and (every cycle in cycles { is_shortest_cycle(nodes, cycle) })
+    and every later, cycle in cycles {
+      every earlier in 0..later { ranks[cycles[earlier][0]] != ranks[cycle[0]] }
+    }
 }
 
 // The last link of a shortest eager path to a node, and how many links that path has.
@@ -91,11 +125,7 @@ data Way { from: Size, length: Size }
 fn shortest_cycle(nodes: [Node], ranks: [u32], start: Size) -> List<Size>? {
   proved require is_closed(nodes) and start < nodes.size and not nodes[start].is_lazy()
   proved require never_rise(nodes, ranks)
-  claim if result is some(cycle) {
-    is_eager_cycle(nodes, cycle) and cycle[0] == start and every other: List<Size> {
-      if is_eager_cycle(nodes, other) and other[0] == start { cycle.size <= other.size }
-    }
-  }
+  claim if result is some(cycle) { is_shortest_cycle(nodes, cycle) and cycle[0] == start }
 
   var ways = Map<Size, Way>(), level: List<Size> = [start]
   ways[start] = Way { from: start, length: 0 }

@@ -26,13 +26,13 @@ proof fn trail_reaches(needs: [List<Size>], trail: Trail, from: Int, to: Int) {
   claim reaches(needs, from, to)
 }
 
-proof fn reaches_itself(needs: [List<Size>], step: Size) {
+pub proof fn reaches_itself(needs: [List<Size>], step: Size) {
   claim reaches(needs, step, step)
 
   trail_reaches(needs, Trail { steps: [step] }, step, step)
 }
 
-proof fn reaches_need(needs: [List<Size>], from: Int, by: Size, to: Size) {
+pub proof fn reaches_need(needs: [List<Size>], from: Int, by: Size, to: Size) {
   require reaches(needs, from, by) and has_need(needs, by, to)
   claim reaches(needs, from, to)
 
@@ -40,6 +40,17 @@ proof fn reaches_need(needs: [List<Size>], from: Int, by: Size, to: Size) {
     if is_trail(needs, trail.steps, from, by) { reaches(needs, from, to) }
   } by {
     trail_reaches(needs, Trail { steps: trail.steps + [to] }, from, to)
+  }
+}
+
+pub proof fn user_reaches(needs: [List<Size>], user: Size, by: Size, to: Int) {
+  require has_need(needs, user, by) and reaches(needs, by, to)
+  claim reaches(needs, user, to)
+
+  prove every trail: Trail {
+    if is_trail(needs, trail.steps, by, to) { reaches(needs, user, to) }
+  } by {
+    trail_reaches(needs, Trail { steps: [user] + trail.steps }, user, to)
   }
 }
 

@@ -197,7 +197,9 @@ pub proof fn survey_is_complete(rules: [Rule], asked: [Term], limits: Limits, fo
   }
 
   claim every finding in found.findings {
-    finding.number < found.nodes.size and found.nodes[finding.number].goal == finding.goal
+    finding.number < found.nodes.size
+      and found.nodes[finding.number].goal == finding.goal
+      and found.nodes[finding.number].rule is none
   }
 
   claim every at, node in found.nodes {
@@ -307,6 +309,9 @@ pub spec fn Finding.is_true(
 
 pub proof fn findings_are_true(rules: [Rule], asked: [Term], limits: Limits, found: Survey) {
   require found.is_sound(rules, asked, limits)
+  claim found.findings.all_distinct(finding => finding.number)
+  claim every finding in found.findings { finding.reason is not :over_limit(_) }
+  claim if found.last_straw is some(last) { last.reason is :over_limit(_) }
   claim has_parents(found.nodes)
   claim every finding in found.findings { finding.is_true(rules, asked, limits, found.nodes) } by {
     finding_is_true(rules, asked, limits, found, finding)
