@@ -137,7 +137,7 @@ pub fn derive(book: Rulebook, goal: Term, limits: Limits) -> Derivation fails Fa
 
   // A goal that's too large, or that has a variable, is never derived.
   claim if succeeds {
-    every step in result.steps { is_within(step.goal, limits) }
+    every step in result.steps { is_within(step.goal, limits) and is_concrete(step.goal) }
   }
 
   claim if succeeds {

@@ -1,15 +1,25 @@
 // Laws about several calls, and about harm that must never happen. This file is only here for its
 // proofs, and the package's users can't import it.
+part proofs/proved
+
 import ./choice { beats }
-import ./derivation { Step, can_be_built }
+import ./derivation { Step, can_be_built, derive, is_right }
+import ./failure {
+  Chain, Failure, GoalList, Hop, Reason, all_follow_from, descends, is_chain, is_true_report,
+  is_way, leads_down, leads_to,
+}
+import ./faults { Fault }
+import ./forest { derive_all }
+import ./limits { Limits, is_within }
 import ./matching {
-  Bindings, bindings_for, binds_all, fill_in, fits, fitting_binds_all, matches, same_filling,
+  Bindings, bindings_agree, bindings_for, binds_all, fill_in, fits, fitting_binds_all, matches,
+  same_filling,
 }
 import ./rules { Rule, RuleError, Rulebook, one_error_is_first }
-import ./terms { Term, has_variable }
+import ./terms { Term, has_variable, is_concrete }
 
-// The same rules in another order make the very same rulebook. That's all that `derive` sees of
-// them, so it gives the same derivation or the same failure.
+// The same rules in another order make the very same rulebook. That's all that `derive` and
+// `derive_all` see of them, so each gives the same answer or the same failure.
 pub proof fn order_is_forgotten(declared: [Rule], shuffled: [Rule], limit: Size) {
   require is_permutation(declared, shuffled)
   claim if Rulebook.new(declared, limit) returns book
@@ -35,6 +45,61 @@ pub proof fn order_is_not_blamed(declared: [Rule], shuffled: [Rule], limit: Size
 fn refusal(declared: [Rule], limit: Size) -> RuleError? {
   _ = Rulebook.new(declared, limit) catch error { return error }
   none
+}
+
+// Unless a limit stops the call, a goal in a list is derived just when it is by itself, and then
+// each goal on the way has the same rule.
+pub proof fn company_changes_nothing(book: Rulebook, goals: [Term], limits: Limits, at: Size) {
+  require at < goals.size
+  claim if derive_all(book, goals, limits) returns forest
+      and derive_alone(book, goals[at], limits) returns alone {
+    match alone {
+      :failed(_) => forest.outcomes[at] is :blocked(_)
+      :derived(steps, _) => forest.outcomes[at] is :derived(_) and are_among(steps, forest.steps)
+    }
+  }
+
+  if derive_all(book, goals, limits) returns forest
+      and derive_alone(book, goals[at], limits) returns alone {
+    match alone {
+      :failed(failure) => if forest.outcomes[at] is :derived(step) {
+        nothing_is_at_fault(
+          book.rules,
+          [goals[at]],
+          limits,
+          forest.steps,
+          forest.build_order,
+          failure.chain,
+          failure.goal,
+          failure.reason,
+        )
+      }
+      :derived(steps, order) => match forest.outcomes[at] {
+        :blocked(fault) =>
+          leads_to_no_fault(book.rules, goals, limits, steps, order, forest.faults[fault])
+        :derived(_) => prove every number in 0..steps.size {
+          is_among(steps[number], forest.steps)
+        } by {
+          step_is_shared(book.rules, steps, forest.steps, number)
+        }
+      }
+    }
+  }
+}
+
+type Alone = derived(List<Step>, List<Size>) | failed(Failure)
+
+fn derive_alone(book: Rulebook, goal: Term, limits: Limits) -> Alone {
+  found = derive(book, goal, limits) catch failure { return :failed(failure) }
+  :derived(found.steps, found.build_order)
+}
+
+spec fn are_among(steps: [Step], others: [Step]) -> Bool {
+  every step in steps { is_among(step, others) }
+}
+
+spec fn is_among(step: Step, others: [Step]) -> Bool {
+  any other in others { other.goal == step.goal and other.rule == step.rule }
 }
 
 // "More specific" means what it should: the loser matches every goal that the winner does. This is
