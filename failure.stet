@@ -106,7 +106,7 @@ pub spec fn is_way(rules: [Rule], from: Term, hops: [Hop], to: Term, is_eager: B
 pub spec fn all_follow_from(rules: [Rule], asked: [Term], goals: [Term]) -> Bool {
   goals.all_distinct(goal => goal) and every at in 0..goals.size {
     asked.has(goals[at]) or any hop: Hop {
-      goals[..at].has(hop.goal) and leads_to(rules, hop, goals[at])
+      goals[..at].has(hop.goal) and is_concrete(hop.goal) and leads_to(rules, hop, goals[at])
     }
   }
 }

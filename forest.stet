@@ -5,9 +5,8 @@ import graph
 import ./cycles
 import ./derivation { Step, can_be_built, is_right, links_of, needs_of, print_trees, to_steps }
 import ./faults {
-  Fault, cycle_faults, faults_for, first_faults, spread_up, blocker_is_first, cycle_fault_is_true,
-  found_faults_are_true, is_first_fault, listed_faults_miss_nothing, listed_faults_repeat_nothing,
-  miss_nothing, repeat_nothing,
+  Fault, blocker_is_first, cycle_faults, faults_are_right, faults_for, first_faults,
+  found_faults_are_true, is_first_fault, miss_nothing, repeat_nothing, spread_up,
 }
 import ./knots { Knot, are_knots, finishes_knots, keeps_knots_together }
 import ./limits { Limits, is_within }
@@ -159,13 +158,7 @@ pub fn derive_all(book: Rulebook, goals: [Term], limits: Limits) -> Forest fails
   proof complete_nodes_are_linked(book.rules, goals, nodes.value)
   stuck = faults_for(nodes, found.findings)
   cyclic = cycle_faults(nodes)
-  proof found_faults_are_true(book.rules, goals, limits, nodes.value, searched.findings, stuck)
-  prove every fault in cyclic { fault.is_true(book.rules, goals, limits) } by {
-    cycle_fault_is_true(book.rules, goals, limits, nodes.value, fault)
-  }
-
-  proof listed_faults_miss_nothing(book.rules, goals, nodes.value, stuck, cyclic)
-  proof listed_faults_repeat_nothing(book.rules, goals, nodes.value, stuck, cyclic)
+  proof faults_are_right(book.rules, goals, limits, nodes.value, searched.findings, stuck, cyclic)
   faults = stuck + cyclic
   blockers = first_faults(nodes.value, faults)
   prove every root in searched.roots {

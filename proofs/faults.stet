@@ -35,7 +35,7 @@ pub proof fn found_faults_are_true(
   claim every fault in faults { fault.is_true(rules, asked, limits) }
 }
 
-pub proof fn cycle_fault_is_true(
+proof fn cycle_fault_is_true(
   rules: [Rule],
   asked: [Term],
   limits: Limits,
@@ -199,7 +199,7 @@ pub spec fn are_listed(nodes: [Node], stuck: [Fault], cycles: [Fault]) -> Bool {
     and cover_cycles_once(nodes, cycles.map(fault => fault.number))
 }
 
-pub proof fn listed_faults_repeat_nothing(
+proof fn listed_faults_repeat_nothing(
   rules: [Rule],
   asked: [Term],
   nodes: [Node],
@@ -257,7 +257,7 @@ proof fn node_is_accounted_for(
   }
 }
 
-pub proof fn listed_faults_miss_nothing(
+proof fn listed_faults_miss_nothing(
   rules: [Rule],
   asked: [Term],
   nodes: [Node],
@@ -281,6 +281,30 @@ pub proof fn listed_faults_miss_nothing(
       chain_stays_inside(rules, goals, nodes, hop.goal, chain, goal)
     }
   }
+}
+
+pub proof fn faults_are_right(
+  rules: [Rule],
+  asked: [Term],
+  limits: Limits,
+  nodes: [Node],
+  findings: [Finding],
+  stuck: [Fault],
+  cycles: [Fault],
+) {
+  require is_complete(rules, asked, nodes) and are_listed(nodes, stuck, cycles)
+  require are_made_from(nodes, findings, stuck)
+  require every finding in findings { finding.is_true(rules, asked, limits, nodes) }
+  claim every fault in stuck + cycles { fault.is_true(rules, asked, limits) }
+  claim miss_nothing(rules, asked, stuck + cycles) and repeat_nothing(rules, stuck + cycles)
+
+  found_faults_are_true(rules, asked, limits, nodes, findings, stuck)
+  prove every fault in cycles { fault.is_true(rules, asked, limits) } by {
+    cycle_fault_is_true(rules, asked, limits, nodes, fault)
+  }
+
+  listed_faults_miss_nothing(rules, asked, nodes, stuck, cycles)
+  listed_faults_repeat_nothing(rules, asked, nodes, stuck, cycles)
 }
 
 proof fn faults_spread_along(nodes: [Node], first: [Size?], steps: [Size], end: Int) {

@@ -252,7 +252,9 @@ proof fn goals_follow(
 
   all = goals + others
   prove every at in 0..goals.size {
-    asked.has(all[at]) or any hop: Hop { all[..at].has(hop.goal) and leads_to(rules, hop, all[at]) }
+    asked.has(all[at]) or any hop: Hop {
+      all[..at].has(hop.goal) and is_concrete(hop.goal) and leads_to(rules, hop, all[at])
+    }
   } by {
     if parents[at] is some(parent) and nodes[parent].rule is some(rule) {
       link_is_hop(rules, goals, nodes[parent], Hop { goal: goals[parent], rule }, at)
