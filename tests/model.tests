@@ -289,6 +289,11 @@ fn check_against_each_alone(recipes: [Recipe], goals: [Shape], found: Forest) {
   }
 
   expect found.steps.map(step => use_in(found.steps, step)).sorted() == uses.keys().sorted()
+
+  // Blocked goals leave no trace in the steps or their order.
+  derived = goals.filter(goal => run(recipes, goal) is :derived(_)).map(goal => goal.term())
+  rest = derive_all(book_of(recipes), derived, limits)
+  expect rest.steps == found.steps and rest.knots == found.knots
 }
 
 // The model names a cycle once for each goal where a walk enters it, so graphs.tests counts those.
