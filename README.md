@@ -37,7 +37,7 @@ can't derive Show<List<Pair<Int, Socket>>>
   no rule matches Show<Socket>
 ```
 
-demo/main.stet is a whole generator, which writes Python. Build it with `stet build demo/main.stet -o tmp/demo`, and try `tmp/demo 'List<Pair<Int, Tree<Text>>>'`.
+demo/main.stet is a whole generator, which writes Python. Build it with `stet build demo/main.stet -o tmp/demo`, and try `tmp/demo 'List<Pair<Int, Tree<Text>>>'`. It takes any number of types, writes the code for those that it can, and reports every fault in the rest.
 
 ## Terms and rules
 A term is a name with optional arguments, or a variable such as `?a`. `term` reads one from text, where a name is any run of characters but whitespace and `< > , ?`. To convert your own types, use `Term.new(name, arguments)` and `Term.variable(name)`, which take any text as a name, and `Rule { name, head, needs, is_lazy }`. A term can be nested 4,096 deep.
@@ -66,6 +66,8 @@ The easiest way to generate code is one definition for each step, in `build_orde
 
 So while a step is being built, its code may call any need that doesn't lead back to it, since all that such a call could reach is already built. Inside a knot, define every step before you run any: one that comes after a lazy step may still come before that step's needs.
 
+`knots` is the same order, cut into its knots, so that you can write each as one group of definitions. A `Knot` has the positions of its `steps`, and `is_recursive` if it has several, or its one step needs itself.
+
 ## Failures
 A `Failure` has the `goal` at fault, the `chain` of goals and rules that leads down to it from yours, and a `reason`:
 
@@ -81,12 +83,62 @@ The chain is a shortest one. For a cycle, it goes down to the nearest goal that'
 
 To change the limits, pass `derive` a third argument. The default is `Limits { max_goal_size: 1_000, max_goals: 100_000 }`. A schema of 50,000 types takes 0.2 to 0.3 s. Time and memory can grow with the two limits multiplied, so a search that nears both has taken 4 s and 3 GB, and a goal that keeps doubling is only stopped promptly if `max_goal_size` is modest. Time also grows with the number of needs, and with the number of heads that have variables and share their names with a goal. A tie takes time for each pair of different heads in it.
 
+## A whole schema in one call
+`derive_all` takes a list of goals, which may be empty or have repeats, and the same limits. It derives all that it can with one set of steps, and lists every fault that blocks the rest. With the `book` above:
+
+```stet
+goals = ["Show<List<Tree>>", "Show<Pair<File, Socket>>", "Show<Int>"].map(text => term(text))
+forest = derive_all(book, goals)
+Console.print("{forest}")
+
+for at, outcome in forest.outcomes {
+  match outcome {
+    :derived(step) => Console.print("{goals[at]} is step {step}")
+    :blocked(fault) => Console.print("{goals[at]} is blocked by {forest.faults[fault].goal}")
+  }
+}
+
+for knot in forest.knots {
+  Console.print("{if knot.is_recursive { "let rec" } else { "let" }} {knot.steps}")
+}
+
+for fault in forest.faults { Console.print("{fault.failure()}") }
+```
+```text
+Show<List<Tree>> by list
+  Show<Tree> by tree
+    Show<Int> by int
+    Show<List<Tree>> (back reference)
+Show<Int> (shared)
+Show<List<Tree>> is step 0
+Show<Pair<File, Socket>> is blocked by Show<File>
+Show<Int> is step 1
+let [1]
+let rec [2, 0]
+can't derive Show<Pair<File, Socket>>; rule pair needs Show<File>; no rule matches Show<File>
+can't derive Show<Pair<File, Socket>>; rule pair needs Show<Socket>; no rule matches Show<Socket>
+```
+
+| A `Forest` has | |
+|-|-|
+| `outcomes` | For each of your goals, `:derived(step)` or `:blocked(fault)`, with a position in `steps` or in `faults`. A goal is blocked if it's at fault or leads to a fault, even through a lazy rule. Of several, it gets the first in the list. |
+| `steps`, `build_order`, `knots` | As in a `Derivation`, for the goals that were derived. No goal has two steps, and none is there that only blocked goals need. |
+| `faults` | First the goals that are missing, tied or have a variable, as they're met, breadth first from all of your goals at once. Then the cycles with no lazy rule, in that same order. Steps that lead to each other without passing a lazy rule are one fault, at the first of them that was met. |
+
+A forest prints the derived goals in your order, and that walk decides each link's kind. A goal that it has already reached is one line, ending in "(shared)".
+
+A `Fault` has its `goal` and its `reason`. `fault.failure()` writes out the whole `Failure`, with a shortest chain from any of your goals. Only then does a chain cost time and memory, so with thousands of deep faults, ask for just those that you'll show. The faults share one record of the search, which is kept as long as any of them is.
+
+`max_goals` counts the different goals met in the whole call, faulty or not. If any limit is passed, the call fails with `Stopped`. Its `faults` are those in the goals met earlier, and then the limit's own. Cycles aren't judged then.
+
+A list of one goal gives the same steps, positions and order as `derive`, or has its failure as the first fault. Asking for all 40,000 types of a schema takes about 0.3 s, and finding 30,000 faults along one chain takes 0.1 s.
+
 ## What's proved
 These hold for all rules and goals, in every call that returns or fails.
 
 **Rules**
 - `Rulebook.new` accepts your rules if, and only if, their names differ, their needs use only their heads' variables and no term is too deep or too large. Its error names a fault that's really there.
-- The same rules in another order give an identical rulebook, and so the same derivations and failures. If they're refused, it's with the same error.
+- The same rules in another order give an identical rulebook, and so the same derivations, forests and failures. If they're refused, it's with the same error.
 
 **Derivations**
 - Each step's rule matches its goal, and is more specific than every other rule that does. A more specific rule matches no goal that the other doesn't.
@@ -100,18 +152,29 @@ These hold for all rules and goals, in every call that returns or fails.
 - Unless the fault is a cycle, no shorter chain leads to its goal. Nor does one lead to any goal that's missing, tied or too large.
 - A cycle is only reported if no goal is missing, tied or too large. No shorter chain reaches a cycle that has no lazy rule, and there's no shorter way around from its goal without one.
 
-**Ending and panics**
-- `Rulebook.new` and `derive` always end. That doesn't say how soon, but `derive` applies no more rules once it has made a goal that passes a limit.
-- `term`, `rule`, `Rulebook.new`, `derive` and the printing of a derivation or a failure's lines never panic, with these exceptions:
-  - Running out of memory or stack. The tests run the deepest terms that the limits allow. Printing or comparing a much deeper term, which you can build with `Term.new`, can overflow the stack.
-  - In `derive`, the graph library's own panics, as for more than 2^30 goals or links, and a wrong answer from that library.
+**Lists of goals,** unless a limit stops the call
+- A goal in your list is derived if, and only if, `derive` would derive it under the same limits. Each goal in that derivation then has a step in the forest, with the same rule.
+- A forest's steps, bindings and links keep the rules above for a derivation, except that there may be several trees. Each tree starts at a goal of yours that was derived, and each such goal is given its own step.
+- Each fault's failure is true, in the sense above, and no chain from any of your goals to its goal is shorter. For a cycle, no way around without a lazy rule is shorter either.
+- Every goal that yours lead to, and that's missing, tied or has a variable, is listed. So is every cycle with no lazy rule, at a goal that leads to it and back without one. No two faults are at the same goal, or at goals that lead to each other without a lazy rule.
+- A goal is blocked if, and only if, it's at or leads to a listed fault, and it's given the first of those.
 
-**Checked on every call:** that `build_order` has each step once, each that isn't lazy after its needs, each after all that it leads to outside its own knot, and each knot's steps next to each other. The graph library finds that order, or else says where the nearest cycle is, and an answer that fails its check would panic. The checks are proved to pass no wrong order. It's proved to follow that every cycle in a derivation has a lazy rule.
+If a limit does stop the call, the last fault is a limit that really was passed, and no other is a limit or a cycle. Each is true, with a shortest chain.
+
+**Ending and panics**
+- `Rulebook.new`, `derive`, `derive_all` and `Fault.failure` always end. That doesn't say how soon, but no more rules are applied once a goal has been made that passes a limit.
+- Those four, `term`, `rule`, and the printing of a derivation, a forest, a `Stopped` or a failure's lines never panic, with these exceptions:
+  - Running out of memory or stack. The tests run the deepest terms that the limits allow. Printing or comparing a much deeper term, which you can build with `Term.new`, can overflow the stack.
+  - In `derive` and `derive_all`, the graph library's own panics, as for more than 2^30 goals or links, and a wrong answer from that library.
+
+**Checked on every call:** that `build_order` has each step once, each that isn't lazy after its needs, each after all that it leads to outside its own knot, and each knot's steps next to each other. The graph library finds that order, and says where the cycles with no lazy rule are, and an answer that fails its check would panic. The checks are proved to pass no wrong answer. It's proved to follow that every cycle in a derivation or a forest has a lazy rule, and that `knots` is the order cut into exactly its knots, with the recursive ones marked.
 
 **Only tested,** by examples, or against slow models on random rules and on every graph of three goals with up to two needs each:
 - that the graph library's answers pass those checks
-- that the tree is the one that a walk from left to right finds, so that a `:shared` link leads to an earlier branch
+- that the tree is the one that a walk from left to right finds, so that a `:shared` link leads to an earlier branch or tree
 - which fault and which chain are reported, among those that are equally near, and which goal is named as one too many
+- the order of a list's faults, which goal of a group of cycles is named, and that a stopped call lists all the faults in the goals met earlier
+- that a list of one goal has the same positions, order and first failure as `derive`, and that blocked goals don't change the positions or the order of the rest
 - what is read and printed, including which term of a rule an error names, and that reading and printing end
 
-test/large.stet runs the largest inputs.
+test/large.stet and test/large_lists.stet run the largest inputs.
