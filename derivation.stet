@@ -5,8 +5,8 @@ import graph
 import ./choice { is_chosen }
 import ./cycles
 import ./failure {
-  Failure, Hop, Reason, descends, is_true_report, is_at_fault, is_chain, is_eager_loop,
-  is_nearest_fault, is_nearest_loop, is_true, leads_to,
+  Failure, Hop, Reason, is_true_report, is_at_fault, is_chain, is_eager_loop, is_nearest_fault,
+  is_nearest_loop, is_true, leads_to,
 }
 import ./knots { Knot, are_knots, finishes_knots, keeps_knots_together }
 import ./limits { Limits, is_within }

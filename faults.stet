@@ -2,16 +2,15 @@
 part proofs/faults
 
 import ./cycles { cover_cycles_once, eager_cycles, eager_needs }
-import ./derivation { chain_stays_inside, cycle_is_true, is_finished, loop_is_cycle, numbers_of }
+import ./derivation { chain_stays_inside, cycle_is_true, is_finished, loop_is_cycle }
 import ./failure {
   Chain, Failure, Hop, Reason, descends, is_eager_loop, is_true_report, is_way, leads_down,
 }
 import ./knots {
-  Trail, are_tied, has_need, is_trail, reaches, reaches_itself, reaches_need, user_reaches,
-  users_of,
+  Trail, are_tied, is_trail, reaches, reaches_itself, reaches_need, user_reaches, users_of,
 }
 import ./limits { Limits }
-import ./nearest_cycle { is_eager_cycle, is_shortest_cycle }
+import ./nearest_cycle { is_shortest_cycle }
 import ./rules { Rule }
 import ./search {
   Finding, Node, are_hops_along, can_be_parent, chain_down, chain_through, chains_join, has_parents,
@@ -174,7 +173,6 @@ pub fn first_faults(nodes: [Node], faults: [Fault]) -> List<Size?> {
         if entry is some(own) { own <= at }
       }
 
-      invariant every done in 0..at { first[faults[done].number] is some(own) and own <= done }
       invariant first[fault.number] is not none or waiting.has(fault.number)
       decreases (first.count(entry => entry is none), waiting.size)
 

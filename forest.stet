@@ -5,18 +5,15 @@ import graph
 import ./cycles
 import ./derivation { Step, can_be_built, is_right, links_of, needs_of, print_trees, to_steps }
 import ./faults {
-  Fault, blocker_is_first, cycle_faults, faults_are_right, faults_for, first_faults,
-  found_faults_are_true, is_first_fault, miss_nothing, repeat_nothing, spread_up,
+  Fault, blocker_is_first, cycle_faults, faults_are_right, faults_for, first_faults, is_first_fault,
+  miss_nothing, repeat_nothing, spread_up,
 }
 import ./knots { Knot, are_knots, finishes_knots, keeps_knots_together }
 import ./limits { Limits, is_within }
 import ./links { Link, back_references_lead_up, is_forest, knots_are_tied }
 import ./pruning { Pruned, keep_needed }
 import ./rules { Rule, Rulebook }
-import ./search {
-  Node, complete_nodes_are_linked, findings_are_true, is_complete, is_solved, survey,
-  survey_is_complete,
-}
+import ./search { Node, findings_are_true, is_complete, is_solved, survey, survey_is_complete }
 import ./terms { Term, is_concrete }
 
 pub type Forest {
@@ -148,14 +145,10 @@ pub fn derive_all(book: Rulebook, goals: [Term], limits: Limits) -> Forest fails
   spec searched = found
   nodes = Frozen.of(found.nodes)
   if found.last_straw is some(last) {
-    findings = found.findings + [last]
-    met = faults_for(nodes, findings)
-    proof found_faults_are_true(book.rules, goals, limits, nodes.value, findings, met)
-    fail Stopped { faults: met }
+    fail Stopped { faults: faults_for(nodes, found.findings + [last]) }
   }
 
   proof survey_is_complete(book.rules, goals, limits, searched)
-  proof complete_nodes_are_linked(book.rules, goals, nodes.value)
   stuck = faults_for(nodes, found.findings)
   cyclic = cycle_faults(nodes)
   proof faults_are_right(book.rules, goals, limits, nodes.value, searched.findings, stuck, cyclic)

@@ -18,7 +18,7 @@ pub spec fn is_trail(needs: [List<Size>], steps: [Size], from: Int, to: Int) -> 
     and every at in 1..steps.size { has_need(needs, steps[at - 1], steps[at]) }
 }
 
-pub spec fn has_need(needs: [List<Size>], from: Size, to: Size) -> Bool {
+spec fn has_need(needs: [List<Size>], from: Size, to: Size) -> Bool {
   from < needs.size and needs[from].has(to)
 }
 
@@ -119,9 +119,7 @@ pub fn cut_into_knots(needs: [List<Size>], order: [Size], knots: [u32]) -> List<
   var cut = List<Knot>(), start = 0
   for end in 1..order.size + 1 {
     invariant 0 <= start < end and cut.flat_map(knot => knot.steps) == order[..start]
-    invariant every knot in cut { is_knot(needs, order, knot) }
     invariant is_run(order, knots, start, min(end, order.size))
-    invariant end <= order.size or start == order.size
 
     if end < order.size and knots[order[end]] == knots[order[start]] { continue }
     first = order[start]

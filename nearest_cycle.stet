@@ -212,7 +212,6 @@ fn path_back(nodes: [Node], start: Size, ways: Map<Size, Way>, last: Size) -> Li
     invariant ways.has(number) and path.size + ways[number].length == ways[last].length + 1
     invariant path.size > 0 and path[0] == last and path[path.size - 1] == number
     invariant every earlier in path { ways.has(earlier) }
-    invariant every at in 1..path.size { nodes[path[at]].needs.has(path[at - 1]) }
     decreases ways[number].length
 
     number = ways[number].from

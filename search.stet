@@ -370,7 +370,6 @@ pub fn chain_down(nodes: [Node], parent: Size?) -> List<Hop> {
 
   var hops = List<Hop>(), next = parent
   while next is some(number) {
-    invariant can_be_parent(nodes, next)
     invariant chain_through(nodes, parent) == chain_through(nodes, next) + hops.reversed()
     decreases place_of(next) + 1
 

@@ -22,19 +22,6 @@ internal spec fn Fault.is_cycle_in(self, nodes: [Node]) -> Bool {
     }
 }
 
-pub proof fn found_faults_are_true(
-  rules: [Rule],
-  asked: [Term],
-  limits: Limits,
-  nodes: [Node],
-  findings: [Finding],
-  faults: [Fault],
-) {
-  require are_made_from(nodes, findings, faults)
-  require every finding in findings { finding.is_true(rules, asked, limits, nodes) }
-  claim every fault in faults { fault.is_true(rules, asked, limits) }
-}
-
 proof fn cycle_fault_is_true(
   rules: [Rule],
   asked: [Term],
@@ -69,11 +56,6 @@ spec fn are_needs(nodes: [Node], needs: [List<Size>], is_eager: Bool) -> Bool {
   }
 }
 
-proof fn way_leads_down(rules: [Rule], from: Term, chain: Chain, to: Term, is_eager: Bool) {
-  require is_way(rules, from, chain.hops, to, is_eager)
-  claim leads_down(rules, from, to, is_eager)
-}
-
 proof fn trail_is_way(
   rules: [Rule],
   goals: [Term],
@@ -90,10 +72,7 @@ proof fn trail_is_way(
   decreases end
 
   from = goals[steps[0]]
-  if end == 0 {
-    way_leads_down(rules, from, Chain { hops: [] }, from, is_eager)
-    return
-  }
+  if end == 0 { return }
 
   trail_is_way(rules, goals, nodes, needs, is_eager, steps, end - 1)
   node = nodes[steps[end - 1]]
@@ -107,7 +86,6 @@ proof fn trail_is_way(
       }
     } by {
       chains_join(rules, [from], chain.hops, hop.goal, [hop], to)
-      way_leads_down(rules, from, Chain { hops: chain.hops + [hop] }, to, is_eager)
     }
   }
 }
@@ -179,11 +157,6 @@ proof fn tied_nodes_wait(rules: [Rule], asked: [Term], nodes: [Node], a: Size, b
   goals = nodes.map(node => node.goal)
   nodes_reach_as_goals_do(rules, goals, nodes, eager_needs(nodes), true, a, b)
   nodes_reach_as_goals_do(rules, goals, nodes, eager_needs(nodes), true, b, a)
-  prove every trail: Trail {
-    if is_trail(eager_needs(nodes), trail.steps, a, b) and trail.steps.size > 1 {
-      has_need(eager_needs(nodes), a, trail.steps[1])
-    }
-  }
 }
 
 // Whether there's a fault for each node that has no rule, and then one for each group of cycles.
@@ -210,9 +183,6 @@ proof fn listed_faults_repeat_nothing(
   claim repeat_nothing(rules, stuck + cycles)
 
   faults = stuck + cycles
-  prove every fault in cycles {
-    fault.number < nodes.size and nodes[fault.number].rule is not none
-  }
 
   prove every later, fault in faults {
     every earlier in 0..later {
@@ -238,9 +208,6 @@ proof fn node_is_accounted_for(
 
   goals = nodes.map(node => node.goal)
   goal = goals[number]
-  prove is_stuck(rules, goal) == (nodes[number].rule is none)
-  prove every fault in stuck { (stuck + cycles).has(fault) }
-  prove every fault in cycles { (stuck + cycles).has(fault) }
   prove every fault in cycles {
     are_tied(eager_needs(nodes), fault.number, number)
       == wait_for_each_other(rules, fault.goal, goal)
@@ -298,7 +265,6 @@ pub proof fn faults_are_right(
   claim every fault in stuck + cycles { fault.is_true(rules, asked, limits) }
   claim miss_nothing(rules, asked, stuck + cycles) and repeat_nothing(rules, stuck + cycles)
 
-  found_faults_are_true(rules, asked, limits, nodes, findings, stuck)
   prove every fault in cycles { fault.is_true(rules, asked, limits) } by {
     cycle_fault_is_true(rules, asked, limits, nodes, fault)
   }

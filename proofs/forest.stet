@@ -38,7 +38,4 @@ proof fn kept_are_solved(
   }
 
   pigeonhole_in_range(needed.originals, original => original, 0, nodes.size)
-  prove every original in needed.originals {
-    is_solved(rules, nodes.map(node => node.goal), nodes[original])
-  }
 }

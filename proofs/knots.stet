@@ -179,10 +179,7 @@ pub proof fn numbers_tell_ties(needs: [List<Size>], knots: [u32], a: Size, b: Si
   require a < needs.size and b < needs.size
   claim are_tied(needs, a, b) == (knots[a] == knots[b])
 
-  if are_tied(needs, a, b) {
-    reached_is_no_higher(needs, knots, a, b)
-    reached_is_no_higher(needs, knots, b, a)
-  }
+  if are_tied(needs, a, b) { reached_is_no_higher(needs, knots, a, b) }
 }
 
 pub spec fn is_in_knot_order(needs: [List<Size>], order: [Size], knots: [u32]) -> Bool {
@@ -216,10 +213,6 @@ proof fn run_is_knot(
   require knot.steps == order[start..end]
   require knot.is_recursive == (end - start > 1 or has_need(needs, order[start], order[start]))
   claim is_knot(needs, order, knot)
-
-  prove every at in 0..order.size {
-    (knots[order[at]] == knots[order[start]]) == (start <= at < end)
-  }
 
   prove every step in knot.steps {
     every other in order { knot.steps.has(other) == are_tied(needs, step, other) }

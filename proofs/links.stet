@@ -143,6 +143,8 @@ proof fn walk_made_a_forest(
   }
 
   record_shows_a_forest(roots, links, trace.entries)
+
+  // A child or shared link leads to a step that was left earlier, so such links make no cycle.
   prove every walk: List<Size> {
     if is_forward_walk(links, walk) { walk[0] != walk[walk.size - 1] }
   } by {

@@ -21,10 +21,10 @@ proof fn cycles_keep_their_rank(nodes: [Node], ranks: [u32], cycle: [Size]) {
 
   prove every at in 0..cycle.size { ranks[cycle[at]] == ranks[cycle[0]] } by {
     paths_never_rise(nodes, ranks, cycle, 0, at)
+
+    // The rest of the cycle leads back to the start, so the rank can't have fallen either.
     paths_never_rise(nodes, ranks, cycle, at, cycle.size - 1)
   }
-
-  prove cycle.size == 1 or nodes[cycle[0]].needs.has(cycle[1])
 }
 
 proof fn paths_never_rise(nodes: [Node], ranks: [u32], path: [Size], start: Int, end: Int) {

@@ -81,8 +81,6 @@ proof fn no_loop_is_eager(
     and is_chain(rules, chain[0].goal, chain, goal)
   claim any at in start..chain.size { chain[at].rule.is_lazy }
 
-  prove is_chain(rules, goal, chain[start..], goal)
-
   if steps.find_where(step => step.goal == goal) is some(from) {
     chain_follows_steps(rules, steps, order, Size(from), chain[start..], goal)
   }
@@ -181,7 +179,6 @@ proof fn step_is_shared(rules: [Rule], steps: [Step], others: [Step], number: In
   } by {
     step_is_shared(rules, steps, others, earlier)
     hop = Hop { goal: steps[earlier].goal, rule: steps[earlier].rule }
-    prove leads_to(rules, hop, goal)
     if others.first_where(other => other.goal == hop.goal) is some(other) {
       hop_follows_step(rules, others, other, hop, goal)
     }

@@ -118,12 +118,6 @@ proof fn expansion_is_search(
   require are_all_met(asked, before.terms, before.parents)
   require is_expansion(rules, before, earlier, goals, nodes)
   claim is_search(rules, asked, goals.terms, goals.parents, nodes)
-
-  prove every node in earlier { is_judged(rules, goals.terms, node) }
-  prove are_judged(rules, goals.terms, nodes)
-  prove have_sources(asked, goals.terms, goals.parents, nodes)
-  prove is_breadth_first(nodes, goals.parents)
-  prove are_all_met(asked, goals.terms, goals.parents)
 }
 
 spec fn is_refusal(
@@ -207,7 +201,6 @@ pub proof fn survey_is_complete(rules: [Rule], asked: [Term], limits: Limits, fo
   }
 
   prove found.nodes.map(node => node.goal) == found.goals.terms
-  prove found.nodes.map(node => node.parent) == found.goals.parents
 }
 
 pub proof fn complete_nodes_are_linked(rules: [Rule], asked: [Term], nodes: [Node]) {
@@ -251,15 +244,6 @@ proof fn goals_follow(
   }
 
   all = goals + others
-  prove every at in 0..goals.size {
-    asked.has(all[at]) or any hop: Hop {
-      all[..at].has(hop.goal) and is_concrete(hop.goal) and leads_to(rules, hop, all[at])
-    }
-  } by {
-    if parents[at] is some(parent) and nodes[parent].rule is some(rule) {
-      link_is_hop(rules, goals, nodes[parent], Hop { goal: goals[parent], rule }, at)
-    }
-  }
 
   prove all_follow_from(rules, asked, GoalList { goals: all }.goals)
 }
@@ -320,8 +304,6 @@ pub proof fn findings_are_true(rules: [Rule], asked: [Term], limits: Limits, fou
   }
 
   claim if found.last_straw is some(last) { last.is_true(rules, asked, limits, found.nodes) }
-
-  if found.last_straw is some(last) { finding_is_true(rules, asked, limits, found, last) }
 }
 
 proof fn finding_is_true(
@@ -368,7 +350,6 @@ proof fn first_finding_is_nearest(
       rules, asked, found.goals.terms, found.goals.parents, found.nodes, first.number,
     )
     prove every at in 0..first.number { found.picks[at] is not none }
-    prove every goal in found.goals.terms[..first.number] { not is_at_fault(rules, limits, goal) }
   }
 }
 
@@ -386,17 +367,7 @@ pub proof fn chain_is_real(
   decreases at
 
   if parents[at] is some(parent) and nodes[parent].rule is some(rule) {
-    hop = Hop { goal: goals[parent], rule }
     chain_is_real(rules, asked, goals, parents, nodes, parent)
-    link_is_hop(rules, goals, nodes[parent], hop, at)
-    chains_join(
-      rules,
-      asked,
-      chain_through(nodes, parents[parent]),
-      goals[parent],
-      [hop],
-      goals[at],
-    )
   }
 }
 
