@@ -1,7 +1,8 @@
 # Notes
 
 ## Open questions
-- With `max_goals: 0`, a list of just `Show<?x>` has to fail on the limit, and also to have the one-goal call's failure first, which is the variable. So it gets both: the variable, and then one goal too many. With any other limit, the goal that's one too many has no second fault listed. Is that what you want?
+- The ticket doesn't say what happens if a synonym leads back to itself, as when `Json` means `List<Json>`. Replacing it would never end, so the rulebook is refused, even if nothing uses that synonym. A recursive type needs a name of its own and a lazy rule. Is that what you want?
+- A goal that's built with shared arguments can have more names than could ever be visited, and rule 6 says that the search stops. So in a goal that has more than a million names as you give it, and is over `max_goal_size` too, only the first million names are replaced, or the first `max_goal_size` if that's more. It fails just as it would by hand, with the same message, but the rest of the failure's `goal` keeps its synonyms. That's an exception to rule 10. Is it acceptable?
 
 ## Rules that must always hold
 1. A rule is used only if it matches the goal and is more specific than every other rule that does. If rules match and none wins, I'm told which ones tie.
@@ -13,6 +14,8 @@
 7. When I reach a step in the build order, all that it could ever call is already built, apart from its own knot. A knot is a step with all those that it leads to and that lead back to it.
 8. Unless a limit stops the call, a goal in my list is derived exactly when it would be by itself, and by the same rules all the way down.
 9. Unless a limit stops the call, every fault that my goals lead to is listed once, and nothing else is.
+10. Where a rulebook with synonyms is accepted, I get the answer that I'd get by writing each meaning out by hand, in my rules and my goals.
+11. With no synonyms, my programs compile unchanged, with the same answers and speed. So `Rulebook.new` fails only with a `RuleError`, and that has no case for a synonym.
 
 ## Other rules
 - A cycle is permitted only if it passes through a rule marked lazy, meaning that its code doesn't use what it needs until it's run. Rules aren't lazy unless they say so.
@@ -24,7 +27,7 @@
 - If a rule can't be read, the message gives its name, and its head or the need at fault, counting from 1. The line and the column are within that term. Of several faulty terms, the head is reported first, and then the earliest need.
 - If one goal has several faults, `derive` reports the first that it meets, breadth first and in the order of each rule's needs. So the order of a rule's needs can decide which is reported.
 - `derive` only reports a cycle with no lazy rule if there's no other fault. If there are several, it's one through the first goal that's on any of them, in that same order, and it takes the shortest way around. Of ways that are equally short, the one by earlier needs is taken.
-- In that order, the first goal past `max_goals` is at fault for being one too many, whatever else is wrong with it. `derive` reports a fault in any earlier goal instead. The one exception is under `max_goals: 0`, where my first goal's size, depth and variable are still judged before it's counted.
+- In that order, the first goal past `max_goals` is at fault for being one too many, whatever else is wrong with it. `derive` reports a fault in any earlier goal instead. The one exception is under `max_goals: 0`, where my first goal's size, depth and variable are still judged before it's counted. So there a list of just `Show<?x>` gets two faults: the variable, and then one goal too many.
 - The size limit applies to my own goals too.
 - For a list, all of my goals are met before any of their needs, and a repeat isn't counted again. A goal that's missing, tied or has a variable has no needs, so nothing is searched below it.
 - A list's faults come in this order: the goals that are missing, tied or have a variable, as they're met, and then the cycles. Steps that lead to each other with no lazy rule are one fault, at the first of them that was met. A blocked goal gets the first fault that it leads to, even if it's on a later one's cycle itself.
@@ -36,3 +39,6 @@
 - Tied rules are listed in the byte order of their names.
 - The message for a passed limit shows five hops, and 80 bytes of each goal. The failure's own chain is whole.
 - A printed tree stops indenting after 40 levels, and gives the level as a number.
+- Faults in synonyms come before those in rules, and the least name in byte order is reported, whatever its fault. Of one synonym's faults, a repeated name comes first, and then its size, its depth and a variable.
+- A meaning, as I declare it, has the same limits on size and depth as a rule's term. Once its own synonyms are replaced it may be any size, and the limits apply to the rules and goals that use it.
+- The synonym at fault is the one whose own meaning has the variable, or that's on the cycle, and not one that merely uses it. A way back through a synonym that has some other fault doesn't count as a cycle.
