@@ -14,6 +14,7 @@ import ./knots
 import ./limits
 import ./links
 import ./rules
+import ./synonyms
 import ./syntax
 import ./terms
 
@@ -21,6 +22,8 @@ pub type Term = terms.Term
 pub type Rule = rules.Rule
 pub type Rulebook = rules.Rulebook
 pub type RuleError = rules.RuleError
+pub type Synonym = synonyms.Synonym
+pub type SynonymError = synonyms.SynonymError
 pub type Limits = limits.Limits
 
 pub type Derivation = derivation.Derivation
@@ -53,17 +56,26 @@ pub fn rule(name: Str, head: Str, needs: [Str] = [], is_lazy: Bool = false) -> R
     fails scan.ParseError {
   claim never panics except ["deep recursion"]
 
-  head_term = term(head) catch e { fail in_rule(e, name, "the head") }
+  head_term = term(head) catch e { fail in_place(e, "the head of rule {name}") }
   var need_terms = List<Term>()
   for at, need in needs {
-    need_terms.push(term(need) catch e { fail in_rule(e, name, "need {at + 1}") })
+    need_terms.push(term(need) catch e { fail in_place(e, "need {at + 1} of rule {name}") })
   }
 
   Rule { name, head: head_term, needs: need_terms, is_lazy }
 }
 
-fn in_rule(error: scan.ParseError, name: Str, place: Str) -> scan.ParseError {
-  scan.ParseError { ..error, message: "in {place} of rule {name}: {error.message}" }
+// Reads a synonym's meaning, as in synonym("Row", "List<Int>"). If it can't, the error's message
+// names the synonym.
+pub fn synonym(name: Str, meaning: Str) -> Synonym fails scan.ParseError {
+  claim never panics except ["deep recursion"]
+
+  meaning_term = term(meaning) catch e { fail in_place(e, "the meaning of synonym {name}") }
+  Synonym { name, meaning: meaning_term }
+}
+
+fn in_place(error: scan.ParseError, place: Str) -> scan.ParseError {
+  scan.ParseError { ..error, message: "in {place}: {error.message}" }
 }
 
 // Works downward from the goal, and returns the rules to apply.

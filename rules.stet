@@ -1,6 +1,9 @@
 // Rules, and the checked set of them that goals are derived from.
 import ./head_index { HeadIndex }
+import ./limits { Limits }
 import ./matching { bindings_for, matches }
+import ./replacing { Meanings, replace_in }
+import ./synonyms { Synonym, SynonymError, resolve }
 import ./terms {
   Term, has_variable, is_deeper_than, is_larger_than, is_nested_within, max_nesting, size,
   variables,
@@ -87,7 +90,7 @@ pub spec fn is_first_error(rules: [Rule], max_term_size: Size, error: RuleError)
 }
 
 // The rules are kept in order of name, so no trace is left of the order they were declared in.
-pub type Rulebook { pub readonly rules: List<Rule>, heads: HeadIndex }
+pub type Rulebook { pub readonly rules: List<Rule>, heads: HeadIndex, meanings: Meanings }
   claim every later in 0..@rules.size {
     every earlier in 0..later { @rules[earlier].name < @rules[later].name }
   }
@@ -133,7 +136,42 @@ pub fn Rulebook.new(declared: [Rule], max_term_size: Size = 1_000_000) -> Rulebo
     }
   }
 
-  Rulebook { rules, heads: HeadIndex.new(rules.map(rule => rule.head)) }
+  Rulebook { rules, heads: HeadIndex.new(rules.map(rule => rule.head)), meanings: Map() }
+}
+
+// Checks the synonyms, and then the rules with each synonym replaced by its meaning. The rulebook
+// does the same to every goal that it's asked for.
+pub fn Rulebook.with_synonyms(
+  declared: [Rule],
+  synonyms: [Synonym],
+  max_term_size: Size = 1_000_000,
+) -> Rulebook fails SynonymError | RuleError {
+  meanings = resolve(synonyms, max_term_size)
+  rules = declared.map(rule => rule.with_meanings(meanings, max_term_size))
+  Rulebook { ..Rulebook.new(rules, max_term_size), meanings }
+}
+
+// A rule that's already too large is left to be refused, since no meaning could make it smaller.
+fn Rule.with_meanings(self, meanings: Meanings, max_term_size: Size) -> Rule {
+  if @has_term_larger_than(max_term_size) { return self }
+
+  Rule {
+    ..self,
+    head: replace_in(@head, meanings, max_term_size),
+    needs: @needs.map(need => replace_in(need, meanings, max_term_size)),
+  }
+}
+
+fn Rule.has_term_larger_than(self, limit: Size) -> Bool {
+  is_larger_than(@head, limit) or @needs.any(need => is_larger_than(need, limit))
+}
+
+// A goal that's over its limit still comes back in a failure, so this much of it is replaced too.
+const least_goal_reach = 1_000_000
+
+// Returns the goal that's searched for when the caller gives this one.
+internal fn Rulebook.meaning_of(self, goal: Term, limits: Limits) -> Term {
+  replace_in(goal, @meanings, max(limits.max_goal_size, least_goal_reach))
 }
 
 // Returns the positions of the rules whose heads match the goal, in order.
@@ -153,10 +191,7 @@ fn fault_in(rule: Rule, max_term_size: Size) -> RuleError? {
   claim if result is some(fault) { rule.has_fault(max_term_size, fault) }
 
   // This comes first, since the other checks walk the whole of each term.
-  if is_larger_than(rule.head, max_term_size)
-      or rule.needs.any(need => is_larger_than(need, max_term_size)) {
-    return :too_large(rule.name, max_term_size)
-  }
+  if rule.has_term_larger_than(max_term_size) { return :too_large(rule.name, max_term_size) }
 
   if is_deeper_than(rule.head, max_nesting)
       or rule.needs.any(need => is_deeper_than(need, max_nesting)) {

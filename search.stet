@@ -148,7 +148,9 @@ pub fn survey(book: Rulebook, asked: [Term], limits: Limits, on_fault: OnFault) 
     invariant found.is_sound(book.rules, asked, limits) and found.has_judged_all()
     invariant found.roots.size == at and found.nodes.is_empty()
 
-    if not found.ask(goal, limits) or not found.judge_new(book, limits, on_fault) { return found }
+    // Synonyms are replaced a goal at a time, so that the limits bound this work too.
+    if not found.ask(book.meaning_of(goal, limits), limits) { return found }
+    if not found.judge_new(book, limits, on_fault) { return found }
   }
 
   // Each new goal is judged at once, and not when its turn comes to be expanded. Otherwise the

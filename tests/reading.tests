@@ -1,4 +1,4 @@
-import recipes { rule, term }
+import recipes { rule, synonym, term }
 import scan { ParseError }
 
 fn slip_in(head: Str, needs: [Str]) -> ParseError {
@@ -39,4 +39,13 @@ test "in a rule, a slip keeps its words and its place in the term" {
     == ParseError { ..alone, message: "in the head of rule pair: {alone.message}" }
   expect slip_in("A", [text])
     == ParseError { ..alone, message: "in need 1 of rule pair: {alone.message}" }
+}
+
+test "a slip in a meaning gives the synonym's name" {
+  _ = synonym("Row", "List<Int") catch e {
+    expect e.text() == "in the meaning of synonym Row: expected `>`, on line 1, column 9"
+    return
+  }
+
+  expect false
 }
