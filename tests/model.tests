@@ -2,10 +2,11 @@
 // own terms, and calls nothing of the package's.
 import random
 import recipes {
-  Derivation, Failure, Forest, Limits, Rule, Rulebook, Step, Stopped, Term, derive, derive_all,
+  Derivation, Failure, Forest, Limits, Rule, Rulebook, Step, Stopped, Synonym, SynonymError, Term,
+  derive, derive_all,
 }
 
-type Shape = x | y | int | text | list(Shape) | pair(Shape, Shape)
+type Shape = x | y | int | text | alias(Text) | list(Shape) | pair(Shape, Shape)
 
 data Recipe { name: Text, head: Shape, needs: List<Shape>, is_lazy: Bool }
 
@@ -15,6 +16,7 @@ fn Shape.term(self) -> Term {
     :y => :variable("y")
     :int => Term.new("Int")
     :text => Term.new("Text")
+    :alias(name) => Term.new(name)
     // These have the same name, so that only the number of arguments tells them apart.
     :list(item) => Term.new("Of", [item.term()])
     :pair(left, right) => Term.new("Of", [left.term(), right.term()])
@@ -26,7 +28,7 @@ fn Shape.parts(self) -> List<Shape> {
   match self {
     :list(item) => item.parts() + [self]
     :pair(left, right) => left.parts() + right.parts() + [self]
-    :x | :y | :int | :text => [self]
+    :x | :y | :int | :text | :alias(_) => [self]
   }
 }
 
@@ -34,7 +36,7 @@ fn Shape.replaced(self, x: Shape, y: Shape) -> Shape {
   match self {
     :x => x
     :y => y
-    :int | :text => self
+    :int | :text | :alias(_) => self
     :list(item) => :list(item.replaced(x, y))
     :pair(left, right) => :pair(left.replaced(x, y), right.replaced(x, y))
   }
@@ -145,17 +147,20 @@ fn leads_to(found: Derivation, from: Int, to: Int) -> Bool {
 
 type Outcome = derived(Derivation) | failed(Failure)
 
-fn book_of(recipes: [Recipe]) -> Rulebook {
-  Rulebook.new(recipes.map(recipe => Rule {
+fn rules_of(recipes: [Recipe]) -> List<Rule> {
+  recipes.map(recipe => Rule {
     name: recipe.name,
     head: recipe.head.term(),
     needs: recipe.needs.map(need => need.term()),
     is_lazy: recipe.is_lazy,
-  }))
+  })
 }
 
-fn run(recipes: [Recipe], goal: Shape) -> Outcome {
-  book = book_of(recipes)
+fn book_of(recipes: [Recipe]) -> Rulebook { Rulebook.new(rules_of(recipes)) }
+
+fn run(recipes: [Recipe], goal: Shape) -> Outcome { run_in(book_of(recipes), goal) }
+
+fn run_in(book: Rulebook, goal: Shape) -> Outcome {
   :derived(derive(book, goal.term(), limits) catch Failure(failure) { return :failed(failure) })
 }
 
@@ -168,9 +173,9 @@ fn random_shape(edit rng: random.Rng, leaves: [Shape], levels: Int) -> Shape {
   }
 }
 
-fn random_recipe(edit rng: random.Rng, name: Str) -> Recipe {
-  head = random_shape(edit rng, [:x, :y, :int, :text], 2)
-  leaves = head.parts().filter(part => part is :x | :y) + [Shape.int, Shape.text]
+fn random_recipe(edit rng: random.Rng, name: Str, types: [Shape] = [:int, :text]) -> Recipe {
+  head = random_shape(edit rng, [Shape.x, Shape.y] + types, 2)
+  leaves = head.parts().filter(part => part is :x | :y) + types
   var needs = List<Shape>()
   for _ in 0..rng.below(3) { needs.push(random_shape(edit rng, leaves, rng.below(3))) }
   Recipe { name, head, needs, is_lazy: rng.chance(0.6) }
@@ -351,4 +356,121 @@ test "a list agrees on many cases of every kind" {
   for seed in 0..3_000 { kinds.increment(check_list_case(seed)) }
   expect kinds.keys().sorted().join(" ") == "blocked derived mixed stopped"
   expect kinds.all((_, count) => count >= 100)
+}
+
+data Alias { name: Text, meaning: Shape }
+
+// These are also the names of a type with arguments, of a variable and of a rule.
+const alias_names: List<Text> = ["A", "Of", "x", "r0"]
+
+// Writes each meaning out by hand, which only ends if no alias leads back to itself.
+fn Shape.written_out(self, aliases: [Alias]) -> Shape {
+  match self {
+    :alias(name) => match aliases.first_where(alias => alias.name == name) {
+      some(alias) => alias.meaning.written_out(aliases)
+      none => self
+    }
+    :list(item) => :list(item.written_out(aliases))
+    :pair(left, right) => :pair(left.written_out(aliases), right.written_out(aliases))
+    :x | :y | :int | :text => self
+  }
+}
+
+fn own_fault(aliases: [Alias], alias: Alias) -> SynonymError? {
+  if aliases.count(other => other.name == alias.name) > 1 { return :duplicate_name(alias.name) }
+  if alias.meaning.parts().has(:x) { :variable_in_meaning(alias.name, "x") } else { none }
+}
+
+fn leads_back(aliases: [Alias], start: Alias) -> Bool {
+  var met = Set.of(start.meaning.parts())
+  for _ in aliases {
+    for alias in aliases {
+      if met.has(:alias(alias.name)) and own_fault(aliases, alias) is none {
+        met.extend(alias.meaning.parts())
+      }
+    }
+  }
+
+  met.has(:alias(start.name))
+}
+
+fn first_fault(aliases: [Alias]) -> SynonymError? {
+  for alias in aliases.sorted_by(alias => alias.name[..]) {
+    if own_fault(aliases, alias) is some(fault) { return fault }
+    if leads_back(aliases, alias) { return :circular(alias.name) }
+  }
+
+  none
+}
+
+// Checks that two books give the same answer, where each is asked for its own list of goals.
+fn check_lists_agree(book: Rulebook, goals: [Term], plain: Rulebook, written: [Term]) {
+  expected = derive_all(plain, written, limits) catch Stopped(stopped) {
+    _ = derive_all(book, goals, limits) catch Stopped(found) {
+      expect found.faults.map(f => f.failure()) == stopped.faults.map(f => f.failure())
+      return
+    }
+
+    panic("a limit was only passed by hand")
+  }
+
+  found = derive_all(book, goals, limits)
+  expect found.outcomes == expected.outcomes and found.steps == expected.steps
+  expect found.build_order == expected.build_order and found.knots == expected.knots
+  expect found.faults.map(f => f.failure()) == expected.faults.map(f => f.failure())
+  expect found.text() == expected.text()
+}
+
+// Checks one random case with synonyms, and returns what kind of case it was.
+fn check_synonym_case(seed: Int) -> Text {
+  var rng = random.new(seed), aliases = List<Alias>(), recipes = List<Recipe>()
+  types = alias_names.map(name => Shape.alias(name)) + [Shape.int, Shape.text]
+  for at, name in alias_names {
+    for _ in 0..if rng.chance(0.03) { 2 } else { rng.below(2) } {
+      // Most meanings only use later names, or few cases would be accepted.
+      leaves = if rng.chance(0.2) { types + [Shape.x] } else { copy types[at + 1..] }
+      aliases.push(Alias { name, meaning: random_shape(edit rng, leaves, 1) })
+    }
+  }
+
+  rng.shuffle(edit aliases)
+  for number in 0..rng.between(1, 7) { recipes.push(random_recipe(edit rng, "r{number}", types)) }
+  synonyms = aliases.map(alias => Synonym { name: alias.name, meaning: alias.meaning.term() })
+  book = Rulebook.with_synonyms(rules_of(recipes), synonyms) catch SynonymError(error) {
+    expect first_fault(aliases) == error
+    return error.name
+  }
+
+  expect first_fault(aliases) is none
+  by_hand = recipes.map(recipe => Recipe {
+    ..recipe,
+    head: recipe.head.written_out(aliases),
+    needs: recipe.needs.map(need => need.written_out(aliases)),
+  })
+
+  plain = book_of(by_hand)
+  expect book.rules == plain.rules
+
+  // The last goal may have a variable.
+  goals = [types, types, types + [Shape.x]].map(leaves => random_shape(edit rng, leaves, 2))
+  written = goals.map(goal => goal.written_out(aliases))
+  check_lists_agree(book, goals.map(goal => goal.term()), plain, written.map(goal => goal.term()))
+  for at, goal in goals { expect run_in(book, goal) == run_in(plain, written[at]) }
+  match run_in(book, goals[0]) {
+    _ if goals[0] == written[0] => "unchanged"
+    :derived(_) => "derived"
+    :failed(failure) => fault_of(failure).cut(' ').0
+  }
+}
+
+test "synonyms give the answer that writing them out by hand does" (seed: Int) {
+  _ = check_synonym_case(seed)
+}
+
+test "synonyms agree on many cases of every kind" {
+  var kinds = Map<Text, Int>()
+  for seed in 0..10_000 { kinds.increment(check_synonym_case(seed)) }
+  expect kinds.keys().sorted().join(" ")
+    == "circular cycle derived duplicate_name large many missing tie unchanged variable_in_meaning"
+  expect kinds.all((_, count) => count >= 10)
 }
