@@ -1,6 +1,8 @@
 // The proofs that nothing panics leave out the stack. These run the deepest terms in a test's
 // build, whose frames are larger than those of the optimized one in test/large.stet.
-import recipes { Failure, Limits, Rule, Rulebook, Term, derive }
+import recipes {
+  Failure, Limits, Rule, RuleError, Rulebook, Synonym, Term, derive, rule, synonym, term,
+}
 
 const unlimited = Limits { max_goal_size: 1 << 56 }
 
@@ -39,4 +41,65 @@ test "a goal that's far too deep is refused, and so is one with no text to abrid
   }
 
   expect false
+}
+
+fn doubled(times: Int, take inner: Term) -> Term {
+  for _ in 0..times { inner = Term.new("P", [inner, inner]) }
+  inner
+}
+
+// T0 means X, and each later T means what `wrap` makes of the one before.
+fn chain_of(length: Int, wrap: fn(Term) -> Term) -> List<Synonym> {
+  var synonyms: List<Synonym> = [synonym("T0", "X")]
+  for number in 1..=length {
+    synonyms.push(Synonym { name: "T{number}", meaning: wrap(Term.new("T{number - 1}")) })
+  }
+
+  synonyms
+}
+
+fn failure_of(synonyms: [Synonym], goal: Term, limits: Limits = Limits {}) -> Failure {
+  _ = derive(Rulebook.with_synonyms([], synonyms), goal, limits) catch Failure(found) {
+    return found
+  }
+
+  panic("there's no rule to derive it by")
+}
+
+test "a synonym that means too much is only a fault in the goal or the rule that uses it" {
+  synonyms = chain_of(60, inner => doubled(1, inner))
+  expect failure_of(synonyms, term("T60")).lines() == failure_of([], doubled(60, term("X"))).lines()
+  expect Rulebook.with_synonyms([rule("a", "A", ["T60"])], synonyms) fails RuleError.too_large(
+    "a",
+    1_000_000,
+  )
+}
+
+test "a meaning may be as deep as a term, and no deeper where it's used" {
+  synonyms = chain_of(4_096, inner => nested(2, inner))
+  book = Rulebook.with_synonyms([rule("a", "T4095")], synonyms)
+  expect derive(book, term("L<T4094>"), unlimited).steps[0].goal == nested(4_096, term("X"))
+  expect failure_of(synonyms, term("T4096"), unlimited).reason == :over_limit(:nesting(4_096))
+  expect Rulebook.with_synonyms([rule("a", "T4096")], synonyms) fails RuleError.too_deep("a")
+}
+
+test "a goal that's over a limit as it's given still fails with its meanings in place" {
+  synonyms = [synonym("Id", "P<X, X>")]
+  meaning = term("P<X, X>")
+  expect failure_of(synonyms, doubled(12, term("Id"))) == failure_of([], doubled(12, meaning))
+
+  // This is too deep as it's given, and by hand it's too large as well.
+  limits = Limits { max_goal_size: each(4_200, 4_202) }
+  expect failure_of(synonyms, nested(4_200, term("Id")), limits)
+    == failure_of([], nested(4_200, meaning), limits)
+}
+
+test "a goal or a rule that's far too large to replace in is refused as it would be by hand" {
+  synonyms = [synonym("Id", "X")]
+  huge = doubled(30, term("Id"))
+  expect failure_of(synonyms, huge).lines() == failure_of([], doubled(30, term("X"))).lines()
+  expect Rulebook.with_synonyms(
+    [Rule { name: "a", head: huge }],
+    synonyms,
+  ) fails RuleError.too_large("a", 1_000_000)
 }
