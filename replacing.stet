@@ -1,8 +1,49 @@
 // Replaces the synonyms in a term by their meanings.
-import ./terms { Term }
+part proofs/replacing
+
+import ./terms { Term, size }
 
 // What each synonym means, by its name.
 pub type Meanings = Map<Text, Term>
+
+// The term as it would be written by hand, with a meaning in place of each synonym that has no
+// arguments.
+pub spec fn written_out(term: Term, meanings: Meanings) -> Term {
+  :named(name, arguments) = term else return term
+  if arguments.is_empty() { return meanings.get(name) else term }
+  :named(name, Frozen.of(arguments.map(argument => written_out(argument, meanings))))
+}
+
+// The same, for just the first `reach` of the term's names.
+pub spec fn partly_written_out(term: Term, meanings: Meanings, reach: Int) -> Term {
+  decreases (max(reach, 0), 0)
+
+  if reach <= 0 { return term }
+  :named(name, arguments) = term else return term
+  if arguments.is_empty() { return meanings.get(name) else term }
+  :named(name, Frozen.of(first_written_out(arguments.value, arguments.size, meanings, reach - 1)))
+}
+
+// The same for the first `count` of some arguments, which share the reach from left to right.
+spec fn first_written_out(arguments: [Term], count: Int, meanings: Meanings, reach: Int) -> [Term] {
+  claim result.size == if 0 <= count <= arguments.size { count } else { 0 }
+  claim every at in 0..result.size {
+    result[at] == partly_written_out(arguments[at], meanings, reach - names_before(arguments, at))
+  }
+
+  decreases (max(reach, 0), max(count, 0))
+
+  if count <= 0 or count > arguments.size { return [] }
+  last = count - 1
+  first_written_out(arguments, last, meanings, reach)
+    + [partly_written_out(arguments[last], meanings, reach - names_before(arguments, last))]
+}
+
+spec fn names_before(arguments: [Term], at: Int) -> Int {
+  claim result >= 0
+
+  if 0 <= at <= arguments.size { arguments[..at].sum(argument => size(argument)) } else { 0 }
+}
 
 // Replaces each synonym that has no arguments, among the term's first `reach` names as it's
 // written. The rest are left, since shared arguments can make a term far larger than memory.
@@ -10,14 +51,23 @@ pub type Meanings = Map<Text, Term>
 // Meanings are shared and never walked, so the result may be of any size. This doesn't recurse,
 // because a goal that's too deep still has to be reported with its meanings in place.
 pub fn replace_in(term: Term, meanings: Meanings, reach: Size) -> Term {
+  claim result == partly_written_out(term, meanings, reach)
+  claim terminates
+
+  proof nothing_is_replaced(term, meanings, reach)
   if meanings.is_empty() { return term }
 
   // The term is treated as the only argument of a visit at the top.
-  var visit = Visit { name: "", arguments: Frozen.of([term]) }, above = List<Visit>(), left = reach
+  var visit = Visit { name: "", arguments: Frozen.of([term]), reach: proof_only(reach) }
+  var above = List<Visit>(), left = reach
   loop {
+    invariant are_nested(above + [visit], term, meanings, reach)
+    invariant left == max(visit.reach_of_next(), 0)
+    decreases (left, above.size, visit.arguments.size - visit.done.size)
+
     some(next) = visit.arguments.get(visit.done.size) else {
       var outer = above.pop() else return visit.done[0]
-      outer.finish(visit)
+      outer.finish(visit, proof_only(meanings))
       visit = outer
       continue
     }
@@ -30,7 +80,7 @@ pub fn replace_in(term: Term, meanings: Meanings, reach: Size) -> Term {
     left -= 1
     match next {
       :named(name, arguments) if not arguments.is_empty() => {
-        inner = Visit { name, arguments }
+        inner = Visit { name, arguments, reach: proof_only(left) }
         above.push(replace(edit visit, inner))
       }
       :named(name, _) if meanings.get(name) is some(meaning) => {
@@ -46,12 +96,19 @@ pub fn replace_in(term: Term, meanings: Meanings, reach: Size) -> Term {
 data Visit {
   name: Text,
   arguments: Frozen<List<Term>>,
+  reach: ProofOnly<Size>,
   done: List<Term> = [],
   is_changed: Bool = false,
 }
 
 // Adds an argument whose own are all done. If it had no synonym, it goes on sharing them.
-fn Visit.finish(edit self, take inner: Visit) {
+fn Visit.finish(edit self, take inner: Visit, meanings: ProofOnly<Meanings>) {
+  proved require @is_right(meanings) and inner.is_right(meanings) and inner.is_next_in(self)
+  proved require inner.done.size == inner.arguments.size
+  claim @is_right(meanings) and @reach_of_next() == (old inner).reach_of_next()
+  claim @name == old @name and @arguments == old @arguments and @reach == old @reach
+
+  proof finished_is_written_out(self, inner, meanings)
   if inner.is_changed {
     @done.push(Term.new(inner.name, inner.done))
     @is_changed = true
