@@ -6,6 +6,19 @@ import ./terms { Term, size }
 // What each synonym means, by its name.
 pub type Meanings = Map<Text, Term>
 
+// Whether the name stands anywhere in the term with no arguments, other than as a variable's.
+pub spec fn has_bare(term: Term, name: Text) -> Bool {
+  match term {
+    :variable(_) => false
+    :named(own, arguments) => (own == name and arguments.is_empty())
+      or any inner in arguments { has_bare(inner, name) }
+  }
+}
+
+pub spec fn has_no_synonym(term: Term, meanings: Meanings) -> Bool {
+  every name: Text { not (meanings.has(name) and has_bare(term, name)) }
+}
+
 // The term as it would be written by hand, with a meaning in place of each synonym that has no
 // arguments.
 pub spec fn written_out(term: Term, meanings: Meanings) -> Term {

@@ -88,3 +88,31 @@ pub proof fn writing_out_never_shrinks(term: Term, meanings: Meanings) {
   all_is_in_reach(term, meanings, size(term))
   replacing_never_shrinks(term, meanings, size(term))
 }
+
+pub proof fn unused_meanings_are_ignored(term: Term, a: Meanings, b: Meanings) {
+  require every name: Text {
+    if has_bare(term, name) { a.get(name) == b.get(name) }
+  }
+
+  claim written_out(term, a) == written_out(term, b)
+
+  if term is :named(_, arguments) {
+    prove every inner in arguments { written_out(inner, a) == written_out(inner, b) } by {
+      unused_meanings_are_ignored(inner, a, b)
+    }
+  }
+}
+
+pub proof fn no_synonym_is_left(term: Term, meanings: Meanings) {
+  require every name, meaning in meanings {
+    if has_bare(term, name) { has_no_synonym(meaning, meanings) }
+  }
+
+  claim has_no_synonym(written_out(term, meanings), meanings)
+
+  if term is :named(_, arguments) {
+    prove every inner in arguments { has_no_synonym(written_out(inner, meanings), meanings) } by {
+      no_synonym_is_left(inner, meanings)
+    }
+  }
+}
