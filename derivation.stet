@@ -121,9 +121,12 @@ pub spec fn can_be_built(steps: [Step], order: [Size]) -> Bool {
 }
 
 pub fn derive(book: Rulebook, goal: Term, limits: Limits) -> Derivation fails Failure {
+  // Below, the caller's goal has its synonyms replaced, as the rules have.
+  spec sought = book.sought_for(goal, limits)
+
   claim if succeeds {
     1 <= result.steps.size <= limits.max_goals
-      and result.steps[0].goal == goal
+      and result.steps[0].goal == sought
       and result.steps.all_distinct(step => step.goal)
       and every step in result.steps { is_right(book.rules, result.steps, step) }
   }
@@ -141,7 +144,7 @@ pub fn derive(book: Rulebook, goal: Term, limits: Limits) -> Derivation fails Fa
   }
 
   claim if succeeds {
-    every name: Text { not has_variable(goal, name) }
+    every name: Text { not has_variable(sought, name) }
   }
 
   claim if succeeds { is_forest([root_link], links_of(result.steps)) }
@@ -157,12 +160,12 @@ pub fn derive(book: Rulebook, goal: Term, limits: Limits) -> Derivation fails Fa
     are_knots(needs_of(result.steps), result.build_order, result.knots)
   }
 
-  claim if fails Failure(found) { is_true(book.rules, [goal], limits, found) }
+  claim if fails Failure(found) { is_true(book.rules, [sought], limits, found) }
   claim if fails Failure(found) {
     if found.reason is :eager_cycle(start) {
-      is_nearest_loop(book.rules, goal, limits, found, start)
+      is_nearest_loop(book.rules, sought, limits, found, start)
     } else {
-      is_nearest_fault(book.rules, goal, limits, found)
+      is_nearest_fault(book.rules, sought, limits, found)
     }
   }
 
@@ -182,7 +185,7 @@ pub fn derive(book: Rulebook, goal: Term, limits: Limits) -> Derivation fails Fa
   ]
 
   nodes = search.explore(book, goal, limits)
-  proof complete_nodes_are_linked(book.rules, [goal], nodes)
+  proof complete_nodes_are_linked(book.rules, [sought], nodes)
   match cycles.order(nodes) {
     :order(build_order, knots) => Derivation { steps: to_steps(nodes, [0]).1, build_order, knots }
     :eager_cycle(cycle) => {
@@ -191,12 +194,12 @@ pub fn derive(book: Rulebook, goal: Term, limits: Limits) -> Derivation fails Fa
       above = chain_down(nodes, first.parent)
       around = hops_along(nodes, cycle)
       start = above.size
-      proof cycle_is_true(book.rules, [goal], limits, nodes, cycle, around, :eager_cycle(start))
+      proof cycle_is_true(book.rules, [sought], limits, nodes, cycle, around, :eager_cycle(start))
       failure = Failure { chain: above + around, goal: first.goal, reason: :eager_cycle(start) }
       spec goals = nodes.map(node => node.goal)
       proof shorter_chains_end_earlier(
         book.rules,
-        [goal],
+        [sought],
         goals,
         nodes.map(node => node.parent),
         nodes,

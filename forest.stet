@@ -80,8 +80,11 @@ pub spec fn Forest.is_linked(self) -> Bool {
 }
 
 pub fn derive_all(book: Rulebook, goals: [Term], limits: Limits) -> Forest fails Stopped {
+  // Below, the caller's goals have their synonyms replaced, as the rules have.
+  spec sought = goals.map(goal => book.sought_for(goal, limits))
+
   claim if succeeds {
-    result.answers(goals)
+    result.answers(sought)
       and result.steps.size <= limits.max_goals
       and result.steps.all_distinct(step => step.goal)
       and every step in result.steps { is_right(book.rules, result.steps, step) }
@@ -103,24 +106,24 @@ pub fn derive_all(book: Rulebook, goals: [Term], limits: Limits) -> Forest fails
 
   claim if succeeds {
     every fault in result.faults {
-      fault.is_true(book.rules, goals, limits) and fault.reason is not :over_limit(_)
+      fault.is_true(book.rules, sought, limits) and fault.reason is not :over_limit(_)
     }
   }
 
   claim if succeeds {
-    miss_nothing(book.rules, goals, result.faults) and repeat_nothing(book.rules, result.faults)
+    miss_nothing(book.rules, sought, result.faults) and repeat_nothing(book.rules, result.faults)
   }
 
   claim if succeeds {
-    result.outcomes.size == goals.size and every at, outcome in result.outcomes {
-      is_first_fault(book.rules, result.faults, goals[at], outcome.fault())
+    result.outcomes.size == sought.size and every at, outcome in result.outcomes {
+      is_first_fault(book.rules, result.faults, sought[at], outcome.fault())
     }
   }
 
   // It only fails if a limit really was passed.
   claim if fails Stopped(stopped) {
     every at, fault in stopped.faults {
-      fault.is_true(book.rules, goals, limits)
+      fault.is_true(book.rules, sought, limits)
         and fault.reason is not :eager_cycle(_)
         and (fault.reason is :over_limit(_)) == (at == stopped.faults.size - 1)
     }
@@ -141,23 +144,23 @@ pub fn derive_all(book: Rulebook, goals: [Term], limits: Limits) -> Forest fails
   ]
 
   found = survey(book, goals, limits, :go_on)
-  proof findings_are_true(book.rules, goals, limits, found)
+  proof findings_are_true(book.rules, sought, limits, found)
   spec searched = found
   nodes = Frozen.of(found.nodes)
   if found.last_straw is some(last) {
     fail Stopped { faults: faults_for(nodes, found.findings + [last]) }
   }
 
-  proof survey_is_complete(book.rules, goals, limits, searched)
+  proof survey_is_complete(book.rules, sought, limits, searched)
   stuck = faults_for(nodes, found.findings)
   cyclic = cycle_faults(nodes)
-  proof faults_are_right(book.rules, goals, limits, nodes.value, searched.findings, stuck, cyclic)
+  proof faults_are_right(book.rules, sought, limits, nodes.value, searched.findings, stuck, cyclic)
   faults = stuck + cyclic
   blockers = first_faults(nodes.value, faults)
   prove every root in searched.roots {
     is_first_fault(book.rules, faults, nodes[root].goal, blockers[root])
   } by {
-    blocker_is_first(book.rules, goals, nodes.value, faults, blockers, root)
+    blocker_is_first(book.rules, sought, nodes.value, faults, blockers, root)
   }
 
   unblocked = found.roots.filter(root => blockers[root] is none)
@@ -166,7 +169,7 @@ pub fn derive_all(book: Rulebook, goals: [Term], limits: Limits) -> Forest fails
     kept_is_unblocked(nodes.value, blockers, unblocked, needed, at)
   }
 
-  proof kept_are_solved(book.rules, goals, limits, nodes.value, unblocked, needed)
+  proof kept_are_solved(book.rules, sought, limits, nodes.value, unblocked, needed)
 
   // Every goal on a cycle with no lazy rule was blocked, unless the library missed that cycle.
   :order(build_order, knots) = cycles.order(needed.nodes) else cycles.library_is_wrong()

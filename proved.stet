@@ -15,8 +15,13 @@ import ./matching {
   Bindings, bindings_agree, bindings_for, binds_all, fill_in, fits, fitting_binds_all, matches,
   same_filling,
 }
+import ./replacing {
+  all_is_in_reach, nothing_is_replaced, replacing_never_shrinks, writing_out_never_shrinks,
+  written_out,
+}
 import ./rules { Rule, RuleError, Rulebook, one_error_is_first }
-import ./terms { Term, has_variable, is_concrete }
+import ./synonyms { Synonym, SynonymError, resolve }
+import ./terms { Term, has_variable, is_concrete, size }
 
 // The same rules in another order make the very same rulebook. That's all that `derive` and
 // `derive_all` see of them, so each gives the same answer or the same failure.
@@ -47,6 +52,148 @@ fn refusal(declared: [Rule], limit: Size) -> RuleError? {
   none
 }
 
+// Both of those hold with synonyms too.
+pub proof fn order_is_forgotten_with_synonyms(
+  declared: [Rule],
+  shuffled: [Rule],
+  synonyms: [Synonym],
+  limit: Size,
+) {
+  require is_permutation(declared, shuffled)
+  claim if resolve(synonyms, limit) returns _
+      and verdict(declared, synonyms, limit) returns one
+      and verdict(shuffled, synonyms, limit) returns other {
+    identical(one, other)
+  }
+
+  if resolve(synonyms, limit) returns meanings
+      and verdict(declared, synonyms, limit) returns one
+      and verdict(shuffled, synonyms, limit) returns other {
+    permutation_map(declared, shuffled, rule => rule.written_out(meanings))
+    permutation_map(declared, shuffled, rule => rule.as_checked(meanings, limit))
+    if one is :accepted(book) and other is :accepted(other_book) {
+      permutation_sorted(book.rules, other_book.rules, (a, b) => a.name < b.name)
+    }
+
+    if one is :faulty_rule(error) and other is :faulty_rule(other_error) {
+      one_error_is_first(
+        declared.map(rule => rule.as_checked(meanings, limit)),
+        shuffled.map(rule => rule.as_checked(meanings, limit)),
+        limit,
+        error,
+        other_error,
+      )
+    }
+  }
+}
+
+type Verdict = accepted(Rulebook) | faulty_rule(RuleError) | faulty_synonym
+
+fn verdict(declared: [Rule], synonyms: [Synonym], limit: Size) -> Verdict {
+  :accepted(Rulebook.with_synonyms(declared, synonyms, limit) catch error {
+    return match error {
+      RuleError(fault) => :faulty_rule(fault)
+      SynonymError(_) => :faulty_synonym
+    }
+  })
+}
+
+// What `derive` and `derive_all` claim is about the goal as it would be written by hand. The one
+// exception has over a million names as it's given, and is over its limit either way.
+pub proof fn goal_is_written_out(book: Rulebook, goal: Term, limits: Limits) {
+  spec sought = book.sought_for(goal, limits)
+  spec by_hand = written_out(goal, book.meanings)
+  claim sought == by_hand
+    or (size(goal) > 1_000_000 and min(size(sought), size(by_hand)) > limits.max_goal_size)
+  claim if book.meanings.is_empty() { sought == goal }
+
+  reach = max(limits.max_goal_size, 1_000_000)
+  all_is_in_reach(goal, book.meanings, reach)
+  replacing_never_shrinks(goal, book.meanings, reach)
+  writing_out_never_shrinks(goal, book.meanings)
+  nothing_is_replaced(goal, book.meanings, reach)
+}
+
+// A goal is derived just when it would be by hand, from the same rules with no synonyms, and then
+// each goal on the way has the same rule.
+pub proof fn synonyms_change_nothing(
+  book: Rulebook,
+  plain: Rulebook,
+  goal: Term,
+  by_hand: Term,
+  limits: Limits,
+) {
+  require plain.rules == book.rules and plain.meanings.is_empty()
+  require by_hand == written_out(goal, book.meanings)
+  claim if derive_alone(book, goal, limits) returns found
+      and derive_alone(plain, by_hand, limits) returns expected {
+    match expected {
+      :failed(_) => found is :failed(_)
+      :derived(steps, _) =>
+        found is :derived(others, _) and are_among(steps, others) and are_among(others, steps)
+    }
+  }
+
+  goal_is_written_out(book, goal, limits)
+  goal_is_written_out(plain, by_hand, limits)
+  if derive_alone(book, goal, limits) returns found
+      and derive_alone(plain, by_hand, limits) returns expected {
+    if found is :derived(steps, order) and expected is :failed(failure) {
+      nothing_is_at_fault(
+        book.rules,
+        [by_hand],
+        limits,
+        steps,
+        order,
+        failure.chain,
+        failure.goal,
+        failure.reason,
+      )
+    }
+
+    if expected is :derived(steps, order) and found is :failed(failure) {
+      nothing_is_at_fault(
+        book.rules,
+        [by_hand],
+        limits,
+        steps,
+        order,
+        failure.chain,
+        failure.goal,
+        failure.reason,
+      )
+    }
+
+    if expected is :derived(steps, _) and found is :derived(others, _) {
+      prove every number in 0..steps.size { is_among(steps[number], others) } by {
+        step_is_shared(book.rules, steps, others, number)
+      }
+
+      prove every number in 0..others.size { is_among(others[number], steps) } by {
+        step_is_shared(book.rules, others, steps, number)
+      }
+    }
+  }
+}
+
+// One type never gets two encodings, however its goals spell it.
+pub proof fn one_meaning_has_one_step(
+  book: Rulebook,
+  goals: [Term],
+  limits: Limits,
+  a: Size,
+  b: Size,
+) {
+  require a < goals.size and b < goals.size
+  require written_out(goals[a], book.meanings) == written_out(goals[b], book.meanings)
+  claim if derive_all(book, goals, limits) returns forest and forest.outcomes[a] is :derived(_) {
+    forest.outcomes[b] == forest.outcomes[a]
+  }
+
+  goal_is_written_out(book, goals[a], limits)
+  goal_is_written_out(book, goals[b], limits)
+}
+
 // Unless a limit stops the call, a goal in a list is derived just when it is by itself, and then
 // each goal on the way has the same rule.
 pub proof fn company_changes_nothing(book: Rulebook, goals: [Term], limits: Limits, at: Size) {
@@ -65,7 +212,7 @@ pub proof fn company_changes_nothing(book: Rulebook, goals: [Term], limits: Limi
       :failed(failure) => if forest.outcomes[at] is :derived(step) {
         nothing_is_at_fault(
           book.rules,
-          [goals[at]],
+          [book.sought_for(goals[at], limits)],
           limits,
           forest.steps,
           forest.build_order,
@@ -75,8 +222,14 @@ pub proof fn company_changes_nothing(book: Rulebook, goals: [Term], limits: Limi
         )
       }
       :derived(steps, order) => match forest.outcomes[at] {
-        :blocked(fault) =>
-          leads_to_no_fault(book.rules, goals, limits, steps, order, forest.faults[fault])
+        :blocked(fault) => leads_to_no_fault(
+          book.rules,
+          goals.map(goal => book.sought_for(goal, limits)),
+          limits,
+          steps,
+          order,
+          forest.faults[fault],
+        )
         :derived(_) => prove every number in 0..steps.size {
           is_among(steps[number], forest.steps)
         } by {

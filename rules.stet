@@ -1,9 +1,13 @@
 // Rules, and the checked set of them that goals are derived from.
+import graph
+import ./cycles
 import ./head_index { HeadIndex }
 import ./limits { Limits }
 import ./matching { bindings_for, matches }
-import ./replacing { Meanings, replace_in }
-import ./synonyms { Synonym, SynonymError, resolve }
+import ./replacing {
+  Meanings, all_is_in_reach, partly_written_out, replace_in, writing_out_never_shrinks, written_out,
+}
+import ./synonyms { Synonym, SynonymError, are_accepted, are_resolved, blames_least_name, resolve }
 import ./terms {
   Term, has_variable, is_deeper_than, is_larger_than, is_nested_within, max_nesting, size,
   variables,
@@ -90,7 +94,11 @@ pub spec fn is_first_error(rules: [Rule], max_term_size: Size, error: RuleError)
 }
 
 // The rules are kept in order of name, so no trace is left of the order they were declared in.
-pub type Rulebook { pub readonly rules: List<Rule>, heads: HeadIndex, meanings: Meanings }
+pub type Rulebook {
+  pub readonly rules: List<Rule>,
+  heads: HeadIndex,
+  internal readonly meanings: Meanings,
+}
   claim every later in 0..@rules.size {
     every earlier in 0..later { @rules[earlier].name < @rules[later].name }
   }
@@ -110,6 +118,8 @@ pub fn Rulebook.new(declared: [Rule], max_term_size: Size = 1_000_000) -> Rulebo
   claim if succeeds {
     identical(result.heads, HeadIndex.new(result.rules.map(rule => rule.head)))
   }
+
+  claim if succeeds { identical(result.meanings, Meanings()) }
 
   claim terminates
   claim never panics except ["deep recursion", "deep values"]
@@ -146,13 +156,72 @@ pub fn Rulebook.with_synonyms(
   synonyms: [Synonym],
   max_term_size: Size = 1_000_000,
 ) -> Rulebook fails SynonymError | RuleError {
+  claim (fails SynonymError(_)) == not are_accepted(synonyms, max_term_size)
+  claim if fails SynonymError(error) { blames_least_name(synonyms, max_term_size, error) }
+  claim if succeeds { are_resolved(synonyms, result.meanings) }
+
+  // The rest is what `Rulebook.new` claims, of the rules as they would be written by hand.
+  claim if resolve(synonyms, max_term_size) returns meanings {
+    by_hand = declared.map(rule => rule.written_out(meanings))
+    succeeds
+        == (by_hand.all_distinct(rule => rule.name)
+          and every rule in by_hand { rule.is_accepted(max_term_size) })
+      and if succeeds {
+        identical(result.meanings, meanings) and is_permutation(result.rules, by_hand)
+      }
+  }
+
+  claim if resolve(synonyms, max_term_size) returns meanings and fails RuleError(error) {
+    is_first_error(
+      declared.map(rule => rule.as_checked(meanings, max_term_size)),
+      max_term_size,
+      error,
+    )
+  }
+
+  claim if succeeds {
+    identical(result.heads, HeadIndex.new(result.rules.map(rule => rule.head)))
+  }
+
+  claim terminates
+
+  // What's left is the same as for `derive`.
+  claim never panics except [
+    cycles.library_is_wrong,
+    graph.Graph.add,
+    graph.Graph.end_node,
+    graph.Graph.checked,
+    graph.Graph.strongly_connected_components,
+    graph.components_of,
+    "deep recursion",
+    "deep values",
+  ]
+
   meanings = resolve(synonyms, max_term_size)
   rules = declared.map(rule => rule.with_meanings(meanings, max_term_size))
+  prove rules == declared.map(rule => rule.as_checked(meanings, max_term_size))
   Rulebook { ..Rulebook.new(rules, max_term_size), meanings }
+}
+
+internal spec fn Rule.written_out(self, meanings: Meanings) -> Rule {
+  Rule {
+    ..self,
+    head: written_out(@head, meanings),
+    needs: @needs.map(need => written_out(need, meanings)),
+  }
+}
+
+// The rule as it would be written by hand, unless it's too large either way.
+internal spec fn Rule.as_checked(self, meanings: Meanings, limit: Size) -> Rule {
+  by_hand = @written_out(meanings)
+  if @is_too_large(limit) and by_hand.is_too_large(limit) { self } else { by_hand }
 }
 
 // A rule that's already too large is left to be refused, since no meaning could make it smaller.
 fn Rule.with_meanings(self, meanings: Meanings, max_term_size: Size) -> Rule {
+  claim result == @as_checked(meanings, max_term_size)
+
+  proof rule_is_in_reach_or_too_large(self, meanings, max_term_size)
   if @has_term_larger_than(max_term_size) { return self }
 
   Rule {
@@ -169,8 +238,15 @@ fn Rule.has_term_larger_than(self, limit: Size) -> Bool {
 // A goal that's over its limit still comes back in a failure, so this much of it is replaced too.
 const least_goal_reach = 1_000_000
 
-// Returns the goal that's searched for when the caller gives this one.
+// The goal that's searched for when the caller gives this one. proved.stet shows that it's the one
+// that they would write by hand, unless both are too large.
+internal spec fn Rulebook.sought_for(self, goal: Term, limits: Limits) -> Term {
+  partly_written_out(goal, @meanings, max(limits.max_goal_size, least_goal_reach))
+}
+
 internal fn Rulebook.meaning_of(self, goal: Term, limits: Limits) -> Term {
+  claim result == @sought_for(goal, limits)
+
   replace_in(goal, @meanings, max(limits.max_goal_size, least_goal_reach))
 }
 
@@ -224,5 +300,27 @@ pub proof fn one_error_is_first(
     if is_repeated(a, name) {
       not a.all_distinct(rule => rule.name) and any rule in a { rule.name == name }
     }
+  }
+}
+
+proof fn rule_is_in_reach_or_too_large(rule: Rule, meanings: Meanings, limit: Size) {
+  claim if rule.is_too_large(limit) {
+    rule.written_out(meanings).is_too_large(limit)
+  } else {
+    every term in rule.needs + [rule.head] {
+      partly_written_out(term, meanings, limit) == written_out(term, meanings)
+    }
+  }
+
+  all_is_in_reach(rule.head, meanings, limit)
+  writing_out_never_shrinks(rule.head, meanings)
+  prove every at, need in rule.needs {
+    size(rule.written_out(meanings).needs[at]) >= size(need)
+      and if size(need) <= limit {
+        partly_written_out(need, meanings, limit) == written_out(need, meanings)
+      }
+  } by {
+    all_is_in_reach(need, meanings, limit)
+    writing_out_never_shrinks(need, meanings)
   }
 }

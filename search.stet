@@ -132,7 +132,9 @@ data Pick { position: Size, bindings: Bindings }
 // A limit always stops a search. This says whether any other fault does.
 pub type OnFault = stop | go_on
 
-pub fn survey(book: Rulebook, asked: [Term], limits: Limits, on_fault: OnFault) -> Survey {
+pub fn survey(book: Rulebook, given: [Term], limits: Limits, on_fault: OnFault) -> Survey {
+  spec asked = given.map(goal => book.sought_for(goal, limits))
+
   claim result.is_sound(book.rules, asked, limits)
   claim if result.last_straw is none and (on_fault is :go_on or result.findings.is_empty()) {
     result.is_finished(asked)
@@ -144,7 +146,7 @@ pub fn survey(book: Rulebook, asked: [Term], limits: Limits, on_fault: OnFault) 
   }
 
   var found = Survey {}
-  for at, goal in asked {
+  for at, goal in given {
     invariant found.is_sound(book.rules, asked, limits) and found.has_judged_all()
     invariant found.roots.size == at and found.nodes.is_empty()
 
@@ -296,7 +298,9 @@ fn Survey.expand_next(edit self, book: Rulebook) {
 }
 
 // Searches from one goal, and fails at the first fault.
-pub fn explore(book: Rulebook, asked: Term, limits: Limits) -> List<Node> fails Failure {
+pub fn explore(book: Rulebook, given: Term, limits: Limits) -> List<Node> fails Failure {
+  spec asked = book.sought_for(given, limits)
+
   claim if succeeds {
     1 <= result.size <= limits.max_goals
       and result[0].goal == asked
@@ -321,7 +325,8 @@ pub fn explore(book: Rulebook, asked: Term, limits: Limits) -> List<Node> fails 
 
   claim never panics except ["deep recursion", "deep values"]
 
-  found = survey(book, [asked], limits, :stop)
+  found = survey(book, [given], limits, :stop)
+  prove [given].map(goal => book.sought_for(goal, limits)) == [asked]
   if found.first_finding() is some(first) {
     proof finding_is_true(book.rules, [asked], limits, found, first)
     proof first_finding_is_nearest(book.rules, [asked], limits, found, first)
