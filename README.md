@@ -49,6 +49,41 @@ If `term` or `rule` can't read its text, it fails with a `scan.ParseError`. From
 - **Which rule wins.** One rule is more specific than another if its head is a special case of the other's, and not the other way around. So `Show<List<Char>>` beats `Show<List<?a>>`, and `Eq<?a, ?a>` beats `Eq<?a, ?b>`, but `Eq<Int, ?b>` and `Eq<?a, Int>` tie on `Eq<Int, Int>`. Only heads count: if the winner's needs can't be met, no other rule is tried.
 - **Which cycles are permitted.** Those that pass through a lazy rule. Mark a rule `is_lazy` if its code can be built before the code for its needs exists, as a function that only calls them later can.
 
+## Synonyms
+To give a type another name, build the rulebook with `Rulebook.with_synonyms`. You get the answer that you'd get by writing each meaning out by hand, so one type never has two encodings.
+
+```stet
+rules = [
+  rule("byte", "Show<Byte>"),
+  rule("list", "Show<List<?a>>", needs: ["Show<?a>"]),
+  rule("bytes", "Show<List<Byte>>"),
+]
+
+book = Rulebook.with_synonyms(rules, [synonym("Blob", "List<Octet>"), synonym("Octet", "Byte")])
+Console.print("{derive(book, term("Show<List<Blob>>"))}")
+```
+```text
+Show<List<List<Byte>>> by list
+  Show<List<Byte>> by bytes
+```
+
+- Wherever a synonym's name stands with no arguments, it's replaced by its meaning: in your goals, by either call, and in your rules' heads and needs. The same name with arguments stays, and so do the names of variables and rules.
+- A meaning may use other synonyms, to any depth and in any order. A chain of 500,000 takes about 0.5 s.
+- All that you get back has the meanings: `book.rules`, steps, bindings, failures and what's printed. The limits on rules and goals count the meanings' names too.
+
+`synonym` reads the meaning from text, and names the synonym in its `scan.ParseError`. For a term of your own, write `Synonym { name, meaning }`.
+
+The synonyms are checked before the rules, whether or not anything uses them. A fault in them is a `SynonymError`, for the least faulty name in byte order, and a fault in the rules is still a `RuleError`.
+
+| `SynonymError` | The synonym |
+|-|-|
+| `:duplicate_name(name)` | Is given twice, even with the same meaning. |
+| `:variable_in_meaning(name, variable)` | Has a variable in its own meaning. |
+| `:circular(name)` | Leads back to itself, directly or through others that are otherwise sound, as if `Json` meant `List<Json>`. For a recursive type, write a lazy rule. |
+| `:too_large(name, limit)`, `:too_deep(name)` | Has a meaning that, as you declare it, passes the limits on a rule's term. `max_term_size` is the third argument. |
+
+There's one exception to all this. If a goal has over a million names as you give it, and is over `max_goal_size` too, only its first million names are replaced, or `max_goal_size` if that's more. It fails with the same reason and message as by hand, but the rest of the failure's `goal` keeps its synonyms.
+
 ## The derivation
 `derive` returns a `Derivation`, whose `steps` has one `Step` for each different goal. `steps[0]` is the root. A step has its `goal`, its `rule`, the `bindings` of the rule's variables, and in `needs` a `Link` for each of the rule's needs, in order. A link has the position of a `step`, and a `kind`:
 
@@ -140,6 +175,12 @@ These hold for all rules and goals, in every call that returns or fails.
 - `Rulebook.new` accepts your rules if, and only if, their names differ, their needs use only their heads' variables and no term is too deep or too large. Its error names a fault that's really there.
 - The same rules in another order give an identical rulebook, and so the same derivations, forests and failures. If they're refused, it's with the same error.
 
+**Synonyms**
+- `Rulebook.with_synonyms` fails with a `SynonymError` if, and only if, a synonym has one of the faults above. The error is true, and no lesser name is faulty.
+- Otherwise each synonym stands for its declared meaning, with the synonyms in that replaced and none left. The rules are accepted just when they would be by hand, and the rulebook then has them as they'd be written by hand. Their order still changes neither the rulebook nor the error.
+- All that's said below of your goals holds of them as they'd be written by hand. For the oversized goals that are only partly replaced, it holds of that part-replaced goal, which is over `max_goal_size` just as the one by hand is.
+- `derive` derives a goal if, and only if, it would by hand with no synonyms, and with the same goals and rules in its steps. Two goals in a list that mean the same are given the same step, if either is derived.
+
 **Derivations**
 - Each step's rule matches its goal, and is more specific than every other rule that does. A more specific rule matches no goal that the other doesn't.
 - A step's `bindings` turn its rule's head into its goal, and bind nothing else.
@@ -162,12 +203,12 @@ These hold for all rules and goals, in every call that returns or fails.
 If a limit does stop the call, the last fault is a limit that really was passed, and no other is a limit or a cycle. Each is true, with a shortest chain.
 
 **Ending and panics**
-- `Rulebook.new`, `derive`, `derive_all` and `Fault.failure` always end. That doesn't say how soon, but no more rules are applied once a goal has been made that passes a limit.
-- Those four, `term`, `rule`, and the printing of a derivation, a forest, a `Stopped` or a failure's lines never panic, with these exceptions:
+- `Rulebook.new`, `Rulebook.with_synonyms`, `derive`, `derive_all` and `Fault.failure` always end. That doesn't say how soon, but no more rules are applied once a goal has been made that passes a limit.
+- Those five, `term`, `rule`, `synonym`, and the printing of a derivation, a forest, a `Stopped` or a failure's lines never panic, with these exceptions:
   - Running out of memory or stack. The tests run the deepest terms that the limits allow. Printing or comparing a much deeper term, which you can build with `Term.new`, can overflow the stack.
-  - In `derive` and `derive_all`, the graph library's own panics, as for more than 2^30 goals or links, and a wrong answer from that library.
+  - In `Rulebook.with_synonyms`, `derive` and `derive_all`, the graph library's own panics, as for more than 2^30 goals, synonyms or links, and a wrong answer from that library.
 
-**Checked on every call:** that `build_order` has each step once, each that isn't lazy after its needs, each after all that it leads to outside its own knot, and each knot's steps next to each other. The graph library finds that order, and says where the cycles with no lazy rule are, and an answer that fails its check would panic. The checks are proved to pass no wrong answer. It's proved to follow that every cycle in a derivation or a forest has a lazy rule, and that `knots` is the order cut into exactly its knots, with the recursive ones marked.
+**Checked on every call:** that `build_order` has each step once, each that isn't lazy after its needs, each after all that it leads to outside its own knot, and each knot's steps next to each other. The graph library finds that order, says where the cycles with no lazy rule are, and finds the order and the cycles of synonyms. An answer that fails its check would panic. The checks are proved to pass no wrong answer. It's proved to follow that every cycle in a derivation or a forest has a lazy rule, and that `knots` is the order cut into exactly its knots, with the recursive ones marked.
 
 **Only tested,** by examples, or against slow models on random rules and on every graph of three goals with up to two needs each:
 - that the graph library's answers pass those checks
@@ -175,6 +216,7 @@ If a limit does stop the call, the last fault is a limit that really was passed,
 - which fault and which chain are reported, among those that are equally near, and which goal is named as one too many
 - the order of a list's faults, which goal of a group of cycles is named, and that a stopped call lists all the faults in the goals met earlier
 - that a list of one goal has the same positions, order and first failure as `derive`, and that blocked goals don't change the positions or the order of the rest
+- that with synonyms, the positions, the order, the faults and the failures are exactly those by hand, and that the order of the synonyms changes nothing
 - what is read and printed, including which term of a rule an error names, and that reading and printing end
 
-test/large.stet and test/large_lists.stet run the largest inputs.
+test/large.stet, test/large_lists.stet and test/large_synonyms.stet run the largest inputs.
