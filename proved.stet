@@ -70,7 +70,6 @@ pub proof fn order_is_forgotten_with_synonyms(
       and verdict(declared, synonyms, limit) returns one
       and verdict(shuffled, synonyms, limit) returns other {
     permutation_map(declared, shuffled, rule => rule.written_out(meanings))
-    permutation_map(declared, shuffled, rule => rule.as_checked(meanings, limit))
     if one is :accepted(book) and other is :accepted(other_book) {
       permutation_sorted(book.rules, other_book.rules, (a, b) => a.name < b.name)
     }
@@ -190,6 +189,7 @@ pub proof fn one_meaning_has_one_step(
     forest.outcomes[b] == forest.outcomes[a]
   }
 
+  // Both are searched for as the same goal, and no goal has two steps.
   goal_is_written_out(book, goals[a], limits)
   goal_is_written_out(book, goals[b], limits)
 }

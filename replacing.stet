@@ -121,7 +121,6 @@ fn Visit.finish(edit self, take inner: Visit, meanings: ProofOnly<Meanings>) {
   claim @is_right(meanings) and @reach_of_next() == (old inner).reach_of_next()
   claim @name == old @name and @arguments == old @arguments and @reach == old @reach
 
-  proof finished_is_written_out(self, inner, meanings)
   if inner.is_changed {
     @done.push(Term.new(inner.name, inner.done))
     @is_changed = true

@@ -199,7 +199,6 @@ pub fn Rulebook.with_synonyms(
 
   meanings = resolve(synonyms, max_term_size)
   rules = declared.map(rule => rule.with_meanings(meanings, max_term_size))
-  prove rules == declared.map(rule => rule.as_checked(meanings, max_term_size))
   Rulebook { ..Rulebook.new(rules, max_term_size), meanings }
 }
 
@@ -314,6 +313,8 @@ proof fn rule_is_in_reach_or_too_large(rule: Rule, meanings: Meanings, limit: Si
 
   all_is_in_reach(rule.head, meanings, limit)
   writing_out_never_shrinks(rule.head, meanings)
+
+  // The same goes for each need.
   prove every at, need in rule.needs {
     size(rule.written_out(meanings).needs[at]) >= size(need)
       and if size(need) <= limit {

@@ -326,7 +326,6 @@ pub fn explore(book: Rulebook, given: Term, limits: Limits) -> List<Node> fails 
   claim never panics except ["deep recursion", "deep values"]
 
   found = survey(book, [given], limits, :stop)
-  prove [given].map(goal => book.sought_for(goal, limits)) == [asked]
   if found.first_finding() is some(first) {
     proof finding_is_true(book.rules, [asked], limits, found, first)
     proof first_finding_is_nearest(book.rules, [asked], limits, found, first)

@@ -244,7 +244,6 @@ fn replace_by_rank(synonyms: [Synonym], ranks: [u32], max_term_size: Size) -> Me
 
   var order = List.filled_by(synonyms.size, at => Size(at)), meanings = Meanings()
   order.sort_by_int(at => Int(ranks[at]))
-  prove every at in 0..synonyms.size { order.has(at) }
   for done, at in order {
     invariant are_written_out(synonyms, order[..done], meanings)
 

@@ -20,6 +20,7 @@ proof fn cycles_keep_their_rank(nodes: [Node], ranks: [u32], cycle: [Size]) {
   claim every number in cycle { ranks[number] == ranks[cycle[0]] }
 
   prove every at in 0..cycle.size { ranks[cycle[at]] == ranks[cycle[0]] } by {
+    // The rank can't have risen on the way here.
     paths_never_rise(nodes, ranks, cycle, 0, at)
 
     // The rest of the cycle leads back to the start, so the rank can't have fallen either.

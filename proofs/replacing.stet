@@ -29,13 +29,6 @@ spec fn are_nested(visits: [Visit], term: Term, meanings: Meanings, reach: Int) 
     and every at in 1..visits.size { visits[at].is_next_in(visits[at - 1]) }
 }
 
-proof fn finished_is_written_out(outer: Visit, inner: Visit, meanings: Meanings) {
-  require inner.is_right(meanings) and inner.is_next_in(outer)
-  require inner.done.size == inner.arguments.size
-  claim partly_written_out(outer.arguments[outer.done.size], meanings, outer.reach_of_next())
-    == :named(inner.name, Frozen.of(inner.done))
-}
-
 pub proof fn nothing_is_replaced(term: Term, meanings: Meanings, reach: Int) {
   claim if meanings.is_empty() { partly_written_out(term, meanings, reach) == term }
 
@@ -59,7 +52,6 @@ pub proof fn all_is_in_reach(term: Term, meanings: Meanings, reach: Int) {
       partly_written_out(arguments[at], meanings, reach - 1 - names_before(arguments.value, at))
         == written_out(arguments[at], meanings)
     } by {
-      prove names_before(arguments.value, at) + size(arguments[at]) <= size(term) - 1
       all_is_in_reach(arguments[at], meanings, reach - 1 - names_before(arguments.value, at))
     }
   }
@@ -84,9 +76,6 @@ pub proof fn replacing_never_shrinks(term: Term, meanings: Meanings, reach: Int)
 
 pub proof fn writing_out_never_shrinks(term: Term, meanings: Meanings) {
   claim size(written_out(term, meanings)) >= size(term)
-
-  all_is_in_reach(term, meanings, size(term))
-  replacing_never_shrinks(term, meanings, size(term))
 }
 
 pub proof fn unused_meanings_are_ignored(term: Term, a: Meanings, b: Meanings) {

@@ -62,19 +62,6 @@ spec fn keeps_rank(uses: [List<Size>], ranks: [u32], at: Int) -> Bool {
     and any used in uses[at] { ranks[used] == ranks[at] }
 }
 
-proof fn sound_name_is_unique(
-  declared: [Synonym],
-  limit: Size,
-  synonyms: [Synonym],
-  a: Size,
-  b: Size,
-) {
-  require is_permutation(synonyms, declared) and a < synonyms.size and b < synonyms.size
-  claim if synonyms[a].is_sound(declared, limit) and synonyms[a].name == synonyms[b].name { a == b }
-
-  sorting_keeps_faults(declared, synonyms, limit)
-}
-
 proof fn use_is_listed(
   declared: [Synonym],
   limit: Size,
@@ -97,8 +84,6 @@ proof fn use_is_listed(
     if synonyms[to].is_sound(declared, limit) and synonyms[used].name == synonyms[to].name {
       used == to
     }
-  } by {
-    sound_name_is_unique(declared, limit, synonyms, to, used)
   }
 }
 
@@ -120,12 +105,8 @@ proof fn cycles_never_rise(
   claim ranks[last] <= ranks[first]
   decreases end
 
-  if end == 0 {
-    sound_name_is_unique(declared, limit, synonyms, first, last)
-    return
-  }
+  if end == 0 { return }
 
-  prove synonyms.has(cycle[end - 1])
   if synonyms.find(cycle[end - 1]) is some(before) {
     cycles_never_rise(declared, limit, synonyms, uses, ranks, cycle, end - 1, first, Size(before))
     use_is_listed(declared, limit, synonyms, uses, ranks, Size(before), last)
@@ -148,13 +129,10 @@ proof fn trail_is_cycle(
 
   prove every place in 0..steps.size {
     steps[place] < synonyms.size and not uses[steps[place]].is_empty()
-  } by {
-    prove if place + 1 < steps.size { uses[steps[place]].has(steps[place + 1]) }
   }
 
   cycle = Cycle { synonyms: steps.map(step => synonyms[step]) }
   prove is_cycle(declared, limit, cycle.synonyms)
-  prove cycle.synonyms[cycle.synonyms.size - 1] == synonyms[at]
 }
 
 proof fn ranks_tell_cycles(
@@ -223,17 +201,6 @@ proof fn accepted_are_ranked(
   }
 
   claim are_ranked(synonyms, ranks)
-
-  prove every a in 0..synonyms.size {
-    every b in 0..synonyms.size {
-      (a == b or synonyms[a].name != synonyms[b].name)
-        and if has_bare(synonyms[a].meaning, synonyms[b].name) { ranks[b] < ranks[a] }
-    }
-  } by {
-    sound_name_is_unique(declared, limit, synonyms, Size(a), Size(b))
-    use_is_listed(declared, limit, synonyms, uses, ranks, Size(a), Size(b))
-    prove not keeps_rank(uses, ranks, a)
-  }
 }
 
 // Whether the meanings are for just the synonyms at these positions, and are written out.
