@@ -70,6 +70,7 @@ Show<List<List<Byte>>> by list
 - Wherever a synonym's name stands with no arguments, it's replaced by its meaning: in your goals, by either call, and in your rules' heads and needs. The same name with arguments stays, and so do the names of variables and rules.
 - A meaning may use other synonyms, to any depth and in any order. A chain of 500,000 takes about 0.5 s.
 - All that you get back has the meanings: `book.rules`, steps, bindings, failures and what's printed. The limits on rules and goals count the meanings' names too.
+- A meaning is shared wherever it's used, but the names around a synonym are copied, even if your terms share them. So 100,000 goals of nearly 1,000 names, each with a synonym at the bottom, have taken 24 s and 10 GB.
 
 `synonym` reads the meaning from text, and names the synonym in its `scan.ParseError`. For a term of your own, write `Synonym { name, meaning }`.
 
