@@ -70,7 +70,8 @@ Show<List<List<Byte>>> by list
 - Wherever a synonym's name stands with no arguments, it's replaced by its meaning: in your goals, by either call, and in your rules' heads and needs. The same name with arguments stays, and so do the names of variables and rules.
 - A meaning may use other synonyms, to any depth and in any order. A chain of 500,000 takes about 0.5 s.
 - All that you get back has the meanings: `book.rules`, steps, bindings, failures and what's printed. The limits on rules and goals count the meanings' names too.
-- A meaning is shared wherever it's used, but the names around a synonym are copied, even if your terms share them. So 100,000 goals of nearly 1,000 names, each with a synonym at the bottom, have taken 24 s and 10 GB.
+- In your goals and rules, a meaning is shared, but the names around a synonym are copied, even if your terms share them. So 100,000 goals of nearly 1,000 names, each with a synonym at the bottom, have taken 24 s and 10 GB.
+- A rule's need is copied whole, meanings included, for each goal that's made from it. So 50,000 such goals, with a meaning of nearly 1,000 names, have taken 5 GB.
 
 `synonym` reads the meaning from text, and names the synonym in its `scan.ParseError`. For a term of your own, write `Synonym { name, meaning }`.
 
@@ -177,10 +178,14 @@ These hold for all rules and goals, in every call that returns or fails.
 - The same rules in another order give an identical rulebook, and so the same derivations, forests and failures. If they're refused, it's with the same error.
 
 **Synonyms**
-- `Rulebook.with_synonyms` fails with a `SynonymError` if, and only if, a synonym has one of the faults above. The error is true, and no lesser name is faulty.
-- Otherwise each synonym stands for its declared meaning, with the synonyms in that replaced and none left. The rules are accepted just when they would be by hand, and the rulebook then has them as they'd be written by hand. Their order still changes neither the rulebook nor the error.
-- All that's said below of your goals holds of them as they'd be written by hand. For the oversized goals that are only partly replaced, it holds of that part-replaced goal, which is over `max_goal_size` just as the one by hand is.
-- `derive` derives a goal if, and only if, it would by hand with no synonyms, and with the same goals and rules in its steps. Two goals in a list that mean the same are given the same step, if either is derived.
+- `Rulebook.with_synonyms` fails with a `SynonymError` if, and only if, a synonym has one of the faults above. The error names a fault that's really there, in the faulty synonym whose name comes first in byte order.
+- Otherwise each synonym stands for its declared meaning, with the synonyms in that replaced until none is left.
+- Your rules are accepted if, and only if, they would be with each meaning written out by hand, and the rulebook has them in that form.
+- The order of the rules changes neither the rulebook nor the error. For the order of the synonyms, that's only tested.
+- `derive` derives a goal if, and only if, it would by hand with no synonyms, and with the same goals and rules in its steps.
+- Two goals in a list that mean the same are given the same step, if either is derived.
+
+Below, "your goal" means your goal with each meaning written out. The exception is a goal that has over a million names and is over `max_goal_size` too. That's never derived, and its failure is about the goal with only some of its synonyms replaced.
 
 **Derivations**
 - Each step's rule matches its goal, and is more specific than every other rule that does. A more specific rule matches no goal that the other doesn't.
@@ -196,20 +201,25 @@ These hold for all rules and goals, in every call that returns or fails.
 
 **Lists of goals,** unless a limit stops the call
 - A goal in your list is derived if, and only if, `derive` would derive it under the same limits. Each goal in that derivation then has a step in the forest, with the same rule.
-- A forest's steps, bindings and links keep the rules above for a derivation, except that there may be several trees. Each tree starts at a goal of yours that was derived, and each such goal is given its own step.
+- A forest's steps, bindings and links keep the rules above for a derivation, except that there may be several trees. Each tree starts at a goal of yours that was derived, and a `:derived` outcome points to the step for that very goal.
 - Each fault's failure is true, in the sense above, and no chain from any of your goals to its goal is shorter. For a cycle, no way around without a lazy rule is shorter either.
 - Every goal that yours lead to, and that's missing, tied or has a variable, is listed. So is every cycle with no lazy rule, at a goal that leads to it and back without one. No two faults are at the same goal, or at goals that lead to each other without a lazy rule.
 - A goal is blocked if, and only if, it's at or leads to a listed fault, and it's given the first of those.
 
-If a limit does stop the call, the last fault is a limit that really was passed, and no other is a limit or a cycle. Each is true, with a shortest chain.
+If a limit does stop the call, the last fault is a limit that really was passed, and no other is a limit or a cycle. Each fault is true, and has a shortest chain.
 
 **Ending and panics**
 - `Rulebook.new`, `Rulebook.with_synonyms`, `derive`, `derive_all` and `Fault.failure` always end. That doesn't say how soon, but no more rules are applied once a goal has been made that passes a limit.
 - Those five, `term`, `rule`, `synonym`, and the printing of a derivation, a forest, a `Stopped` or a failure's lines never panic, with these exceptions:
-  - Running out of memory or stack. The tests run the deepest terms that the limits allow. Printing or comparing a much deeper term, which you can build with `Term.new`, can overflow the stack.
+  - Running out of memory or stack. The tests run the deepest terms that the limits allow. Printing or comparing a much deeper term can overflow the stack, and printing a much larger one can fill memory. You can build such a term with `Term.new`, or get one from nested synonyms, as the `goal` of a failure that passed a limit. That failure's message is safe to print.
   - In `Rulebook.with_synonyms`, `derive` and `derive_all`, the graph library's own panics, as for more than 2^30 goals, synonyms or links, and a wrong answer from that library.
 
-**Checked on every call:** that `build_order` has each step once, each that isn't lazy after its needs, each after all that it leads to outside its own knot, and each knot's steps next to each other. The graph library finds that order, says where the cycles with no lazy rule are, and finds the order and the cycles of synonyms. An answer that fails its check would panic. The checks are proved to pass no wrong answer. It's proved to follow that every cycle in a derivation or a forest has a lazy rule, and that `knots` is the order cut into exactly its knots, with the recursive ones marked.
+**Checked on every call**
+
+A graph library finds the build order, the cycles with no lazy rule, and the order and cycles of synonyms. Its answers aren't proved, so each is checked, and a wrong one would panic. The checks are proved to pass no wrong answer. So in any derivation or forest that you get:
+- `build_order` has each step once. A step comes after all that it leads to outside its own knot, and after all of its needs unless it's lazy.
+- Each knot's steps stand next to each other, and `knots` is the order cut into exactly its knots, with the recursive ones marked.
+- Every cycle has a lazy rule.
 
 **Only tested,** by examples, or against slow models on random rules and on every graph of three goals with up to two needs each:
 - that the graph library's answers pass those checks
