@@ -1,8 +1,7 @@
 # Notes
 
 ## Open questions
-- The ticket doesn't say what happens if a synonym leads back to itself, as when `Json` means `List<Json>`. Replacing it would never end, so the rulebook is refused, even if nothing uses that synonym. A recursive type needs a name of its own and a lazy rule. Is that what you want?
-- A goal that's built with shared arguments can have more names than could ever be visited, and rule 6 says that the search stops. So in a goal that has more than a million names as you give it, and is over `max_goal_size` too, only the first million names are replaced, or the first `max_goal_size` if that's more. It fails just as it would by hand, with the same message, but the rest of the failure's `goal` keeps its synonyms. That's an exception to rule 10. Is it acceptable?
+None.
 
 ## Rules that must always hold
 1. A rule is used only if it matches the goal and is more specific than every other rule that does. If rules match and none wins, I'm told which ones tie.
@@ -14,7 +13,7 @@
 7. When I reach a step in the build order, all that it could ever call is already built, apart from its own knot. A knot is a step with all those that it leads to and that lead back to it.
 8. Unless a limit stops the call, a goal in my list is derived exactly when it would be by itself, and by the same rules all the way down.
 9. Unless a limit stops the call, every fault that my goals lead to is listed once, and nothing else is.
-10. Where a rulebook with synonyms is accepted, I get the answer that I'd get by writing each meaning out by hand, in my rules and my goals.
+10. Where a rulebook with synonyms is accepted, I get the answer that I'd get by writing each meaning out by hand, in my rules and my goals. The one exception is a goal that has more than a million names as I give it, and is over `max_goal_size` too. Only its first million names are replaced, or the first `max_goal_size` if that's more. It fails with the same reason and message as by hand, but the rest of the failure's `goal` keeps its synonyms.
 11. With no synonyms, my programs compile unchanged, with the same answers and speed. So `Rulebook.new` fails only with a `RuleError`, and that has no case for a synonym.
 
 ## Other rules
@@ -41,4 +40,5 @@
 - A printed tree stops indenting after 40 levels, and gives the level as a number.
 - Faults in synonyms come before those in rules, and the least name in byte order is reported, whatever its fault. Of one synonym's faults, a repeated name comes first, and then its size, its depth and a variable.
 - A meaning, as I declare it, has the same limits on size and depth as a rule's term. Once its own synonyms are replaced it may be any size, and the limits apply to the rules and goals that use it.
+- A synonym that leads back to itself is refused even if nothing uses it, and so is `Int` meaning `Int`.
 - The synonym at fault is the one whose own meaning has the variable, or that's on the cycle, and not one that merely uses it. A way back through a synonym that has some other fault doesn't count as a cycle.
