@@ -1,6 +1,6 @@
 // Each of these takes little work, unless something is done again for each goal or each failure
 // that needn't be. Then it runs out of the time that a test is allowed.
-import recipes { Rule, Rulebook, Term, derive_all, rule, term }
+import recipes { Fault, Rule, Rulebook, Stopped, Term, derive_all, rule, term }
 
 fn members(count: Size) -> List<Term> { List.filled_by(count, at => term("Show<T{at}>")) }
 
@@ -14,4 +14,37 @@ test "the failures below a rule with 99,999 needs are printed without copying it
   }
 
   expect faults[99_998].failure().chain.map(hop => hop.rule) == [schema]
+}
+
+// Each of these has a large part, and needs the goal Next.
+fn bulky_rules() -> List<Rule> {
+  small = rule("bulky", "Bulky", ["Next"])
+  long = "x".repeat(10_000_000)
+  [
+    Rule { ..small, needs: List.filled(50_000, term("Next")) },
+    Rule { ..small, name: long },
+    Rule { ..small, head: Term.new(long) },
+  ]
+}
+
+fn first_fault(rules: [Rule], goal: Term) -> Fault {
+  derive_all(Rulebook.new(rules), [goal]).faults[0] catch Stopped(stopped) { stopped.faults[0] }
+}
+
+test "a hop costs the same however large its rule is, whatever the fault" {
+  bulky = bulky_rules()[each(0..3)]
+  top = Rule { name: "top", head: term("Top"), needs: [bulky.head] }
+  endings: List<(Str, List<Rule>)> = [
+    ("missing_rule", []),
+    ("ambiguous", [rule("a", "Next"), rule("b", "Next")]),
+    ("over_limit", [rule("next", "Next", ["L<".repeat(1_000) + "X" + ">".repeat(1_000)])]),
+    ("eager_cycle", [rule("next", "Next", ["Next"])]),
+    // Here the large rule is on the cycle, and not above it.
+    ("eager_cycle", [rule("next", "Next", ["Top"])]),
+  ]
+
+  (reason, below) = endings[each(0..5)]
+  fault = first_fault([top, bulky] + below, top.head)
+  expect fault.reason.name == reason and fault.failure().chain[1].rule == bulky
+  for _ in 0..100_000 { expect fault.failure().chain.size >= 2 }
 }
