@@ -1,7 +1,7 @@
 # Notes
 
 ## Open questions
-None.
+- Sharing hops had to change a type, and each way of doing that breaks some program. I kept the type of every field, so `hop.rule == rule` compiles, and so does passing a chain as a `[Hop]`. The price is that a pattern that's written `Hop { goal, rule }` has to become `HopFields { goal, rule }`, though it only reads. Is that the right one to give up?
 
 ## Rules that must always hold
 1. A rule is used only if it matches the goal and is more specific than every other rule that does. If rules match and none wins, I'm told which ones tie.
@@ -14,7 +14,7 @@ None.
 8. Unless a limit stops the call, a goal in my list is derived exactly when it would be by itself, and by the same rules all the way down.
 9. Unless a limit stops the call, every fault that my goals lead to is listed once, and nothing else is.
 10. Where a rulebook with synonyms is accepted, I get the answer that I'd get by writing each meaning out by hand, in my rules and my goals. The one exception is a goal that has more than a million names as I give it, and is over `max_goal_size` too. Only its first million names are replaced, or the first `max_goal_size` if that's more. It fails with the same reason and message as by hand, but the rest of the failure's `goal` keeps its synonyms.
-11. With no synonyms, my programs compile unchanged, with the same answers and speed. So `Rulebook.new` fails only with a `RuleError`, and that has no case for a synonym.
+11. With no synonyms, my programs compile unchanged, with the same answers and speed. So `Rulebook.new` fails only with a `RuleError`, and that has no case for a synonym. The exception is that a `Hop` is shared, so code that builds one, or takes one apart with a pattern, names `HopFields`.
 
 ## Other rules
 - A cycle is permitted only if it passes through a rule marked lazy, meaning that its code doesn't use what it needs until it's run. Rules aren't lazy unless they say so.

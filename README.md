@@ -118,6 +118,8 @@ A `Failure` has the `goal` at fault, the `chain` of goals and rules that leads d
 
 The chain is a shortest one. For a cycle, it goes down to the nearest goal that's on one, and then takes the shortest way around that has no lazy rule.
 
+Each `Hop` of the chain has a `goal` and its whole `rule`, and is shared by all the failures that pass through it. So `Hop` is a `Frozen<HopFields>`, where it used to be a plain record. Code that reads `hop.goal` and `hop.rule` compiles unchanged. Code that spells out `Hop { … }` doesn't: write `HopFields { goal, rule }` in a pattern, and `Frozen.of(HopFields { goal, rule })` to build one.
+
 To change the limits, pass `derive` a third argument. The default is `Limits { max_goal_size: 1_000, max_goals: 100_000 }`. A schema of 50,000 types takes 0.2 to 0.3 s. Time and memory can grow with the two limits multiplied, so a search that nears both has taken 4 s and 3 GB, and a goal that keeps doubling is only stopped promptly if `max_goal_size` is modest. Time also grows with the number of needs, and with the number of heads that have variables and share their names with a goal. A tie takes time for each pair of different heads in it.
 
 ## A whole schema in one call
@@ -164,7 +166,7 @@ can't derive Show<Pair<File, Socket>>; rule pair needs Show<Socket>; no rule mat
 
 A forest prints the derived goals in your order, and that walk decides each link's kind. A goal that it has already reached is one line, ending in "(shared)".
 
-A `Fault` has its `goal` and its `reason`. `fault.failure()` writes out the whole `Failure`, with a shortest chain from any of your goals. Only then does a chain cost time and memory, so with thousands of deep faults, ask for just those that you'll show. The faults share one record of the search, which is kept as long as any of them is.
+A `Fault` has its `goal` and its `reason`. `fault.failure()` writes out the whole `Failure`, with a shortest chain from any of your goals. Only then does a chain cost time and memory, which is a pointer for each hop, however large its rule is. Keeping and printing the 99,999 failures below one rule takes about 0.2 s. With thousands of faults that are each thousands of hops deep, ask for just those that you'll show. The faults share one record of the search, which is kept as long as any of them is.
 
 `max_goals` counts the different goals met in the whole call, faulty or not. If any limit is passed, the call fails with `Stopped`. Its `faults` are those in the goals met earlier, and then the limit's own. Cycles aren't judged then.
 

@@ -1,9 +1,11 @@
+import ./failure { HopFields }
 import ./rules { Rule }
 import ./terms { Term }
 
 fn node(needs: [Size], is_lazy: Bool) -> Node {
   rule = Rule { name: "any", head: Term.new("Any"), is_lazy }
-  Node { goal: rule.head, rule, bindings: Map(), needs, parent: none }
+  hop = Frozen.of(HopFields { goal: rule.head, rule })
+  Node { goal: rule.head, hop, bindings: Map(), needs, parent: none }
 }
 
 fn eager(needs: [Size]) -> Node { node(needs, is_lazy: false) }

@@ -5,8 +5,8 @@ import graph
 import ./choice { is_chosen }
 import ./cycles
 import ./failure {
-  Failure, Hop, Reason, is_true_report, is_at_fault, is_chain, is_eager_loop, is_nearest_fault,
-  is_nearest_loop, is_true, leads_to,
+  Failure, Hop, HopFields, Reason, is_true_report, is_at_fault, is_chain, is_eager_loop,
+  is_nearest_fault, is_nearest_loop, is_true, leads_to,
 }
 import ./knots { Knot, are_knots, finishes_knots, keeps_knots_together }
 import ./limits { Limits, is_within }
@@ -213,11 +213,11 @@ pub fn derive(book: Rulebook, goal: Term, limits: Limits) -> Derivation fails Fa
 
 // Returns a link for each root, and a step for each node.
 pub fn to_steps(take nodes: List<Node>, starts: [Size]) -> (List<Link>, List<Step>) {
-  proved require grow_from(nodes, starts) and every node in nodes { node.rule is not none }
+  proved require grow_from(nodes, starts) and every node in nodes { node.hop is not none }
   claim result.0.map(root => root.step) == starts and result.1.size == old nodes.size
   claim every number, node in old nodes {
     result.1[number].goal == node.goal
-      and node.rule == result.1[number].rule
+      and node.rule() == result.1[number].rule
       and identical(result.1[number].bindings, node.bindings)
       and result.1[number].needs.size == node.needs.size
       and every at, need in node.needs { result.1[number].needs[at].step == need }
@@ -231,12 +231,9 @@ pub fn to_steps(take nodes: List<Node>, starts: [Size]) -> (List<Link>, List<Ste
   (roots, needs) = link_needs(nodes, starts)
   var steps = List<Step>()
   for number, node in take nodes {
-    steps.push(Step {
-      goal: node.goal,
-      rule: node.rule else panic("a goal at fault has no step"),
-      bindings: node.bindings,
-      needs: needs[number],
-    })
+    hop = node.hop else panic("a goal at fault has no step")
+    rule = hop.into_owned().rule
+    steps.push(Step { goal: node.goal, rule, bindings: node.bindings, needs: needs[number] })
   }
 
   (roots, steps)

@@ -9,7 +9,11 @@ import ./terms { Term, abridged, has_variable, is_concrete, is_nested_within, ma
 // one needs `goal`, which is the one at fault. If that's the original goal, the chain is empty.
 pub data Failure { chain: List<Hop>, goal: Term, reason: Reason }
 
-pub data Hop { goal: Term, rule: Rule }
+// A hop is shared by every chain that passes its goal, since its rule may have thousands of needs,
+// each with a fault below it. Sharing just the rule would stop `hop.rule == rule` from compiling.
+pub type Hop = Frozen<HopFields>
+
+pub data HopFields { goal: Term, rule: Rule }
 
 pub type Reason =
   | missing_rule

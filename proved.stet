@@ -5,8 +5,8 @@ part proofs/proved
 import ./choice { beats }
 import ./derivation { Step, can_be_built, derive, is_right }
 import ./failure {
-  Chain, Failure, GoalList, Hop, Reason, all_follow_from, is_chain, is_true_report, is_way,
-  leads_down, leads_to,
+  Chain, Failure, GoalList, Hop, HopFields, Reason, all_follow_from, is_chain, is_true_report,
+  is_way, leads_down, leads_to,
 }
 import ./faults { Fault }
 import ./forest { derive_all }

@@ -39,6 +39,7 @@ pub type Stopped = forest.Stopped
 
 pub type Failure = failure.Failure
 pub type Hop = failure.Hop
+pub type HopFields = failure.HopFields
 pub type Reason = failure.Reason
 pub type Limit = limits.Limit
 

@@ -6,8 +6,8 @@ part proofs/search
 
 import ./choice { choose, is_best, is_chosen }
 import ./failure {
-  Failure, GoalList, Hop, Reason, all_follow_from, descends, has_flaw, is_at_fault, is_chain,
-  is_nearest_fault, is_true, is_true_report, leads_to, needs_more_than,
+  Failure, GoalList, Hop, HopFields, Reason, all_follow_from, descends, has_flaw, is_at_fault,
+  is_chain, is_nearest_fault, is_true, is_true_report, leads_to, needs_more_than,
 }
 import ./limits { Limit, Limits, is_within, passed_by }
 import ./matching {
@@ -17,23 +17,26 @@ import ./matching {
 import ./rules { Rule, Rulebook }
 import ./terms { Term, has_variable, is_concrete, variables }
 
-// A goal with its rule, or with none if the goal is at fault. `needs` has the number of the node
-// for each of the rule's needs, and `parent` is the node that first needed this one. The goals that
-// were asked for come first, and have no parent.
-pub data Node { goal: Term, rule: Rule?, bindings: Bindings, needs: List<Size>, parent: Size? }
-  where rule is not none or needs.is_empty()
+// A goal with the hop by its rule, or with none if the goal is at fault. `needs` has the number of
+// the node for each of the rule's needs, and `parent` is the node that first needed this one. The
+// goals that were asked for come first, and have no parent.
+pub data Node { goal: Term, hop: Hop?, bindings: Bindings, needs: List<Size>, parent: Size? }
+  where hop is not none or needs.is_empty()
 
-pub fn Node.is_lazy(self) -> Bool { @rule is some(rule) and rule.is_lazy }
+pub spec fn Node.rule(self) -> Rule? { @hop?.rule }
 
-fn Node.hop(self) -> Hop {
-  proved require @rule is not none
+pub fn Node.is_lazy(self) -> Bool { @hop is some(hop) and hop.rule.is_lazy }
 
-  Hop { goal: @goal, rule: @rule else panic("a goal at fault needs nothing") }
+fn Node.hop_down(self) -> Hop {
+  proved require @hop is not none
+
+  @hop else panic("a goal at fault needs nothing")
 }
 
 // Whether the node has the best rule for its goal, and links to exactly what that rule needs.
 pub spec fn is_solved(rules: [Rule], goals: [Term], node: Node) -> Bool {
-  node.rule is some(rule)
+  node.hop is some(HopFields { goal, rule })
+    and goal == node.goal
     and is_concrete(node.goal)
     and is_chosen(rules, rule, node.goal)
     and fits_exactly(rule.head, node.bindings, node.goal)
@@ -283,7 +286,7 @@ fn Survey.expand_next(edit self, book: Rulebook) {
   goal = @goals.terms[at]
   parent = @goals.parents[at]
   some(pick) = @picks[at] else {
-    @nodes.push(Node { goal, rule: none, bindings: Map(), needs: [], parent })
+    @nodes.push(Node { goal, hop: none, bindings: Map(), needs: [], parent })
     return
   }
 
@@ -294,7 +297,8 @@ fn Survey.expand_next(edit self, book: Rulebook) {
     needs_are_concrete(rule, pick.bindings, goal, @goals.terms[need])
   }
 
-  @nodes.push(Node { goal, rule, bindings: pick.bindings, needs, parent })
+  hop = Frozen.of(HopFields { goal, rule })
+  @nodes.push(Node { goal, hop, bindings: pick.bindings, needs, parent })
 }
 
 // Searches from one goal, and fails at the first fault.
@@ -340,18 +344,15 @@ pub fn explore(book: Rulebook, given: Term, limits: Limits) -> List<Node> fails 
 fn Survey.first_finding(self) -> Finding? { @findings.first() else @last_straw }
 
 pub fn hops_along(nodes: [Node], path: [Size]) -> List<Hop> {
-  proved require every number in path { number < nodes.size and nodes[number].rule is not none }
+  proved require every number in path { number < nodes.size and nodes[number].hop is not none }
   claim are_hops_along(nodes, path, result)
 
-  path.map(number => nodes[number].hop())
+  path.map(number => nodes[number].hop_down())
 }
 
 pub spec fn are_hops_along(nodes: [Node], path: [Size], hops: [Hop]) -> Bool {
-  hops.size == path.size and every at, number in path {
-    number < nodes.size
-      and nodes[number].goal == hops[at].goal
-      and nodes[number].rule == hops[at].rule
-  }
+  hops.size == path.size
+    and every at, number in path { number < nodes.size and nodes[number].hop == hops[at] }
 }
 
 // The hops from a goal that was asked for, through each node's parent, and ending with this node's.
@@ -360,13 +361,13 @@ pub spec fn chain_through(nodes: [Node], last: Size?) -> [Hop] {
 
   number = last else return []
   node = nodes.get(number) else return []
-  rule = node.rule else return []
+  hop = node.hop else return []
   if place_of(node.parent) >= number { return [] }
-  chain_through(nodes, node.parent) + [Hop { goal: node.goal, rule }]
+  chain_through(nodes, node.parent) + [hop]
 }
 
 pub spec fn can_be_parent(nodes: [Node], parent: Size?) -> Bool {
-  if parent is some(number) { number < nodes.size and nodes[number].rule is not none }
+  if parent is some(number) { number < nodes.size and nodes[number].hop is not none }
 }
 
 // Returns a shortest chain to a goal that has this parent.
@@ -379,7 +380,7 @@ pub fn chain_down(nodes: [Node], parent: Size?) -> List<Hop> {
     invariant chain_through(nodes, parent) == chain_through(nodes, next) + hops.reversed()
     decreases place_of(next) + 1
 
-    hops.push(nodes[number].hop())
+    hops.push(nodes[number].hop_down())
     next = nodes[number].parent
   }
 

@@ -59,7 +59,7 @@ proof fn nearest_cycle_is_nearest_loop(
   start: Int,
 ) {
   require is_finished(rules, goals, nodes) and is_nearest_cycle(nodes, cycle)
-  require every node in nodes { node.rule is not none and is_within(node.goal, limits) }
+  require every node in nodes { node.hop is not none and is_within(node.goal, limits) }
   require only_reach(rules, [goals[0]], start, goals[..cycle[0]])
   require failure.goal == goals[cycle[0]] and failure.chain.size == start + cycle.size
   claim is_nearest_loop(rules, goals[0], limits, failure, start)
@@ -130,7 +130,7 @@ pub proof fn loop_is_cycle(
   goal = goals[number]
   chain_stays_inside(rules, goals, nodes, goal, around, goal)
   prove every at, hop in around {
-    nodes[numbers[at]].rule == hop.rule
+    nodes[numbers[at]].rule() == hop.rule
       and nodes[numbers[at]].needs.has(numbers[if at + 1 < around.size { at + 1 } else { 0 }])
   } by {
     next = if at + 1 < around.size { around[at + 1].goal } else { goal }

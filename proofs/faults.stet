@@ -76,8 +76,7 @@ proof fn trail_is_way(
 
   trail_is_way(rules, goals, nodes, needs, is_eager, steps, end - 1)
   node = nodes[steps[end - 1]]
-  if node.rule is some(rule) {
-    hop = Hop { goal: node.goal, rule }
+  if node.hop is some(hop) {
     link_is_hop(rules, goals, node, hop, steps[end])
     to = goals[steps[end]]
     prove every chain: Chain {
@@ -152,7 +151,7 @@ proof fn tied_nodes_wait(rules: [Rule], asked: [Term], nodes: [Node], a: Size, b
   require is_complete(rules, asked, nodes) and a < nodes.size and b < nodes.size
   claim are_tied(eager_needs(nodes), a, b)
     == wait_for_each_other(rules, nodes[a].goal, nodes[b].goal)
-  claim if nodes[a].rule is none and are_tied(eager_needs(nodes), a, b) { a == b }
+  claim if nodes[a].hop is none and are_tied(eager_needs(nodes), a, b) { a == b }
 
   goals = nodes.map(node => node.goal)
   nodes_reach_as_goals_do(rules, goals, nodes, eager_needs(nodes), true, a, b)
@@ -162,11 +161,11 @@ proof fn tied_nodes_wait(rules: [Rule], asked: [Term], nodes: [Node], a: Size, b
 // Whether there's a fault for each node that has no rule, and then one for each group of cycles.
 pub spec fn are_listed(nodes: [Node], stuck: [Fault], cycles: [Fault]) -> Bool {
   (every fault in stuck {
-    nodes.get(fault.number) is some(node) and node.goal == fault.goal and node.rule is none
+    nodes.get(fault.number) is some(node) and node.goal == fault.goal and node.hop is none
   })
     and stuck.all_distinct(fault => fault.number)
     and (every at, node in nodes {
-      node.rule is not none or any fault in stuck { fault.number == at }
+      node.hop is not none or any fault in stuck { fault.number == at }
     })
     and (every fault in cycles { fault.is_cycle_in(nodes) })
     and cover_cycles_once(nodes, cycles.map(fault => fault.number))

@@ -29,7 +29,7 @@ proof fn kept_are_solved(
 ) {
   require is_complete(rules, asked, nodes) and needed.is_part_of(nodes, roots)
   require every node in nodes { is_within(node.goal, limits) }
-  require every node in needed.nodes { node.rule is not none }
+  require every node in needed.nodes { node.hop is not none }
 
   spec goals = needed.nodes.map(node => node.goal)
   claim needed.nodes.size <= nodes.size and needed.nodes.all_distinct(node => node.goal)

@@ -178,7 +178,7 @@ proof fn step_is_shared(rules: [Rule], steps: [Step], others: [Step], number: In
     if steps[earlier].links_to(number) { has_goal(others, goal) }
   } by {
     step_is_shared(rules, steps, others, earlier)
-    hop = Hop { goal: steps[earlier].goal, rule: steps[earlier].rule }
+    hop = Frozen.of(HopFields { goal: steps[earlier].goal, rule: steps[earlier].rule })
     if others.first_where(other => other.goal == hop.goal) is some(other) {
       hop_follows_step(rules, others, other, hop, goal)
     }

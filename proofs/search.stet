@@ -24,7 +24,7 @@ pub spec fn are_judged(rules: [Rule], goals: [Term], nodes: [Node]) -> Bool {
 }
 
 pub spec fn is_judged(rules: [Rule], goals: [Term], node: Node) -> Bool {
-  if node.rule is none { is_stuck(rules, node.goal) } else { is_solved(rules, goals, node) }
+  if node.hop is none { is_stuck(rules, node.goal) } else { is_solved(rules, goals, node) }
 }
 
 // Whether each goal was asked for, or else is needed by its parent and has no variable.
@@ -193,11 +193,11 @@ pub proof fn survey_is_complete(rules: [Rule], asked: [Term], limits: Limits, fo
   claim every finding in found.findings {
     finding.number < found.nodes.size
       and found.nodes[finding.number].goal == finding.goal
-      and found.nodes[finding.number].rule is none
+      and found.nodes[finding.number].hop is none
   }
 
   claim every at, node in found.nodes {
-    node.rule is not none or any finding in found.findings { finding.number == at }
+    node.hop is not none or any finding in found.findings { finding.number == at }
   }
 
   prove found.nodes.map(node => node.goal) == found.goals.terms
@@ -224,7 +224,7 @@ proof fn needs_are_concrete(rule: Rule, bindings: Bindings, goal: Term, next: Te
 
 pub proof fn link_is_hop(rules: [Rule], goals: [Term], node: Node, hop: Hop, need: Size) {
   require is_judged(rules, goals, node) and node.needs.has(need)
-  require node.goal == hop.goal and node.rule == hop.rule
+  require node.goal == hop.goal and node.rule() == hop.rule
   claim need < goals.size and is_concrete(hop.goal) and leads_to(rules, hop, goals[need])
 }
 
@@ -254,7 +254,7 @@ pub proof fn hop_is_link(rules: [Rule], goals: [Term], node: Node, hop: Hop, nex
   require every rule in rules { rule.is_well_formed() }
   require is_judged(rules, goals, node) and is_concrete(node.goal)
   require hop.goal == node.goal and leads_to(rules, hop, next)
-  claim node.rule == hop.rule and is_concrete(next)
+  claim node.rule() == hop.rule and is_concrete(next)
   claim any need in node.needs { need < goals.size and goals[need] == next }
 
   prove every bindings: Bindings {
@@ -366,7 +366,7 @@ pub proof fn chain_is_real(
   claim descends(rules, asked, chain_through(nodes, parents[at]), goals[at])
   decreases at
 
-  if parents[at] is some(parent) and nodes[parent].rule is some(rule) {
+  if parents[at] is some(parent) and nodes[parent].hop is not none {
     chain_is_real(rules, asked, goals, parents, nodes, parent)
   }
 }

@@ -53,7 +53,52 @@ fn chain(length: Size) -> List<Rule> {
   rules
 }
 
+// One rule needs this many members. Keeps every failure at once, and then prints them all.
+fn time_failures(title: Str, member_count: Size, rules: [Rule], expected: Str) {
+  start = Clock.monotonic()
+  needs = List.filled_by(member_count, number => term("Show<T{number}>"))
+  schema = Rule { name: "schema", head: term("Show<Schema>"), needs }
+  found = derive_all(Rulebook.new(rules + [schema]), [schema.head])
+  failures = found.faults.map(fault => fault.failure())
+  messages = failures.map(failure => failure.text())
+  last = failures.size - 1
+  outcome = "{failures.size} failures, to {messages[last]}"
+  Console.print("{title}: {outcome} in {Clock.monotonic() - start}")
+  if outcome != expected { panic("expected {expected}") }
+  if failures[last].chain[0].rule != schema { panic("expected the whole rule") }
+}
+
+fn time_wide_rules() {
+  time_failures(
+    "99,999 members with no rules",
+    99_999,
+    [],
+    "99999 failures, to can't derive Show<Schema>; rule schema needs Show<T99998>; "
+      + "no rule matches Show<T99998>",
+  )
+
+  var members = List.filled_by(40_000, number => rule("t{number}", "Show<T{number}>"))
+  for number in 0..40_000 by 10 { members[number].needs = [term("Show<U{number}>")] }
+  time_failures(
+    "every tenth member blocked",
+    40_000,
+    members,
+    "4000 failures, to can't derive Show<Schema>; rule schema needs Show<T39990>; "
+      + "rule t39990 needs Show<U39990>; no rule matches Show<U39990>",
+  )
+
+  for edit member in members { member.needs = [member.head] }
+  time_failures(
+    "every member on its own cycle",
+    40_000,
+    members,
+    "40000 failures, to can't derive Show<Schema>; rule schema needs Show<T39999>; "
+      + "rule t39999 needs Show<T39999>; Show<T39999> needs itself, and no rule on the way is lazy",
+  )
+}
+
 fn main() {
+  time_wide_rules()
   time_schema(40_000, "derived(0), 80001 steps, 2 knots (1 false, 80000 true), no faults")
   time_schema(49_999, "derived(0), 99999 steps, 2 knots (1 false, 99998 true), no faults")
 

@@ -1,5 +1,6 @@
 import recipes {
-  Fault, Forest, Limits, Rule, Rulebook, Stopped, Term, derive, derive_all, rule, term,
+  Fault, Forest, Hop, HopFields, Limits, Rule, Rulebook, Stopped, Term, derive, derive_all, rule,
+  term,
 }
 
 fn book_with(extra: [Rule]) -> Rulebook {
@@ -158,4 +159,17 @@ test "under a limit of no goals, a variable still comes first, as it does for on
   stopped = stop_for([], ["Show<?x>"], Limits { max_goals: 0 })
   expect stopped.faults.map(fault => fault.reason)
     == [:variable_in_goal("x"), :over_limit(:goals(0))]
+}
+
+fn rules_along(chain: [Hop]) -> List<Rule> { chain.map(hop => hop.rule) }
+
+// This wouldn't compile if sharing hops had changed the type of any field.
+test "a hop's fields are a plain term and a plain rule" {
+  list = rule("list", "Show<List<?a>>", ["Show<?a>"])
+  chain = forest_for([], ["Show<List<File>>"]).faults[0].failure().chain
+  expect chain[0].rule == list and chain[0].goal == term("Show<List<File>>")
+  expect rules_along(chain) == [list]
+
+  HopFields { goal, .. } = chain[0]
+  expect chain == [Frozen.of(HopFields { goal, rule: list })]
 }
