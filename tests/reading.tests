@@ -49,3 +49,13 @@ test "a slip in a meaning gives the synonym's name" {
 
   expect false
 }
+
+fn slip_in_synonym(name: Str, meaning: Str) -> ParseError {
+  _ = synonym(name, meaning) catch e { return e }
+  panic("the synonym was read")
+}
+
+test "a synonym's name has to be one name, and is judged before its meaning" {
+  name = each("List<Octet>", "?a", "unsigned char", " ", "")
+  expect slip_in_synonym(name, each("Byte", "List<")).message.starts_with("in the name of synonym")
+}

@@ -1,6 +1,6 @@
 import recipes {
-  Failure, Rule, RuleError, Rulebook, Synonym, SynonymError, derive, derive_all, rule, synonym,
-  term,
+  Failure, Rule, RuleError, Rulebook, Synonym, SynonymError, Term, derive, derive_all, rule,
+  synonym, term,
 }
 
 fn book_with(synonyms: [Synonym], extra: [Rule] = []) -> Rulebook {
@@ -118,4 +118,17 @@ fn faulty_rule(rules: [Rule]) -> Text? {
 
 test "a program with no synonyms handles the same errors as it did" {
   expect faulty_rule([rule("a", "A", ["?x"])]) == "a"
+}
+
+test "a synonym that's read from the halves of a line applies" {
+  octet = synonym("Octet ", " Byte")
+  expect octet.name == "Octet"
+  expect derive(book_with([octet]), term("Show<List<Octet>>")).text() == "Show<List<Byte>> by bytes"
+  expect book_with([octet, synonym(" Octet", "Byte")]) fails SynonymError.duplicate_name("Octet")
+}
+
+test "a synonym that's built directly takes any text as its name" {
+  name = each("unsigned char", " Octet ", "")
+  book = book_with([Synonym { name, meaning: term("Byte") }])
+  expect derive(book, Term.new("Show", [Term.new(name)])).text() == "Show<Byte> by byte"
 }
