@@ -1,5 +1,6 @@
-import recipes { rule, synonym, term }
+import recipes { Rulebook, Term, derive, rule, synonym, term }
 import scan { ParseError }
+import unicode
 
 fn slip_in(head: Str, needs: [Str]) -> ParseError {
   _ = rule("pair", head, needs) catch e { return e }
@@ -58,4 +59,33 @@ fn slip_in_synonym(name: Str, meaning: Str) -> ParseError {
 test "a synonym's name has to be one name, and is judged before its meaning" {
   name = each("List<Octet>", "?a", "unsigned char", " ", "")
   expect slip_in_synonym(name, each("Byte", "List<")).message.starts_with("in the name of synonym")
+}
+
+// Whether a goal that's written with this text for its argument has just that name there.
+fn can_be_written(name: Str) -> Bool {
+  (term("Show<{name}>") catch _ { return false }) == Term.new("Show", [Term.new(name)])
+}
+
+fn check_name(text: Str) {
+  name = unicode.trim(text)
+  found = synonym(text, "Byte") catch e {
+    expect not can_be_written(name) and e.message.starts_with("in the name of synonym")
+    return
+  }
+
+  expect can_be_written(found.name) and found.name == name
+  book = Rulebook.with_synonyms([rule("byte", "Show<Byte>")], [found])
+  expect derive(book, term("Show<{name}>")).text() == "Show<Byte> by byte"
+}
+
+test "a synonym is read just when a goal could have its name, and then it applies" (text: Text) {
+  check_name(text)
+}
+
+test "the same goes for every name of up to four odd characters" {
+  pieces: List<Str> = ["", "O", "ö", "\"", " ", "\n", "\u{b}", "\u{3000}", "<", ">", ",", "?"]
+  pairs = pieces.flat_map(first => pieces.map(second => "{first}{second}"))
+  for front in pairs {
+    for back in pairs { check_name(front + back) }
+  }
 }
