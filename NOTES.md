@@ -15,6 +15,7 @@
 9. Unless a limit stops the call, every fault that my goals lead to is listed once, and nothing else is.
 10. Where a rulebook with synonyms is accepted, I get the answer that I'd get by writing each meaning out by hand, in my rules and my goals. The one exception is a goal that has more than a million names as I give it, and is over `max_goal_size` too. Only its first million names are replaced, or the first `max_goal_size` if that's more. It fails with the same reason and message as by hand, but the rest of the failure's `goal` keeps its synonyms.
 11. With no synonyms, my programs compile unchanged, with the same answers and speed. So `Rulebook.new` fails only with a `RuleError`, and that has no case for a synonym. The exception is that a `Hop` is shared, so code that builds one, or takes one apart with a pattern, names `HopFields`.
+12. A synonym that's read from text has a name that I could write in a goal.
 
 ## Other rules
 - A cycle is permitted only if it passes through a rule marked lazy, meaning that its code doesn't use what it needs until it's run. Rules aren't lazy unless they say so.
@@ -24,6 +25,7 @@
 - A goal has no variables, since the most specific rule could depend on what they stand for.
 - In the build order, a knot's steps stand next to each other, and one that isn't lazy comes after its needs even there. Where the rules leave a choice, any order will do.
 - If a rule can't be read, the message gives its name, and its head or the need at fault, counting from 1. The line and the column are within that term. Of several faulty terms, the head is reported first, and then the earliest need.
+- If a synonym's name can't be read, the message gives it as I passed it, and the line and the column are within that text. The whitespace that's dropped around a name is any of Unicode's.
 - If one goal has several faults, `derive` reports the first that it meets, breadth first and in the order of each rule's needs. So the order of a rule's needs can decide which is reported.
 - `derive` only reports a cycle with no lazy rule if there's no other fault. If there are several, it's one through the first goal that's on any of them, in that same order, and it takes the shortest way around. Of ways that are equally short, the one by earlier needs is taken.
 - In that order, the first goal past `max_goals` is at fault for being one too many, whatever else is wrong with it. `derive` reports a fault in any earlier goal instead. The one exception is under `max_goals: 0`, where my first goal's size, depth and variable are still judged before it's counted. So there a list of just `Show<?x>` gets two faults: the variable, and then one goal too many.

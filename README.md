@@ -73,7 +73,7 @@ Show<List<List<Byte>>> by list
 - In your goals and rules, a meaning is shared, but the names around a synonym are copied, even if your terms share them. So 100,000 goals of nearly 1,000 names, each with a synonym at the bottom, have taken 24 s and 10 GB.
 - A rule's need is copied whole, meanings included, for each goal that's made from it. So 50,000 such goals, with a meaning of nearly 1,000 names, have taken 5 GB.
 
-`synonym` reads the meaning from text, and names the synonym in its `scan.ParseError`. For a term of your own, write `Synonym { name, meaning }`.
+`synonym` reads the name and the meaning from text, and drops the whitespace around the name, so you can give it the halves of `Octet = Byte`. The rest has to be one name, with no arguments and not a variable. Otherwise it fails with a `scan.ParseError` whose message begins "in the name of synonym", before any fault in the meaning, whose message begins "in the meaning of synonym". For a term of your own, write `Synonym { name, meaning }`, which takes any text as the name, unchanged.
 
 The synonyms are checked before the rules, whether or not anything uses them. A fault in them is a `SynonymError`, for the least faulty name in byte order, and a fault in the rules is still a `RuleError`.
 

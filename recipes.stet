@@ -66,13 +66,14 @@ pub fn rule(name: Str, head: Str, needs: [Str] = [], is_lazy: Bool = false) -> R
   Rule { name, head: head_term, needs: need_terms, is_lazy }
 }
 
-// Reads a synonym's meaning, as in synonym("Row", "List<Int>"). If it can't, the error's message
-// names the synonym.
+// Reads a synonym's name and meaning, as in synonym("Row", "List<Int>"), and drops the whitespace
+// around each. If it can't, the error's message names the synonym and its first faulty part.
 pub fn synonym(name: Str, meaning: Str) -> Synonym fails scan.ParseError {
   claim never panics except ["deep recursion"]
 
-  meaning_term = term(meaning) catch e { fail in_place(e, "the meaning of synonym {name}") }
-  Synonym { name, meaning: meaning_term }
+  bare_name = syntax.parse_name(name) catch e { fail in_place(e, "the name of synonym {name}") }
+  meaning_term = term(meaning) catch e { fail in_place(e, "the meaning of synonym {bare_name}") }
+  Synonym { name: bare_name, meaning: meaning_term }
 }
 
 fn in_place(error: scan.ParseError, place: Str) -> scan.ParseError {

@@ -1,4 +1,4 @@
-import recipes { Rulebook, Term, derive, rule, synonym, term }
+import recipes { Rulebook, Synonym, Term, derive, rule, synonym, term }
 import scan { ParseError }
 import unicode
 
@@ -61,6 +61,13 @@ test "a synonym's name has to be one name, and is judged before its meaning" {
   expect slip_in_synonym(name, each("Byte", "List<")).message.starts_with("in the name of synonym")
 }
 
+test "a slip in a synonym's name gives the name, and the place in it" {
+  expect slip_in_synonym(" List<Octet>", "Byte").text()
+    == "in the name of synonym  List<Octet>: expected just one name, with no arguments, "
+      + "on line 1, column 6"
+  expect slip_in_synonym(" Row ", "List<").message.starts_with("in the meaning of synonym Row: ")
+}
+
 // Whether a goal that's written with this text for its argument has just that name there.
 fn can_be_written(name: Str) -> Bool {
   (term("Show<{name}>") catch _ { return false }) == Term.new("Show", [Term.new(name)])
@@ -74,8 +81,11 @@ fn check_name(text: Str) {
   }
 
   expect can_be_written(found.name) and found.name == name
-  book = Rulebook.with_synonyms([rule("byte", "Show<Byte>")], [found])
-  expect derive(book, term("Show<{name}>")).text() == "Show<Byte> by byte"
+
+  // The name may be Byte, which can't mean itself.
+  meaning = Term.new("{name}2")
+  book = Rulebook.with_synonyms([rule("any", "?a")], [Synonym { ..found, meaning }])
+  expect derive(book, term("Show<{name}>")).steps[0].goal == Term.new("Show", [meaning])
 }
 
 test "a synonym is read just when a goal could have its name, and then it applies" (text: Text) {
