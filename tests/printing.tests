@@ -40,6 +40,24 @@ test "a missing rule" {
     """
 }
 
+test "a name that looks like a whole term is quoted" {
+  expect printed([], Term.new("Show", [Term.new("List<Int>")])) == """
+    can't derive Show<"List<Int>">
+    no rule matches Show<"List<Int>">
+    """
+}
+
+test "only a name that couldn't be read as one name is quoted" {
+  expect Term.new("").text() == `""`
+  expect Term.new(`say "hi"`).text() == `"say \"hi\""`
+  expect Term.new(`a\ b`).text() == `"a\\ b"`
+  expect Term.variable("a b").text() == `?"a b"`
+  expect Term.new("my list", [term("Int")]).text() == `"my list"<Int>`
+  expect term(`Field<"id", std::string>`).text() == `Field<"id", std::string>`
+  expect term(`a\b`).text() == `a\b`
+  expect printed([rule("my <rule>", "A")], term("A")) == "A by my <rule>"
+}
+
 test "an ambiguity" {
   expect printed([rule("hex", "Show<Int>")], term("Show<Int>")) == """
     can't derive Show<Int>
