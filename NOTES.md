@@ -14,7 +14,7 @@
 8. Unless a limit stops the call, a goal in my list is derived exactly when it would be by itself, and by the same rules all the way down.
 9. Unless a limit stops the call, every fault that my goals lead to is listed once, and nothing else is.
 10. Where a rulebook with synonyms is accepted, I get the answer that I'd get by writing each meaning out by hand, in my rules and my goals. The one exception is a goal that has more than a million names as I give it, and is over `max_goal_size` too. Only its first million names are replaced, or the first `max_goal_size` if that's more. It fails with the same reason and message as by hand, but the rest of the failure's `goal` keeps its synonyms.
-11. With no synonyms, my programs compile unchanged, with the same answers and speed. So `Rulebook.new` fails only with a `RuleError`, and that has no case for a synonym. The exception is that a `Hop` is shared, so code that builds one, or takes one apart with a pattern, names `HopFields`.
+11. With no synonyms, my programs compile unchanged, with the same answers and speed. So `Rulebook.new` fails only with a `RuleError`, and that has no case for a synonym. There are two exceptions. A `Hop` is shared, so code that builds one, or takes one apart with a pattern, names `HopFields`. And a name that couldn't be read as one name is printed in quotes.
 12. A synonym that's read from text has a name that I could write in a goal.
 
 ## Other rules
@@ -39,6 +39,7 @@
 - The same name with different numbers of arguments is two different things. `List<>` isn't a term, and a variable can't have arguments.
 - Tied rules are listed in the byte order of their names.
 - The message for a passed limit shows five hops, and 80 bytes of each goal. The failure's own chain is whole.
+- A variable that a message names is quoted as it would be in a term. The name of a faulty synonym, like a rule's, is never quoted. Quotes and backslashes count toward the 80 bytes of an abridged goal.
 - A printed tree stops indenting after 40 levels, and gives the level as a number.
 - Faults in synonyms come before those in rules, and the least name in byte order is reported, whatever its fault. Of one synonym's faults, a repeated name comes first, and then its size, its depth and a variable.
 - A meaning, as I declare it, has the same limits on size and depth as a rule's term. Once its own synonyms are replaced it may be any size, and the limits apply to the rules and goals that use it.

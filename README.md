@@ -42,6 +42,8 @@ demo/main.stet is a whole generator, which writes Python. Build it with `stet bu
 ## Terms and rules
 A term is a name with optional arguments, or a variable such as `?a`. `term` reads one from text, where a name is any run of characters but whitespace and `< > , ?`. To convert your own types, use `Term.new(name, arguments)` and `Term.variable(name)`, which take any text as a name, and `Rule { name, head, needs, is_lazy }`. A term can be nested 4,096 deep.
 
+Wherever a term is printed, a name that couldn't be read as one name stands in double quotes, with a backslash before each double quote or backslash in it. That's a name that's empty, or has whitespace or one of `< > , ?`. So `Term.new("List<Int>")` prints as `"List<Int>"`, and a variable named `a b` as `?"a b"`. All other names print as they are, and so do the names of rules. There are two limits: `term` doesn't read quoted names back, and a name with quotes of its own may still look like a quoted one, as `term` reads `""` as a name of two characters, which prints like the empty name.
+
 If `term` or `rule` can't read its text, it fails with a `scan.ParseError`. From `rule`, the message also says which rule and which of its terms, as in ``in need 2 of rule pair: expected `>`, on line 1, column 8``. Needs count from 1, and the line and the column are within that term. Of several faulty terms, the head is reported first, and then the earliest need.
 
 `Rulebook.new` fails with a `RuleError` if two rules have the same name, a need has a variable that its head lacks, or a term is too deep or too large. A head or a need may have a million names, as it would be written out, unless you pass another `max_term_size`.

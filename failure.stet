@@ -52,7 +52,7 @@ pub fn Failure.lines(self) -> List<Text> {
     :ambiguous(names) => "no rule for {goal} is the most specific: {names.join(", ")}"
     :eager_cycle(_) => "{goal} needs itself, and no rule on the way is lazy"
     :over_limit(limit) => "stopped at {goal}: {limit}"
-    :variable_in_goal(name) => "a goal can't have a variable, such as ?{name}"
+    :variable_in_goal(name) => "a goal can't have a variable, such as {Term.variable(name)}"
   })
 
   lines

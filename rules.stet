@@ -33,7 +33,8 @@ pub RuleError is Shown {
   fn text(self) -> Text {
     match self {
       :duplicate_name(name) => "more than one rule is named {name}"
-      :unbound_variable(rule, variable) => "rule {rule} needs ?{variable}, which isn't in its head"
+      :unbound_variable(rule, variable) =>
+        "rule {rule} needs {Term.variable(variable)}, which isn't in its head"
       :too_deep(rule) => "rule {rule} has a term that's nested more than {max_nesting} deep"
       :too_large(rule, limit) =>
         "rule {rule} has a term with more than {limit} names (max_term_size)"

@@ -30,7 +30,7 @@ pub SynonymError is Shown {
     match self {
       :duplicate_name(name) => "more than one synonym is named {name}"
       :variable_in_meaning(name, variable) =>
-        "synonym {name} can't have a variable in its meaning, such as ?{variable}"
+        "synonym {name} can't have a variable in its meaning, such as {Term.variable(variable)}"
       :circular(name) => "synonym {name} has a meaning that leads back to {name}"
       :too_deep(name) => "synonym {name} has a meaning that's nested more than {max_nesting} deep"
       :too_large(name, limit) =>

@@ -1,6 +1,6 @@
 // Reads terms as they're printed, such as Show<Pair<?a, Int>>.
 import scan
-import ./terms { Term, max_nesting }
+import ./terms { Term, is_in_name, max_nesting }
 
 // Reads a term. A name is a run of any characters but whitespace and < > , ? so i32 and
 // std::string are names. A variable is a name with ? before it.
@@ -47,5 +47,3 @@ fn read_name(edit input: scan.Scanner) -> Text {
   if name.is_empty() { fail input.error("expected a name") }
   name
 }
-
-fn is_in_name(char: Char) -> Bool { not char.is_space() and char is not '<' | '>' | ',' | '?' }

@@ -137,9 +137,12 @@ pub fn abridged(term: Term, width: Size) -> Text {
 // Adds the term's text, and stops at some point after `out` has grown past `enough` bytes.
 fn write(term: Term, edit out: Text, enough: Int) {
   match term {
-    :variable(name) => out.add("?{name}")
+    :variable(name) => {
+      out.add("?")
+      write_name(name, edit out)
+    }
     :named(name, arguments) => {
-      out.add(name)
+      write_name(name, edit out)
       for at, argument in arguments {
         if out.size > enough { return }
         out.add(if at == 0 { "<" } else { ", " })
@@ -150,3 +153,27 @@ fn write(term: Term, edit out: Text, enough: Int) {
     }
   }
 }
+
+// A name that couldn't be read as one name is quoted, or it could pass for some other term.
+fn write_name(name: Str, edit out: Text) {
+  if is_readable(name) { return out.add(name) }
+
+  out.push('"')
+  for char in name.chars {
+    if char is '"' | '\\' { out.push('\\') }
+    out.push_char(char)
+  }
+
+  out.push('"')
+}
+
+// Most names are all ASCII, which is much quicker to test than characters are.
+fn is_readable(name: Str) -> Bool {
+  not name.is_empty()
+    and (name.bytes.skip(0, ascii_in_names) == name.size or name.chars.all(is_in_name))
+}
+
+const ascii_in_names = ascii_set_where(byte => is_in_name(Char(byte)))
+
+// Whether a name that's read from text can have this character.
+pub fn is_in_name(char: Char) -> Bool { not char.is_space() and char is not '<' | '>' | ',' | '?' }

@@ -32,11 +32,12 @@ test "the deepest goal is matched, compared with itself and printed" {
   expect derive(book, goal, unlimited).text() == "{goal} by exact\n  {goal} (back reference)"
 }
 
-test "a goal that's far too deep is refused, and so is one with no text to abridge" {
+test "a goal that's far too deep is refused, and so is one whose names are empty" {
   var goal = Term.new("")
   for _ in 0..500_000 { goal = Term.new("", [goal]) }
   _ = derive(Rulebook.new([]), goal, unlimited) catch Failure(found) {
-    expect found.lines()[1] == "stopped at {"<".repeat(80)}...: it's nested more than 4096 deep"
+    shown = `""<`.repeat(27).first_bytes(80)
+    expect found.lines()[1] == "stopped at {shown}...: it's nested more than 4096 deep"
     return
   }
 
