@@ -52,6 +52,18 @@ test "heads that differ only in their variables' names tie" {
   expect outcome(["List<?a>", "List<?b>", "List<Int>"], "List<Int>") == "List<Int>"
 }
 
+test "heads with the same names are told apart by where those stand" {
+  (f, g) = ("Show<Fn<Int, Text, ?r>>", "Show<Fn<Text, Int, ?r>>")
+  (h, k) = ("Show<Fn<?a, Text, Int>>", "Show<Fn<?a, ?a, ?r>>")
+  heads: List<Str> = [f, g, h, k, "Show<?a>"]
+  expect outcome(heads, "Show<Fn<Text, Int, Int>>") == g
+  expect outcome(heads, "Show<Fn<Int, Int, Text>>") == k
+  expect outcome(heads, "Show<Fn<Int, Text, List<Int>>>") == f
+  expect outcome(heads, "Show<Fn<Int, Text>>") == "Show<?a>"
+  expect outcome(heads, "Show<Fn<Int, Text, Int>>") == "{h} or {f}"
+  expect outcome(heads, "Show<Fn<Text, Text, Int>>") == "{k} or {h}"
+}
+
 // A generator that forgets to put each type's name in its rule's head makes rules like these.
 test "a tie of 50,000 rules with the same head is reported without comparing every pair" {
   head = parse("Show<?a>")

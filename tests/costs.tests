@@ -48,3 +48,19 @@ test "a hop costs the same however large its rule is, whatever the fault" {
   expect fault.reason.name == reason and fault.failure().chain[1].rule == bulky
   for _ in 0..100_000 { expect fault.failure().chain.size >= 2 }
 }
+
+// The five digits of the number, with one more argument at this place among them.
+fn signature(number: Int, place: Size, extra: Str) -> Term {
+  var arguments = number.zero_pad(5).char_list().map(digit => Term.new("T{digit}"))
+  arguments.insert(place, term(extra))
+  Term.new("Show", [Term.new("Fn", arguments)])
+}
+
+test "a goal isn't matched against each of 50,000 generic heads with the same few names" {
+  place = each(5, 0, 2)
+  rules = List.filled_by(50_000, at => Rule { name: "r{at}", head: signature(at, place, "?r") })
+  found = derive_all(Rulebook.new(rules), List.filled_by(50_000, at => signature(at, place, "Int")))
+  expect found.faults.is_empty() and found.steps.size == 50_000
+  bindings: Map<Text, Term> = Map.of_pairs([("r", term("Int"))])
+  for at, step in found.steps { expect step.rule == rules[at] and step.bindings == bindings }
+}
