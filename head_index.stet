@@ -3,14 +3,16 @@
 //
 // A head with no variable only matches itself, so it's listed under that whole term. Any other can
 // only match a goal that has all of the head's names. So it's listed under one of its names, the
-// one that the fewest heads have, and a goal looks under each of its own.
+// one that the fewest heads have, and a goal looks under each of its own. Where many heads are
+// under one name, a trie narrows them down further.
+import ./head_trie { HeadTrie }
 import ./matching { Bindings, fits, matches }
 import ./terms { Term, has_variable, mentions, names, variables }
 
 // `nameless` has the heads that are just a variable.
 pub type HeadIndex {
   by_term: Map<Term, List<Size>>,
-  by_name: Map<Text, List<Size>>,
+  by_name: Map<Text, HeadTrie>,
   nameless: List<Size>,
 }
 
@@ -19,7 +21,7 @@ pub spec fn HeadIndex.lists(self, at: Size, head: Term) -> Bool {
   (is_exact(head) and @by_term.get(head) is some(same) and same.has(at))
     or @nameless.has(at)
     or any name: Text {
-      mentions(head, name) and @by_name.get(name) is some(list) and list.has(at)
+      mentions(head, name) and @by_name.get(name) is some(trie) and trie.lists(at, head)
     }
 }
 
@@ -35,9 +37,7 @@ pub spec fn HeadIndex.is_below(self, count: Int) -> Bool {
       }
     })
     and every name: Text {
-      if @by_name.get(name) is some(list) {
-        every at in list { at < count }
-      }
+      if @by_name.get(name) is some(trie) { trie.is_below(count) }
     }
 }
 
@@ -57,17 +57,39 @@ pub fn HeadIndex.new(heads: [Term]) -> HeadIndex {
   }
 
   var index = HeadIndex { by_term: Map(), by_name: Map(), nameless: [] }
+  var groups = Map<Text, List<Size>>()
   for at, head in heads {
-    invariant every done in 0..at { index.lists(done, heads[done]) }
-    invariant index.is_below(heads.size)
+    invariant every done in 0..at {
+      index.lists(done, heads[done]) or any name: Text {
+        mentions(heads[done], name) and groups.get(name) is some(group) and group.has(done)
+      }
+    }
+
+    invariant index.is_below(heads.size) and index.by_name.is_empty()
+    invariant every _, group in groups {
+      every member in group { member < heads.size }
+    }
 
     if variables(head).is_empty() {
       index.by_term.get_or_insert(head, []).push(at)
     } else if names(head).min_by(name => uses[name]) is some(rarest) {
-      index.by_name.get_or_insert(rarest, []).push(at)
+      groups.get_or_insert(rarest, []).push(at)
     } else {
       index.nameless.push(at)
     }
+  }
+
+  spec unnamed = index
+  for name, group in groups {
+    invariant identical(index, HeadIndex { ..unnamed, by_name: index.by_name })
+    invariant index.is_below(heads.size)
+    invariant every done, members in groups {
+      _rest.has(done)
+        or (index.by_name.get(done) is some(trie)
+          and every at in members { trie.lists(at, heads[at]) })
+    }
+
+    index.by_name[name] = HeadTrie.new(heads, group)
   }
 
   index
@@ -111,12 +133,16 @@ pub fn HeadIndex.candidates(self, goal: Term) -> List<Size> {
   goal_names = names(goal)
   for done, name in goal_names {
     invariant every earlier in goal_names[..done] {
-      if @by_name.get(earlier) is some(list) {
-        every at in list { found.has(at) }
+      every at: Size {
+        every head: Term {
+          if @by_name.get(earlier) is some(trie) and trie.lists(at, head) and matches(head, goal) {
+            found.has(at)
+          }
+        }
       }
     }
 
-    if @by_name.get(name) is some(list) { found.extend(list) }
+    if @by_name.get(name) is some(trie) { found.extend(trie.candidates(goal)) }
   }
 
   found.sort()

@@ -97,8 +97,28 @@ fn time_wide_rules() {
   )
 }
 
+// Each of 50,000 heads has the five digits of its number, and a variable at this place among them.
+fn time_signatures(place: Size) {
+  var rules = List<Rule>(), goals = List<Term>()
+  for number in 0..50_000 {
+    var arguments = number.zero_pad(5).char_list().map(digit => "T{digit}")
+    arguments.insert(place, "?r")
+    head = "Show<Fn<{arguments.join(", ")}>>"
+    rules.push(rule("r{number}", head))
+    goals.push(term(head.replace("?r", "Int")))
+  }
+
+  time(
+    "generic heads with no rare name, and argument {place + 1} free",
+    rules,
+    goals,
+    "derived(0), 50000 steps, 50000 knots (1 false, 1 false), no faults",
+  )
+}
+
 fn main() {
   time_wide_rules()
+  for place in 0..=5 { time_signatures(place) }
   time_schema(40_000, "derived(0), 80001 steps, 2 knots (1 false, 80000 true), no faults")
   time_schema(49_999, "derived(0), 99999 steps, 2 knots (1 false, 99998 true), no faults")
 

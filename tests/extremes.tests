@@ -32,6 +32,17 @@ test "the deepest goal is matched, compared with itself and printed" {
   expect derive(book, goal, unlimited).text() == "{goal} by exact\n  {goal} (back reference)"
 }
 
+// There are enough heads for the trie to follow them all the way down.
+test "the deepest heads are told apart by their last term" {
+  rules = List.filled_by(300, count => {
+    last = Term.new("P", List.filled(count + 1, Term.variable("a")))
+    Rule { name: "r{count + 1}", head: nested(4_095, last) }
+  })
+
+  goal = nested(4_095, Term.new("P", List.filled(299, term("X"))))
+  expect derive(Rulebook.new(rules), goal, unlimited).steps[0].rule.name == "r299"
+}
+
 test "a goal that's far too deep is refused, and so is one whose names are empty" {
   var goal = Term.new("")
   for _ in 0..500_000 { goal = Term.new("", [goal]) }
