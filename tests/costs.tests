@@ -64,3 +64,14 @@ test "a goal isn't matched against each of 50,000 generic heads with the same fe
   bindings: Map<Text, Term> = Map.of_pairs([("r", term("Int"))])
   for at, step in found.steps { expect step.rule == rules[at] and step.bindings == bindings }
 }
+
+// test/large_lists.stet has fewer rules and many more goals.
+test "rules that only name their variables differently aren't compared in pairs" {
+  tied = List.filled_by(5_000, at => rule("r{at}", "Show<List<?a{at}>>"))
+  book = Rulebook.new(tied + [rule("any", "Show<?a>"), rule("bytes", "Show<List<Byte>>")])
+  goals = List.filled_by(20, at => term("Show<List<T{at}>>")) + [term("Show<List<Byte>>")]
+  found = derive_all(book, goals)
+  names = tied.map(each_rule => each_rule.name).sorted()
+  expect found.faults.size == 20 and found.faults.all(fault => fault.reason == :ambiguous(names))
+  expect found.text() == "Show<List<Byte>> by bytes"
+}
