@@ -1,3 +1,4 @@
+import random
 import ./syntax { parse }
 
 // Each rule is named by its head.
@@ -86,4 +87,34 @@ test "many matches are judged promptly, in any order and whether or not one wins
   expect choose(Rulebook.new(rules), goal) == :ambiguous(tied)
   rules.push(Rule { name: "winner", head: goal })
   expect choose(Rulebook.new(rules), goal) == :chosen(30_000, Map())
+}
+
+// Each # is where a rule's own number goes, so no two rules have a variable's name in common.
+const overlapping_heads: List<Text> = [
+  "?a#",
+  "P<?a#, ?b#>",
+  "P<?a#, ?a#>",
+  "P<L<?a#>, ?b#>",
+  "P<?a#, L<?b#>>",
+  "P<L<?a#>, L<?b#>>",
+  "P<L<?a#>, L<?a#>>",
+  "P<L<Int>, ?a#>",
+]
+
+// One rule for each head says which heads are unbeaten, and then all of their copies tie.
+test "a large tie is judged promptly and alike, however its rules name their variables" {
+  var rng = random.new(each(0..8)), heads = copy overlapping_heads, rules = List<Rule>()
+  rng.shuffle(edit heads)
+  heads.truncate(3)
+  goal = "P<L<Int>, L<Int>>"
+  unbeaten = outcome(heads, goal).split_text(" or ").list()
+
+  var tied = List<Text>()
+  for number in 0..20_000 {
+    head = heads[rng.below(3)]
+    rules.push(Rule { name: "r{number}", head: parse(head.replace("#", "{number}")) })
+    if unbeaten.has(head) { tied.push("r{number}") }
+  }
+
+  expect choose(Rulebook.new(rules), parse(goal)) == :ambiguous(tied.sorted())
 }
