@@ -122,7 +122,7 @@ The chain is a shortest one. For a cycle, it goes down to the nearest goal that'
 
 Each `Hop` of the chain has a `goal` and its whole `rule`, and is shared by all the failures that pass through it. So `Hop` is a `Frozen<HopFields>`, where it used to be a plain record. Code that reads `hop.goal` and `hop.rule` compiles unchanged. Code that spells out `Hop { … }` doesn't: write `HopFields { goal, rule }` in a pattern, and `Frozen.of(HopFields { goal, rule })` to build one.
 
-To change the limits, pass `derive` a third argument. The default is `Limits { max_goal_size: 1_000, max_goals: 100_000 }`. A schema of 50,000 types takes 0.2 to 0.3 s. Time and memory can grow with the two limits multiplied, so a search that nears both has taken 4 s and 3 GB, and a goal that keeps doubling is only stopped promptly if `max_goal_size` is modest. Time also grows with the number of needs. Heads are found by their names and where those stand, so 50,000 generic heads made of the same few names, with a goal for each, take about 0.5 s. A goal is still tried against each head that would match it but for a repeated variable. A tie takes time for each pair of different heads in it.
+To change the limits, pass `derive` a third argument. The default is `Limits { max_goal_size: 1_000, max_goals: 100_000 }`. A schema of 50,000 types takes 0.2 to 0.3 s. Time and memory can grow with the two limits multiplied, so a search that nears both has taken 4 s and 3 GB, and a goal that keeps doubling is only stopped promptly if `max_goal_size` is modest. Time also grows with the number of needs. Heads are found by their names and where those stand, so 50,000 generic heads made of the same few names, with a goal for each, take about 0.5 s. A goal is still tried against each head that would match it but for a repeated variable. A tie takes time for each pair of different heads in it, where heads that only name their variables differently count as one. So 200 such rules block 10,000 goals in about 1 s.
 
 ## A whole schema in one call
 `derive_all` takes a list of goals, which may be empty or have repeats, and the same limits. It derives all that it can with one set of steps, and lists every fault that blocks the rest. With the `book` above:

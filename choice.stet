@@ -1,5 +1,7 @@
 // Chooses the rule for one goal. Only heads are compared, and a rule's needs play no part.
-import ./matching { Bindings, bindings_for, fits_exactly, matches }
+part proofs/choice
+
+import ./matching { Bindings, bindings_for, fits_exactly, matches, matching_is_transitive }
 import ./rules { Rule, Rulebook }
 import ./terms { Term }
 
@@ -103,9 +105,7 @@ fn unbeaten_names(book: Rulebook, goal: Term, found: [Size]) -> List<Text> {
   claim are_unbeaten(book.rules, goal, result)
 
   rules = book.rules
-
-  // Any number of rules may share a head, so each head is only a rival once.
-  rivals = Set.of(found.map(at => rules[at].head)).keys()
+  narrowest = find_narrowest(rules, found)
   var names = List<Text>()
   for done, at in found {
     invariant names.strictly_sorted((a, b) => a < b)
@@ -119,7 +119,7 @@ fn unbeaten_names(book: Rulebook, goal: Term, found: [Size]) -> List<Text> {
       if is_unbeaten(rules, rules[earlier], goal) { names.has(rules[earlier].name) }
     }
 
-    if not is_beaten(rules, goal, rivals, at) { names.push(rules[at].name) }
+    if not is_beaten(rules, goal, found, narrowest, at) { names.push(rules[at].name) }
   }
 
   names
@@ -141,19 +141,61 @@ fn beats_the_rest(rules: [Rule], goal: Term, found: [Size], at: Size) -> Bool {
   found.all(other => other == at or is_more_specific(rules[at].head, rules[other].head))
 }
 
-fn is_beaten(rules: [Rule], goal: Term, rivals: [Term], at: Size) -> Bool {
-  proved require at < rules.size and matches(rules[at].head, goal)
-  proved require every rival in rivals {
-    matches(rival, goal) and any rule in rules { rule.head == rival }
+// Returns one rule for each of the heads that no other beats. Any number of rules may have such a
+// head, with any names for its variables, and only these few are their rivals.
+fn find_narrowest(rules: [Rule], found: [Size]) -> List<Size> {
+  proved require every at in found { at < rules.size }
+  claim are_narrowest(rules, found, result)
+
+  var narrowest = List<Size>()
+  for done, at in found {
+    invariant are_narrowest(rules, found[..done], narrowest)
+
+    if narrowest.any(other => covers(rules, at, other)) { continue }
+    spec before = narrowest
+    narrowest = not_covering(rules, narrowest, at) + [at]
+    proof narrower_takes_over(rules, found[..done], found[..done + 1], before, narrowest, at)
   }
 
-  proved require every rule in rules {
-    if matches(rule.head, goal) { rivals.has(rule.head) }
-  }
+  narrowest
+}
 
+fn not_covering(rules: [Rule], others: [Size], at: Size) -> List<Size> {
+  proved require at < rules.size and every other in others { other < rules.size }
+  claim every other in result { others.has(other) and not does_cover(rules, other, at) }
+  claim every other in others { result.has(other) or does_cover(rules, other, at) }
+
+  others.filter(other => not covers(rules, other, at))
+}
+
+// A rule that covers one of the narrowest is beaten by it, unless they cover each other.
+fn is_beaten(rules: [Rule], goal: Term, found: [Size], narrowest: [Size], at: Size) -> Bool {
+  proved require are_matches(rules, goal, found) and found.has(at)
+  proved require are_narrowest(rules, found, narrowest)
   claim result == not is_unbeaten(rules, rules[at], goal)
 
-  rivals.any(rival => is_more_specific(rival, rules[at].head))
+  rival = if narrowest.has(at) {
+    at
+  } else {
+    narrowest.first_where(other => covers(rules, at, other)) else panic("each covers one")
+  }
+
+  proof only_equals_are_narrower(rules, found, narrowest, at, rival)
+  not covers(rules, rival, at)
+}
+
+// Whether one rule matches every goal that the other does.
+spec fn does_cover(rules: [Rule], at: Size, other: Size) -> Bool {
+  at < rules.size
+    and other < rules.size
+    and (at == other or matches(rules[at].head, rules[other].head))
+}
+
+fn covers(rules: [Rule], at: Size, other: Size) -> Bool {
+  proved require at < rules.size and other < rules.size
+  claim result == does_cover(rules, at, other)
+
+  at == other or bindings_for(rules[at].head, rules[other].head) is not none
 }
 
 fn is_more_specific(head: Term, other: Term) -> Bool {

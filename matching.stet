@@ -1,4 +1,6 @@
 // Matches patterns against terms, and fills patterns in.
+part proofs/matching
+
 import ./terms { Term, has_variable, is_concrete }
 
 // What each of a pattern's variables stands for, by its name without the ?.

@@ -116,8 +116,25 @@ fn time_signatures(place: Size) {
   )
 }
 
+// 200 rules tie on every list but one. Their variables have this many different names.
+fn time_tie(name_count: Int) {
+  start = Clock.monotonic()
+  tied = List.filled_by(200, number => rule("r{number}", "Show<List<?a{number % name_count}>>"))
+  book = Rulebook.new(tied + [rule("any", "Show<?a>"), rule("bytes", "Show<List<Byte>>")])
+  goals = List.filled_by(10_000, number => term("Show<List<T{number}>>"))
+  found = derive_all(book, goals + [term("Show<List<Byte>>")])
+  names = tied.map(each_rule => each_rule.name).sorted()
+  ties = found.faults.count(fault => fault.reason is :ambiguous(own) and own == names)
+  outcome = "{ties} ties of {found.faults.size} faults, and {found}"
+  Console.print("a tie with {name_count} variable names: {outcome} in {Clock.monotonic() - start}")
+  expected = "10000 ties of 10000 faults, and Show<List<Byte>> by bytes"
+  if outcome != expected { panic("expected {expected}") }
+}
+
 fn main() {
   time_wide_rules()
+  time_tie(1)
+  time_tie(200)
   for place in 0..=5 { time_signatures(place) }
   time_schema(40_000, "derived(0), 80001 steps, 2 knots (1 false, 80000 true), no faults")
   time_schema(49_999, "derived(0), 99999 steps, 2 knots (1 false, 99998 true), no faults")
