@@ -134,6 +134,17 @@ pub fn HeadTrie.candidates(self, goal: Term) -> List<Size> {
     }
   }
 
+  // Most tries have a lone head.
+  if @edges.is_empty() {
+    prove every head: Term { place_after(@edges, root, head).node == root.node } by {
+      if head is :named(_, heads) {
+        stuck_stays(@edges, step(@edges, root, head), heads.value, 0, heads.size)
+      }
+    }
+
+    return @listed.get(root.node) else []
+  }
+
   var met: List<Size> = [root.node]
   prove is_tracked(root, [root.node], met)
   _ = pass_over(@edges, [root.node], goal, edit met)
