@@ -11,10 +11,7 @@ import ./failure {
 import ./faults { Fault }
 import ./forest { derive_all }
 import ./limits { Limits, is_within }
-import ./matching {
-  Bindings, bindings_agree, bindings_for, binds_all, fill_in, fits, fitting_binds_all, matches,
-  same_filling,
-}
+import ./matching { Bindings, bindings_agree, fits, matches, matching_is_transitive, same_filling }
 import ./replacing {
   all_is_in_reach, nothing_is_replaced, replacing_never_shrinks, writing_out_never_shrinks,
   written_out,
@@ -255,73 +252,11 @@ spec fn is_among(step: Step, others: [Step]) -> Bool {
   any other in others { other.goal == step.goal and other.rule == step.rule }
 }
 
-// "More specific" means what it should: the loser matches every goal that the winner does. This is
-// code, and not a lemma, because it has to build the bindings that show it.
-pub fn winner_matches_less(winner: Rule, loser: Rule, goal: Term) -> Bindings? {
+// "More specific" means what it should: the loser matches every goal that the winner does.
+pub proof fn winner_matches_less(winner: Rule, loser: Rule, goal: Term) {
   claim if beats(winner, loser) and matches(winner.head, goal) { matches(loser.head, goal) }
 
-  to_winner = try bindings_for(loser.head, winner.head)
-  to_goal = try bindings_for(winner.head, goal)
-  proof fitting_binds_all(winner.head, to_goal, goal)
-  prove every name, part in to_winner { binds_all(to_goal, part) } by {
-    parts_are_bound(loser.head, to_winner, winner.head, to_goal, name)
-  }
-
-  var both = Bindings()
-  for name, part in to_winner { both[name] = fill_in(part, to_goal) }
-  proof bindings_compose(loser.head, to_winner, winner.head, to_goal, goal, both)
-  both
-}
-
-// What a variable stands for is a part of the term, so whatever binds the term binds that too.
-proof fn parts_are_bound(
-  pattern: Term,
-  bindings: Bindings,
-  term: Term,
-  other: Bindings,
-  name: Text,
-) {
-  require fits(pattern, bindings, term) and binds_all(other, term)
-  claim if has_variable(pattern, name) {
-    bindings.get(name) is some(part) and binds_all(other, part)
-  }
-
-  if pattern is :named(_, patterns) and term is :named(_, arguments) {
-    prove every at in 0..patterns.size {
-      if has_variable(patterns[at], name) {
-        bindings.get(name) is some(part) and binds_all(other, part)
-      }
-    } by {
-      parts_are_bound(patterns[at], bindings, arguments[at], other, name)
-    }
-  }
-}
-
-proof fn bindings_compose(
-  first: Term,
-  to_second: Bindings,
-  second: Term,
-  to_third: Bindings,
-  third: Term,
-  both: Bindings,
-) {
-  require every name, part in to_second {
-    both.get(name) is some(filled) and fits(part, to_third, filled)
-  }
-
-  require fits(first, to_second, second) and fits(second, to_third, third)
-  claim fits(first, both, third)
-
-  match first {
-    :variable(name) => if both.get(name) is some(filled) {
-      same_filling(second, to_third, to_third, filled, third)
-    }
-    :named(_, firsts) => if second is :named(_, seconds) and third is :named(_, thirds) {
-      prove every at in 0..firsts.size { fits(firsts[at], both, thirds[at]) } by {
-        bindings_compose(firsts[at], to_second, seconds[at], to_third, thirds[at], both)
-      }
-    }
-  }
+  matching_is_transitive(loser.head, winner.head, goal)
 }
 
 // Following links can't lead back to where it started without passing a lazy rule, so building a
