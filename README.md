@@ -232,6 +232,7 @@ A graph library finds the build order, the cycles with no lazy rule, and the ord
 - the order of a list's faults, which goal of a group of cycles is named, and that a stopped call lists all the faults in the goals met earlier
 - that a list of one goal has the same positions, order and first failure as `derive`, and that blocked goals don't change the positions or the order of the rest
 - that with synonyms, the positions, the order, the faults and the failures are exactly those by hand, and that the order of the synonyms changes nothing
-- what is read and printed, including which term of a rule an error names, and that reading and printing end
+- what is read and printed, including which term of a rule an error names, which names a synonym may have, which names are quoted, and that reading and printing end
+- that a hop costs the same whatever its rule, that few heads are tried for a goal, and that the names of variables don't slow a tie
 
 test/large.stet, test/large_lists.stet and test/large_synonyms.stet run the largest inputs.
