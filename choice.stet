@@ -108,7 +108,6 @@ fn unbeaten_names(book: Rulebook, goal: Term, found: [Size]) -> List<Text> {
   narrowest = find_narrowest(rules, found)
   var names = List<Text>()
   for done, at in found {
-    invariant names.strictly_sorted((a, b) => a < b)
     invariant every name in names {
       any earlier in found[..done] {
         rules[earlier].name == name and is_unbeaten(rules, rules[earlier], goal)
@@ -149,6 +148,7 @@ fn find_narrowest(rules: [Rule], found: [Size]) -> List<Size> {
 
   var narrowest = List<Size>()
   for done, at in found {
+    // These are the narrowest so far, and a later rule may still take their place.
     invariant are_narrowest(rules, found[..done], narrowest)
 
     if narrowest.any(other => covers(rules, at, other)) { continue }

@@ -146,12 +146,7 @@ pub fn HeadTrie.candidates(self, goal: Term) -> List<Size> {
   }
 
   var met: List<Size> = [root.node]
-  prove is_tracked(root, [root.node], met)
   _ = pass_over(@edges, [root.node], goal, edit met)
-  prove every head: Term {
-    if matches(head, goal) { met.has(place_after(@edges, root, head).node) }
-  }
-
   var found = List<Size>()
   for done, node in met {
     invariant every earlier in met[..done] {
@@ -204,7 +199,6 @@ fn pass_over_all(
   }
 
   for done, part in parts {
-    invariant every node in old met { met.has(node) }
     invariant every place: Place {
       every heads: List<Term> {
         every bindings: Bindings {

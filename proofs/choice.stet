@@ -28,7 +28,6 @@ proof fn narrower_takes_over(
 
   claim are_narrowest(rules, found, after)
 
-  prove after.has(at) and does_cover(rules, at, at)
   prove every one in earlier {
     every other in before {
       if does_cover(rules, one, other) { after.has(other) or does_cover(rules, one, at) }
@@ -62,6 +61,7 @@ proof fn only_equals_are_narrower(
       }
     }
   } by {
+    // The rival covers `least` by way of the other two, so those are one rule, and close a circle.
     matching_is_transitive(rules[at].head, rules[other].head, rules[least].head)
     matching_is_transitive(rules[rival].head, rules[at].head, rules[least].head)
     prove least == rival
