@@ -123,6 +123,14 @@ test "the limit on goals is for the whole call" {
   expect forest_for([], goals, Limits { max_goals: 3 }).outcomes == [:derived(0), :derived(1)]
 }
 
+test "a stopped call's message counts the faults before the limit's" {
+  stopped = stop_for([], ["A", "B", "C"], Limits { max_goals: 2 })
+  expect stopped.faults.size == 3
+  expect stopped.text()
+    == "can't derive C; stopped at C: there are more than 2 different goals (max_goals); "
+      + "2 other faults came before that"
+}
+
 test "an empty list gives nothing, under any limit" {
   found = forest_for([], [], Limits { max_goals: each(0, 9) })
   expect found.outcomes.is_empty() and found.faults.is_empty() and found.text() == ""

@@ -1,7 +1,8 @@
 // The proofs that nothing panics leave out the stack. These run the deepest terms in a test's
 // build, whose frames are larger than those of the optimized one in test/large.stet.
 import recipes {
-  Failure, Limits, Rule, RuleError, Rulebook, Synonym, Term, derive, rule, synonym, term,
+  Failure, Limits, Rule, RuleError, Rulebook, Synonym, SynonymError, Term, derive, rule, synonym,
+  term,
 }
 
 const unlimited = Limits { max_goal_size: 1 << 56 }
@@ -114,4 +115,40 @@ test "a goal or a rule that's far too large to replace in is refused as it would
     [Rule { name: "a", head: huge }],
     synonyms,
   ) fails RuleError.too_large("a", 1_000_000)
+}
+
+test "only the first million names are replaced in a goal that has more" {
+  goal = Term.new("Tuple", List.filled(1_000_002, term("Id")))
+  found = failure_of([synonym("Id", "Int")], goal)
+  expect found.reason == :over_limit(:goal_size(1_000))
+  expect found.goal
+    == Term.new("Tuple", List.filled(999_999, term("Int")) + List.filled(3, term("Id")))
+}
+
+fn refusal_of_deep(meaning: Term, max_term_size: Size = 1_000_000) -> Text {
+  synonyms = [Synonym { name: "Deep", meaning }]
+  _ = Rulebook.with_synonyms([], synonyms, max_term_size) catch SynonymError(error) {
+    return error.text()
+  }
+
+  panic("the synonym was accepted")
+}
+
+test "a meaning is judged for its size, then its depth, and then a variable" {
+  expect refusal_of_deep(nested(4_097, term("?a")))
+    == "synonym Deep has a meaning that's nested more than 4096 deep"
+  expect refusal_of_deep(nested(4_097, term("?a")), max_term_size: 4_096)
+    == "synonym Deep has a meaning with more than 4096 names (max_term_size)"
+  expect refusal_of_deep(nested(4_096, term("?a")), max_term_size: 4_096)
+    == "synonym Deep can't have a variable in its meaning, such as ?a"
+}
+
+test "a rule is refused for its depth, though an earlier need has an unbound variable" {
+  faulty = Rule { name: "r", head: term("A"), needs: [term("?x"), nested(4_097, term("Int"))] }
+  _ = Rulebook.new([faulty]) catch RuleError(error) {
+    expect error.text() == "rule r has a term that's nested more than 4096 deep"
+    return
+  }
+
+  expect false
 }

@@ -96,6 +96,38 @@ test "a growing goal names its limit, and is abridged" {
     """
 }
 
+test "more goals are only counted if the chain has over five hops" {
+  wrap = [rule("wrap", "P<?a>", ["P<L<?a>>"])]
+  five_hops = """
+    can't derive P<X>
+    rule wrap needs P<L<X>>
+    rule wrap needs P<L<L<X>>>
+    rule wrap needs P<L<L<L<X>>>>
+    rule wrap needs P<L<L<L<L<X>>>>>
+    rule wrap needs P<L<L<L<L<L<X>>>>>>
+    """
+
+  expect printed(wrap, term("P<X>"), Limits { max_goal_size: 7 }) == """
+    {five_hops}
+    and 1 more goal
+    stopped at P<L<L<L<L<L<L<X>>>>>>>: it has more than 7 names (max_goal_size)
+    """
+  expect printed(wrap, term("P<X>"), Limits { max_goal_size: 6 }) == """
+    {five_hops}
+    stopped at P<L<L<L<L<L<X>>>>>>: it has more than 6 names (max_goal_size)
+    """
+}
+
+test "a goal is never abridged inside a character" {
+  start = each("a", "ab")
+  goal = Term.new(start + "€".repeat(40), [term("X")])
+  shown = "{start}{"€".repeat(26)}..."
+  expect printed([], goal, Limits { max_goal_size: 1 }) == """
+    can't derive {shown}
+    stopped at {shown}: it has more than 1 names (max_goal_size)
+    """
+}
+
 test "too many goals" {
   expect printed([], term("Show<List<Int>>"), Limits { max_goals: 1 })
     .ends_with("stopped at Show<Int>: there are more than 1 different goals (max_goals)")

@@ -83,3 +83,9 @@ test "every message shows a term as that prints by itself" (name: Text) {
   expect message([], [Synonym { name: "S", meaning: variable }], goal)
     == "synonym S can't have a variable in its meaning, such as {variable}"
 }
+
+test "a faulty synonym's name isn't quoted, though its variable's is" {
+  faulty = Synonym { name: "my type", meaning: Term.new("List", [Term.variable("a b")]) }
+  expect message([], [faulty], term("A"))
+    == `synonym my type can't have a variable in its meaning, such as ?"a b"`
+}

@@ -132,3 +132,24 @@ test "a synonym that's built directly takes any text as its name" {
   book = book_with([Synonym { name, meaning: term("Byte") }])
   expect derive(book, Term.new("Show", [Term.new(name)])).text() == "Show<Byte> by byte"
 }
+
+test "ties that are made by synonyms are listed, and block their goals" {
+  rules = [
+    rule("a", "Eq<Id, ?x>"),
+    rule("b", "Eq<Int, ?y>"),
+    rule("c", "Eq<?x, ?x>"),
+    rule("d", "Eq<?x, ?y>"),
+    rule("list", "Eq<List<?a>, List<?a>>", ["Eq<?a, ?a>"]),
+  ]
+
+  goals = ["Eq<List<Id>, List<Int>>", "Eq<Text, Text>", "Eq<Id, Text>"].map(goal => term(goal))
+  found = derive_all(Rulebook.with_synonyms(rules, [synonym("Id", "Int")]), goals)
+  failures = found.faults.map(fault => fault.failure())
+  expect failures.map(failure => failure.reason)
+    == [:ambiguous(["a", "b"]), :ambiguous(["a", "b", "c"])]
+  expect failures[0].goal == term("Eq<Int, Text>") and failures[0].chain.is_empty()
+  expect failures[1].goal == term("Eq<Int, Int>")
+  expect failures[1].chain.map(hop => hop.rule.name) == ["list"]
+  expect found.outcomes == [:blocked(1), :derived(0), :blocked(0)]
+  expect found.steps[0].rule.name == "c"
+}
