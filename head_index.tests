@@ -57,7 +57,7 @@ fn random_term(edit rng: random.Rng, levels: Int, variable_chance: F64) -> Term 
 }
 
 // The terms may all begin or end with the same large part.
-test "of 300 heads with the same names, few are candidates without matching" (seed: Int) {
+test "of 1,000 heads with the same names, few are candidates without matching" (seed: Int) {
   var rng = random.new(seed), heads = List<Term>()
   (before, after) = each((0, 0), (40, 0), (0, 40))
   for _ in 0..1_000 {

@@ -1,4 +1,5 @@
 import ./syntax { parse }
+import ./test/samples { doubled, wrapped }
 
 test "a goal may be exactly as large as the limit" {
   goal = parse("Show<Pair<Int, List<Int>>>")
@@ -7,15 +8,11 @@ test "a goal may be exactly as large as the limit" {
 }
 
 test "a term that doubles at each level isn't counted to its end" {
-  var goal = Term.new("Int")
-  for _ in 0..200 { goal = Term.new("Pair", [goal, goal]) }
-  expect passed_by(goal, Limits {}) == :goal_size(1_000)
+  expect passed_by(doubled(200, parse("Int")), Limits {}) == :goal_size(1_000)
 }
 
 test "nesting is limited even if size isn't" {
   limits = Limits { max_goal_size: 1 << 56 }
-  var goal = Term.new("Int")
-  for _ in 1..max_nesting { goal = Term.new("List", [goal]) }
-  expect passed_by(goal, limits) is none
-  expect passed_by(Term.new("List", [goal]), limits) == :nesting(max_nesting)
+  expect passed_by(wrapped(max_nesting - 1, parse("Int")), limits) is none
+  expect passed_by(wrapped(max_nesting, parse("Int")), limits) == :nesting(max_nesting)
 }

@@ -1,5 +1,6 @@
 import ./syntax { parse }
 import ./terms { abridged }
+import ./test/samples { wrapped }
 
 fn meanings() -> Meanings {
   Map.of_pairs([("Id", parse("Int")), ("Row", parse("List<Text>"))])
@@ -32,8 +33,7 @@ test "a term that's far larger than memory is only walked as far as the reach" {
 }
 
 test "a synonym is replaced at any depth" {
-  var deep = Term.new("Id")
-  for _ in 0..500_000 { deep = Term.new("L", [deep]) }
+  deep = wrapped(500_000, parse("Id"))
   var found = replace_in(deep, meanings(), 500_001), levels = 0
   while found is :named("L", arguments) {
     found = arguments[0]

@@ -1,12 +1,5 @@
 import ./recipes { rule, term }
-
-fn show_rules() -> List<Rule> {
-  [
-    rule("int", "Show<Int>"),
-    rule("list", "Show<List<?a>>", ["Show<?a>"]),
-    rule("pair", "Show<Pair<?a, ?b>>", ["Show<?a>", "Show<?b>"]),
-  ]
-}
+import ./test/samples { show_rules }
 
 fn goals_for(rules: [Rule], goal: Str, limits: Limits = Limits {}) -> Text {
   explore(Rulebook.new(rules), term(goal), limits).map(node => node.goal.text()).join("; ")

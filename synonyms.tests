@@ -1,5 +1,6 @@
 import ./syntax { parse }
 import ./terms { abridged }
+import ./test/samples { doubled, wrapped }
 
 // Reads synonyms such as "Row=List<Id>".
 fn declare(lines: [Str]) -> List<Synonym> {
@@ -67,14 +68,12 @@ test "the limit on size is for a meaning as it's declared" {
 }
 
 test "a meaning that's too large or too deep to walk is refused" {
-  var huge = Term.variable("a"), deep = Term.new("Int")
-  for _ in 0..60 { huge = Term.new("P", [huge, huge]) }
+  huge = doubled(60, parse("?a"))
   expect resolve([Synonym { name: "A", meaning: huge }], 1_000) fails :too_large("A", 1_000)
 
-  for _ in 1..4_096 { deep = Term.new("L", [deep]) }
-  expect resolve([Synonym { name: "A", meaning: deep }], 9_999).size == 1
-  deep = Term.new("L", [deep])
-  expect resolve([Synonym { name: "A", meaning: deep }], 9_999) fails :too_deep("A")
+  deepest = wrapped(4_095, parse("Int"))
+  expect resolve([Synonym { name: "A", meaning: deepest }], 9_999).size == 1
+  expect resolve([Synonym { name: "A", meaning: wrapped(1, deepest) }], 9_999) fails :too_deep("A")
 }
 
 test "a long chain of synonyms may double at each link" {

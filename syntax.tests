@@ -1,3 +1,5 @@
+import ./test/samples { wrapped_text }
+
 expect parse("Show<Pair<?a, Int>>")
   == Term.new("Show", [Term.new("Pair", [:variable("a"), Term.new("Int")])])
 
@@ -25,11 +27,10 @@ test "a mistake is reported where it is" {
   expect false
 }
 
-fn nested(levels: Int) -> Text { "L<".repeat(levels - 1) + "Int" + ">".repeat(levels - 1) }
-
 test "the deepest term is read and printed, and a deeper one is refused" {
-  expect parse(nested(max_nesting)).text() == nested(max_nesting)
-  expect parse(nested(max_nesting + 1)) fails scan.ParseError { .. }
+  deepest = wrapped_text(max_nesting - 1, "Int")
+  expect parse(deepest).text() == deepest
+  expect parse(wrapped_text(max_nesting, "Int")) fails scan.ParseError { .. }
 }
 
 type Sketch = int | hole | list(Sketch) | pair(Sketch, Sketch)

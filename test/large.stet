@@ -1,5 +1,6 @@
 // Times the package on large inputs, and checks the size of each answer.
 import recipes { Failure, Limits, Rule, Rulebook, derive, rule, term }
+import ./samples { wrapped_text }
 
 // A schema in which every type holds a list of the next, and the last leads back to the first.
 fn schema(type_count: Int) -> List<Rule> {
@@ -34,10 +35,6 @@ fn time(title: Str, rules: [Rule], goal: Str, expected: Str, limits: Limits = Li
 
   Console.print("{title}: {outcome} in {Clock.monotonic() - start}")
   if outcome != expected { panic("expected {expected}") }
-}
-
-fn nested(name: Str, levels: Int, inner: Str) -> Text {
-  "{name}<".repeat(levels) + inner + ">".repeat(levels)
 }
 
 // Times a derivation, and checks its size and the two ends of its build order.
@@ -84,19 +81,19 @@ fn main() {
   time("a rule with 99,999 needs", wide, "Hub", "2 hops, 4 lines")
 
   // Without sharing, this tree would have 2^900 leaves.
-  twice = [rule("zero", "N<Z>"), rule("next", "N<S<?n>>", ["N<?n>", "N<?n>"])]
-  time("every goal needed twice", twice, "N<{nested("S", 900, "Z")}>", "901 steps, 1801 lines")
+  twice = [rule("zero", "N<Z>"), rule("next", "N<L<?n>>", ["N<?n>", "N<?n>"])]
+  time("every goal needed twice", twice, "N<{wrapped_text(900, "Z")}>", "901 steps, 1801 lines")
 
   fork = [rule("fork", "P<?a>", ["P<L<?a>>", "P<R<?a>>"])]
   time("goals that multiply", fork, "P<X>", "16 hops, 8 lines")
 
   // This comes close to both default limits at once.
-  time("large goals that multiply", fork, "P<{nested("L", 980, "X")}>", "16 hops, 8 lines")
+  time("large goals that multiply", fork, "P<{wrapped_text(980, "X")}>", "16 hops, 8 lines")
 
   // The last goal is twice as deep as a term may be, and is hashed and compared before it's
   // refused.
   unlimited = Limits { max_goal_size: 1 << 56 }
-  deep = "P<{nested("L", 4_094, "?a")}>"
+  deep = "P<{wrapped_text(4_094, "?a")}>"
   time(
     "the deepest need",
     [rule("leap", "P<?a>", [deep, deep])],
@@ -105,7 +102,7 @@ fn main() {
     unlimited,
   )
 
-  deepest_goal = "P<{nested("L", 4_094, "X")}>"
+  deepest_goal = "P<{wrapped_text(4_094, "X")}>"
   heads = [rule("general", deep), rule("exact", deepest_goal)]
   time("the deepest heads", heads, deepest_goal, "1 steps, 1 lines", unlimited)
 }

@@ -2,6 +2,7 @@
 import recipes {
   Rule, RuleError, Rulebook, Stopped, Synonym, SynonymError, Term, derive_all, rule, synonym, term,
 }
+import ./samples { doubled }
 
 fn time(title: Str, rules: [Rule], synonyms: [Synonym], goals: [Term], expected: Str) {
   start = Clock.monotonic()
@@ -75,8 +76,7 @@ fn main() {
   )
 
   // Replacing in every goal before the search would fill memory.
-  var huge = term("Id")
-  for _ in 0..60 { huge = Term.new("Pair", [huge, huge]) }
+  huge = doubled(60, term("Id"))
   time("10,000 goals that are far too large", int, id, List.filled(10_000, huge), too_large)
 
   time(

@@ -1,26 +1,18 @@
 import recipes { Rule, Rulebook, derive, rule, term }
+import ../test/samples { show_rules, tree_rule }
 
 fn built(rules: [Rule], goal: Str) -> Text {
   found = derive(Rulebook.new(rules), term(goal))
   found.build_order.map(at => found.steps[at].goal.text()).join("; ")
 }
 
-fn show_rules() -> List<Rule> {
-  [
-    rule("int", "Show<Int>"),
-    rule("list", "Show<List<?a>>", ["Show<?a>"]),
-    rule("pair", "Show<Pair<?a, ?b>>", ["Show<?a>", "Show<?b>"]),
-    rule("tree", "Show<Tree>", ["Show<Int>", "Show<List<Tree>>"], is_lazy: true),
-  ]
-}
-
 test "a knot is finished before a step that uses it, lazy or not" {
   config = rule("config", "Show<Config>", ["Show<Tree>"], is_lazy: each(false, true))
-  expect built(show_rules() + [config], "Show<Config>")
+  expect built(show_rules() + [tree_rule(), config], "Show<Config>")
     == "Show<Int>; Show<Tree>; Show<List<Tree>>; Show<Config>"
 }
 
-expect built(show_rules(), "Show<Pair<Tree, Int>>")
+expect built(show_rules() + [tree_rule()], "Show<Pair<Tree, Int>>")
   == "Show<Int>; Show<Tree>; Show<List<Tree>>; Show<Pair<Tree, Int>>"
 
 test "two knots aren't mixed, and come in one order however the rules are declared" {
@@ -61,7 +53,7 @@ fn knots_for(rules: [Rule], goal: Str) -> Text {
 }
 
 test "the order is cut into its knots" {
-  expect knots_for(show_rules(), "Show<Pair<Tree, Int>>")
+  expect knots_for(show_rules() + [tree_rule()], "Show<Pair<Tree, Int>>")
     == "(Show<Int>) rec(Show<Tree>; Show<List<Tree>>) (Show<Pair<Tree, Int>>)"
 }
 

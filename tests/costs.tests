@@ -1,6 +1,7 @@
 // Each of these takes little work, unless something is done again for each goal or each failure
 // that needn't be. Then it runs out of the time that a test is allowed.
 import recipes { Fault, Rule, Rulebook, Stopped, Term, derive_all, rule, term }
+import ../test/samples { wrapped_text }
 
 fn members(count: Size) -> List<Term> { List.filled_by(count, at => term("Show<T{at}>")) }
 
@@ -37,7 +38,7 @@ test "a hop costs the same however large its rule is, whatever the fault" {
   endings: List<(Str, List<Rule>)> = [
     ("missing_rule", []),
     ("ambiguous", [rule("a", "Next"), rule("b", "Next")]),
-    ("over_limit", [rule("next", "Next", ["L<".repeat(1_000) + "X" + ">".repeat(1_000)])]),
+    ("over_limit", [rule("next", "Next", [wrapped_text(1_000, "X")])]),
     ("eager_cycle", [rule("next", "Next", ["Next"])]),
     // Here the large rule is on the cycle, and not above it.
     ("eager_cycle", [rule("next", "Next", ["Top"])]),

@@ -1,4 +1,5 @@
 import recipes { Derivation, Failure, Rule, Rulebook, derive, rule, term }
+import ../test/samples { show_rules }
 
 fn derived(rules: [Rule], goal: Str) -> Derivation { derive(Rulebook.new(rules), term(goal)) }
 
@@ -12,13 +13,8 @@ fn links(found: Derivation) -> Text {
     .join(" ")
 }
 
-fn show_rules(is_tree_lazy: Bool = true) -> List<Rule> {
-  [
-    rule("int", "Show<Int>"),
-    rule("list", "Show<List<?a>>", ["Show<?a>"]),
-    rule("pair", "Show<Pair<?a, ?b>>", ["Show<?a>", "Show<?b>"]),
-    rule("tree", "Show<Tree<?a>>", ["Show<?a>", "Show<List<Tree<?a>>>"], is_tree_lazy),
-  ]
+fn with_generic_tree(is_lazy: Bool = true) -> List<Rule> {
+  show_rules() + [rule("tree", "Show<Tree<?a>>", ["Show<?a>", "Show<List<Tree<?a>>>"], is_lazy)]
 }
 
 test "a list of pairs is derived, and the repeated subgoal is shared" {
@@ -34,12 +30,12 @@ test "a shared goal is the child of its leftmost use, even if another is nearer 
 }
 
 test "a cycle through a lazy rule becomes a back reference" {
-  expect links(derived(show_rules(), "Show<Tree<Int>>"))
+  expect links(derived(with_generic_tree(), "Show<Tree<Int>>"))
     == "tree(child int, child list) int() list(back tree)"
 }
 
 test "a cycle can be entered anywhere" {
-  found = derived(show_rules(), "Show<List<Tree<Int>>>")
+  found = derived(with_generic_tree(), "Show<List<Tree<Int>>>")
   expect links(found) == "list(child tree) tree(child int, back list) int()"
   expect found.build_order == [2, 1, 0]
 }
@@ -62,7 +58,7 @@ fn cycle_of(rules: [Rule], goal: Str) -> Text {
 }
 
 test "a cycle with no lazy rule fails, with the way to it and around it" {
-  expect cycle_of(show_rules(is_tree_lazy: false), "Show<Pair<Int, Tree<Int>>>")
+  expect cycle_of(with_generic_tree(is_lazy: false), "Show<Pair<Int, Tree<Int>>>")
     == "pair (tree list) Show<Tree<Int>>"
 }
 

@@ -2,17 +2,9 @@ import recipes {
   Fault, Forest, Hop, HopFields, Limits, Rule, Rulebook, Stopped, Term, derive, derive_all, rule,
   term,
 }
+import ../test/samples { doubled, show_rules, tree_rule }
 
-fn book_with(extra: [Rule]) -> Rulebook {
-  Rulebook.new(
-    extra + [
-      rule("int", "Show<Int>"),
-      rule("list", "Show<List<?a>>", ["Show<?a>"]),
-      rule("pair", "Show<Pair<?a, ?b>>", ["Show<?a>", "Show<?b>"]),
-      rule("tree", "Show<Tree>", ["Show<Int>", "Show<List<Tree>>"], is_lazy: true),
-    ]
-  )
-}
+fn book_with(extra: [Rule]) -> Rulebook { Rulebook.new(extra + show_rules() + [tree_rule()]) }
 
 fn forest_for(extra: [Rule], goals: [Str], limits: Limits = Limits {}) -> Forest {
   derive_all(book_with(extra), goals.map(goal => term(goal)), limits)
@@ -145,8 +137,7 @@ test "a step that needs itself is a recursive knot" {
 }
 
 test "a goal in the list that's far too large stops the call, and is never walked" {
-  var huge = Term.new("X")
-  for _ in 0..1_000 { huge = Term.new("P", [huge, huge]) }
+  huge = doubled(1_000, term("X"))
   _ = derive_all(book_with([]), [term("Gone"), huge, term("Lost")]) catch Stopped(stopped) {
     expect stopped.faults.map(fault => fault.reason)
       == [:missing_rule, :over_limit(:goal_size(1_000))]

@@ -4,18 +4,14 @@ import recipes {
   Failure, Limits, Rule, RuleError, Rulebook, Synonym, SynonymError, Term, derive, rule, synonym,
   term,
 }
+import ../test/samples { doubled, wrapped }
 
 const unlimited = Limits { max_goal_size: 1 << 56 }
 
-fn nested(levels: Int, take inner: Term) -> Term {
-  for _ in 1..levels { inner = Term.new("L", [inner]) }
-  inner
-}
-
 test "the deepest goal, put into the deepest need, is refused and not a crash" {
-  need = nested(4_096, :variable("a"))
+  need = wrapped(4_095, :variable("a"))
   book = Rulebook.new([Rule { name: "leap", head: :variable("a"), needs: [need, need] }])
-  _ = derive(book, nested(4_096, Term.new("X")), unlimited) catch Failure(found) {
+  _ = derive(book, wrapped(4_095, Term.new("X")), unlimited) catch Failure(found) {
     expect found.reason == :over_limit(:nesting(4_096)) and found.lines().size == 3
     return
   }
@@ -24,9 +20,9 @@ test "the deepest goal, put into the deepest need, is refused and not a crash" {
 }
 
 test "the deepest goal is matched, compared with itself and printed" {
-  goal = nested(4_096, Term.new("X"))
+  goal = wrapped(4_095, Term.new("X"))
   book = Rulebook.new([
-    Rule { name: "general", head: nested(4_096, :variable("a")) },
+    Rule { name: "general", head: wrapped(4_095, :variable("a")) },
     Rule { name: "exact", head: goal, needs: [goal], is_lazy: true },
   ])
 
@@ -37,10 +33,10 @@ test "the deepest goal is matched, compared with itself and printed" {
 test "the deepest heads are told apart by their last term" {
   rules = List.filled_by(300, count => {
     last = Term.new("P", List.filled(count + 1, Term.variable("a")))
-    Rule { name: "r{count + 1}", head: nested(4_095, last) }
+    Rule { name: "r{count + 1}", head: wrapped(4_094, last) }
   })
 
-  goal = nested(4_095, Term.new("P", List.filled(299, term("X"))))
+  goal = wrapped(4_094, Term.new("P", List.filled(299, term("X"))))
   expect derive(Rulebook.new(rules), goal, unlimited).steps[0].rule.name == "r299"
 }
 
@@ -54,11 +50,6 @@ test "a goal that's far too deep is refused, and so is one whose names are empty
   }
 
   expect false
-}
-
-fn doubled(times: Int, take inner: Term) -> Term {
-  for _ in 0..times { inner = Term.new("P", [inner, inner]) }
-  inner
 }
 
 // T0 means X, and each later T means what `wrap` makes of the one before.
@@ -89,9 +80,9 @@ test "a synonym that means too much is only a fault in the goal or the rule that
 }
 
 test "a meaning may be as deep as a term, and no deeper where it's used" {
-  synonyms = chain_of(4_096, inner => nested(2, inner))
+  synonyms = chain_of(4_096, inner => wrapped(1, inner))
   book = Rulebook.with_synonyms([rule("a", "T4095")], synonyms)
-  expect derive(book, term("L<T4094>"), unlimited).steps[0].goal == nested(4_096, term("X"))
+  expect derive(book, term("L<T4094>"), unlimited).steps[0].goal == wrapped(4_095, term("X"))
   expect failure_of(synonyms, term("T4096"), unlimited).reason == :over_limit(:nesting(4_096))
   expect Rulebook.with_synonyms([rule("a", "T4096")], synonyms) fails RuleError.too_deep("a")
 }
@@ -103,8 +94,8 @@ test "a goal that's over a limit as it's given still fails with its meanings in 
 
   // This is too deep as it's given, and by hand it's too large as well.
   limits = Limits { max_goal_size: each(4_200, 4_202) }
-  expect failure_of(synonyms, nested(4_200, term("Id")), limits)
-    == failure_of([], nested(4_200, meaning), limits)
+  expect failure_of(synonyms, wrapped(4_199, term("Id")), limits)
+    == failure_of([], wrapped(4_199, meaning), limits)
 }
 
 test "a goal or a rule that's far too large to replace in is refused as it would be by hand" {
@@ -135,16 +126,16 @@ fn refusal_of_deep(meaning: Term, max_term_size: Size = 1_000_000) -> Text {
 }
 
 test "a meaning is judged for its size, then its depth, and then a variable" {
-  expect refusal_of_deep(nested(4_097, term("?a")))
+  expect refusal_of_deep(wrapped(4_096, term("?a")))
     == "synonym Deep has a meaning that's nested more than 4096 deep"
-  expect refusal_of_deep(nested(4_097, term("?a")), max_term_size: 4_096)
+  expect refusal_of_deep(wrapped(4_096, term("?a")), max_term_size: 4_096)
     == "synonym Deep has a meaning with more than 4096 names (max_term_size)"
-  expect refusal_of_deep(nested(4_096, term("?a")), max_term_size: 4_096)
+  expect refusal_of_deep(wrapped(4_095, term("?a")), max_term_size: 4_096)
     == "synonym Deep can't have a variable in its meaning, such as ?a"
 }
 
 test "a rule is refused for its depth, though an earlier need has an unbound variable" {
-  faulty = Rule { name: "r", head: term("A"), needs: [term("?x"), nested(4_097, term("Int"))] }
+  faulty = Rule { name: "r", head: term("A"), needs: [term("?x"), wrapped(4_096, term("Int"))] }
   _ = Rulebook.new([faulty]) catch RuleError(error) {
     expect error.text() == "rule r has a term that's nested more than 4096 deep"
     return

@@ -1,20 +1,13 @@
 import recipes { Failure, Limits, Rule, RuleError, Rulebook, Term, derive, rule, term }
+import ../test/samples { doubled, show_rules, tree_rule }
 
 fn printed(extra: [Rule], goal: Term, limits: Limits = Limits {}) -> Text {
-  book = Rulebook.new(
-    extra + [
-      rule("int", "Show<Int>"),
-      rule("list", "Show<List<?a>>", ["Show<?a>"]),
-      rule("pair", "Show<Pair<?a, ?b>>", ["Show<?a>", "Show<?b>"]),
-    ]
-  )
-
+  book = Rulebook.new(extra + show_rules())
   derive(book, goal, limits).text() catch Failure(found) { found.lines().join("\n") }
 }
 
 test "a derivation prints as a tree" {
-  tree = rule("tree", "Show<Tree>", ["Show<Int>", "Show<List<Tree>>"], is_lazy: true)
-  expect printed([tree], term("Show<Pair<Tree, Int>>")) == """
+  expect printed([tree_rule()], term("Show<Pair<Tree, Int>>")) == """
     Show<Pair<Tree, Int>> by pair
       Show<Tree> by tree
         Show<Int> by int
@@ -134,8 +127,7 @@ test "too many goals" {
 }
 
 test "a failure can be printed even if its goal can't" {
-  var goal = Term.new("X")
-  for _ in 0..100_000 { goal = Term.new("P", [goal, goal]) }
+  goal = doubled(100_000, term("X"))
   expect printed([], goal).starts_with("can't derive {"P<".repeat(40)}...\n")
 }
 

@@ -1,4 +1,5 @@
-import recipes { Rule, Rulebook, Term, rule }
+import recipes { Rule, Rulebook, rule, term }
+import ../test/samples { doubled, wrapped }
 
 test "rules are kept in order of name" {
   book = Rulebook.new([rule("list", "Show<List<?a>>", ["Show<?a>"]), rule("int", "Show<Int>")])
@@ -52,34 +53,22 @@ test "no rules, equal heads, unused variables and bare variables are all accepte
   expect Rulebook.new(rules).rules.size == 3
 }
 
-fn nested(levels: Int) -> Term {
-  var term = Term.new("Int")
-  for _ in 1..levels { term = Term.new("List", [term]) }
-  term
-}
-
 test "a rule that's too deep to walk is refused" {
-  _ = Rulebook.new([Rule { name: "a", head: nested(4_096), needs: [nested(4_096)] }])
-  deep = nested(each(4_097, 500_000))
+  deepest = wrapped(4_095, term("Int"))
+  _ = Rulebook.new([Rule { name: "a", head: deepest, needs: [deepest] }])
+  deep = wrapped(each(4_096, 499_999), term("Int"))
   expect Rulebook.new([Rule { name: "a", head: deep }]) fails :too_deep("a")
-  expect Rulebook.new([Rule { name: "a", head: nested(1), needs: [deep] }]) fails :too_deep("a")
-}
-
-// This takes little memory, since each level shares the one below it.
-fn doubled(times: Int) -> Term {
-  var term = Term.new("Int")
-  for _ in 0..times { term = Term.new("Pair", [term, term]) }
-  term
+  expect Rulebook.new([Rule { name: "a", head: term("Int"), needs: [deep] }]) fails :too_deep("a")
 }
 
 // Looking for any other fault would walk the term, so its size has to be checked first.
 test "a rule that's too large to walk is refused, whatever else is wrong with it" {
-  huge = doubled(60)
-  other = each(nested(1), nested(4_097), :variable("x"))
+  huge = doubled(60, term("Int"))
+  other = each(term("Int"), wrapped(4_096, term("Int")), :variable("x"))
   faulty = each(
     Rule { name: "a", head: huge, needs: [other] },
     Rule { name: "a", head: other, needs: [huge] },
-    Rule { name: "a", head: nested(1), needs: [other, huge] },
+    Rule { name: "a", head: term("Int"), needs: [other, huge] },
   )
 
   expect Rulebook.new([faulty]) fails :too_large("a", 1_000_000)

@@ -2,18 +2,11 @@ import recipes {
   Failure, Rule, RuleError, Rulebook, Synonym, SynonymError, Term, derive, derive_all, rule,
   synonym, term,
 }
+import ../test/samples { show_rules, tree_rule }
 
 fn book_with(synonyms: [Synonym], extra: [Rule] = []) -> Rulebook {
-  rules = extra + [
-    rule("int", "Show<Int>"),
-    rule("list", "Show<List<?a>>", ["Show<?a>"]),
-    rule("pair", "Show<Pair<?a, ?b>>", ["Show<?a>", "Show<?b>"]),
-    rule("tree", "Show<Tree>", ["Show<Int>", "Show<List<Tree>>"], is_lazy: true),
-    rule("byte", "Show<Byte>"),
-    rule("bytes", "Show<List<Byte>>"),
-  ]
-
-  Rulebook.with_synonyms(rules, synonyms)
+  bytes = [rule("byte", "Show<Byte>"), rule("bytes", "Show<List<Byte>>")]
+  Rulebook.with_synonyms(extra + show_rules() + [tree_rule()] + bytes, synonyms)
 }
 
 fn failure_of(book: Rulebook, goal: Str) -> Failure {
