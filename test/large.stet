@@ -1,66 +1,54 @@
 // Times the package on large inputs, and checks the size of each answer.
 import recipes { Failure, Limits, Rule, Rulebook, derive, rule, term }
-import ./samples { wrapped_text }
+import ./samples { ring, rules_for, show_rules, signatures, wrapped_text }
+import ./timing { time_case }
 
-// A schema in which every type holds a list of the next, and the last leads back to the first.
-fn schema(type_count: Int) -> List<Rule> {
-  var rules: List<Rule> = [rule("int", "Show<Int>"), rule("list", "Show<List<?a>>", ["Show<?a>"])]
-  for number in 0..type_count {
-    next = "Show<List<T{(number + 1) % type_count}>>"
-    rules.push(rule("t{number}", "Show<T{number}>", ["Show<Int>", next], is_lazy: true))
-  }
-
+// A rule for each function type, which needs the next one.
+fn chain_of_signatures() -> List<Rule> {
+  var rules = rules_for(signatures())
+  for at in 1..rules.size { rules[at - 1].needs = [rules[at].head] }
   rules
 }
 
-// A rule for each of 50,000 function types, which are all made of the same ten names.
-fn signatures() -> List<Rule> {
-  goals = List.filled_by(50_000, number => {
-    "Show<Fn<{number.zero_pad(5).char_list().map(digit => "T{digit}").join(", ")}>>"
-  })
-
-  var rules = goals.map(goal => rule(goal, goal))
-  for at in 1..rules.size { rules[at - 1].needs.push(term(goals[at])) }
-  rules
-}
-
+// Times a derivation or a failure, and checks its size and that of its text.
 fn time(title: Str, rules: [Rule], goal: Str, expected: Str, limits: Limits = Limits {}) {
-  start = Clock.monotonic()
-  outcome = {
-    found = derive(Rulebook.new(rules), term(goal), limits)
-    "{found.steps.size} steps, {found.text().lines().size} lines"
-  } catch Failure(found) {
-    "{found.chain.size} hops, {found.lines().size} lines"
-  }
+  time_case(title, expected, () => {
+    found = derive(Rulebook.new(rules), term(goal), limits) catch Failure(failure) {
+      return "{failure.chain.size} hops, {failure.lines().size} lines"
+    }
 
-  Console.print("{title}: {outcome} in {Clock.monotonic() - start}")
-  if outcome != expected { panic("expected {expected}") }
+    "{found.steps.size} steps, {found.text().lines().size} lines"
+  })
 }
 
-// Times a derivation, and checks its size and the two ends of its build order.
-fn time_order(title: Str, rules: [Rule], expected: Str) {
-  start = Clock.monotonic()
-  found = derive(Rulebook.new(rules), term("Show<Root>"))
-  built = found.build_order.map(at => found.steps[at].goal)
-  outcome = "{built.size} steps, from {built[0]} to {built[built.size - 1]}"
-  Console.print("{title}: {outcome} in {Clock.monotonic() - start}")
-  if outcome != expected { panic("expected {expected}") }
+// Times a derivation from above T0, and checks its size and the two ends of its build order.
+fn time_order(title: Str, types: [Rule], expected: Str) {
+  rules = types + show_rules() + [rule("root", "Show<Root>", ["Show<T0>"])]
+  time_case(title, expected, () => {
+    found = derive(Rulebook.new(rules), term("Show<Root>"))
+    built = found.build_order.map(at => found.steps[at].goal)
+    "{built.size} steps, from {built[0]} to {built[built.size - 1]}"
+  })
 }
 
 fn main() {
-  root = rule("root", "Show<Root>", ["Show<T0>"])
-  time_order("one large knot", schema(40_000) + [root], "80002 steps, from Show<Int> to Show<Root>")
+  time_order("one large knot", ring(40_000), "80002 steps, from Show<Int> to Show<Root>")
 
   // Each type also holds a list of itself, and the last leads back to no other.
-  var knots = schema(49_999) + [root]
-  for number in 0..49_999 { knots[number + 2].needs.push(term("Show<List<T{number}>>")) }
-  _ = knots[50_000].needs.remove(1)
+  var knots = ring(49_999)
+  for number in 0..49_999 { knots[number].needs.push(term("Show<List<T{number}>>")) }
+  _ = knots[49_998].needs.remove(1)
   time_order("a chain of 49,999 knots", knots, "100000 steps, from Show<Int> to Show<Root>")
 
-  time("a cycle of 49,999 types", schema(49_999), "Show<T0>", "99999 steps, 149998 lines")
-  time("one type too many", schema(50_000), "Show<T0>", "99999 hops, 8 lines")
+  time(
+    "a cycle of 49,999 types",
+    show_rules() + ring(49_999),
+    "Show<T0>",
+    "99999 steps, 149998 lines",
+  )
+  time("one type too many", show_rules() + ring(50_000), "Show<T0>", "99999 hops, 8 lines")
 
-  var eager = schema(49_999)
+  var eager = show_rules() + ring(49_999)
   for edit each_rule in eager { each_rule.is_lazy = false }
   time("the same cycle with no lazy rule", eager, "Show<T0>", "99998 hops, 100000 lines")
 
@@ -70,7 +58,7 @@ fn main() {
 
   time(
     "types with no rare name",
-    signatures(),
+    chain_of_signatures(),
     "Show<Fn<T0, T0, T0, T0, T0>>",
     "50000 steps, 50000 lines",
   )

@@ -1,5 +1,7 @@
 // Times derive_all on large inputs, and checks each answer.
 import recipes { Fault, Rule, Rulebook, Stopped, Term, derive_all, rule, term }
+import ./samples { ring, rules_for, show_rules, signatures }
+import ./timing { time_case }
 
 fn numbered(count: Size, make: fn(Int) -> Text) -> List<Term> {
   List.filled_by(count, number => Term.new(make(number)))
@@ -18,31 +20,22 @@ fn ends_of(faults: [Fault]) -> Text {
 }
 
 fn time(title: Str, rules: [Rule], goals: [Term], expected: Str) {
-  start = Clock.monotonic()
-  outcome = {
-    found = derive_all(Rulebook.new(rules), goals)
+  time_case(title, expected, () => {
+    found = derive_all(Rulebook.new(rules), goals) catch Stopped(stopped) {
+      return "stopped, {ends_of(stopped.faults)}"
+    }
+
     knots = found.knots.last_items(2).map(knot => "{knot.steps.size} {knot.is_recursive}")
     "{found.outcomes[0]}, {found.steps.size} steps, {found.knots.size} knots ({knots.join(", ")}), "
       + ends_of(found.faults)
-  } catch Stopped(stopped) {
-    "stopped, {ends_of(stopped.faults)}"
-  }
-
-  Console.print("{title}: {outcome} in {Clock.monotonic() - start}")
-  if outcome != expected { panic("expected {expected}") }
+  })
 }
 
-// Every type holds a list of the next, and the last leads back to the first. All are asked for.
+// Asks for every type of a ring.
 fn time_schema(type_count: Size, expected: Str) {
-  var rules: List<Rule> = [rule("int", "Show<Int>"), rule("list", "Show<List<?a>>", ["Show<?a>"])]
-  var goals = List<Term>()
-  for number in 0..type_count {
-    next = "Show<List<T{(number + 1) % type_count}>>"
-    rules.push(rule("t{number}", "Show<T{number}>", ["Show<Int>", next], is_lazy: true))
-    goals.push(term("Show<T{number}>"))
-  }
-
-  time("a schema of {type_count} types", rules, goals, expected)
+  types = ring(type_count)
+  goals = types.map(each_rule => each_rule.head)
+  time("a schema of {type_count} types", show_rules() + types, goals, expected)
 }
 
 // Each T needs its own M, and then the next T.
@@ -55,17 +48,16 @@ fn chain(length: Size) -> List<Rule> {
 
 // One rule needs this many members. Keeps every failure at once, and then prints them all.
 fn time_failures(title: Str, member_count: Size, rules: [Rule], expected: Str) {
-  start = Clock.monotonic()
-  needs = List.filled_by(member_count, number => term("Show<T{number}>"))
-  schema = Rule { name: "schema", head: term("Show<Schema>"), needs }
-  found = derive_all(Rulebook.new(rules + [schema]), [schema.head])
-  failures = found.faults.map(fault => fault.failure())
-  messages = failures.map(failure => failure.text())
-  last = failures.size - 1
-  outcome = "{failures.size} failures, to {messages[last]}"
-  Console.print("{title}: {outcome} in {Clock.monotonic() - start}")
-  if outcome != expected { panic("expected {expected}") }
-  if failures[last].chain[0].rule != schema { panic("expected the whole rule") }
+  time_case(title, expected, () => {
+    needs = List.filled_by(member_count, number => term("Show<T{number}>"))
+    schema = Rule { name: "schema", head: term("Show<Schema>"), needs }
+    found = derive_all(Rulebook.new(rules + [schema]), [schema.head])
+    failures = found.faults.map(fault => fault.failure())
+    messages = failures.map(failure => failure.text())
+    last = failures.size - 1
+    if failures[last].chain[0].rule != schema { panic("expected the whole rule") }
+    "{failures.size} failures, to {messages[last]}"
+  })
 }
 
 fn time_wide_rules() {
@@ -97,38 +89,28 @@ fn time_wide_rules() {
   )
 }
 
-// Each of 50,000 heads has the five digits of its number, and a variable at this place among them.
+// Each head has a variable at this place among its arguments, and is asked for with Int there.
 fn time_signatures(place: Size) {
-  var rules = List<Rule>(), goals = List<Term>()
-  for number in 0..50_000 {
-    var arguments = number.zero_pad(5).char_list().map(digit => "T{digit}")
-    arguments.insert(place, "?r")
-    head = "Show<Fn<{arguments.join(", ")}>>"
-    rules.push(rule("r{number}", head))
-    goals.push(term(head.replace("?r", "Int")))
-  }
-
   time(
     "generic heads with no rare name, and argument {place + 1} free",
-    rules,
-    goals,
+    rules_for(signatures(["?r"], place)),
+    signatures(["Int"], place),
     "derived(0), 50000 steps, 50000 knots (1 false, 1 false), no faults",
   )
 }
 
 // 200 rules tie on every list but one. Their variables have this many different names.
 fn time_tie(name_count: Int) {
-  start = Clock.monotonic()
-  tied = List.filled_by(200, number => rule("r{number}", "Show<List<?a{number % name_count}>>"))
-  book = Rulebook.new(tied + [rule("any", "Show<?a>"), rule("bytes", "Show<List<Byte>>")])
-  goals = List.filled_by(10_000, number => term("Show<List<T{number}>>"))
-  found = derive_all(book, goals + [term("Show<List<Byte>>")])
-  names = tied.map(each_rule => each_rule.name).sorted()
-  ties = found.faults.count(fault => fault.reason is :ambiguous(own) and own == names)
-  outcome = "{ties} ties of {found.faults.size} faults, and {found}"
-  Console.print("a tie with {name_count} variable names: {outcome} in {Clock.monotonic() - start}")
   expected = "10000 ties of 10000 faults, and Show<List<Byte>> by bytes"
-  if outcome != expected { panic("expected {expected}") }
+  time_case("a tie with {name_count} variable names", expected, () => {
+    tied = rules_for(List.filled_by(200, number => term("Show<List<?a{number % name_count}>>")))
+    book = Rulebook.new(tied + [rule("any", "Show<?a>"), rule("bytes", "Show<List<Byte>>")])
+    goals = List.filled_by(10_000, number => term("Show<List<T{number}>>"))
+    found = derive_all(book, goals + [term("Show<List<Byte>>")])
+    names = tied.map(each_rule => each_rule.name).sorted()
+    ties = found.faults.count(fault => fault.reason is :ambiguous(own) and own == names)
+    "{ties} ties of {found.faults.size} faults, and {found}"
+  })
 }
 
 fn main() {

@@ -2,23 +2,21 @@
 import recipes {
   Rule, RuleError, Rulebook, Stopped, Synonym, SynonymError, Term, derive_all, rule, synonym, term,
 }
-import ./samples { doubled }
+import ./samples { doubled, ring, show_rules }
+import ./timing { time_case }
 
 fn time(title: Str, rules: [Rule], synonyms: [Synonym], goals: [Term], expected: Str) {
-  start = Clock.monotonic()
-  outcome = {
-    found = derive_all(Rulebook.with_synonyms(rules, synonyms), goals)
-    "{found.steps.size} steps, {found.faults.size} faults"
-  } catch error {
-    match error {
-      Stopped(stopped) => "stopped, {stopped.faults[stopped.faults.size - 1].reason}"
-      SynonymError(refusal) => refusal.text()
-      RuleError(refusal) => refusal.text()
+  time_case(title, expected, () => {
+    found = derive_all(Rulebook.with_synonyms(rules, synonyms), goals) catch error {
+      return match error {
+        Stopped(stopped) => "stopped, {stopped.faults[stopped.faults.size - 1].reason}"
+        SynonymError(refusal) => refusal.text()
+        RuleError(refusal) => refusal.text()
+      }
     }
-  }
 
-  Console.print("{title}: {outcome} in {Clock.monotonic() - start}")
-  if outcome != expected { panic("expected {expected}") }
+    "{found.steps.size} steps, {found.faults.size} faults"
+  })
 }
 
 // Each S means the pattern with the next S in place of $, and the last means `end`.
@@ -31,17 +29,16 @@ fn chain(length: Size, pattern: Str, end: Str) -> List<Synonym> {
   })
 }
 
-// Every type holds a list of the next, which goes by a synonym. All of the lists are asked for.
+// In a ring, each type's list of the next goes by a synonym. All of the lists are asked for.
 fn time_schema(type_count: Size, expected: Str) {
-  var rules: List<Rule> = [rule("int", "Show<Int>"), rule("list", "Show<List<?a>>", ["Show<?a>"])]
-  var synonyms = List<Synonym>(), goals = List<Term>()
+  var types = ring(type_count), synonyms = List<Synonym>()
   for number in 0..type_count {
     synonyms.push(synonym("Next{number}", "List<T{(number + 1) % type_count}>"))
-    next = "Show<Next{number}>"
-    rules.push(rule("t{number}", "Show<T{number}>", ["Show<Int>", next], is_lazy: true))
-    goals.push(term(next))
+    types[number].needs[1] = term("Show<Next{number}>")
   }
 
+  goals = types.map(each_rule => each_rule.needs[1])
+  rules = show_rules() + types
   time("a schema of {type_count} types and synonyms", rules, synonyms, goals, expected)
 }
 

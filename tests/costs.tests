@@ -1,7 +1,7 @@
 // Each of these takes little work, unless something is done again for each goal or each failure
 // that needn't be. Then it runs out of the time that a test is allowed.
 import recipes { Fault, Rule, Rulebook, Stopped, Term, derive_all, rule, term }
-import ../test/samples { wrapped_text }
+import ../test/samples { rules_for, signatures, wrapped_text }
 
 fn members(count: Size) -> List<Term> { List.filled_by(count, at => term("Show<T{at}>")) }
 
@@ -50,17 +50,10 @@ test "a hop costs the same however large its rule is, whatever the fault" {
   for _ in 0..100_000 { expect fault.failure().chain.size >= 2 }
 }
 
-// The five digits of the number, with one more argument at this place among them.
-fn signature(number: Int, place: Size, extra: Str) -> Term {
-  var arguments = number.zero_pad(5).char_list().map(digit => Term.new("T{digit}"))
-  arguments.insert(place, term(extra))
-  Term.new("Show", [Term.new("Fn", arguments)])
-}
-
 test "a goal isn't matched against each of 50,000 generic heads with the same few names" {
   place = each(5, 0, 2)
-  rules = List.filled_by(50_000, at => Rule { name: "r{at}", head: signature(at, place, "?r") })
-  found = derive_all(Rulebook.new(rules), List.filled_by(50_000, at => signature(at, place, "Int")))
+  rules = rules_for(signatures(["?r"], place))
+  found = derive_all(Rulebook.new(rules), signatures(["Int"], place))
   expect found.faults.is_empty() and found.steps.size == 50_000
   bindings: Map<Text, Term> = Map.of_pairs([("r", term("Int"))])
   for at, step in found.steps { expect step.rule == rules[at] and step.bindings == bindings }
