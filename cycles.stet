@@ -3,9 +3,9 @@
 // This looks at the whole graph, after the search. Judging only the way by which a goal was first
 // reached isn't enough: if that passes a lazy rule, a second way to the same goal may pass none.
 import graph { Graph }
+import ./components { are_tied, components_tell_ties, find_components, library_is_wrong }
 import ./knots {
-  Knot, are_knots, are_tied, numbers_tell_ties, check_knots, check_numbers, cut_into_knots,
-  finishes_knots, keeps_knots_together,
+  Knot, are_knots, check_knots, cut_into_knots, finishes_knots, keeps_knots_together,
 }
 import ./nearest_cycle {
   cycle_for_each_rank, is_eager_cycle, is_nearest_cycle, is_shortest_cycle, nearest_cycle,
@@ -77,22 +77,18 @@ pub fn eager_cycles(nodes: [Node]) -> List<List<Size>> {
   claim cover_cycles_once(nodes, result.map(cycle => cycle[0]))
 
   needs = nodes.map(node => if node.is_lazy() { List<Size>() } else { node.needs })
-  eager = Graph.of(needs, (edit edges, own) => for need in own { edges.add(need) })
-  ranks = eager.strongly_connected_components().labels
-  if not check_numbers(needs, ranks) { library_is_wrong() }
+  ranks = find_components(needs)
   prove needs == eager_needs(nodes)
   prove every a: Size {
     every b: Size {
       if a < nodes.size and b < nodes.size { are_tied(needs, a, b) == (ranks[a] == ranks[b]) }
     }
   } by {
-    numbers_tell_ties(needs, ranks, a, b)
+    components_tell_ties(needs, ranks, a, b)
   }
 
   cycle_for_each_rank(nodes, ranks) else library_is_wrong()
 }
-
-pub fn library_is_wrong() -> never { panic("the graph library gave a wrong answer") }
 
 // A build order with the number of each node's knot, or if there's none, the ranks that
 // `nearest_cycle` takes.

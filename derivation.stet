@@ -3,6 +3,7 @@ part proofs/derivation
 
 import graph
 import ./choice { is_chosen }
+import ./components
 import ./cycles
 import ./failure {
   Failure, Hop, HopFields, Reason, is_true_report, is_at_fault, is_chain, is_eager_loop,
@@ -174,7 +175,7 @@ pub fn derive(book: Rulebook, goal: Term, limits: Limits) -> Derivation fails Fa
   // What's left is the graph library, which has room for 2^30 goals or links and doesn't prove its
   // components, and the stack, which test/large.stet tries with the deepest terms.
   claim never panics except [
-    cycles.library_is_wrong,
+    components.library_is_wrong,
     graph.Graph.add,
     graph.Graph.end_node,
     graph.Graph.checked,

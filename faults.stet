@@ -1,13 +1,13 @@
 // Lists every fault that a search found, and works out which goals each one blocks.
 part proofs/faults
 
+import ./components {
+  Trail, are_tied, is_trail, reaches, reaches_itself, reaches_need, user_reaches, users_of,
+}
 import ./cycles { cover_cycles_once, eager_cycles, eager_needs }
 import ./derivation { chain_stays_inside, cycle_is_true, is_finished, loop_is_cycle }
 import ./failure {
   Chain, Failure, Hop, Reason, descends, is_eager_loop, is_true_report, is_way, leads_down,
-}
-import ./knots {
-  Trail, are_tied, is_trail, reaches, reaches_itself, reaches_need, user_reaches, users_of,
 }
 import ./limits { Limits }
 import ./nearest_cycle { is_shortest_cycle }

@@ -2,6 +2,7 @@
 part proofs/forest
 
 import graph
+import ./components
 import ./cycles
 import ./derivation { Step, can_be_built, is_right, links_of, needs_of, print_trees, to_steps }
 import ./faults {
@@ -133,7 +134,7 @@ pub fn derive_all(book: Rulebook, goals: [Term], limits: Limits) -> Forest fails
 
   // What's left is the same as for one goal.
   claim never panics except [
-    cycles.library_is_wrong,
+    components.library_is_wrong,
     graph.Graph.add,
     graph.Graph.end_node,
     graph.Graph.checked,
@@ -172,7 +173,7 @@ pub fn derive_all(book: Rulebook, goals: [Term], limits: Limits) -> Forest fails
   proof kept_are_solved(book.rules, sought, limits, nodes.value, unblocked, needed)
 
   // Every goal on a cycle with no lazy rule was blocked, unless the library missed that cycle.
-  :order(build_order, knots) = cycles.order(needed.nodes) else cycles.library_is_wrong()
+  :order(build_order, knots) = cycles.order(needed.nodes) else components.library_is_wrong()
   (roots, steps) = to_steps(needed.nodes, needed.roots)
   outcomes = found.roots.map(root => match blockers[root] {
     some(fault) => Outcome.blocked(fault)

@@ -6,11 +6,11 @@ test "the check accepts finished knots, in either order" {
   expect check_knots(two_knots, [4, 3, 2, 1, 0], [2, 1, 1, 0, 0])
 }
 
-test "a knot that's used too early, or is split, is refused however the knots are numbered" {
+test "a knot that's used too early, or is split, is refused however its components are numbered" {
   order: List<Size> = each([1, 2, 3, 0, 4], [0, 1, 2, 3, 4], [1, 3, 2, 4, 0], [1, 3, 4, 2, 0])
   for digits in 0..5.pow(5) {
-    knots = List.filled_by(5, at => u32(digits / 5.pow(at) % 5))
-    expect not check_knots(two_knots, order, knots)
+    components = List.filled_by(5, at => u32(digits / 5.pow(at) % 5))
+    expect not check_knots(two_knots, order, components)
   }
 }
 

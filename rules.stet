@@ -1,6 +1,6 @@
 // Rules, and the checked set of them that goals are derived from.
 import graph
-import ./cycles
+import ./components
 import ./head_index { HeadIndex }
 import ./limits { Limits }
 import ./matching { bindings_for, matches }
@@ -188,7 +188,7 @@ pub fn Rulebook.with_synonyms(
 
   // What's left is the same as for `derive`.
   claim never panics except [
-    cycles.library_is_wrong,
+    components.library_is_wrong,
     graph.Graph.add,
     graph.Graph.end_node,
     graph.Graph.checked,

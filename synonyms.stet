@@ -1,9 +1,9 @@
 // Other names for terms. This checks them, and works out what each means with no synonym left.
 part proofs/synonyms
 
-import graph { Graph }
-import ./cycles { library_is_wrong }
-import ./knots { Trail, check_numbers, equals_are_tied, is_graph, is_trail, never_rise, reaches }
+import ./components {
+  Trail, are_components, find_components, is_graph, is_on_cycle, is_trail, needs_own_component,
+}
 import ./replacing {
   Meanings, all_is_in_reach, has_bare, has_no_synonym, no_synonym_is_left, replace_in,
   unused_meanings_are_ignored, written_out,
@@ -131,27 +131,27 @@ pub fn resolve(declared: [Synonym], max_term_size: Size) -> Meanings fails Synon
   synonyms = declared.sorted_by(synonym => synonym.name[..])
   faults = List.filled_by(synonyms.size, at => own_fault(synonyms, at, max_term_size))
   uses = find_uses(synonyms, faults)
-  ranks = rank(uses)
+  components = find_components(uses)
   proof sorting_keeps_faults(declared, synonyms, max_term_size)
-  prove is_survey(declared, max_term_size, synonyms, uses, ranks)
+  prove is_survey(declared, max_term_size, synonyms, uses, components)
   for at, synonym in synonyms {
     invariant every earlier in 0..at {
       synonyms[earlier].is_accepted(declared, max_term_size)
-        and not keeps_rank(uses, ranks, earlier)
+        and not needs_own_component(uses, components, earlier)
     }
 
-    proof ranks_tell_cycles(declared, max_term_size, synonyms, uses, ranks, at)
+    proof components_tell_cycles(declared, max_term_size, synonyms, uses, components, at)
     prove declared.has(synonym)
     prove every other in declared {
       other.is_accepted(declared, max_term_size) or not other.name < synonym.name
     }
 
     if faults[at] is some(fault) { fail fault }
-    if uses[at].any(used => ranks[used] == ranks[at]) { fail :circular(synonym.name) }
+    if is_on_cycle(uses, components, at) { fail :circular(synonym.name) }
   }
 
-  proof accepted_are_ranked(declared, max_term_size, synonyms, uses, ranks)
-  replace_by_rank(synonyms, ranks, max_term_size)
+  proof accepted_come_after_uses(declared, max_term_size, synonyms, uses, components)
+  replace_in_order(synonyms, components, max_term_size)
 }
 
 // Returns what's wrong with one of the sorted synonyms, apart from a cycle.
@@ -225,25 +225,14 @@ fn add_uses(term: Term, positions: Map<Text, Size>, edit found: List<Size>) {
   for argument in arguments { add_uses(argument, positions, edit found) }
 }
 
-// Ranks each synonym above those that it uses, or level with them if they lead back to it.
-fn rank(uses: [List<Size>]) -> List<u32> {
-  proved require is_graph(uses)
-  claim never_rise(uses, result) and equals_are_tied(uses, result)
-
-  edges = Graph.of(uses, (edit added, own) => for used in own { added.add(used) })
-  ranks = edges.strongly_connected_components().labels
-  if not check_numbers(uses, ranks) { library_is_wrong() }
-  ranks
-}
-
-// In order of rank, each meaning is walked once, and after all those that it uses.
-fn replace_by_rank(synonyms: [Synonym], ranks: [u32], max_term_size: Size) -> Meanings {
-  proved require are_ranked(synonyms, ranks)
+// In the order of the components, each meaning is walked once, and after all those that it uses.
+fn replace_in_order(synonyms: [Synonym], components: [u32], max_term_size: Size) -> Meanings {
+  proved require come_after_uses(synonyms, components)
   proved require every synonym in synonyms { size(synonym.meaning) <= max_term_size }
   claim are_resolved(synonyms, result)
 
   var order = List.filled_by(synonyms.size, at => Size(at)), meanings = Meanings()
-  order.sort_by_int(at => Int(ranks[at]))
+  order.sort_by_int(at => Int(components[at]))
   for done, at in order {
     invariant are_written_out(synonyms, order[..done], meanings)
 
@@ -261,7 +250,7 @@ fn replace_by_rank(synonyms: [Synonym], ranks: [u32], max_term_size: Size) -> Me
   prove every at in 0..synonyms.size {
     has_no_synonym(written_out(synonyms[at].meaning, meanings), meanings)
   } by {
-    meaning_has_no_synonym(synonyms, ranks, meanings, at)
+    meaning_has_no_synonym(synonyms, components, meanings, at)
   }
 
   meanings

@@ -1,5 +1,5 @@
-// Why the ranks show just the synonyms that are on cycles, and otherwise an order to resolve them
-// in.
+// Why the components show just the synonyms that are on cycles, and otherwise an order to resolve
+// them in.
 part of synonyms
 
 spec fn are_sorted(synonyms: [Synonym]) -> Bool {
@@ -35,18 +35,17 @@ spec fn lists_uses(synonyms: [Synonym], term: Term, own: [Size]) -> Bool {
     }
 }
 
-// Whether the synonyms are the declared ones, with their true uses and ranks.
+// Whether the synonyms are the declared ones, with their true uses and components.
 spec fn is_survey(
   declared: [Synonym],
   limit: Size,
   synonyms: [Synonym],
   uses: [List<Size>],
-  ranks: [u32],
+  components: [u32],
 ) -> Bool {
   is_permutation(synonyms, declared)
     and uses.size == synonyms.size
-    and never_rise(uses, ranks)
-    and equals_are_tied(uses, ranks)
+    and are_components(uses, components)
     and every at, synonym in synonyms {
       if synonym.is_sound(declared, limit) {
         lists_uses(synonyms, synonym.meaning, uses[at])
@@ -56,22 +55,16 @@ spec fn is_survey(
     }
 }
 
-spec fn keeps_rank(uses: [List<Size>], ranks: [u32], at: Int) -> Bool {
-  never_rise(uses, ranks)
-    and 0 <= at < uses.size
-    and any used in uses[at] { ranks[used] == ranks[at] }
-}
-
 proof fn use_is_listed(
   declared: [Synonym],
   limit: Size,
   synonyms: [Synonym],
   uses: [List<Size>],
-  ranks: [u32],
+  components: [u32],
   from: Size,
   to: Size,
 ) {
-  require is_survey(declared, limit, synonyms, uses, ranks)
+  require is_survey(declared, limit, synonyms, uses, components)
     and from < synonyms.size
     and to < synonyms.size
   claim if synonyms[from].is_sound(declared, limit)
@@ -87,29 +80,40 @@ proof fn use_is_listed(
   }
 }
 
-// No synonym on a cycle ranks above the first.
+// No synonym on a cycle has a greater component than the first.
 proof fn cycles_never_rise(
   declared: [Synonym],
   limit: Size,
   synonyms: [Synonym],
   uses: [List<Size>],
-  ranks: [u32],
+  components: [u32],
   cycle: [Synonym],
   end: Int,
   first: Size,
   last: Size,
 ) {
-  require is_survey(declared, limit, synonyms, uses, ranks) and is_cycle(declared, limit, cycle)
+  require is_survey(declared, limit, synonyms, uses, components)
+    and is_cycle(declared, limit, cycle)
   require 0 <= end < cycle.size and first < synonyms.size and last < synonyms.size
   require synonyms[first] == cycle[0] and synonyms[last] == cycle[end]
-  claim ranks[last] <= ranks[first]
+  claim components[last] <= components[first]
   decreases end
 
   if end == 0 { return }
 
   if synonyms.find(cycle[end - 1]) is some(before) {
-    cycles_never_rise(declared, limit, synonyms, uses, ranks, cycle, end - 1, first, Size(before))
-    use_is_listed(declared, limit, synonyms, uses, ranks, Size(before), last)
+    cycles_never_rise(
+      declared,
+      limit,
+      synonyms,
+      uses,
+      components,
+      cycle,
+      end - 1,
+      first,
+      Size(before),
+    )
+    use_is_listed(declared, limit, synonyms, uses, components, Size(before), last)
   }
 }
 
@@ -118,12 +122,12 @@ proof fn trail_is_cycle(
   limit: Size,
   synonyms: [Synonym],
   uses: [List<Size>],
-  ranks: [u32],
+  components: [u32],
   steps: [Size],
   used: Size,
   at: Size,
 ) {
-  require is_survey(declared, limit, synonyms, uses, ranks) and at < synonyms.size
+  require is_survey(declared, limit, synonyms, uses, components) and at < synonyms.size
   require uses[at].has(used) and is_trail(uses, steps, used, at)
   claim synonyms[at].is_circular(declared, limit)
 
@@ -135,29 +139,29 @@ proof fn trail_is_cycle(
   prove is_cycle(declared, limit, cycle.synonyms)
 }
 
-proof fn ranks_tell_cycles(
+proof fn components_tell_cycles(
   declared: [Synonym],
   limit: Size,
   synonyms: [Synonym],
   uses: [List<Size>],
-  ranks: [u32],
+  components: [u32],
   at: Size,
 ) {
-  require is_survey(declared, limit, synonyms, uses, ranks) and at < synonyms.size
-  claim synonyms[at].is_circular(declared, limit) == keeps_rank(uses, ranks, at)
+  require is_survey(declared, limit, synonyms, uses, components) and at < synonyms.size
+  claim synonyms[at].is_circular(declared, limit) == needs_own_component(uses, components, at)
 
   prove every used in uses[at] {
     every trail: Trail {
       if is_trail(uses, trail.steps, used, at) { synonyms[at].is_circular(declared, limit) }
     }
   } by {
-    trail_is_cycle(declared, limit, synonyms, uses, ranks, trail.steps, used, at)
+    trail_is_cycle(declared, limit, synonyms, uses, components, trail.steps, used, at)
   }
 
   prove every cycle: Cycle {
     if is_cycle(declared, limit, cycle.synonyms)
         and cycle.synonyms[cycle.synonyms.size - 1] == synonyms[at] {
-      keeps_rank(uses, ranks, at)
+      needs_own_component(uses, components, at)
     }
   } by {
     prove synonyms.has(cycle.synonyms[0])
@@ -167,40 +171,40 @@ proof fn ranks_tell_cycles(
         limit,
         synonyms,
         uses,
-        ranks,
+        components,
         cycle.synonyms,
         cycle.synonyms.size - 1,
         Size(first),
         at,
       )
-      use_is_listed(declared, limit, synonyms, uses, ranks, at, Size(first))
+      use_is_listed(declared, limit, synonyms, uses, components, at, Size(first))
     }
   }
 }
 
-// Whether the names differ, and each synonym ranks above all that its meaning has.
-spec fn are_ranked(synonyms: [Synonym], ranks: [u32]) -> Bool {
-  ranks.size == synonyms.size and every a in 0..synonyms.size {
+// Whether the names differ, and each synonym's component is greater than those in its meaning.
+spec fn come_after_uses(synonyms: [Synonym], components: [u32]) -> Bool {
+  components.size == synonyms.size and every a in 0..synonyms.size {
     every b in 0..synonyms.size {
       (a == b or synonyms[a].name != synonyms[b].name)
-        and if has_bare(synonyms[a].meaning, synonyms[b].name) { ranks[b] < ranks[a] }
+        and if has_bare(synonyms[a].meaning, synonyms[b].name) { components[b] < components[a] }
     }
   }
 }
 
-proof fn accepted_are_ranked(
+proof fn accepted_come_after_uses(
   declared: [Synonym],
   limit: Size,
   synonyms: [Synonym],
   uses: [List<Size>],
-  ranks: [u32],
+  components: [u32],
 ) {
-  require is_survey(declared, limit, synonyms, uses, ranks)
+  require is_survey(declared, limit, synonyms, uses, components)
   require every at, synonym in synonyms {
-    synonym.is_sound(declared, limit) and not keeps_rank(uses, ranks, at)
+    synonym.is_sound(declared, limit) and not needs_own_component(uses, components, at)
   }
 
-  claim are_ranked(synonyms, ranks)
+  claim come_after_uses(synonyms, components)
 }
 
 // Whether the meanings are for just the synonyms at these positions, and are written out.
@@ -214,8 +218,13 @@ spec fn are_written_out(synonyms: [Synonym], done: [Size], meanings: Meanings) -
     }
 }
 
-proof fn meaning_has_no_synonym(synonyms: [Synonym], ranks: [u32], meanings: Meanings, at: Int) {
-  require are_ranked(synonyms, ranks) and 0 <= at < synonyms.size
+proof fn meaning_has_no_synonym(
+  synonyms: [Synonym],
+  components: [u32],
+  meanings: Meanings,
+  at: Int,
+) {
+  require come_after_uses(synonyms, components) and 0 <= at < synonyms.size
   require every name, meaning in meanings {
     any synonym in synonyms {
       synonym.name == name and meaning == written_out(synonym.meaning, meanings)
@@ -223,14 +232,14 @@ proof fn meaning_has_no_synonym(synonyms: [Synonym], ranks: [u32], meanings: Mea
   }
 
   claim has_no_synonym(written_out(synonyms[at].meaning, meanings), meanings)
-  decreases ranks[at]
+  decreases components[at]
 
   prove every used in 0..synonyms.size {
     if has_bare(synonyms[at].meaning, synonyms[used].name) {
       has_no_synonym(written_out(synonyms[used].meaning, meanings), meanings)
     }
   } by {
-    meaning_has_no_synonym(synonyms, ranks, meanings, used)
+    meaning_has_no_synonym(synonyms, components, meanings, used)
   }
 
   no_synonym_is_left(synonyms[at].meaning, meanings)
