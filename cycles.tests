@@ -48,22 +48,22 @@ test "the check refuses an order that's wrong, short, repeated or out of range" 
   expect not check_order(nodes, [1, 1]) and not check_order(nodes, [1, 2])
 }
 
-test "ranks that are wrong give no cycle, and never one that isn't the nearest" {
-  nodes = [eager([1, 2]), eager([0]), eager([2])]
-  expect nearest_cycle(nodes, [1, 1, 0]) == [0, 1]
-  expect nearest_cycle(nodes, [2, 1, 0]) is none and nearest_cycle(nodes, [1, 1]) is none
-  expect nearest_cycle([eager([1]), eager([])], [0, 0]) is none
-}
-
 test "eager nodes that lead to each other give one cycle, through the first of them" {
-  expect eager_cycles([eager([1, 2]), eager([1, 2]), eager([0])]) == [[0, 2]]
+  expect eager_cycles([eager([1, 2]), eager([1, 2]), eager([0])], :all) == [[0, 2]]
 }
 
 test "a lazy node doesn't join two eager cycles, and is on none itself" {
-  expect eager_cycles([lazy([0, 1, 2]), eager([0, 3]), eager([2, 0]), eager([1])]) == [[1, 3], [2]]
-  expect eager_cycles([lazy([1]), eager([0])]).is_empty()
+  expect eager_cycles([lazy([0, 1, 2]), eager([0, 3]), eager([2, 0]), eager([1])], :all)
+    == [[1, 3], [2]]
+  expect eager_cycles([lazy([1]), eager([0])], :all).is_empty()
 }
 
 test "a cycle that leads to another is listed beside it" {
-  expect eager_cycles([eager([1, 0]), eager([1])]) == [[0], [1]]
+  expect eager_cycles([eager([1, 0]), eager([1])], :all) == [[0], [1]]
+}
+
+test "the scan can stop at the nearest cycle" {
+  nodes = [eager([1, 2]), eager([0]), eager([2])]
+  expect eager_cycles(nodes, :all) == [[0, 1], [2]] and eager_cycles(nodes, :nearest) == [[0, 1]]
+  expect eager_cycles([eager([1]), eager([])], :nearest).is_empty()
 }

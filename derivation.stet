@@ -4,7 +4,7 @@ part proofs/derivation
 import graph
 import ./choice { is_chosen }
 import ./components
-import ./cycles
+import ./cycles { eager_needs }
 import ./failure {
   Failure, Hop, HopFields, Reason, is_true_report, is_at_fault, is_chain, is_eager_loop,
   is_nearest_fault, is_nearest_loop, is_true, leads_to,
@@ -13,7 +13,7 @@ import ./knots { Knot, are_knots, finishes_knots, keeps_knots_together }
 import ./limits { Limits, is_within }
 import ./links { Link, back_references_lead_up, grow_from, is_forest, knots_are_tied, link_needs }
 import ./matching { Bindings, fits, fits_exactly }
-import ./nearest_cycle { is_eager_cycle, is_nearest_cycle }
+import ./nearest_cycle { is_cycle, is_nearest_cycle }
 import ./rules { Rule, Rulebook }
 import ./search {
   Node, are_hops_along, are_judged, chain_down, chain_is_real, chain_through, chains_join,

@@ -4,13 +4,13 @@ part proofs/faults
 import ./components {
   Trail, are_tied, is_trail, reaches, reaches_itself, reaches_need, user_reaches, users_of,
 }
-import ./cycles { cover_cycles_once, eager_cycles, eager_needs }
+import ./cycles { eager_cycles, eager_needs }
 import ./derivation { chain_stays_inside, cycle_is_true, is_finished, loop_is_cycle }
 import ./failure {
   Chain, Failure, Hop, Reason, descends, is_eager_loop, is_true_report, is_way, leads_down,
 }
 import ./limits { Limits }
-import ./nearest_cycle { is_shortest_cycle }
+import ./nearest_cycle { cover_cycles_once, is_shortest_cycle }
 import ./rules { Rule }
 import ./search {
   Finding, Node, are_hops_along, can_be_parent, chain_down, chain_through, chains_join, has_parents,
@@ -114,10 +114,10 @@ pub fn faults_for(nodes: Frozen<List<Node>>, findings: [Finding]) -> List<Fault>
 pub fn cycle_faults(nodes: Frozen<List<Node>>) -> List<Fault> {
   proved require is_closed(nodes.value) and has_parents(nodes.value)
   claim every fault in result { fault.is_cycle_in(nodes.value) }
-  claim cover_cycles_once(nodes.value, result.map(fault => fault.number))
+  claim cover_cycles_once(eager_needs(nodes.value), result.map(fault => fault.number))
 
   depths = depths_of(nodes.value)
-  eager_cycles(nodes.value).map(cycle => {
+  eager_cycles(nodes.value, :all).map(cycle => {
     number = cycle[0]
     node = nodes[number]
     reason: Reason = :eager_cycle(depths[number])

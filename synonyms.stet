@@ -56,7 +56,7 @@ spec data Cycle { synonyms: List<Synonym> }
 
 // Whether these synonyms have no other fault, and each one's meaning has the next, all the way
 // around.
-spec fn is_cycle(declared: [Synonym], max_term_size: Size, cycle: [Synonym]) -> Bool {
+spec fn lead_around(declared: [Synonym], max_term_size: Size, cycle: [Synonym]) -> Bool {
   cycle.size > 0
     and (every synonym in cycle {
       declared.has(synonym) and synonym.is_sound(declared, max_term_size)
@@ -67,7 +67,7 @@ spec fn is_cycle(declared: [Synonym], max_term_size: Size, cycle: [Synonym]) -> 
 
 spec fn Synonym.is_circular(self, declared: [Synonym], max_term_size: Size) -> Bool {
   any cycle: Cycle {
-    is_cycle(declared, max_term_size, cycle.synonyms)
+    lead_around(declared, max_term_size, cycle.synonyms)
       and cycle.synonyms[cycle.synonyms.size - 1] == self
   }
 }

@@ -18,7 +18,7 @@ pub proof fn cycle_is_true(
   around: [Hop],
   reason: Reason,
 ) {
-  require is_complete(rules, asked, nodes) and is_eager_cycle(nodes, cycle)
+  require is_complete(rules, asked, nodes) and is_cycle(eager_needs(nodes), cycle)
   require are_hops_along(nodes, cycle, around)
 
   spec first = nodes[cycle[0]]
@@ -58,7 +58,7 @@ proof fn nearest_cycle_is_nearest_loop(
   failure: Failure,
   start: Int,
 ) {
-  require is_finished(rules, goals, nodes) and is_nearest_cycle(nodes, cycle)
+  require is_finished(rules, goals, nodes) and is_nearest_cycle(eager_needs(nodes), cycle)
   require every node in nodes { node.hop is not none and is_within(node.goal, limits) }
   require only_reach(rules, [goals[0]], start, goals[..cycle[0]])
   require failure.goal == goals[cycle[0]] and failure.chain.size == start + cycle.size
@@ -125,7 +125,9 @@ pub proof fn loop_is_cycle(
   require is_concrete(goals[number]) and is_eager_loop(rules, goals[number], around)
 
   spec numbers = numbers_of(goals, around)
-  claim is_eager_cycle(nodes, numbers) and numbers[0] == number and numbers.size == around.size
+  claim is_cycle(eager_needs(nodes), numbers)
+    and numbers[0] == number
+    and numbers.size == around.size
 
   goal = goals[number]
   chain_stays_inside(rules, goals, nodes, goal, around, goal)

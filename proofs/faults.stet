@@ -16,7 +16,7 @@ internal spec fn Fault.is_cycle_in(self, nodes: [Node]) -> Bool {
     and chain_through(@nodes.value, @parent) == chain_through(nodes, node.parent)
     and (@reason is :eager_cycle(start) and start == chain_through(nodes, node.parent).size)
     and any cycle: List<Size> {
-      is_shortest_cycle(nodes, cycle)
+      is_shortest_cycle(eager_needs(nodes), cycle)
         and cycle[0] == @number
         and are_hops_along(nodes, cycle, @around)
     }
@@ -34,7 +34,7 @@ proof fn cycle_fault_is_true(
 
   goals = nodes.map(node => node.goal)
   prove every cycle: List<Size> {
-    if is_shortest_cycle(nodes, cycle)
+    if is_shortest_cycle(eager_needs(nodes), cycle)
         and cycle[0] == fault.number
         and are_hops_along(nodes, cycle, fault.around) {
       fault.is_true(rules, asked, limits)
@@ -168,7 +168,7 @@ pub spec fn are_listed(nodes: [Node], stuck: [Fault], cycles: [Fault]) -> Bool {
       node.hop is not none or any fault in stuck { fault.number == at }
     })
     and (every fault in cycles { fault.is_cycle_in(nodes) })
-    and cover_cycles_once(nodes, cycles.map(fault => fault.number))
+    and cover_cycles_once(eager_needs(nodes), cycles.map(fault => fault.number))
 }
 
 proof fn listed_faults_repeat_nothing(

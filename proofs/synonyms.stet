@@ -93,7 +93,7 @@ proof fn cycles_never_rise(
   last: Size,
 ) {
   require is_survey(declared, limit, synonyms, uses, components)
-    and is_cycle(declared, limit, cycle)
+    and lead_around(declared, limit, cycle)
   require 0 <= end < cycle.size and first < synonyms.size and last < synonyms.size
   require synonyms[first] == cycle[0] and synonyms[last] == cycle[end]
   claim components[last] <= components[first]
@@ -136,7 +136,7 @@ proof fn trail_is_cycle(
   }
 
   cycle = Cycle { synonyms: steps.map(step => synonyms[step]) }
-  prove is_cycle(declared, limit, cycle.synonyms)
+  prove lead_around(declared, limit, cycle.synonyms)
 }
 
 proof fn components_tell_cycles(
@@ -159,7 +159,7 @@ proof fn components_tell_cycles(
   }
 
   prove every cycle: Cycle {
-    if is_cycle(declared, limit, cycle.synonyms)
+    if lead_around(declared, limit, cycle.synonyms)
         and cycle.synonyms[cycle.synonyms.size - 1] == synonyms[at] {
       needs_own_component(uses, components, at)
     }
