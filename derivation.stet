@@ -5,9 +5,10 @@ import graph
 import ./choice { is_chosen }
 import ./components
 import ./cycles { eager_needs }
-import ./failure {
-  Failure, Hop, HopFields, Reason, is_true_report, is_at_fault, is_chain, is_eager_loop,
-  is_nearest_fault, is_nearest_loop, is_true, leads_to,
+import ./failure { Failure, Hop, Reason }
+import ./failure_spec {
+  is_at_fault, is_chain, is_eager_loop, is_nearest_fault, is_nearest_loop, is_shortest, is_true,
+  is_true_report, leads_to,
 }
 import ./knots { Knot, are_knots, finishes_knots, keeps_knots_together }
 import ./limits { Limits, is_within }
@@ -17,8 +18,8 @@ import ./nearest_cycle { is_cycle, is_nearest_cycle }
 import ./rules { Rule, Rulebook }
 import ./search {
   Node, are_hops_along, are_judged, chain_down, chain_is_real, chain_through, chains_join,
-  complete_nodes_are_linked, hop_is_link, hops_along, is_complete, is_shortest, link_is_hop,
-  only_reach, shorter_chains_end_earlier,
+  complete_nodes_are_linked, hop_is_link, hops_along, is_complete, link_is_hop, only_reach,
+  shorter_chains_end_earlier,
 }
 import ./terms { Term, has_variable, is_concrete }
 

@@ -6,15 +6,16 @@ import ./components {
 }
 import ./cycles { eager_cycles, eager_needs }
 import ./derivation { chain_stays_inside, cycle_is_true, is_finished, loop_is_cycle }
-import ./failure {
-  Chain, Failure, Hop, Reason, descends, is_eager_loop, is_true_report, is_way, leads_down,
+import ./failure { Failure, Hop, Reason }
+import ./failure_spec {
+  Chain, descends, is_eager_loop, is_shortest, is_stuck, is_true_report, is_way, leads_down,
 }
 import ./limits { Limits }
 import ./nearest_cycle { cover_cycles_once, is_shortest_cycle }
 import ./rules { Rule }
 import ./search {
   Finding, Node, are_hops_along, can_be_parent, chain_down, chain_through, chains_join, has_parents,
-  hop_is_link, hops_along, is_closed, is_complete, is_shortest, is_stuck, link_is_hop,
+  hop_is_link, hops_along, is_closed, is_complete, link_is_hop,
 }
 import ./terms { Term, is_concrete }
 

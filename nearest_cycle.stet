@@ -3,8 +3,8 @@
 part proofs/nearest_cycle
 
 import ./components {
-  are_components, are_tied, components_tell_ties, find_components, is_graph, is_on_cycle,
-  library_is_wrong, needs_own_component, never_rise,
+  are_tied, components_tell_ties, find_components, is_graph, is_on_cycle, library_is_wrong,
+  needs_own_component, never_rise,
 }
 
 // Whether each node on the path needs the next.

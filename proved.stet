@@ -4,9 +4,9 @@ part proofs/proved
 
 import ./choice { beats }
 import ./derivation { Step, can_be_built, derive, is_right }
-import ./failure {
-  Chain, Failure, GoalList, Hop, HopFields, Reason, all_follow_from, is_chain, is_true_report,
-  is_way, leads_down, leads_to,
+import ./failure { Failure, Hop, HopFields, Reason }
+import ./failure_spec {
+  Chain, GoalList, all_follow_from, is_chain, is_true_report, is_way, leads_down, leads_to,
 }
 import ./faults { Fault }
 import ./forest { derive_all }
@@ -18,7 +18,7 @@ import ./replacing {
 }
 import ./rules { Rule, RuleError, Rulebook, one_error_is_first }
 import ./synonyms { Synonym, SynonymError, resolve }
-import ./terms { Term, has_variable, is_concrete, size }
+import ./terms { Term, is_concrete, size }
 
 // The same rules in another order make the very same rulebook. That's all that `derive` and
 // `derive_all` see of them, so each gives the same answer or the same failure.

@@ -5,14 +5,15 @@
 part proofs/search
 
 import ./choice { choose, is_best, is_chosen }
-import ./failure {
-  Failure, GoalList, Hop, HopFields, Reason, all_follow_from, descends, has_flaw, is_at_fault,
-  is_chain, is_nearest_fault, is_true, is_true_report, leads_to, needs_more_than,
+import ./failure { Failure, Hop, HopFields, Reason }
+import ./failure_spec {
+  GoalList, all_follow_from, descends, has_flaw, is_at_fault, is_chain, is_nearest_fault,
+  is_shortest, is_stuck, is_true, is_true_report, leads_to, needs_more_than,
 }
 import ./limits { Limit, Limits, is_within, passed_by }
 import ./matching {
-  Bindings, binds_all, bindings_agree, same_filling, fill_in, filling_is_concrete,
-  parts_are_concrete, fits, fits_exactly, fitting_binds_all,
+  Bindings, bindings_agree, binds_all, fill_in, filling_is_concrete, fits, fits_exactly,
+  fitting_binds_all, parts_are_concrete, same_filling,
 }
 import ./rules { Rule, Rulebook }
 import ./terms { Term, has_variable, is_concrete, variables }

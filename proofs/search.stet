@@ -10,11 +10,6 @@ pub spec fn only_reach(rules: [Rule], asked: [Term], hops: Int, goals: [Term]) -
   }
 }
 
-// Whether no rule may be used for the goal.
-pub spec fn is_stuck(rules: [Rule], goal: Term) -> Bool {
-  not is_concrete(goal) or every at in 0..rules.size { not is_best(rules, at, goal) }
-}
-
 // Whether the nodes are for the first of the goals, and each is stuck or solved by a well-formed
 // rule.
 pub spec fn are_judged(rules: [Rule], goals: [Term], nodes: [Node]) -> Bool {
@@ -269,13 +264,6 @@ pub proof fn hop_is_link(rules: [Rule], goals: [Term], node: Node, hop: Hop, nex
   }
 
   needs_are_concrete(hop.rule, node.bindings, node.goal, next)
-}
-
-// Whether no chain to the goal has fewer hops than this.
-pub spec fn is_shortest(rules: [Rule], asked: [Term], hops: Int, goal: Term) -> Bool {
-  every chain: List<Hop> {
-    if descends(rules, asked, chain, goal) { hops <= chain.size }
-  }
 }
 
 // Whether a failure that's made from this finding is true, and has a shortest chain.
