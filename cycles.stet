@@ -10,7 +10,7 @@ import ./knots {
 import ./nearest_cycle {
   Wanted, cover_cycles_once, find_cycles, is_nearest_cycle, is_shortest_cycle,
 }
-import ./search { Node, is_closed }
+import ./nodes { Node, eager_needs, is_closed }
 
 pub type Ordering =
   // A build order, and the same order cut into its knots.
@@ -51,11 +51,6 @@ pub fn order(nodes: [Node]) -> Ordering {
   }
 
   :order(build_order, cut_into_knots(needs, build_order, components))
-}
-
-// The graph whose cycles are those with no lazy rule.
-pub spec fn eager_needs(nodes: [Node]) -> [List<Size>] {
-  nodes.map(node => if node.is_lazy() { List<Size>() } else { node.needs })
 }
 
 // Returns one cycle for each group of nodes that lead to each other with no lazy rule, or just the

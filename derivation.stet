@@ -2,25 +2,25 @@
 part proofs/derivation
 
 import graph
+import ./chains {
+  chain_down, chain_stays_inside, cycle_is_true, hops_along, loop_is_cycle, only_reach,
+  shorter_chains_end_earlier,
+}
 import ./choice { is_chosen }
 import ./components
-import ./cycles { eager_needs }
-import ./failure { Failure, Hop, Reason }
+import ./cycles
+import ./failure { Failure, Hop }
 import ./failure_spec {
-  is_at_fault, is_chain, is_eager_loop, is_nearest_fault, is_nearest_loop, is_shortest, is_true,
-  is_true_report, leads_to,
+  is_at_fault, is_chain, is_eager_loop, is_nearest_fault, is_nearest_loop, is_true,
 }
 import ./knots { Knot, are_knots, finishes_knots, keeps_knots_together }
 import ./limits { Limits, is_within }
 import ./links { Link, back_references_lead_up, grow_from, is_forest, knots_are_tied, link_needs }
 import ./matching { Bindings, fits, fits_exactly }
-import ./nearest_cycle { is_cycle, is_nearest_cycle }
+import ./nearest_cycle { is_nearest_cycle }
+import ./nodes { Node, complete_nodes_are_linked, eager_needs, have_all_goals }
 import ./rules { Rule, Rulebook }
-import ./search {
-  Node, are_hops_along, are_judged, chain_down, chain_is_real, chain_through, chains_join,
-  complete_nodes_are_linked, hop_is_link, hops_along, is_complete, link_is_hop, only_reach,
-  shorter_chains_end_earlier,
-}
+import ./search
 import ./terms { Term, has_variable, is_concrete }
 
 pub type Derivation {

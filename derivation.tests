@@ -1,8 +1,9 @@
 import ./recipes { rule, term }
+import ./search { survey }
 
 test "a later root starts a tree only if the walk hasn't reached it" {
   book = Rulebook.new([rule("a", "A", ["B"]), rule("b", "B"), rule("c", "C", ["A", "B"])])
-  found = search.survey(book, ["A", "B", "C", "A"].map(goal => term(goal)), Limits {}, :go_on)
+  found = survey(book, ["A", "B", "C", "A"].map(goal => term(goal)), Limits {}, :go_on)
   (roots, steps) = to_steps(found.nodes, found.roots)
   expect print_trees(steps, roots) == """
     A by a

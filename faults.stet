@@ -1,22 +1,25 @@
 // Lists every fault that a search found, and works out which goals each one blocks.
 part proofs/faults
 
+import ./chains {
+  are_hops_along, can_be_parent, chain_down, chain_stays_inside, chain_through, chains_join,
+  cycle_is_true, depths_of, hops_along, loop_is_cycle,
+}
 import ./components {
   Trail, are_tied, is_trail, reaches, reaches_itself, reaches_need, user_reaches, users_of,
 }
-import ./cycles { eager_cycles, eager_needs }
-import ./derivation { chain_stays_inside, cycle_is_true, is_finished, loop_is_cycle }
+import ./cycles { eager_cycles }
 import ./failure { Failure, Hop, Reason }
 import ./failure_spec {
   Chain, descends, is_eager_loop, is_shortest, is_stuck, is_true_report, is_way, leads_down,
 }
 import ./limits { Limits }
 import ./nearest_cycle { cover_cycles_once, is_shortest_cycle }
-import ./rules { Rule }
-import ./search {
-  Finding, Node, are_hops_along, can_be_parent, chain_down, chain_through, chains_join, has_parents,
-  hop_is_link, hops_along, is_closed, is_complete, link_is_hop,
+import ./nodes {
+  Node, eager_needs, has_parents, have_all_goals, hop_is_link, is_closed, is_complete, link_is_hop,
 }
+import ./rules { Rule }
+import ./search { Finding }
 import ./terms { Term, is_concrete }
 
 // A failure whose chain hasn't been written out. The faults of one call share its nodes, since
@@ -125,24 +128,6 @@ pub fn cycle_faults(nodes: Frozen<List<Node>>) -> List<Fault> {
     around = hops_along(nodes.value, cycle)
     Fault { goal: node.goal, reason, nodes, number, parent: node.parent, around }
   })
-}
-
-// Returns the number of hops in each node's shortest chain.
-fn depths_of(nodes: [Node]) -> List<Size> {
-  proved require has_parents(nodes)
-  claim result.size == nodes.size
-  claim every at, node in nodes { result[at] == chain_through(nodes, node.parent).size }
-
-  var depths = List<Size>()
-  for at, node in nodes {
-    invariant depths.size == at and every done, depth in depths {
-      depth <= done and depth == chain_through(nodes, nodes[done].parent).size
-    }
-
-    depths.push(if node.parent is some(parent) { depths[parent] + 1 } else { 0 })
-  }
-
-  depths
 }
 
 // Returns, for each node, the position of the first fault that it's at or leads to.

@@ -1,4 +1,3 @@
-import ./limits { Limits }
 import ./recipes { rule, term }
 import ./rules { Rulebook }
 import ./search { survey }

@@ -12,9 +12,10 @@ import ./faults {
 import ./knots { Knot, are_knots, finishes_knots, keeps_knots_together }
 import ./limits { Limits, is_within }
 import ./links { Link, back_references_lead_up, is_forest, knots_are_tied }
+import ./nodes { Node, is_complete, is_solved }
 import ./pruning { Pruned, keep_needed }
 import ./rules { Rule, Rulebook }
-import ./search { Node, findings_are_true, is_complete, is_solved, survey, survey_is_complete }
+import ./search { findings_are_true, survey, survey_is_complete }
 import ./terms { Term, is_concrete }
 
 pub type Forest {

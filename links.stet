@@ -1,7 +1,7 @@
 // Makes trees of the goals that the search found, by giving each link a kind.
 part proofs/links
 
-import ./search { Node, has_parents, is_closed }
+import ./nodes { Node, has_parents, is_closed }
 
 // `step` is a position in the derivation's steps.
 pub data Link { step: Size, kind: LinkKind }

@@ -1,6 +1,6 @@
 // Drops the nodes that only blocked goals need.
 import ./links { grow_from }
-import ./search { Node, is_closed }
+import ./nodes { Node, is_closed }
 
 // The nodes that are kept, by their old numbers, in the order that they were met.
 type Kept { originals: List<Size> = [], parents: List<Size?> = [], numbers: List<Size?> }

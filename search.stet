@@ -4,76 +4,22 @@
 // Cycles aren't judged here: a goal that's been seen is simply linked to.
 part proofs/search
 
-import ./choice { choose, is_best, is_chosen }
+import ./chains {
+  can_be_parent, chain_down, chain_is_real, chain_through, shorter_chains_end_earlier,
+}
+import ./choice { choose, is_best }
 import ./failure { Failure, Hop, HopFields, Reason }
 import ./failure_spec {
-  GoalList, all_follow_from, descends, has_flaw, is_at_fault, is_chain, is_nearest_fault,
-  is_shortest, is_stuck, is_true, is_true_report, leads_to, needs_more_than,
+  descends, has_flaw, is_at_fault, is_nearest_fault, is_shortest, is_stuck, is_true, is_true_report,
 }
 import ./limits { Limit, Limits, is_within, passed_by }
-import ./matching {
-  Bindings, bindings_agree, binds_all, fill_in, filling_is_concrete, fits, fits_exactly,
-  fitting_binds_all, parts_are_concrete, same_filling,
+import ./matching { Bindings, binds_all, fill_in, fits, fits_exactly, fitting_binds_all }
+import ./nodes {
+  Node, are_all_met, goals_follow, has_parents, is_complete, is_judged, is_search, is_solved,
+  needs_are_concrete,
 }
 import ./rules { Rule, Rulebook }
 import ./terms { Term, has_variable, is_concrete, variables }
-
-// A goal with the hop by its rule, or with none if the goal is at fault. `needs` has the number of
-// the node for each of the rule's needs, and `parent` is the node that first needed this one. The
-// goals that were asked for come first, and have no parent.
-pub data Node { goal: Term, hop: Hop?, bindings: Bindings, needs: List<Size>, parent: Size? }
-  where hop is not none or needs.is_empty()
-
-pub spec fn Node.rule(self) -> Rule? { @hop?.rule }
-
-pub fn Node.is_lazy(self) -> Bool { @hop is some(hop) and hop.rule.is_lazy }
-
-fn Node.hop_down(self) -> Hop {
-  proved require @hop is not none
-
-  @hop else panic("a goal at fault needs nothing")
-}
-
-// Whether the node has the best rule for its goal, and links to exactly what that rule needs.
-pub spec fn is_solved(rules: [Rule], goals: [Term], node: Node) -> Bool {
-  node.hop is some(HopFields { goal, rule })
-    and goal == node.goal
-    and is_concrete(node.goal)
-    and is_chosen(rules, rule, node.goal)
-    and fits_exactly(rule.head, node.bindings, node.goal)
-    and node.needs.size == rule.needs.size
-    and every at, need in node.needs {
-      need < goals.size and fits(rule.needs[at], node.bindings, goals[need])
-    }
-}
-
-pub spec fn is_closed(nodes: [Node]) -> Bool {
-  every node in nodes {
-    every need in node.needs { need < nodes.size }
-  }
-}
-
-// Whether each node that has a parent is needed by it, and comes after it.
-pub spec fn has_parents(nodes: [Node]) -> Bool {
-  every at, node in nodes {
-    if node.parent is some(parent) { parent < at and nodes[parent].needs.has(at) }
-  }
-}
-
-pub spec fn place_of(parent: Size?) -> Int {
-  if parent is some(number) { number } else { -1 }
-}
-
-// Whether each goal's parent is the first node that needs it, and goals are in their parents'
-// order.
-pub spec fn is_breadth_first(nodes: [Node], parents: [Size?]) -> Bool {
-  (every later in 0..parents.size {
-    every earlier in 0..later { place_of(parents[earlier]) <= place_of(parents[later]) }
-  })
-    and every at, node in nodes {
-      every need in node.needs { need < parents.size and place_of(parents[need]) <= at }
-    }
-}
 
 // Every goal that has been seen, numbered in the order that they were.
 type Goals { terms: List<Term> = [], parents: List<Size?> = [], numbers: Map<Term, Size> = Map() }
@@ -343,48 +289,3 @@ pub fn explore(book: Rulebook, given: Term, limits: Limits) -> List<Node> fails 
 }
 
 fn Survey.first_finding(self) -> Finding? { @findings.first() else @last_straw }
-
-pub fn hops_along(nodes: [Node], path: [Size]) -> List<Hop> {
-  proved require every number in path { number < nodes.size and nodes[number].hop is not none }
-  claim are_hops_along(nodes, path, result)
-
-  path.map(number => nodes[number].hop_down())
-}
-
-pub spec fn are_hops_along(nodes: [Node], path: [Size], hops: [Hop]) -> Bool {
-  hops.size == path.size
-    and every at, number in path { number < nodes.size and nodes[number].hop == hops[at] }
-}
-
-// The hops from a goal that was asked for, through each node's parent, and ending with this node's.
-pub spec fn chain_through(nodes: [Node], last: Size?) -> [Hop] {
-  decreases place_of(last) + 1
-
-  number = last else return []
-  node = nodes.get(number) else return []
-  hop = node.hop else return []
-  if place_of(node.parent) >= number { return [] }
-  chain_through(nodes, node.parent) + [hop]
-}
-
-pub spec fn can_be_parent(nodes: [Node], parent: Size?) -> Bool {
-  if parent is some(number) { number < nodes.size and nodes[number].hop is not none }
-}
-
-// Returns a shortest chain to a goal that has this parent.
-pub fn chain_down(nodes: [Node], parent: Size?) -> List<Hop> {
-  proved require has_parents(nodes) and can_be_parent(nodes, parent)
-  claim result == chain_through(nodes, parent)
-
-  var hops = List<Hop>(), next = parent
-  while next is some(number) {
-    invariant chain_through(nodes, parent) == chain_through(nodes, next) + hops.reversed()
-    decreases place_of(next) + 1
-
-    hops.push(nodes[number].hop_down())
-    next = nodes[number].parent
-  }
-
-  hops.reverse()
-  hops
-}

@@ -65,7 +65,7 @@ proof fn trail_is_way(
   steps: [Size],
   end: Int,
 ) {
-  require is_finished(rules, goals, nodes) and are_needs(nodes, needs, is_eager)
+  require have_all_goals(rules, goals, nodes) and are_needs(nodes, needs, is_eager)
   require 0 <= end < steps.size and steps[0] < nodes.size
   require is_trail(needs, steps, steps[0], steps[steps.size - 1])
   claim steps[end] < nodes.size and leads_down(rules, goals[steps[0]], goals[steps[end]], is_eager)
@@ -99,7 +99,7 @@ proof fn way_is_trail(
   hops: [Hop],
   last: Term,
 ) {
-  require is_finished(rules, goals, nodes) and are_needs(nodes, needs, is_eager)
+  require have_all_goals(rules, goals, nodes) and are_needs(nodes, needs, is_eager)
   require from < goals.size and is_way(rules, goals[from], hops, last, is_eager)
   claim any to in 0..goals.size { goals[to] == last and reaches(needs, from, to) }
   claim hops.size == 0 or is_concrete(last)
@@ -128,7 +128,7 @@ proof fn nodes_reach_as_goals_do(
   from: Size,
   to: Size,
 ) {
-  require is_finished(rules, goals, nodes) and are_needs(nodes, needs, is_eager)
+  require have_all_goals(rules, goals, nodes) and are_needs(nodes, needs, is_eager)
   require from < nodes.size and to < nodes.size
   claim reaches(needs, from, to) == leads_down(rules, goals[from], goals[to], is_eager)
 

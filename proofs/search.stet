@@ -1,66 +1,5 @@
-// What holds all through a search, and why no chain of rules is shorter than those that it finds.
+// What holds all through a search, and why each of its findings is true.
 part of search
-
-// Whether every chain from the asked goals with fewer hops than this ends at one of these goals.
-pub spec fn only_reach(rules: [Rule], asked: [Term], hops: Int, goals: [Term]) -> Bool {
-  every chain: List<Hop> {
-    every goal: Term {
-      if descends(rules, asked, chain, goal) and chain.size < hops { goals.has(goal) }
-    }
-  }
-}
-
-// Whether the nodes are for the first of the goals, and each is stuck or solved by a well-formed
-// rule.
-pub spec fn are_judged(rules: [Rule], goals: [Term], nodes: [Node]) -> Bool {
-  (every rule in rules { rule.is_well_formed() })
-    and nodes.size <= goals.size
-    and every at, node in nodes { node.goal == goals[at] and is_judged(rules, goals, node) }
-}
-
-pub spec fn is_judged(rules: [Rule], goals: [Term], node: Node) -> Bool {
-  if node.hop is none { is_stuck(rules, node.goal) } else { is_solved(rules, goals, node) }
-}
-
-// Whether each goal was asked for, or else is needed by its parent and has no variable.
-spec fn have_sources(asked: [Term], goals: [Term], parents: [Size?], nodes: [Node]) -> Bool {
-  parents.size == goals.size and every at, goal in goals {
-    if parents[at] is some(parent) {
-      parent < min(at, nodes.size) and nodes[parent].needs.has(at) and is_concrete(goal)
-    } else {
-      asked.has(goal)
-    }
-  }
-}
-
-spec fn are_all_met(asked: [Term], goals: [Term], parents: [Size?]) -> Bool {
-  parents.size == goals.size and every goal in asked {
-    any at in 0..goals.size { goals[at] == goal and parents[at] is none }
-  }
-}
-
-// Whether a search could have met these goals, and made these nodes for the first of them.
-pub spec fn is_search(
-  rules: [Rule],
-  asked: [Term],
-  goals: [Term],
-  parents: [Size?],
-  nodes: [Node],
-) -> Bool {
-  are_judged(rules, goals, nodes)
-    and goals.all_distinct(goal => goal)
-    and have_sources(asked, goals, parents, nodes)
-    and (every at, node in nodes { node.parent == parents[at] })
-    and is_breadth_first(nodes, parents)
-    and (nodes.size == 0 or are_all_met(asked, goals, parents))
-}
-
-// Whether there's a node for each goal that was asked for, and for all that they lead to.
-pub spec fn is_complete(rules: [Rule], asked: [Term], nodes: [Node]) -> Bool {
-  is_search(rules, asked, nodes.map(node => node.goal), nodes.map(node => node.parent), nodes)
-    and (nodes.size > 0 or asked.size == 0)
-    and nodes.size <= Size.max_items()
-}
 
 spec fn is_picked(rules: [Rule], goal: Term, pick: Pick) -> Bool {
   is_concrete(goal)
@@ -198,74 +137,6 @@ pub proof fn survey_is_complete(rules: [Rule], asked: [Term], limits: Limits, fo
   prove found.nodes.map(node => node.goal) == found.goals.terms
 }
 
-pub proof fn complete_nodes_are_linked(rules: [Rule], asked: [Term], nodes: [Node]) {
-  require is_complete(rules, asked, nodes)
-  claim is_closed(nodes) and has_parents(nodes)
-}
-
-// A rule's needs only use its head's variables.
-proof fn needs_are_concrete(rule: Rule, bindings: Bindings, goal: Term, next: Term) {
-  require rule.is_well_formed() and fits(rule.head, bindings, goal) and is_concrete(goal)
-  require any need in rule.needs { fits(need, bindings, next) }
-  claim is_concrete(next)
-
-  parts_are_concrete(rule.head, bindings, goal)
-  prove every need in rule.needs {
-    if fits(need, bindings, next) { is_concrete(next) }
-  } by {
-    filling_is_concrete(need, bindings, next)
-  }
-}
-
-pub proof fn link_is_hop(rules: [Rule], goals: [Term], node: Node, hop: Hop, need: Size) {
-  require is_judged(rules, goals, node) and node.needs.has(need)
-  require node.goal == hop.goal and node.rule() == hop.rule
-  claim need < goals.size and is_concrete(hop.goal) and leads_to(rules, hop, goals[need])
-}
-
-// The goals that were met all count toward the limit, and so do any others that were asked for.
-proof fn goals_follow(
-  rules: [Rule],
-  asked: [Term],
-  goals: [Term],
-  parents: [Size?],
-  nodes: [Node],
-  others: [Term],
-) {
-  require is_search(rules, asked, goals, parents, nodes) and others.size <= 1
-  require every other in others { asked.has(other) and not goals.has(other) }
-  claim every count: Size {
-    if count < goals.size + others.size { needs_more_than(rules, asked, count) }
-  }
-
-  all = goals + others
-
-  prove all_follow_from(rules, asked, GoalList { goals: all }.goals)
-}
-
-// A goal has one best rule, and that has one way to match it, so any hop from it is one of its
-// links.
-pub proof fn hop_is_link(rules: [Rule], goals: [Term], node: Node, hop: Hop, next: Term) {
-  require every rule in rules { rule.is_well_formed() }
-  require is_judged(rules, goals, node) and is_concrete(node.goal)
-  require hop.goal == node.goal and leads_to(rules, hop, next)
-  claim node.rule() == hop.rule and is_concrete(next)
-  claim any need in node.needs { need < goals.size and goals[need] == next }
-
-  prove every bindings: Bindings {
-    every at, pattern in hop.rule.needs {
-      if fits(hop.rule.head, bindings, node.goal) and fits(pattern, bindings, next) {
-        goals[node.needs[at]] == next
-      }
-    }
-  } by {
-    bindings_agree(hop.rule.head, node.bindings, bindings, node.goal)
-    same_filling(pattern, node.bindings, bindings, goals[node.needs[at]], next)
-  }
-
-  needs_are_concrete(hop.rule, node.bindings, node.goal, next)
-}
-
 // Whether a failure that's made from this finding is true, and has a shortest chain.
 pub spec fn Finding.is_true(
   self,
@@ -338,97 +209,5 @@ proof fn first_finding_is_nearest(
       rules, asked, found.goals.terms, found.goals.parents, found.nodes, first.number,
     )
     prove every at in 0..first.number { found.picks[at] is not none }
-  }
-}
-
-pub proof fn chain_is_real(
-  rules: [Rule],
-  asked: [Term],
-  goals: [Term],
-  parents: [Size?],
-  nodes: [Node],
-  at: Size,
-) {
-  require is_search(rules, asked, goals, parents, nodes) and at < goals.size
-  claim can_be_parent(nodes, parents[at])
-  claim descends(rules, asked, chain_through(nodes, parents[at]), goals[at])
-  decreases at
-
-  if parents[at] is some(parent) and nodes[parent].hop is not none {
-    chain_is_real(rules, asked, goals, parents, nodes, parent)
-  }
-}
-
-pub proof fn chains_join(
-  rules: [Rule],
-  asked: [Term],
-  upper: [Hop],
-  middle: Term,
-  lower: [Hop],
-  last: Term,
-) {
-  require descends(rules, asked, upper, middle) and is_concrete(middle)
-  require is_chain(rules, middle, lower, last)
-  claim descends(rules, asked, upper + lower, last)
-}
-
-pub proof fn shorter_chains_end_earlier(
-  rules: [Rule],
-  asked: [Term],
-  goals: [Term],
-  parents: [Size?],
-  nodes: [Node],
-  at: Size,
-) {
-  require is_search(rules, asked, goals, parents, nodes) and at < goals.size
-
-  spec depth = chain_through(nodes, parents[at]).size
-  claim only_reach(rules, asked, depth, goals[..at]) and is_shortest(rules, asked, depth, goals[at])
-
-  prove every chain: List<Hop> {
-    every goal: Term {
-      if descends(rules, asked, chain, goal) and chain.size < depth { goals[..at].has(goal) }
-    }
-  } by {
-    chain_stays_behind(rules, asked, goals, parents, nodes, at, chain, goal)
-  }
-}
-
-// A chain that's shorter than a goal's own ends at one that was met before it.
-proof fn chain_stays_behind(
-  rules: [Rule],
-  asked: [Term],
-  goals: [Term],
-  parents: [Size?],
-  nodes: [Node],
-  at: Size,
-  chain: [Hop],
-  last: Term,
-) {
-  require is_search(rules, asked, goals, parents, nodes) and at < goals.size
-  require descends(rules, asked, chain, last)
-  require chain.size < chain_through(nodes, parents[at]).size
-  claim any number in 0..at { goals[number] == last }
-  claim chain.size == 0 or is_concrete(last)
-  decreases chain.size
-
-  if chain.last() is some(hop) and parents[at] is some(parent) {
-    chain_stays_behind(
-      rules,
-      asked,
-      goals,
-      parents,
-      nodes,
-      parent,
-      chain[..chain.size - 1],
-      hop.goal,
-    )
-    prove every from in 0..parent {
-      if goals[from] == hop.goal {
-        is_concrete(last) and any number in 0..at { goals[number] == last }
-      }
-    } by {
-      hop_is_link(rules, goals, nodes[from], hop, last)
-    }
   }
 }
