@@ -3,8 +3,7 @@ part proofs/derivation
 
 import graph
 import ./chains {
-  chain_down, chain_stays_inside, cycle_is_true, hops_along, loop_is_cycle, only_reach,
-  shorter_chains_end_earlier,
+  chain_stays_inside, chain_through, loop_is_cycle, only_reach, shorter_chains_end_earlier,
 }
 import ./choice { is_chosen }
 import ./components
@@ -13,15 +12,18 @@ import ./failure { Failure, Hop }
 import ./failure_spec {
   is_at_fault, is_chain, is_eager_loop, is_nearest_fault, is_nearest_loop, is_true,
 }
+import ./faults { Fault, cycle_fault_is_true, cycle_faults, faults_for }
 import ./knots { Knot, are_knots, finishes_knots, keeps_knots_together }
 import ./limits { Limits, is_within }
 import ./links { Link, back_references_lead_up, grow_from, is_forest, knots_are_tied, link_needs }
 import ./matching { Bindings, fits, fits_exactly }
 import ./nearest_cycle { is_nearest_cycle }
-import ./nodes { Node, complete_nodes_are_linked, eager_needs, have_all_goals }
+import ./nodes {
+  Node, complete_nodes_are_linked, eager_needs, has_parents, have_all_goals, is_complete, is_solved,
+}
 import ./rules { Rule, Rulebook }
-import ./search
-import ./terms { Term, has_variable, is_concrete }
+import ./search { finding_is_true, first_finding_is_nearest, survey, survey_is_complete }
+import ./terms { Term, is_concrete }
 
 pub type Derivation {
   // One step for each different goal. The first is for the original goal, and is the tree's root.
@@ -145,10 +147,6 @@ pub fn derive(book: Rulebook, goal: Term, limits: Limits) -> Derivation fails Fa
     every step in result.steps { is_within(step.goal, limits) and is_concrete(step.goal) }
   }
 
-  claim if succeeds {
-    every name: Text { not has_variable(sought, name) }
-  }
-
   claim if succeeds { is_forest([root_link], links_of(result.steps)) }
   claim if succeeds { back_references_lead_up([root_link], links_of(result.steps)) }
   claim if succeeds { knots_are_tied(links_of(result.steps)) }
@@ -186,31 +184,53 @@ pub fn derive(book: Rulebook, goal: Term, limits: Limits) -> Derivation fails Fa
     "deep values",
   ]
 
-  nodes = search.explore(book, goal, limits)
+  nodes = explore(book, goal, limits)
   proof complete_nodes_are_linked(book.rules, [sought], nodes)
   match cycles.order(nodes) {
     :order(build_order, knots) => Derivation { steps: to_steps(nodes, [0]).1, build_order, knots }
     :eager_cycle(cycle) => {
-      // The chain goes down to the cycle, and then once around it.
-      first = nodes[cycle[0]]
-      above = chain_down(nodes, first.parent)
-      around = hops_along(nodes, cycle)
-      start = above.size
-      proof cycle_is_true(book.rules, [sought], limits, nodes, cycle, around, :eager_cycle(start))
-      failure = Failure { chain: above + around, goal: first.goal, reason: :eager_cycle(start) }
-      spec goals = nodes.map(node => node.goal)
-      proof shorter_chains_end_earlier(
-        book.rules,
-        [sought],
-        goals,
-        nodes.map(node => node.parent),
-        nodes,
-        cycle[0],
-      )
-      proof nearest_cycle_is_nearest_loop(book.rules, limits, goals, nodes, cycle, failure, start)
-      fail failure
+      spec searched = nodes
+      spec nearest = cycle
+      fault = cycle_faults(Frozen.of(nodes), [cycle])[0]
+      proof nearest_cycle_is_reported(book.rules, sought, limits, searched, nearest, fault)
+      fail fault.failure()
     }
   }
+}
+
+// Searches from one goal, and fails at the first fault.
+fn explore(book: Rulebook, given: Term, limits: Limits) -> List<Node> fails Failure {
+  spec asked = book.sought_for(given, limits)
+
+  claim if succeeds {
+    1 <= result.size <= limits.max_goals
+      and result[0].goal == asked
+      and result.all_distinct(node => node.goal)
+      and has_parents(result)
+      and every node in result { is_solved(book.rules, result.map(other => other.goal), node) }
+  }
+
+  claim if succeeds {
+    every node in result { is_within(node.goal, limits) }
+  }
+
+  claim if succeeds { is_complete(book.rules, [asked], result) }
+  claim if fails Failure(found) { is_true(book.rules, [asked], limits, found) }
+  claim if fails Failure(found) {
+    found.reason is not :eager_cycle(_) and is_nearest_fault(book.rules, asked, limits, found)
+  }
+
+  claim never panics except ["deep recursion", "deep values"]
+
+  found = survey(book, [given], limits, :stop)
+  if found.first_finding() is some(first) {
+    proof finding_is_true(book.rules, [asked], limits, found, first)
+    proof first_finding_is_nearest(book.rules, [asked], limits, found, first)
+    fail faults_for(Frozen.of(found.nodes), [first])[0].failure()
+  }
+
+  proof survey_is_complete(book.rules, [asked], limits, found)
+  found.nodes
 }
 
 // Returns a link for each root, and a step for each node.

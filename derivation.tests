@@ -1,5 +1,4 @@
 import ./recipes { rule, term }
-import ./search { survey }
 
 test "a later root starts a tree only if the walk hasn't reached it" {
   book = Rulebook.new([rule("a", "A", ["B"]), rule("b", "B"), rule("c", "C", ["A", "B"])])

@@ -8,13 +8,12 @@ import ./chains {
 import ./components {
   Trail, are_tied, is_trail, reaches, reaches_itself, reaches_need, user_reaches, users_of,
 }
-import ./cycles { eager_cycles }
 import ./failure { Failure, Hop, Reason }
 import ./failure_spec {
   Chain, descends, is_eager_loop, is_shortest, is_stuck, is_true_report, is_way, leads_down,
 }
 import ./limits { Limits }
-import ./nearest_cycle { cover_cycles_once, is_shortest_cycle }
+import ./nearest_cycle { cover_cycles_once, is_cycle, is_shortest_cycle }
 import ./nodes {
   Node, eager_needs, has_parents, have_all_goals, hop_is_link, is_closed, is_complete, link_is_hop,
 }
@@ -114,14 +113,15 @@ pub fn faults_for(nodes: Frozen<List<Node>>, findings: [Finding]) -> List<Fault>
   })
 }
 
-// Returns a fault for each group of goals that lead to each other with no lazy rule.
-pub fn cycle_faults(nodes: Frozen<List<Node>>) -> List<Fault> {
-  proved require is_closed(nodes.value) and has_parents(nodes.value)
-  claim every fault in result { fault.is_cycle_in(nodes.value) }
-  claim cover_cycles_once(eager_needs(nodes.value), result.map(fault => fault.number))
+// Returns a fault for each cycle, whose chain goes down to its first node and then once around.
+pub fn cycle_faults(nodes: Frozen<List<Node>>, cycles: [List<Size>]) -> List<Fault> {
+  proved require has_parents(nodes.value)
+  proved require every cycle in cycles { is_cycle(eager_needs(nodes.value), cycle) }
+  claim result.size == cycles.size
+  claim every at, fault in result { fault.goes_around(nodes.value, cycles[at]) }
 
   depths = depths_of(nodes.value)
-  eager_cycles(nodes.value, :all).map(cycle => {
+  cycles.map(cycle => {
     number = cycle[0]
     node = nodes[number]
     reason: Reason = :eager_cycle(depths[number])

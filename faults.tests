@@ -1,3 +1,4 @@
+import ./cycles { eager_cycles }
 import ./recipes { rule, term }
 import ./rules { Rulebook }
 import ./search { survey }
@@ -14,7 +15,8 @@ fn nodes_and_faults() -> (List<Node>, List<Fault>) {
 
   found = survey(book, [term("Top")], Limits {}, :go_on)
   nodes = Frozen.of(found.nodes)
-  (found.nodes, faults_for(nodes, found.findings) + cycle_faults(nodes))
+  cyclic = cycle_faults(nodes, eager_cycles(found.nodes, :all))
+  (found.nodes, faults_for(nodes, found.findings) + cyclic)
 }
 
 test "each fault can write out its own chain" {

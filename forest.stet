@@ -3,7 +3,7 @@ part proofs/forest
 
 import graph
 import ./components
-import ./cycles
+import ./cycles { eager_cycles }
 import ./derivation { Step, can_be_built, is_right, links_of, needs_of, print_trees, to_steps }
 import ./faults {
   Fault, blocker_is_first, cycle_faults, faults_are_right, faults_for, first_faults, is_first_fault,
@@ -155,7 +155,7 @@ pub fn derive_all(book: Rulebook, goals: [Term], limits: Limits) -> Forest fails
 
   proof survey_is_complete(book.rules, sought, limits, searched)
   stuck = faults_for(nodes, found.findings)
-  cyclic = cycle_faults(nodes)
+  cyclic = cycle_faults(nodes, eager_cycles(nodes.value, :all))
   proof faults_are_right(book.rules, sought, limits, nodes.value, searched.findings, stuck, cyclic)
   faults = stuck + cyclic
   blockers = first_faults(nodes.value, faults)

@@ -4,18 +4,14 @@
 // Cycles aren't judged here: a goal that's been seen is simply linked to.
 part proofs/search
 
-import ./chains {
-  can_be_parent, chain_down, chain_is_real, chain_through, shorter_chains_end_earlier,
-}
+import ./chains { can_be_parent, chain_is_real, chain_through, shorter_chains_end_earlier }
 import ./choice { choose, is_best }
-import ./failure { Failure, Hop, HopFields, Reason }
-import ./failure_spec {
-  descends, has_flaw, is_at_fault, is_nearest_fault, is_shortest, is_stuck, is_true, is_true_report,
-}
+import ./failure { Hop, HopFields, Reason }
+import ./failure_spec { descends, has_flaw, is_at_fault, is_shortest, is_stuck, is_true_report }
 import ./limits { Limit, Limits, is_within, passed_by }
 import ./matching { Bindings, binds_all, fill_in, fits, fits_exactly, fitting_binds_all }
 import ./nodes {
-  Node, are_all_met, goals_follow, has_parents, is_complete, is_judged, is_search, is_solved,
+  Node, are_all_met, goals_follow, has_parents, is_complete, is_judged, is_search,
   needs_are_concrete,
 }
 import ./rules { Rule, Rulebook }
@@ -248,44 +244,4 @@ fn Survey.expand_next(edit self, book: Rulebook) {
   @nodes.push(Node { goal, hop, bindings: pick.bindings, needs, parent })
 }
 
-// Searches from one goal, and fails at the first fault.
-pub fn explore(book: Rulebook, given: Term, limits: Limits) -> List<Node> fails Failure {
-  spec asked = book.sought_for(given, limits)
-
-  claim if succeeds {
-    1 <= result.size <= limits.max_goals
-      and result[0].goal == asked
-      and result.all_distinct(node => node.goal)
-      and has_parents(result)
-      and every node in result { is_solved(book.rules, result.map(other => other.goal), node) }
-  }
-
-  claim if succeeds {
-    every node in result { is_within(node.goal, limits) }
-  }
-
-  claim if succeeds {
-    every name: Text { not has_variable(asked, name) }
-  }
-
-  claim if succeeds { is_complete(book.rules, [asked], result) }
-  claim if fails Failure(found) { is_true(book.rules, [asked], limits, found) }
-  claim if fails Failure(found) {
-    found.reason is not :eager_cycle(_) and is_nearest_fault(book.rules, asked, limits, found)
-  }
-
-  claim never panics except ["deep recursion", "deep values"]
-
-  found = survey(book, [given], limits, :stop)
-  if found.first_finding() is some(first) {
-    proof finding_is_true(book.rules, [asked], limits, found, first)
-    proof first_finding_is_nearest(book.rules, [asked], limits, found, first)
-    chain = chain_down(found.nodes, first.parent)
-    fail Failure { chain, goal: first.goal, reason: first.reason }
-  }
-
-  proof survey_is_complete(book.rules, [asked], limits, found)
-  found.nodes
-}
-
-fn Survey.first_finding(self) -> Finding? { @findings.first() else @last_straw }
+pub fn Survey.first_finding(self) -> Finding? { @findings.first() else @last_straw }

@@ -1,8 +1,8 @@
-import ./recipes { rule, term }
+import ./recipes { Failure, derive, rule, term }
 import ./test/samples { show_rules }
 
 fn goals_for(rules: [Rule], goal: Str, limits: Limits = Limits {}) -> Text {
-  explore(Rulebook.new(rules), term(goal), limits).map(node => node.goal.text()).join("; ")
+  derive(Rulebook.new(rules), term(goal), limits).steps.map(step => step.goal.text()).join("; ")
 }
 
 fn failure_for(rules: [Rule], goal: Str, limits: Limits = Limits {}) -> Failure {

@@ -35,3 +35,30 @@ proof fn nearest_cycle_is_nearest_loop(
     loop_is_cycle(rules, goals, nodes, number, around)
   }
 }
+
+proof fn nearest_cycle_is_reported(
+  rules: [Rule],
+  asked: Term,
+  limits: Limits,
+  nodes: [Node],
+  cycle: List<Size>,
+  fault: Fault,
+) {
+  require is_complete(rules, [asked], nodes) and nodes.size > 0 and nodes[0].goal == asked
+  require every node in nodes { node.hop is not none and is_within(node.goal, limits) }
+  require is_nearest_cycle(eager_needs(nodes), cycle) and fault.goes_around(nodes, cycle)
+  claim fault.is_true(rules, [asked], limits)
+  claim every failure: Failure {
+    if failure.chain == fault.chain() and failure.goal == fault.goal {
+      fault.reason is :eager_cycle(start) and is_nearest_loop(rules, asked, limits, failure, start)
+    }
+  } by {
+    goals = nodes.map(node => node.goal)
+    parents = nodes.map(node => node.parent)
+    start = chain_through(nodes, parents[cycle[0]]).size
+    shorter_chains_end_earlier(rules, [asked], goals, parents, nodes, cycle[0])
+    nearest_cycle_is_nearest_loop(rules, limits, goals, nodes, cycle, failure, start)
+  }
+
+  cycle_fault_is_true(rules, [asked], limits, nodes, fault)
+}

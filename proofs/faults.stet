@@ -10,19 +10,22 @@ pub spec fn are_made_from(nodes: [Node], findings: [Finding], faults: [Fault]) -
   }
 }
 
-internal spec fn Fault.is_cycle_in(self, nodes: [Node]) -> Bool {
+internal spec fn Fault.goes_around(self, nodes: [Node], cycle: [Size]) -> Bool {
   nodes.get(@number) is some(node)
     and @goal == node.goal
     and chain_through(@nodes.value, @parent) == chain_through(nodes, node.parent)
     and (@reason is :eager_cycle(start) and start == chain_through(nodes, node.parent).size)
-    and any cycle: List<Size> {
-      is_shortest_cycle(eager_needs(nodes), cycle)
-        and cycle[0] == @number
-        and are_hops_along(nodes, cycle, @around)
-    }
+    and cycle.first() == @number
+    and are_hops_along(nodes, cycle, @around)
 }
 
-proof fn cycle_fault_is_true(
+internal spec fn Fault.is_cycle_in(self, nodes: [Node]) -> Bool {
+  any cycle: List<Size> {
+    is_shortest_cycle(eager_needs(nodes), cycle) and @goes_around(nodes, cycle)
+  }
+}
+
+pub proof fn cycle_fault_is_true(
   rules: [Rule],
   asked: [Term],
   limits: Limits,
@@ -34,9 +37,7 @@ proof fn cycle_fault_is_true(
 
   goals = nodes.map(node => node.goal)
   prove every cycle: List<Size> {
-    if is_shortest_cycle(eager_needs(nodes), cycle)
-        and cycle[0] == fault.number
-        and are_hops_along(nodes, cycle, fault.around) {
+    if is_shortest_cycle(eager_needs(nodes), cycle) and fault.goes_around(nodes, cycle) {
       fault.is_true(rules, asked, limits)
     }
   } by {

@@ -165,7 +165,7 @@ pub proof fn findings_are_true(rules: [Rule], asked: [Term], limits: Limits, fou
   claim if found.last_straw is some(last) { last.is_true(rules, asked, limits, found.nodes) }
 }
 
-proof fn finding_is_true(
+pub proof fn finding_is_true(
   rules: [Rule],
   asked: [Term],
   limits: Limits,
@@ -186,7 +186,7 @@ proof fn finding_is_true(
   }
 }
 
-proof fn first_finding_is_nearest(
+pub proof fn first_finding_is_nearest(
   rules: [Rule],
   asked: [Term],
   limits: Limits,
