@@ -18,13 +18,13 @@ pub spec fn chain_through(nodes: [Node], last: Size?) -> [Hop] {
 
   number = last else return []
   node = nodes.get(number) else return []
-  hop = node.hop else return []
+  :solved(hop, _) = node.status else return []
   if place_of(node.parent) >= number { return [] }
   chain_through(nodes, node.parent) + [hop]
 }
 
 pub spec fn can_be_parent(nodes: [Node], parent: Size?) -> Bool {
-  if parent is some(number) { number < nodes.size and nodes[number].hop is not none }
+  if parent is some(number) { number < nodes.size and not nodes[number].is_at_fault() }
 }
 
 // Returns a shortest chain to a goal that has this parent.
@@ -37,7 +37,7 @@ pub fn chain_down(nodes: [Node], parent: Size?) -> List<Hop> {
     invariant chain_through(nodes, parent) == chain_through(nodes, next) + hops.reversed()
     decreases place_of(next) + 1
 
-    hops.push(nodes[number].hop_down())
+    hops.push(nodes[number].hop())
     next = nodes[number].parent
   }
 
@@ -64,13 +64,14 @@ pub fn depths_of(nodes: [Node]) -> List<Size> {
 }
 
 pub spec fn are_hops_along(nodes: [Node], path: [Size], hops: [Hop]) -> Bool {
-  hops.size == path.size
-    and every at, number in path { number < nodes.size and nodes[number].hop == hops[at] }
+  hops.size == path.size and every at, number in path {
+    number < nodes.size and nodes[number].status is :solved(hop, _) and hop == hops[at]
+  }
 }
 
 pub fn hops_along(nodes: [Node], path: [Size]) -> List<Hop> {
-  proved require every number in path { number < nodes.size and nodes[number].hop is not none }
+  proved require every number in path { number < nodes.size and not nodes[number].is_at_fault() }
   claim are_hops_along(nodes, path, result)
 
-  path.map(number => nodes[number].hop_down())
+  path.map(number => nodes[number].hop())
 }

@@ -5,7 +5,7 @@ import ./terms { Term }
 fn node(needs: [Size], is_lazy: Bool) -> Node {
   rule = Rule { name: "any", head: Term.new("Any"), is_lazy }
   hop = Frozen.of(HopFields { goal: rule.head, rule })
-  Node { goal: rule.head, hop, bindings: Map(), needs, parent: none }
+  Node { status: :solved(hop, Map()), needs, parent: none }
 }
 
 fn eager(needs: [Size]) -> Node { node(needs, is_lazy: false) }

@@ -8,7 +8,7 @@ import ./chains {
 import ./choice { is_chosen }
 import ./components
 import ./cycles
-import ./failure { Failure, Hop }
+import ./failure { Failure, Hop, HopFields }
 import ./failure_spec {
   is_at_fault, is_chain, is_eager_loop, is_nearest_fault, is_nearest_loop, is_true,
 }
@@ -204,14 +204,16 @@ fn explore(book: Rulebook, given: Term, limits: Limits) -> List<Node> fails Fail
 
   claim if succeeds {
     1 <= result.size <= limits.max_goals
-      and result[0].goal == asked
-      and result.all_distinct(node => node.goal)
+      and result[0].goal() == asked
+      and result.all_distinct(node => node.goal())
       and has_parents(result)
-      and every node in result { is_solved(book.rules, result.map(other => other.goal), node) }
+      and every node in result {
+        is_solved(book.rules, result.map(other => other.goal()), node)
+      }
   }
 
   claim if succeeds {
-    every node in result { is_within(node.goal, limits) }
+    every node in result { is_within(node.goal(), limits) }
   }
 
   claim if succeeds { is_complete(book.rules, [asked], result) }
@@ -235,12 +237,13 @@ fn explore(book: Rulebook, given: Term, limits: Limits) -> List<Node> fails Fail
 
 // Returns a link for each root, and a step for each node.
 pub fn to_steps(take nodes: List<Node>, starts: [Size]) -> (List<Link>, List<Step>) {
-  proved require grow_from(nodes, starts) and every node in nodes { node.hop is not none }
+  proved require grow_from(nodes, starts) and every node in nodes { not node.is_at_fault() }
   claim result.0.map(root => root.step) == starts and result.1.size == old nodes.size
   claim every number, node in old nodes {
-    result.1[number].goal == node.goal
-      and node.rule() == result.1[number].rule
-      and identical(result.1[number].bindings, node.bindings)
+    node.status is :solved(hop, bindings)
+      and result.1[number].goal == hop.goal
+      and result.1[number].rule == hop.rule
+      and identical(result.1[number].bindings, bindings)
       and result.1[number].needs.size == node.needs.size
       and every at, need in node.needs { result.1[number].needs[at].step == need }
   }
@@ -253,9 +256,9 @@ pub fn to_steps(take nodes: List<Node>, starts: [Size]) -> (List<Link>, List<Ste
   (roots, needs) = link_needs(nodes, starts)
   var steps = List<Step>()
   for number, node in take nodes {
-    hop = node.hop else panic("a goal at fault has no step")
-    rule = hop.into_owned().rule
-    steps.push(Step { goal: node.goal, rule, bindings: node.bindings, needs: needs[number] })
+    :solved(hop, bindings) = take node.status else panic("a goal at fault has no step")
+    HopFields { goal, rule } = hop.into_owned()
+    steps.push(Step { goal, rule, bindings, needs: needs[number] })
   }
 
   (roots, steps)

@@ -29,6 +29,6 @@ test "each fault can write out its own chain" {
 
 test "a node is blocked by the first fault that it leads to, even if it's on a cycle itself" {
   (nodes, faults) = nodes_and_faults()
-  expect nodes.map(node => node.goal.text()).join(" ") == "Top Fine Near P Gone Q Lost"
+  expect nodes.map(node => node.goal().text()).join(" ") == "Top Fine Near P Gone Q Lost"
   expect first_faults(nodes, faults) == [0, none, 0, 1, 0, 1, 1]
 }

@@ -160,7 +160,7 @@ pub fn derive_all(book: Rulebook, goals: [Term], limits: Limits) -> Forest fails
   faults = stuck + cyclic
   blockers = first_faults(nodes.value, faults)
   prove every root in searched.roots {
-    is_first_fault(book.rules, faults, nodes[root].goal, blockers[root])
+    is_first_fault(book.rules, faults, nodes[root].goal(), blockers[root])
   } by {
     blocker_is_first(book.rules, sought, nodes.value, faults, blockers, root)
   }

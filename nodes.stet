@@ -11,32 +11,48 @@ import ./matching {
 import ./rules { Rule }
 import ./terms { Term, is_concrete }
 
-// A goal with the hop by its rule, or with none if the goal is at fault. `needs` has the number of
-// the node for each of the rule's needs, and `parent` is the node that first needed this one. The
-// goals that were asked for come first, and have no parent.
-pub data Node { goal: Term, hop: Hop?, bindings: Bindings, needs: List<Size>, parent: Size? }
-  where hop is not none or needs.is_empty()
+// `needs` has the number of the node for each of the rule's needs, and `parent` is the node that
+// first needed this one. The goals that were asked for come first, and have no parent.
+pub data Node { status: Status, needs: List<Size>, parent: Size? }
+  where status is :solved(_, _) or needs.is_empty()
 
-pub spec fn Node.rule(self) -> Rule? { @hop?.rule }
+pub type Status =
+  // The goal with its best rule, and what that rule's variables stand for.
+  | solved(Hop, Bindings)
+  // The goal is missing, tied or has a variable.
+  | at_fault(Term)
 
-pub fn Node.is_lazy(self) -> Bool { @hop is some(hop) and hop.rule.is_lazy }
+pub fn Node.goal(self) -> Term {
+  match @status {
+    :solved(hop, _) => hop.goal
+    :at_fault(goal) => goal
+  }
+}
 
-pub fn Node.hop_down(self) -> Hop {
-  proved require @hop is not none
+pub spec fn Node.is_at_fault(self) -> Bool { @status is :at_fault(_) }
 
-  @hop else panic("a goal at fault needs nothing")
+pub spec fn Node.rule(self) -> Rule? {
+  if @status is :solved(hop, _) { hop.rule } else { none }
+}
+
+pub fn Node.is_lazy(self) -> Bool { @status is :solved(hop, _) and hop.rule.is_lazy }
+
+pub fn Node.hop(self) -> Hop {
+  proved require not @is_at_fault()
+
+  :solved(hop, _) = @status else panic("a goal at fault needs nothing")
+  hop
 }
 
 // Whether the node has the best rule for its goal, and links to exactly what that rule needs.
 pub spec fn is_solved(rules: [Rule], goals: [Term], node: Node) -> Bool {
-  node.hop is some(HopFields { goal, rule })
-    and goal == node.goal
-    and is_concrete(node.goal)
-    and is_chosen(rules, rule, node.goal)
-    and fits_exactly(rule.head, node.bindings, node.goal)
+  node.status is :solved(HopFields { goal, rule }, bindings)
+    and is_concrete(goal)
+    and is_chosen(rules, rule, goal)
+    and fits_exactly(rule.head, bindings, goal)
     and node.needs.size == rule.needs.size
     and every at, need in node.needs {
-      need < goals.size and fits(rule.needs[at], node.bindings, goals[need])
+      need < goals.size and fits(rule.needs[at], bindings, goals[need])
     }
 }
 

@@ -63,9 +63,7 @@ pub data Pruned {
 pub spec fn are_copies(nodes: [Node], originals: [Size], copies: [Node]) -> Bool {
   copies.size <= originals.size and every at, node in copies {
     nodes.get(originals[at]) is some(original)
-      and node.goal == original.goal
-      and node.hop == original.hop
-      and identical(node.bindings, original.bindings)
+      and identical(node.status, original.status)
       and stand_for(originals, node.needs, original.needs)
   }
 }

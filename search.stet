@@ -229,7 +229,7 @@ fn Survey.expand_next(edit self, book: Rulebook) {
   goal = @goals.terms[at]
   parent = @goals.parents[at]
   some(pick) = @picks[at] else {
-    @nodes.push(Node { goal, hop: none, bindings: Map(), needs: [], parent })
+    @nodes.push(Node { status: :at_fault(goal), needs: [], parent })
     return
   }
 
@@ -241,7 +241,7 @@ fn Survey.expand_next(edit self, book: Rulebook) {
   }
 
   hop = Frozen.of(HopFields { goal, rule })
-  @nodes.push(Node { goal, hop, bindings: pick.bindings, needs, parent })
+  @nodes.push(Node { status: :solved(hop, pick.bindings), needs, parent })
 }
 
 pub fn Survey.first_finding(self) -> Finding? { @findings.first() else @last_straw }

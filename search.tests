@@ -120,7 +120,7 @@ fn Finding.summary(self) -> Text { "{@goal} {@reason.name}" }
 
 test "several goals are all met before their needs, and a repeat is met once" {
   found = survey_of(["Show<List<List<Int>>>", "Show<Int>", "Show<List<List<Int>>>"])
-  expect found.nodes.map(node => node.goal.text()).join("; ")
+  expect found.nodes.map(node => node.goal().text()).join("; ")
     == "Show<List<List<Int>>>; Show<Int>; Show<List<Int>>"
   expect found.roots == [0, 1, 0] and found.findings.is_empty()
 }

@@ -23,7 +23,7 @@ pub proof fn chain_is_real(
   claim descends(rules, asked, chain_through(nodes, parents[at]), goals[at])
   decreases at
 
-  if parents[at] is some(parent) and nodes[parent].hop is not none {
+  if parents[at] is some(parent) and not nodes[parent].is_at_fault() {
     chain_is_real(rules, asked, goals, parents, nodes, parent)
   }
 }
@@ -143,10 +143,10 @@ pub proof fn cycle_is_true(
 
   require reason is :eager_cycle(start) and start == above.size
 
-  claim is_true_report(rules, asked, limits, above + around, first.goal, reason)
-  claim is_shortest(rules, asked, above.size, first.goal)
+  claim is_true_report(rules, asked, limits, above + around, first.goal(), reason)
+  claim is_shortest(rules, asked, above.size, first.goal())
 
-  goals = nodes.map(node => node.goal)
+  goals = nodes.map(node => node.goal())
   parents = nodes.map(node => node.parent)
   prove every at, hop in around {
     is_concrete(hop.goal)
@@ -163,7 +163,7 @@ pub proof fn cycle_is_true(
 
   chain_is_real(rules, asked, goals, parents, nodes, cycle[0])
   shorter_chains_end_earlier(rules, asked, goals, parents, nodes, cycle[0])
-  chains_join(rules, asked, above, first.goal, around, first.goal)
+  chains_join(rules, asked, above, first.goal(), around, first.goal())
 }
 
 pub spec fn numbers_of(goals: [Term], hops: [Hop]) -> List<Size> {

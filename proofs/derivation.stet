@@ -11,7 +11,7 @@ proof fn nearest_cycle_is_nearest_loop(
   start: Int,
 ) {
   require have_all_goals(rules, goals, nodes) and is_nearest_cycle(eager_needs(nodes), cycle)
-  require every node in nodes { node.hop is not none and is_within(node.goal, limits) }
+  require every node in nodes { not node.is_at_fault() and is_within(node.goal(), limits) }
   require only_reach(rules, [goals[0]], start, goals[..cycle[0]])
   require failure.goal == goals[cycle[0]] and failure.chain.size == start + cycle.size
   claim is_nearest_loop(rules, goals[0], limits, failure, start)
@@ -44,8 +44,8 @@ proof fn nearest_cycle_is_reported(
   cycle: List<Size>,
   fault: Fault,
 ) {
-  require is_complete(rules, [asked], nodes) and nodes.size > 0 and nodes[0].goal == asked
-  require every node in nodes { node.hop is not none and is_within(node.goal, limits) }
+  require is_complete(rules, [asked], nodes) and nodes.size > 0 and nodes[0].goal() == asked
+  require every node in nodes { not node.is_at_fault() and is_within(node.goal(), limits) }
   require is_nearest_cycle(eager_needs(nodes), cycle) and fault.goes_around(nodes, cycle)
   claim fault.is_true(rules, [asked], limits)
   claim every failure: Failure {
@@ -53,7 +53,7 @@ proof fn nearest_cycle_is_reported(
       fault.reason is :eager_cycle(start) and is_nearest_loop(rules, asked, limits, failure, start)
     }
   } by {
-    goals = nodes.map(node => node.goal)
+    goals = nodes.map(node => node.goal())
     parents = nodes.map(node => node.parent)
     start = chain_through(nodes, parents[cycle[0]]).size
     shorter_chains_end_earlier(rules, [asked], goals, parents, nodes, cycle[0])

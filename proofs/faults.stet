@@ -12,7 +12,7 @@ pub spec fn are_made_from(nodes: [Node], findings: [Finding], faults: [Fault]) -
 
 internal spec fn Fault.goes_around(self, nodes: [Node], cycle: [Size]) -> Bool {
   nodes.get(@number) is some(node)
-    and @goal == node.goal
+    and @goal == node.goal()
     and chain_through(@nodes.value, @parent) == chain_through(nodes, node.parent)
     and (@reason is :eager_cycle(start) and start == chain_through(nodes, node.parent).size)
     and cycle.first() == @number
@@ -35,7 +35,7 @@ pub proof fn cycle_fault_is_true(
   require is_complete(rules, asked, nodes) and fault.is_cycle_in(nodes)
   claim fault.is_true(rules, asked, limits)
 
-  goals = nodes.map(node => node.goal)
+  goals = nodes.map(node => node.goal())
   prove every cycle: List<Size> {
     if is_shortest_cycle(eager_needs(nodes), cycle) and fault.goes_around(nodes, cycle) {
       fault.is_true(rules, asked, limits)
@@ -77,7 +77,7 @@ proof fn trail_is_way(
 
   trail_is_way(rules, goals, nodes, needs, is_eager, steps, end - 1)
   node = nodes[steps[end - 1]]
-  if node.hop is some(hop) {
+  if node.status is :solved(hop, _) {
     link_is_hop(rules, goals, node, hop, steps[end])
     to = goals[steps[end]]
     prove every chain: Chain {
@@ -151,10 +151,10 @@ proof fn nodes_reach_as_goals_do(
 proof fn tied_nodes_wait(rules: [Rule], asked: [Term], nodes: [Node], a: Size, b: Size) {
   require is_complete(rules, asked, nodes) and a < nodes.size and b < nodes.size
   claim are_tied(eager_needs(nodes), a, b)
-    == wait_for_each_other(rules, nodes[a].goal, nodes[b].goal)
-  claim if nodes[a].hop is none and are_tied(eager_needs(nodes), a, b) { a == b }
+    == wait_for_each_other(rules, nodes[a].goal(), nodes[b].goal())
+  claim if nodes[a].is_at_fault() and are_tied(eager_needs(nodes), a, b) { a == b }
 
-  goals = nodes.map(node => node.goal)
+  goals = nodes.map(node => node.goal())
   nodes_reach_as_goals_do(rules, goals, nodes, eager_needs(nodes), true, a, b)
   nodes_reach_as_goals_do(rules, goals, nodes, eager_needs(nodes), true, b, a)
 }
@@ -162,11 +162,11 @@ proof fn tied_nodes_wait(rules: [Rule], asked: [Term], nodes: [Node], a: Size, b
 // Whether there's a fault for each node that has no rule, and then one for each group of cycles.
 pub spec fn are_listed(nodes: [Node], stuck: [Fault], cycles: [Fault]) -> Bool {
   (every fault in stuck {
-    nodes.get(fault.number) is some(node) and node.goal == fault.goal and node.hop is none
+    nodes.get(fault.number) is some(node) and node.goal() == fault.goal and node.is_at_fault()
   })
     and stuck.all_distinct(fault => fault.number)
     and (every at, node in nodes {
-      node.hop is not none or any fault in stuck { fault.number == at }
+      not node.is_at_fault() or any fault in stuck { fault.number == at }
     })
     and (every fault in cycles { fault.is_cycle_in(nodes) })
     and cover_cycles_once(eager_needs(nodes), cycles.map(fault => fault.number))
@@ -204,9 +204,9 @@ proof fn node_is_accounted_for(
   require is_complete(rules, asked, nodes)
     and are_listed(nodes, stuck, cycles)
     and number < nodes.size
-  claim account_for(rules, stuck + cycles, nodes[number].goal)
+  claim account_for(rules, stuck + cycles, nodes[number].goal())
 
-  goals = nodes.map(node => node.goal)
+  goals = nodes.map(node => node.goal())
   goal = goals[number]
   prove every fault in cycles {
     are_tied(eager_needs(nodes), fault.number, number)
@@ -234,7 +234,7 @@ proof fn listed_faults_miss_nothing(
   require is_complete(rules, asked, nodes) and are_listed(nodes, stuck, cycles)
   claim miss_nothing(rules, asked, stuck + cycles)
 
-  goals = nodes.map(node => node.goal)
+  goals = nodes.map(node => node.goal())
   prove every number in 0..nodes.size { account_for(rules, stuck + cycles, goals[number]) } by {
     node_is_accounted_for(rules, asked, nodes, stuck, cycles, Size(number))
   }
@@ -297,14 +297,14 @@ pub proof fn blocker_is_first(
     and are_reached(nodes.map(node => node.needs), faults, first)
   require every at, fault in faults {
     fault.number < nodes.size
-      and nodes[fault.number].goal == fault.goal
+      and nodes[fault.number].goal() == fault.goal
       and first[fault.number] is some(own)
       and own <= at
   }
 
-  claim is_first_fault(rules, faults, nodes[number].goal, first[number])
+  claim is_first_fault(rules, faults, nodes[number].goal(), first[number])
 
-  goals = nodes.map(node => node.goal)
+  goals = nodes.map(node => node.goal())
   needs = nodes.map(node => node.needs)
   prove every fault in faults {
     reaches(needs, number, fault.number) == leads_down(rules, goals[number], fault.goal, false)

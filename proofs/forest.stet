@@ -28,13 +28,13 @@ proof fn kept_are_solved(
   needed: Pruned,
 ) {
   require is_complete(rules, asked, nodes) and needed.is_part_of(nodes, roots)
-  require every node in nodes { is_within(node.goal, limits) }
-  require every node in needed.nodes { node.hop is not none }
+  require every node in nodes { is_within(node.goal(), limits) }
+  require every node in needed.nodes { not node.is_at_fault() }
 
-  spec goals = needed.nodes.map(node => node.goal)
-  claim needed.nodes.size <= nodes.size and needed.nodes.all_distinct(node => node.goal)
+  spec goals = needed.nodes.map(node => node.goal())
+  claim needed.nodes.size <= nodes.size and needed.nodes.all_distinct(node => node.goal())
   claim every node in needed.nodes {
-    is_solved(rules, goals, node) and is_within(node.goal, limits)
+    is_solved(rules, goals, node) and is_within(node.goal(), limits)
   }
 
   pigeonhole_in_range(needed.originals, original => original, 0, nodes.size)

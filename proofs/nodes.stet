@@ -17,11 +17,11 @@ spec fn is_breadth_first(nodes: [Node], parents: [Size?]) -> Bool {
 pub spec fn are_judged(rules: [Rule], goals: [Term], nodes: [Node]) -> Bool {
   (every rule in rules { rule.is_well_formed() })
     and nodes.size <= goals.size
-    and every at, node in nodes { node.goal == goals[at] and is_judged(rules, goals, node) }
+    and every at, node in nodes { node.goal() == goals[at] and is_judged(rules, goals, node) }
 }
 
 pub spec fn is_judged(rules: [Rule], goals: [Term], node: Node) -> Bool {
-  if node.hop is none { is_stuck(rules, node.goal) } else { is_solved(rules, goals, node) }
+  if node.is_at_fault() { is_stuck(rules, node.goal()) } else { is_solved(rules, goals, node) }
 }
 
 // Whether each goal was asked for, or else is needed by its parent and has no variable.
@@ -59,7 +59,7 @@ pub spec fn is_search(
 
 // Whether there's a node for each goal that was asked for, and for all that they lead to.
 pub spec fn is_complete(rules: [Rule], asked: [Term], nodes: [Node]) -> Bool {
-  is_search(rules, asked, nodes.map(node => node.goal), nodes.map(node => node.parent), nodes)
+  is_search(rules, asked, nodes.map(node => node.goal()), nodes.map(node => node.parent), nodes)
     and (nodes.size > 0 or asked.size == 0)
     and nodes.size <= Size.max_items()
 }
@@ -93,7 +93,7 @@ pub proof fn needs_are_concrete(rule: Rule, bindings: Bindings, goal: Term, next
 
 pub proof fn link_is_hop(rules: [Rule], goals: [Term], node: Node, hop: Hop, need: Size) {
   require is_judged(rules, goals, node) and node.needs.has(need)
-  require node.goal == hop.goal and node.rule() == hop.rule
+  require node.goal() == hop.goal and node.rule() == hop.rule
   claim need < goals.size and is_concrete(hop.goal) and leads_to(rules, hop, goals[need])
 }
 
@@ -101,23 +101,24 @@ pub proof fn link_is_hop(rules: [Rule], goals: [Term], node: Node, hop: Hop, nee
 // links.
 pub proof fn hop_is_link(rules: [Rule], goals: [Term], node: Node, hop: Hop, next: Term) {
   require every rule in rules { rule.is_well_formed() }
-  require is_judged(rules, goals, node) and is_concrete(node.goal)
-  require hop.goal == node.goal and leads_to(rules, hop, next)
+  require is_judged(rules, goals, node) and is_concrete(node.goal())
+  require hop.goal == node.goal() and leads_to(rules, hop, next)
   claim node.rule() == hop.rule and is_concrete(next)
   claim any need in node.needs { need < goals.size and goals[need] == next }
 
+  :solved(_, own) = node.status else return
   prove every bindings: Bindings {
     every at, pattern in hop.rule.needs {
-      if fits(hop.rule.head, bindings, node.goal) and fits(pattern, bindings, next) {
+      if fits(hop.rule.head, bindings, node.goal()) and fits(pattern, bindings, next) {
         goals[node.needs[at]] == next
       }
     }
   } by {
-    bindings_agree(hop.rule.head, node.bindings, bindings, node.goal)
-    same_filling(pattern, node.bindings, bindings, goals[node.needs[at]], next)
+    bindings_agree(hop.rule.head, own, bindings, node.goal())
+    same_filling(pattern, own, bindings, goals[node.needs[at]], next)
   }
 
-  needs_are_concrete(hop.rule, node.bindings, node.goal, next)
+  needs_are_concrete(hop.rule, own, node.goal(), next)
 }
 
 // The goals that were met all count toward the limit, and so do any others that were asked for.

@@ -32,7 +32,7 @@ spec fn is_expansion(
     and earlier.is_prefix_of(nodes)
     and before.terms.is_prefix_of(goals.terms)
     and before.parents.is_prefix_of(goals.parents)
-    and nodes[at].goal == before.terms[at]
+    and nodes[at].goal() == before.terms[at]
     and nodes[at].parent == before.parents[at]
     and is_judged(rules, goals.terms, nodes[at])
     and every new in before.terms.size..goals.terms.size {
@@ -119,22 +119,22 @@ pub spec fn Survey.is_finished(self, asked: [Term]) -> Bool {
 pub proof fn survey_is_complete(rules: [Rule], asked: [Term], limits: Limits, found: Survey) {
   require found.is_sound(rules, asked, limits) and found.is_finished(asked)
   claim is_complete(rules, asked, found.nodes) and found.nodes.size <= limits.max_goals
-  claim every node in found.nodes { is_within(node.goal, limits) }
+  claim every node in found.nodes { is_within(node.goal(), limits) }
   claim found.roots.size == asked.size and every at, root in found.roots {
-    root < found.nodes.size and found.nodes[root].goal == asked[at]
+    root < found.nodes.size and found.nodes[root].goal() == asked[at]
   }
 
   claim every finding in found.findings {
     finding.number < found.nodes.size
-      and found.nodes[finding.number].goal == finding.goal
-      and found.nodes[finding.number].hop is none
+      and found.nodes[finding.number].goal() == finding.goal
+      and found.nodes[finding.number].is_at_fault()
   }
 
   claim every at, node in found.nodes {
-    node.hop is not none or any finding in found.findings { finding.number == at }
+    not node.is_at_fault() or any finding in found.findings { finding.number == at }
   }
 
-  prove found.nodes.map(node => node.goal) == found.goals.terms
+  prove found.nodes.map(node => node.goal()) == found.goals.terms
 }
 
 // Whether a failure that's made from this finding is true, and has a shortest chain.
