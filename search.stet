@@ -5,17 +5,17 @@
 part proofs/search
 
 import ./chains { can_be_parent, chain_is_real, chain_through, shorter_chains_end_earlier }
-import ./choice { choose, is_best }
 import ./failure { Hop, HopFields, Reason }
-import ./failure_spec { descends, has_flaw, is_at_fault, is_shortest, is_stuck, is_true_report }
-import ./limits { Limit, Limits, is_within, passed_by }
-import ./matching { Bindings, binds_all, fill_in, fits, fits_exactly, fitting_binds_all }
+import ./failure_spec { descends, is_at_fault, is_shortest, is_true_report }
+import ./judging { Judgment, Pick, is_refusal, is_verdict, judge }
+import ./limits { Limits, is_within, passed_by }
+import ./matching { Bindings, binds_all, fill_in, fits, fitting_binds_all }
 import ./nodes {
   Node, are_all_met, goals_follow, has_parents, is_complete, is_judged, is_search,
   needs_are_concrete,
 }
 import ./rules { Rule, Rulebook }
-import ./terms { Term, has_variable, is_concrete, variables }
+import ./terms { Term, is_concrete }
 
 // Every goal that has been seen, numbered in the order that they were.
 type Goals { terms: List<Term> = [], parents: List<Size?> = [], numbers: Map<Term, Size> = Map() }
@@ -72,9 +72,6 @@ pub type Survey {
   picks: List<Pick?> = [],
 }
 
-// The best rule for a goal, by its position in the rulebook, and what its variables stand for.
-data Pick { position: Size, bindings: Bindings }
-
 // A limit always stops a search. This says whether any other fault does.
 pub type OnFault = stop | go_on
 
@@ -97,7 +94,7 @@ pub fn survey(book: Rulebook, given: [Term], limits: Limits, on_fault: OnFault) 
     invariant found.roots.size == at and found.nodes.is_empty()
 
     // Synonyms are replaced a goal at a time, so that the limits bound this work too.
-    if not found.ask(book.meaning_of(goal, limits), limits) { return found }
+    if not found.ask(book, book.meaning_of(goal, limits), limits) { return found }
     if not found.judge_new(book, limits, on_fault) { return found }
   }
 
@@ -120,34 +117,20 @@ pub fn survey(book: Rulebook, given: [Term], limits: Limits, on_fault: OnFault) 
   found
 }
 
-// Adds a goal that was asked for, and returns whether the search goes on. A goal that's one too
-// many has no other fault, except that the very first is always judged for its size and its
-// variables.
-fn Survey.ask(edit self, goal: Term, limits: Limits) -> Bool {
-  number = @goals.terms.size
-
-  // This comes before the goal is hashed, which walks all of it.
-  if passed_by(goal, limits) is some(passed) {
-    limit: Limit = if 0 < limits.max_goals <= number { :goals(limits.max_goals) } else { passed }
-    @last_straw = Finding { number, goal, parent: none, reason: :over_limit(limit) }
+// Adds a goal that was asked for, and returns whether the search goes on.
+fn Survey.ask(edit self, book: Rulebook, goal: Term, limits: Limits) -> Bool {
+  // Adding a goal hashes all of it, so one that's too large or too deep is judged without that. It
+  // can't be a repeat, or the search would have stopped already.
+  if passed_by(goal, limits) is not none {
+    @record(goal, none, judge(book, limits, goal, @picks.size, is_asked: true))
     return false
-  }
-
-  if limits.max_goals == 0 and first_variable(goal) is some(name) {
-    @findings.push(Finding { number, goal, parent: none, reason: :variable_in_goal(name) })
   }
 
   @roots.push(@goals.number(goal, none))
   true
 }
 
-fn first_variable(goal: Term) -> Text? {
-  claim if result is some(name) { has_variable(goal, name) } else { is_concrete(goal) }
-
-  variables(goal).keys().first()
-}
-
-// Picks a rule for each goal that hasn't been judged, and returns whether the search goes on.
+// Judges each goal that hasn't been, and returns whether the search goes on.
 fn Survey.judge_new(edit self, book: Rulebook, limits: Limits, on_fault: OnFault) -> Bool {
   proved require @has_judged_well(book.rules, limits) and @last_straw is none
   proved require every at, goal in @goals.terms { @goals.parents[at] is none or is_concrete(goal) }
@@ -163,58 +146,23 @@ fn Survey.judge_new(edit self, book: Rulebook, limits: Limits, on_fault: OnFault
   for number in @picks.size..@goals.terms.size {
     invariant @picks.size == number and @last_straw is none and @has_judged_well(book.rules, limits)
 
-    pick = pick_rule(book, limits, @goals, number) catch reason {
-      goal = @goals.terms[number]
-      finding = Finding { number, goal, parent: @goals.parents[number], reason }
-      if finding.reason is :over_limit(_) {
-        @last_straw = finding
-        return false
-      }
-
-      @findings.push(finding)
-      @picks.push(none)
-      if on_fault is :stop { return false }
-      continue
-    }
-
-    @picks.push(pick)
+    goal = @goals.terms[number]
+    parent = @goals.parents[number]
+    @record(goal, parent, judge(book, limits, goal, number, is_asked: parent is none))
+    if @last_straw is not none or (on_fault is :stop and not @findings.is_empty()) { return false }
   }
 
   true
 }
 
-// Returns the rule for the goal with this number, or fails if that goal is at fault.
-fn pick_rule(book: Rulebook, limits: Limits, goals: Goals, number: Size) -> Pick fails Reason {
-  proved require number < goals.terms.size
-  proved require goals.parents[number] is none or is_concrete(goals.terms[number])
-  claim if succeeds {
-    number < limits.max_goals
-      and is_within(goals.terms[number], limits)
-      and is_picked(book.rules, goals.terms[number], result)
-  }
-
-  claim if fails Reason(reason) {
-    is_refusal(book.rules, limits, goals.terms[number], number, reason)
-      and (reason is not :variable_in_goal(_) or goals.parents[number] is none)
-      and (reason is :over_limit(_)
-        or (number < limits.max_goals
-          and is_within(goals.terms[number], limits)
-          and is_stuck(book.rules, goals.terms[number])))
-  }
-
-  goal = goals.terms[number]
-  if number >= limits.max_goals { fail :over_limit(:goals(limits.max_goals)) }
-  if passed_by(goal, limits) is some(limit) { fail :over_limit(limit) }
-
-  // A rule's needs only use its head's variables, so no goal that a rule needs can have one.
-  if goals.parents[number] is none and first_variable(goal) is some(name) {
-    fail :variable_in_goal(name)
-  }
-
-  match choose(book, goal) {
-    :chosen(position, bindings) => Pick { position, bindings }
-    :missing => fail :missing_rule
-    :ambiguous(names) => fail :ambiguous(names)
+// Records the judgment of the next goal.
+fn Survey.record(edit self, goal: Term, parent: Size?, take judgment: Judgment) {
+  number = @picks.size
+  if judgment.fault is some(reason) { @findings.push(Finding { number, goal, parent, reason }) }
+  if judgment.limit is some(limit) {
+    @last_straw = Finding { number, goal, parent, reason: :over_limit(limit) }
+  } else {
+    @picks.push(judgment.pick)
   }
 }
 

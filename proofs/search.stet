@@ -1,21 +1,11 @@
 // What holds all through a search, and why each of its findings is true.
 part of search
 
-spec fn is_picked(rules: [Rule], goal: Term, pick: Pick) -> Bool {
-  is_concrete(goal)
-    and is_best(rules, pick.position, goal)
-    and fits_exactly(rules[pick.position].head, pick.bindings, goal)
-}
-
 // Whether the picks are for the first of the goals, and those are within the limits.
 spec fn are_picked(rules: [Rule], limits: Limits, goals: [Term], picks: [Pick?]) -> Bool {
   picks.size <= min(goals.size, limits.max_goals) and every at, entry in picks {
     is_within(goals[at], limits) and is_verdict(rules, goals[at], entry)
   }
-}
-
-spec fn is_verdict(rules: [Rule], goal: Term, entry: Pick?) -> Bool {
-  if entry is some(pick) { is_picked(rules, goal, pick) } else { is_stuck(rules, goal) }
 }
 
 // Whether all that has changed is that one more goal has its node, and that its new needs were met.
@@ -54,18 +44,6 @@ proof fn expansion_is_search(
   claim is_search(rules, asked, goals.terms, goals.parents, nodes)
 }
 
-spec fn is_refusal(
-  rules: [Rule],
-  limits: Limits,
-  goal: Term,
-  number: Size,
-  reason: Reason,
-) -> Bool {
-  if reason is :over_limit(:goals(limit)) { return limit == limits.max_goals and limit <= number }
-
-  has_flaw(rules, [goal], limits, goal, reason)
-}
-
 spec fn Finding.is_fair(self, rules: [Rule], limits: Limits) -> Bool {
   is_refusal(rules, limits, @goal, @number, @reason)
     and (@reason is not :variable_in_goal(_) or @parent is none)
@@ -82,7 +60,8 @@ spec fn Survey.has_judged_well(self, rules: [Rule], limits: Limits) -> Bool {
       finding.is_among(@goals)
         and finding.reason is not :over_limit(_)
         and finding.is_fair(rules, limits)
-        and (finding.number < @picks.size or (limits.max_goals == 0 and finding.number == 0))
+        and (finding.number < @picks.size
+          or (@last_straw is not none and limits.max_goals == finding.number == 0))
     })
     and @findings.strictly_sorted((a, b) => a.number < b.number)
     and (every at, pick in @picks {
