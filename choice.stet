@@ -12,10 +12,18 @@ pub type Choice =
   // The names of the matches that no other match beats, in order.
   | ambiguous(List<Text>)
 
-// A rule is more specific than another if its head is a special case of the other's, and not the
-// other way around.
+// A rule beats another if it's more specific: its head is a special case of the other's, and not
+// the other way around.
 pub spec fn beats(rule: Rule, other: Rule) -> Bool {
   matches(other.head, rule.head) and not matches(rule.head, other.head)
+}
+
+// Whether the rule at one position beats that at the other, or is its equal. Rules are equals if
+// their heads are the same but for the names of variables.
+spec fn beats_or_equals(rules: [Rule], at: Size, other: Size) -> Bool {
+  at < rules.size
+    and other < rules.size
+    and (at == other or matches(rules[other].head, rules[at].head))
 }
 
 // Whether the rule at this position matches the goal, and beats every other rule that does.
@@ -56,6 +64,15 @@ spec fn is_unbeaten(rules: [Rule], rule: Rule, goal: Term) -> Bool {
     and every other in rules { not (matches(other.head, goal) and beats(other, rule)) }
 }
 
+// Whether these are the positions of just the rules that match the goal, in order.
+spec fn are_matches(rules: [Rule], goal: Term, found: [Size]) -> Bool {
+  found.strictly_sorted((a, b) => a < b)
+    and (every at in found { at < rules.size and matches(rules[at].head, goal) })
+    and every at in 0..rules.size {
+      if matches(rules[at].head, goal) { found.has(at) }
+    }
+}
+
 pub fn choose(book: Rulebook, goal: Term) -> Choice {
   claim match result {
     :chosen(at, bindings) =>
@@ -94,10 +111,17 @@ fn find_leader(rules: [Rule], goal: Term, found: [Size]) -> Size {
       if is_best(rules, at, goal) { at == leader }
     }
 
-    if is_more_specific(rules[found[done]].head, rules[leader].head) { leader = found[done] }
+    if does_beat(rules, found[done], leader) { leader = found[done] }
   }
 
   leader
+}
+
+fn beats_the_rest(rules: [Rule], goal: Term, found: [Size], at: Size) -> Bool {
+  proved require are_matches(rules, goal, found) and found.has(at)
+  claim result == is_best(rules, at, goal)
+
+  found.all(other => other == at or does_beat(rules, at, other))
 }
 
 fn unbeaten_names(book: Rulebook, goal: Term, found: [Size]) -> List<Text> {
@@ -105,7 +129,7 @@ fn unbeaten_names(book: Rulebook, goal: Term, found: [Size]) -> List<Text> {
   claim are_unbeaten(book.rules, goal, result)
 
   rules = book.rules
-  narrowest = find_narrowest(rules, found)
+  unbeaten = find_unbeaten(rules, found)
   var names = List<Text>()
   for done, at in found {
     invariant every name in names {
@@ -118,88 +142,70 @@ fn unbeaten_names(book: Rulebook, goal: Term, found: [Size]) -> List<Text> {
       if is_unbeaten(rules, rules[earlier], goal) { names.has(rules[earlier].name) }
     }
 
-    if not is_beaten(rules, goal, found, narrowest, at) { names.push(rules[at].name) }
+    if not is_beaten(rules, goal, found, unbeaten, at) { names.push(rules[at].name) }
   }
 
   names
 }
 
-// Whether these are the positions of just the rules that match the goal, in order.
-spec fn are_matches(rules: [Rule], goal: Term, found: [Size]) -> Bool {
-  found.strictly_sorted((a, b) => a < b)
-    and (every at in found { at < rules.size and matches(rules[at].head, goal) })
-    and every at in 0..rules.size {
-      if matches(rules[at].head, goal) { found.has(at) }
-    }
-}
-
-fn beats_the_rest(rules: [Rule], goal: Term, found: [Size], at: Size) -> Bool {
-  proved require are_matches(rules, goal, found) and found.has(at)
-  claim result == is_best(rules, at, goal)
-
-  found.all(other => other == at or is_more_specific(rules[at].head, rules[other].head))
-}
-
-// Returns one rule for each of the heads that no other beats. Any number of rules may have such a
-// head, with any names for its variables, and only these few are their rivals.
-fn find_narrowest(rules: [Rule], found: [Size]) -> List<Size> {
+// Returns one rule from each group of equals that no match beats. Any number of rules may be in
+// such a group, and the matches only have to be compared with these few.
+fn find_unbeaten(rules: [Rule], found: [Size]) -> List<Size> {
   proved require every at in found { at < rules.size }
-  claim are_narrowest(rules, found, result)
+  claim stand_for_unbeaten(rules, found, result)
 
-  var narrowest = List<Size>()
+  var unbeaten = List<Size>()
   for done, at in found {
-    // These are the narrowest so far, and a later rule may still take their place.
-    invariant are_narrowest(rules, found[..done], narrowest)
+    // These are unbeaten so far, and a later rule may still take their place.
+    invariant stand_for_unbeaten(rules, found[..done], unbeaten)
 
-    if narrowest.any(other => covers(rules, at, other)) { continue }
-    spec before = narrowest
-    narrowest = not_covering(rules, narrowest, at) + [at]
-    proof narrower_takes_over(rules, found[..done], found[..done + 1], before, narrowest, at)
+    if unbeaten.any(other => does_beat_or_equal(rules, other, at)) { continue }
+    spec before = unbeaten
+    unbeaten = left_standing(rules, unbeaten, at) + [at]
+    proof newcomer_takes_over(rules, found[..done], found[..done + 1], before, unbeaten, at)
   }
 
-  narrowest
+  unbeaten
 }
 
-fn not_covering(rules: [Rule], others: [Size], at: Size) -> List<Size> {
+// Returns the others that this rule neither beats nor equals.
+fn left_standing(rules: [Rule], others: [Size], at: Size) -> List<Size> {
   proved require at < rules.size and every other in others { other < rules.size }
-  claim every other in result { others.has(other) and not does_cover(rules, other, at) }
-  claim every other in others { result.has(other) or does_cover(rules, other, at) }
+  claim every other in result { others.has(other) and not beats_or_equals(rules, at, other) }
+  claim every other in others { result.has(other) or beats_or_equals(rules, at, other) }
 
-  others.filter(other => not covers(rules, other, at))
+  others.filter(other => not does_beat_or_equal(rules, at, other))
 }
 
-// A rule that covers one of the narrowest is beaten by it, unless they cover each other.
-fn is_beaten(rules: [Rule], goal: Term, found: [Size], narrowest: [Size], at: Size) -> Bool {
+fn is_beaten(rules: [Rule], goal: Term, found: [Size], unbeaten: [Size], at: Size) -> Bool {
   proved require are_matches(rules, goal, found) and found.has(at)
-  proved require are_narrowest(rules, found, narrowest)
+  proved require stand_for_unbeaten(rules, found, unbeaten)
   claim result == not is_unbeaten(rules, rules[at], goal)
 
-  rival = if narrowest.has(at) {
-    at
-  } else {
-    narrowest.first_where(other => covers(rules, at, other)) else panic("each covers one")
+  // This is only a shortcut. It saves matching each of the unbeaten against the rest of them.
+  if unbeaten.has(at) {
+    proof equals_of_unbeaten_are_unbeaten(rules, found, unbeaten, at, at)
+    return false
   }
 
-  proof only_equals_are_narrower(rules, found, narrowest, at, rival)
-  not covers(rules, rival, at)
+  // One of the unbeaten either beats this rule or equals it, and if it's an equal, nothing beats
+  // it.
+  rival = unbeaten.first_where(other => does_beat_or_equal(rules, other, at))
+    else panic("every match has such a rival")
+  proof equals_of_unbeaten_are_unbeaten(rules, found, unbeaten, at, rival)
+  not does_beat_or_equal(rules, at, rival)
 }
 
-// Whether one rule matches every goal that the other does.
-spec fn does_cover(rules: [Rule], at: Size, other: Size) -> Bool {
-  at < rules.size
-    and other < rules.size
-    and (at == other or matches(rules[at].head, rules[other].head))
-}
-
-fn covers(rules: [Rule], at: Size, other: Size) -> Bool {
+fn does_beat(rules: [Rule], at: Size, other: Size) -> Bool {
   proved require at < rules.size and other < rules.size
-  claim result == does_cover(rules, at, other)
+  claim result == beats(rules[at], rules[other])
 
-  at == other or bindings_for(rules[at].head, rules[other].head) is not none
+  does_beat_or_equal(rules, at, other) and not does_beat_or_equal(rules, other, at)
 }
 
-fn is_more_specific(head: Term, other: Term) -> Bool {
-  claim result == (matches(other, head) and not matches(head, other))
+fn does_beat_or_equal(rules: [Rule], at: Size, other: Size) -> Bool {
+  proved require at < rules.size and other < rules.size
+  claim result == beats_or_equals(rules, at, other)
 
-  bindings_for(other, head) is not none and bindings_for(head, other) is none
+  at == other or bindings_for(rules[other].head, rules[at].head) is not none
 }
