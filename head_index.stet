@@ -5,28 +5,26 @@
 // only match a goal that has all of the head's names. So it's listed under one of its names, the
 // one that the fewest heads have, and a goal looks under each of its own. Where many heads are
 // under one name, a trie narrows them down further.
+part proofs/head_index
+
 import ./head_trie { HeadTrie }
 import ./matching { Bindings, fits, matches }
-import ./terms { Term, has_variable, mentions, names, variables }
+import ./terms { Term, is_concrete, mentions, names, variables }
 
 // `nameless` has the heads that are just a variable.
 pub type HeadIndex {
   by_term: Map<Term, List<Size>>,
-  by_name: Map<Text, HeadTrie>,
+  by_name: Map<Text, Group>,
   nameless: List<Size>,
 }
 
 // Whether this position is listed where any goal that matches the head will look.
 pub spec fn HeadIndex.lists(self, at: Size, head: Term) -> Bool {
-  (is_exact(head) and @by_term.get(head) is some(same) and same.has(at))
+  (is_concrete(head) and @by_term.get(head) is some(same) and same.has(at))
     or @nameless.has(at)
     or any name: Text {
-      mentions(head, name) and @by_name.get(name) is some(trie) and trie.lists(at, head)
+      mentions(head, name) and @by_name.get(name) is some(group) and group.lists(at, head)
     }
-}
-
-spec fn is_exact(head: Term) -> Bool {
-  every name: Text { not has_variable(head, name) }
 }
 
 pub spec fn HeadIndex.is_below(self, count: Int) -> Bool {
@@ -37,62 +35,103 @@ pub spec fn HeadIndex.is_below(self, count: Int) -> Bool {
       }
     })
     and every name: Text {
-      if @by_name.get(name) is some(trie) { trie.is_below(count) }
+      if @by_name.get(name) is some(group) { group.is_below(count) }
     }
+}
+
+// The heads that are listed under one name. Most names have a lone head, which has no other to be
+// told from, and walking a trie for it would only slow each lookup.
+type Group = lone(Size) | many(HeadTrie)
+
+spec fn Group.lists(self, at: Size, head: Term) -> Bool {
+  match self {
+    :lone(own) => own == at
+    :many(trie) => trie.lists(at, head)
+  }
+}
+
+spec fn Group.is_below(self, count: Int) -> Bool {
+  match self {
+    :lone(own) => own < count
+    :many(trie) => trie.is_below(count)
+  }
 }
 
 pub fn HeadIndex.new(heads: [Term]) -> HeadIndex {
   claim every at, head in heads { result.lists(at, head) }
   claim result.is_below(heads.size)
 
-  var uses = Map<Text, Int>()
-  for at, head in heads {
-    invariant every earlier in heads[..at] {
-      every name: Text {
-        if mentions(earlier, name) { uses.has(name) }
-      }
-    }
+  Filing { by_term, by_name, nameless } = file_heads(heads, count_names(heads))
+  HeadIndex { by_term, by_name: make_groups(heads, by_name), nameless }
+}
 
-    for name in names(head) { uses.increment(name) }
+// Returns the number of heads that have each name.
+fn count_names(heads: [Term]) -> Map<Text, Int> {
+  claim count_every_name(result, heads)
+
+  var counts = Map<Text, Int>()
+  for at, head in heads {
+    invariant count_every_name(counts, heads[..at])
+
+    for name in names(head) { counts.increment(name) }
   }
 
-  var index = HeadIndex { by_term: Map(), by_name: Map(), nameless: [] }
-  var groups = Map<Text, List<Size>>()
-  for at, head in heads {
-    invariant every done in 0..at {
-      index.lists(done, heads[done]) or any name: Text {
-        mentions(heads[done], name) and groups.get(name) is some(group) and group.has(done)
-      }
-    }
+  counts
+}
 
-    invariant index.is_below(heads.size) and index.by_name.is_empty()
-    invariant every _, group in groups {
-      every member in group { member < heads.size }
-    }
+// An index whose names still have plain lists of positions.
+data Filing {
+  by_term: Map<Term, List<Size>> = Map(),
+  by_name: Map<Text, List<Size>> = Map(),
+  nameless: List<Size> = [],
+}
+
+// Lists each head under its whole term, or else under its rarest name.
+fn file_heads(heads: [Term], counts: Map<Text, Int>) -> Filing {
+  proved require count_every_name(counts, heads)
+  claim every at, head in heads { result.lists(at, head) }
+  claim result.is_below(heads.size)
+
+  var filing = Filing {}
+  for at, head in heads {
+    invariant every done in 0..at { filing.lists(done, heads[done]) }
+    invariant filing.is_below(heads.size)
 
     if variables(head).is_empty() {
-      index.by_term.get_or_insert(head, []).push(at)
-    } else if names(head).min_by(name => uses[name]) is some(rarest) {
-      groups.get_or_insert(rarest, []).push(at)
+      filing.by_term.get_or_insert(head, []).push(at)
+    } else if names(head).min_by(name => counts[name]) is some(rarest) {
+      filing.by_name.get_or_insert(rarest, []).push(at)
     } else {
-      index.nameless.push(at)
+      filing.nameless.push(at)
     }
   }
 
-  spec unnamed = index
-  for name, group in groups {
-    invariant identical(index, HeadIndex { ..unnamed, by_name: index.by_name })
-    invariant index.is_below(heads.size)
-    invariant every done, members in groups {
+  filing
+}
+
+fn make_groups(heads: [Term], by_name: Map<Text, List<Size>>) -> Map<Text, Group> {
+  proved require every _, positions in by_name {
+    every at in positions { at < heads.size }
+  }
+
+  claim every name, positions in by_name {
+    result.get(name) is some(group) and every at in positions { group.lists(at, heads[at]) }
+  }
+
+  claim every _, group in result { group.is_below(heads.size) }
+
+  var groups = Map<Text, Group>()
+  for name, positions in by_name {
+    invariant every _, group in groups { group.is_below(heads.size) }
+    invariant every done, members in by_name {
       _rest.has(done)
-        or (index.by_name.get(done) is some(trie)
-          and every at in members { trie.lists(at, heads[at]) })
+        or (groups.get(done) is some(group) and every at in members { group.lists(at, heads[at]) })
     }
 
-    index.by_name[name] = HeadTrie.new(heads, group)
+    groups[name] = if positions is [at] { :lone(at) } else { :many(HeadTrie.new(heads, positions)) }
   }
 
-  index
+  groups
 }
 
 // Returns positions in order and once each, including those of all the heads that match the goal.
@@ -122,10 +161,10 @@ pub fn HeadIndex.candidates(self, goal: Term) -> List<Size> {
 
   prove every head: Term {
     every bindings: Bindings {
-      if is_exact(head) and fits(head, bindings, goal) { head == goal }
+      if is_concrete(head) and fits(head, bindings, goal) { head == goal }
     }
   } by {
-    exact_head_is_goal(head, bindings, goal)
+    concrete_head_is_goal(head, bindings, goal)
   }
 
   var found = copy @nameless
@@ -135,32 +174,23 @@ pub fn HeadIndex.candidates(self, goal: Term) -> List<Size> {
     invariant every earlier in goal_names[..done] {
       every at: Size {
         every head: Term {
-          if @by_name.get(earlier) is some(trie) and trie.lists(at, head) and matches(head, goal) {
+          if @by_name.get(earlier) is some(group)
+              and group.lists(at, head)
+              and matches(head, goal) {
             found.has(at)
           }
         }
       }
     }
 
-    if @by_name.get(name) is some(trie) { found.extend(trie.candidates(goal)) }
+    group = @by_name.get(name) else continue
+    match group {
+      :lone(at) => found.push(at)
+      :many(trie) => found.extend(trie.candidates(goal))
+    }
   }
 
   found.sort()
   found.dedup()
   found
-}
-
-proof fn names_are_kept(head: Term, bindings: Bindings, goal: Term, name: Text) {
-  claim if fits(head, bindings, goal) and mentions(head, name) { mentions(goal, name) }
-}
-
-proof fn exact_head_is_goal(head: Term, bindings: Bindings, goal: Term) {
-  require is_exact(head) and fits(head, bindings, goal)
-  claim head == goal
-
-  if head is :named(_, patterns) and goal is :named(_, arguments) {
-    prove every at in 0..patterns.size { patterns[at] == arguments[at] } by {
-      exact_head_is_goal(patterns[at], bindings, arguments[at])
-    }
-  }
 }

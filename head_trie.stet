@@ -43,13 +43,10 @@ pub fn HeadTrie.new(heads: [Term], positions: [Size]) -> HeadTrie {
   claim every at in positions { result.lists(at, heads[at]) }
   claim result.is_below(heads.size)
 
-  // A lone head has no other to be told from.
   var edges = Edges()
-  if positions.size > 1 {
-    for at in positions {
-      var spare: Size = new_edges_per_head
-      _ = add_path(edit edges, root.node, heads[at], edit spare)
-    }
+  for at in positions {
+    var spare: Size = new_edges_per_head
+    _ = add_path(edit edges, root.node, heads[at], edit spare)
   }
 
   var listed = Map<Size, List<Size>>()
@@ -132,17 +129,6 @@ pub fn HeadTrie.candidates(self, goal: Term) -> List<Size> {
     if @is_below(count) {
       every at in result { at < count }
     }
-  }
-
-  // Most tries have a lone head.
-  if @edges.is_empty() {
-    prove every head: Term { place_after(@edges, root, head).node == root.node } by {
-      if head is :named(_, heads) {
-        stuck_stays(@edges, step(@edges, root, head), heads.value, 0, heads.size)
-      }
-    }
-
-    return @listed.get(root.node) else []
   }
 
   var met: List<Size> = [root.node]
