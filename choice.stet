@@ -2,7 +2,8 @@
 part proofs/choice
 
 import ./matching { Bindings, bindings_for, fits_exactly, matches, matching_is_transitive }
-import ./rules { Rule, Rulebook }
+import ./rulebook { Rulebook }
+import ./rules { Rule }
 import ./terms { Term }
 
 pub type Choice =

@@ -21,7 +21,9 @@ import ./nearest_cycle { is_nearest_cycle }
 import ./nodes {
   Node, complete_nodes_are_linked, eager_needs, has_parents, have_all_goals, is_complete, is_solved,
 }
-import ./rules { Rule, Rulebook }
+import ./replacing { as_asked }
+import ./rulebook { Rulebook }
+import ./rules { Rule }
 import ./search { finding_is_true, first_finding_is_nearest, survey, survey_is_complete }
 import ./terms { Term, is_concrete }
 
@@ -126,11 +128,11 @@ pub spec fn can_be_built(steps: [Step], order: [Size]) -> Bool {
 
 pub fn derive(book: Rulebook, goal: Term, limits: Limits) -> Derivation fails Failure {
   // Below, the caller's goal has its synonyms replaced, as the rules have.
-  spec sought = book.sought_for(goal, limits)
+  spec asked = as_asked(goal, book.meanings, limits)
 
   claim if succeeds {
     1 <= result.steps.size <= limits.max_goals
-      and result.steps[0].goal == sought
+      and result.steps[0].goal == asked
       and result.steps.all_distinct(step => step.goal)
       and every step in result.steps { is_right(book.rules, result.steps, step) }
   }
@@ -160,12 +162,12 @@ pub fn derive(book: Rulebook, goal: Term, limits: Limits) -> Derivation fails Fa
     are_knots(needs_of(result.steps), result.build_order, result.knots)
   }
 
-  claim if fails Failure(found) { is_true(book.rules, [sought], limits, found) }
+  claim if fails Failure(found) { is_true(book.rules, [asked], limits, found) }
   claim if fails Failure(found) {
     if found.reason is :eager_cycle(start) {
-      is_nearest_loop(book.rules, sought, limits, found, start)
+      is_nearest_loop(book.rules, asked, limits, found, start)
     } else {
-      is_nearest_fault(book.rules, sought, limits, found)
+      is_nearest_fault(book.rules, asked, limits, found)
     }
   }
 
@@ -185,14 +187,14 @@ pub fn derive(book: Rulebook, goal: Term, limits: Limits) -> Derivation fails Fa
   ]
 
   nodes = explore(book, goal, limits)
-  proof complete_nodes_are_linked(book.rules, [sought], nodes)
+  proof complete_nodes_are_linked(book.rules, [asked], nodes)
   match cycles.order(nodes) {
     :order(build_order, knots) => Derivation { steps: to_steps(nodes, [0]).1, build_order, knots }
     :eager_cycle(cycle) => {
       spec searched = nodes
       spec nearest = cycle
       fault = cycle_faults(Frozen.of(nodes), [cycle])[0]
-      proof nearest_cycle_is_reported(book.rules, sought, limits, searched, nearest, fault)
+      proof nearest_cycle_is_reported(book.rules, asked, limits, searched, nearest, fault)
       fail fault.failure()
     }
   }
@@ -200,7 +202,7 @@ pub fn derive(book: Rulebook, goal: Term, limits: Limits) -> Derivation fails Fa
 
 // Searches from one goal, and fails at the first fault.
 fn explore(book: Rulebook, given: Term, limits: Limits) -> List<Node> fails Failure {
-  spec asked = book.sought_for(given, limits)
+  spec asked = as_asked(given, book.meanings, limits)
 
   claim if succeeds {
     1 <= result.size <= limits.max_goals

@@ -1,6 +1,6 @@
 import ./cycles { eager_cycles }
 import ./recipes { rule, term }
-import ./rules { Rulebook }
+import ./rulebook { Rulebook }
 import ./search { survey }
 
 // Top needs a missing goal two hops down, and a cycle that leads to another missing goal.

@@ -14,7 +14,9 @@ import ./limits { Limits, is_within }
 import ./links { Link, back_references_lead_up, is_forest, knots_are_tied }
 import ./nodes { Node, is_complete, is_solved }
 import ./pruning { Pruned, keep_needed }
-import ./rules { Rule, Rulebook }
+import ./replacing { as_asked }
+import ./rulebook { Rulebook }
+import ./rules { Rule }
 import ./search { findings_are_true, survey, survey_is_complete }
 import ./terms { Term, is_concrete }
 
@@ -83,10 +85,10 @@ pub spec fn Forest.is_linked(self) -> Bool {
 
 pub fn derive_all(book: Rulebook, goals: [Term], limits: Limits) -> Forest fails Stopped {
   // Below, the caller's goals have their synonyms replaced, as the rules have.
-  spec sought = goals.map(goal => book.sought_for(goal, limits))
+  spec asked = goals.map(goal => as_asked(goal, book.meanings, limits))
 
   claim if succeeds {
-    result.answers(sought)
+    result.answers(asked)
       and result.steps.size <= limits.max_goals
       and result.steps.all_distinct(step => step.goal)
       and every step in result.steps { is_right(book.rules, result.steps, step) }
@@ -108,24 +110,24 @@ pub fn derive_all(book: Rulebook, goals: [Term], limits: Limits) -> Forest fails
 
   claim if succeeds {
     every fault in result.faults {
-      fault.is_true(book.rules, sought, limits) and fault.reason is not :over_limit(_)
+      fault.is_true(book.rules, asked, limits) and fault.reason is not :over_limit(_)
     }
   }
 
   claim if succeeds {
-    miss_nothing(book.rules, sought, result.faults) and repeat_nothing(book.rules, result.faults)
+    miss_nothing(book.rules, asked, result.faults) and repeat_nothing(book.rules, result.faults)
   }
 
   claim if succeeds {
-    result.outcomes.size == sought.size and every at, outcome in result.outcomes {
-      is_first_fault(book.rules, result.faults, sought[at], outcome.fault())
+    result.outcomes.size == asked.size and every at, outcome in result.outcomes {
+      is_first_fault(book.rules, result.faults, asked[at], outcome.fault())
     }
   }
 
   // It only fails if a limit really was passed.
   claim if fails Stopped(stopped) {
     every at, fault in stopped.faults {
-      fault.is_true(book.rules, sought, limits)
+      fault.is_true(book.rules, asked, limits)
         and fault.reason is not :eager_cycle(_)
         and (fault.reason is :over_limit(_)) == (at == stopped.faults.size - 1)
     }
@@ -146,23 +148,23 @@ pub fn derive_all(book: Rulebook, goals: [Term], limits: Limits) -> Forest fails
   ]
 
   found = survey(book, goals, limits, :go_on)
-  proof findings_are_true(book.rules, sought, limits, found)
+  proof findings_are_true(book.rules, asked, limits, found)
   spec searched = found
   nodes = Frozen.of(found.nodes)
   if found.last_straw is some(last) {
     fail Stopped { faults: faults_for(nodes, found.findings + [last]) }
   }
 
-  proof survey_is_complete(book.rules, sought, limits, searched)
+  proof survey_is_complete(book.rules, asked, limits, searched)
   stuck = faults_for(nodes, found.findings)
   cyclic = cycle_faults(nodes, eager_cycles(nodes.value, :all))
-  proof faults_are_right(book.rules, sought, limits, nodes.value, searched.findings, stuck, cyclic)
+  proof faults_are_right(book.rules, asked, limits, nodes.value, searched.findings, stuck, cyclic)
   faults = stuck + cyclic
   blockers = first_faults(nodes.value, faults)
   prove every root in searched.roots {
     is_first_fault(book.rules, faults, nodes[root].goal(), blockers[root])
   } by {
-    blocker_is_first(book.rules, sought, nodes.value, faults, blockers, root)
+    blocker_is_first(book.rules, asked, nodes.value, faults, blockers, root)
   }
 
   unblocked = found.roots.filter(root => blockers[root] is none)
@@ -171,7 +173,7 @@ pub fn derive_all(book: Rulebook, goals: [Term], limits: Limits) -> Forest fails
     kept_is_unblocked(nodes.value, blockers, unblocked, needed, at)
   }
 
-  proof kept_are_solved(book.rules, sought, limits, nodes.value, unblocked, needed)
+  proof kept_are_solved(book.rules, asked, limits, nodes.value, unblocked, needed)
 
   // Every goal on a cycle with no lazy rule was blocked, unless the library missed that cycle.
   :order(build_order, knots) = cycles.order(needed.nodes) else components.library_is_wrong()

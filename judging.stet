@@ -5,7 +5,8 @@ import ./failure { Reason }
 import ./failure_spec { has_flaw, is_stuck }
 import ./limits { Limit, Limits, is_within, passed_by }
 import ./matching { Bindings, fits_exactly }
-import ./rules { Rule, Rulebook }
+import ./rulebook { Rulebook }
+import ./rules { Rule }
 import ./terms { Term, has_variable, is_concrete, variables }
 
 // A goal gets just one of these, except that under `max_goals: 0` a fault can come with the limit.

@@ -13,10 +13,11 @@ import ./forest { derive_all }
 import ./limits { Limits, is_within }
 import ./matching { Bindings, bindings_agree, fits, matches, matching_is_transitive, same_filling }
 import ./replacing {
-  all_is_in_reach, nothing_is_replaced, replacing_never_shrinks, writing_out_never_shrinks,
-  written_out,
+  all_is_in_reach, as_asked, least_goal_reach, nothing_is_replaced, replacing_never_shrinks,
+  rule_as_checked, rule_written_out, writing_out_never_shrinks, written_out,
 }
-import ./rules { Rule, RuleError, Rulebook, one_error_is_first }
+import ./rulebook { Rulebook }
+import ./rules { Rule, RuleError, one_error_is_first }
 import ./synonyms { Synonym, SynonymError, resolve }
 import ./terms { Term, is_concrete, size }
 
@@ -66,15 +67,15 @@ pub proof fn order_is_forgotten_with_synonyms(
   if resolve(synonyms, limit) returns meanings
       and verdict(declared, synonyms, limit) returns one
       and verdict(shuffled, synonyms, limit) returns other {
-    permutation_map(declared, shuffled, rule => rule.written_out(meanings))
+    permutation_map(declared, shuffled, rule => rule_written_out(rule, meanings))
     if one is :accepted(book) and other is :accepted(other_book) {
       permutation_sorted(book.rules, other_book.rules, (a, b) => a.name < b.name)
     }
 
     if one is :faulty_rule(error) and other is :faulty_rule(other_error) {
       one_error_is_first(
-        declared.map(rule => rule.as_checked(meanings, limit)),
-        shuffled.map(rule => rule.as_checked(meanings, limit)),
+        declared.map(rule => rule_as_checked(rule, meanings, limit)),
+        shuffled.map(rule => rule_as_checked(rule, meanings, limit)),
         limit,
         error,
         other_error,
@@ -94,16 +95,20 @@ fn verdict(declared: [Rule], synonyms: [Synonym], limit: Size) -> Verdict {
   })
 }
 
+// README.md promises that a goal with this many names has all of its synonyms replaced. The number
+// isn't taken from the code, so that the proof holds the code to it.
+const promised_reach = 1_000_000
+
 // What `derive` and `derive_all` claim is about the goal as it would be written by hand. The one
 // exception has over a million names as it's given, and is over its limit either way.
 pub proof fn goal_is_written_out(book: Rulebook, goal: Term, limits: Limits) {
-  spec sought = book.sought_for(goal, limits)
+  spec asked = as_asked(goal, book.meanings, limits)
   spec by_hand = written_out(goal, book.meanings)
-  claim sought == by_hand
-    or (size(goal) > 1_000_000 and min(size(sought), size(by_hand)) > limits.max_goal_size)
-  claim if book.meanings.is_empty() { sought == goal }
+  claim asked == by_hand
+    or (size(goal) > promised_reach and min(size(asked), size(by_hand)) > limits.max_goal_size)
+  claim if book.meanings.is_empty() { asked == goal }
 
-  reach = max(limits.max_goal_size, 1_000_000)
+  reach = max(limits.max_goal_size, least_goal_reach)
   all_is_in_reach(goal, book.meanings, reach)
   replacing_never_shrinks(goal, book.meanings, reach)
   writing_out_never_shrinks(goal, book.meanings)
@@ -209,7 +214,7 @@ pub proof fn company_changes_nothing(book: Rulebook, goals: [Term], limits: Limi
       :failed(failure) => if forest.outcomes[at] is :derived(step) {
         nothing_is_at_fault(
           book.rules,
-          [book.sought_for(goals[at], limits)],
+          [as_asked(goals[at], book.meanings, limits)],
           limits,
           forest.steps,
           forest.build_order,
@@ -221,7 +226,7 @@ pub proof fn company_changes_nothing(book: Rulebook, goals: [Term], limits: Limi
       :derived(steps, order) => match forest.outcomes[at] {
         :blocked(fault) => leads_to_no_fault(
           book.rules,
-          goals.map(goal => book.sought_for(goal, limits)),
+          goals.map(goal => as_asked(goal, book.meanings, limits)),
           limits,
           steps,
           order,

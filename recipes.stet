@@ -13,6 +13,7 @@ import ./forest
 import ./knots
 import ./limits
 import ./links
+import ./rulebook
 import ./rules
 import ./synonyms
 import ./syntax
@@ -20,7 +21,7 @@ import ./terms
 
 pub type Term = terms.Term
 pub type Rule = rules.Rule
-pub type Rulebook = rules.Rulebook
+pub type Rulebook = rulebook.Rulebook
 pub type RuleError = rules.RuleError
 pub type Synonym = synonyms.Synonym
 pub type SynonymError = synonyms.SynonymError

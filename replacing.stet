@@ -1,6 +1,8 @@
-// Replaces the synonyms in a term by their meanings.
+// Replaces the synonyms in a term, a rule or a goal by their meanings.
 part proofs/replacing
 
+import ./limits { Limits }
+import ./rules { Rule }
 import ./terms { Term, size }
 
 // What each synonym means, by its name.
@@ -127,4 +129,50 @@ fn Visit.finish(edit self, take inner: Visit, meanings: ProofOnly<Meanings>) {
   } else {
     @done.push(:named(inner.name, inner.arguments))
   }
+}
+
+pub spec fn rule_written_out(rule: Rule, meanings: Meanings) -> Rule {
+  Rule {
+    ..rule,
+    head: written_out(rule.head, meanings),
+    needs: rule.needs.map(need => written_out(need, meanings)),
+  }
+}
+
+// The rule as it would be written by hand, unless it's too large either way.
+pub spec fn rule_as_checked(rule: Rule, meanings: Meanings, limit: Size) -> Rule {
+  by_hand = rule_written_out(rule, meanings)
+  if rule.is_too_large(limit) and by_hand.is_too_large(limit) { rule } else { by_hand }
+}
+
+// A rule that's already too large is left to be refused, since no meaning could make it smaller.
+pub fn replace_in_rule(rule: Rule, meanings: Meanings, max_term_size: Size) -> Rule {
+  claim result == rule_as_checked(rule, meanings, max_term_size)
+
+  proof rule_is_in_reach_or_too_large(rule, meanings, max_term_size)
+  if rule.has_term_larger_than(max_term_size) { return rule }
+
+  Rule {
+    ..rule,
+    head: replace_in(rule.head, meanings, max_term_size),
+    needs: rule.needs.map(need => replace_in(need, meanings, max_term_size)),
+  }
+}
+
+// A goal that's over its limit still comes back in a failure, so this much of it is replaced too.
+// It needn't agree with the default for `max_term_size`, which is only for rules and meanings. It
+// can't be less than `promised_reach` in proved.stet, or that file's proofs fail.
+pub const least_goal_reach = 1_000_000
+
+// A goal is "given" as the caller spells it, and "asked" once its synonyms are replaced.
+// proved.stet shows that it's then the goal that they would write by hand, unless both are too
+// large.
+pub spec fn as_asked(given: Term, meanings: Meanings, limits: Limits) -> Term {
+  partly_written_out(given, meanings, max(limits.max_goal_size, least_goal_reach))
+}
+
+pub fn replace_in_goal(given: Term, meanings: Meanings, limits: Limits) -> Term {
+  claim result == as_asked(given, meanings, limits)
+
+  replace_in(given, meanings, max(limits.max_goal_size, least_goal_reach))
 }

@@ -14,7 +14,9 @@ import ./nodes {
   Node, are_all_met, goals_follow, has_parents, is_complete, is_judged, is_search,
   needs_are_concrete,
 }
-import ./rules { Rule, Rulebook }
+import ./replacing { as_asked, replace_in_goal }
+import ./rulebook { Rulebook }
+import ./rules { Rule }
 import ./terms { Term, is_concrete }
 
 // Every goal that has been seen, numbered in the order that they were.
@@ -76,7 +78,7 @@ pub type Survey {
 pub type OnFault = stop | go_on
 
 pub fn survey(book: Rulebook, given: [Term], limits: Limits, on_fault: OnFault) -> Survey {
-  spec asked = given.map(goal => book.sought_for(goal, limits))
+  spec asked = given.map(goal => as_asked(goal, book.meanings, limits))
 
   claim result.is_sound(book.rules, asked, limits)
   claim if result.last_straw is none and (on_fault is :go_on or result.findings.is_empty()) {
@@ -94,7 +96,7 @@ pub fn survey(book: Rulebook, given: [Term], limits: Limits, on_fault: OnFault) 
     invariant found.roots.size == at and found.nodes.is_empty()
 
     // Synonyms are replaced a goal at a time, so that the limits bound this work too.
-    if not found.ask(book, book.meaning_of(goal, limits), limits) { return found }
+    if not found.ask(book, replace_in_goal(goal, book.meanings, limits), limits) { return found }
     if not found.judge_new(book, limits, on_fault) { return found }
   }
 

@@ -105,3 +105,27 @@ pub proof fn no_synonym_is_left(term: Term, meanings: Meanings) {
     }
   }
 }
+
+proof fn rule_is_in_reach_or_too_large(rule: Rule, meanings: Meanings, limit: Size) {
+  claim if rule.is_too_large(limit) {
+    rule_written_out(rule, meanings).is_too_large(limit)
+  } else {
+    every term in rule.needs + [rule.head] {
+      partly_written_out(term, meanings, limit) == written_out(term, meanings)
+    }
+  }
+
+  all_is_in_reach(rule.head, meanings, limit)
+  writing_out_never_shrinks(rule.head, meanings)
+
+  // The same goes for each need.
+  prove every at, need in rule.needs {
+    size(rule_written_out(rule, meanings).needs[at]) >= size(need)
+      and if size(need) <= limit {
+        partly_written_out(need, meanings, limit) == written_out(need, meanings)
+      }
+  } by {
+    all_is_in_reach(need, meanings, limit)
+    writing_out_never_shrinks(need, meanings)
+  }
+}
