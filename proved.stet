@@ -1,5 +1,5 @@
 // Laws about several calls, and about harm that must never happen. This file is only here for its
-// proofs, and the package's users can't import it.
+// proofs, and the package's users can't import it. As in every module, its lemmas are in proofs/.
 part proofs/proved
 
 import ./choice { beats }
@@ -276,20 +276,4 @@ pub proof fn every_cycle_is_lazy(steps: [Step], order: [Size], walk: [Size]) {
   if walk.all(number => not steps[number].rule.is_lazy) {
     eager_walks_lead_earlier(steps, order, walk, walk.size - 1)
   }
-}
-
-// Each link from a step that isn't lazy leads to one that's earlier in the build order.
-proof fn eager_walks_lead_earlier(steps: [Step], order: [Size], walk: [Size], end: Int) {
-  require can_be_built(steps, order) and 1 <= end < walk.size
-  require every number in walk { number < steps.size and not steps[number].rule.is_lazy }
-
-  require every at in 1..walk.size { steps[walk[at - 1]].links_to(walk[at]) }
-  claim turn(order, walk[end]) < turn(order, walk[0])
-  decreases end
-
-  if end > 1 { eager_walks_lead_earlier(steps, order, walk, end - 1) }
-}
-
-spec fn turn(order: [Size], number: Size) -> Int {
-  order.find_where(built => built == number) else order.size
 }

@@ -133,7 +133,7 @@ pub fn resolve(declared: [Synonym], max_term_size: Size) -> Meanings fails Synon
   uses = find_uses(synonyms, faults)
   components = find_components(uses)
   proof sorting_keeps_faults(declared, synonyms, max_term_size)
-  prove is_survey(declared, max_term_size, synonyms, uses, components)
+  prove is_use_graph(declared, max_term_size, synonyms, uses, components)
   for at, synonym in synonyms {
     invariant every earlier in 0..at {
       synonyms[earlier].is_accepted(declared, max_term_size)

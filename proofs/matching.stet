@@ -1,5 +1,79 @@
-// Why a pattern matches whatever a special case of it does.
+// What follows from a match, and why a pattern matches whatever a special case of it does.
 part of matching
+
+pub proof fn fitting_binds_all(pattern: Term, bindings: Bindings, term: Term) {
+  require fits(pattern, bindings, term)
+  claim binds_all(bindings, pattern)
+
+  if pattern is :named(_, patterns) and term is :named(_, arguments) {
+    prove every at in 0..patterns.size { binds_all(bindings, patterns[at]) } by {
+      fitting_binds_all(patterns[at], bindings, arguments[at])
+    }
+  }
+}
+
+// Two ways to match one goal bind each of the pattern's variables alike.
+pub proof fn bindings_agree(pattern: Term, a: Bindings, b: Bindings, term: Term) {
+  require fits(pattern, a, term) and fits(pattern, b, term)
+  claim every name: Text {
+    if has_variable(pattern, name) { a.get(name) == b.get(name) }
+  }
+
+  if pattern is :named(_, patterns) and term is :named(_, arguments) {
+    prove every at in 0..patterns.size {
+      every name: Text {
+        if has_variable(patterns[at], name) { a.get(name) == b.get(name) }
+      }
+    } by {
+      bindings_agree(patterns[at], a, b, arguments[at])
+    }
+  }
+}
+
+// A pattern, and what its variables stand for, decide the term.
+pub proof fn same_filling(pattern: Term, a: Bindings, b: Bindings, by_a: Term, by_b: Term) {
+  require fits(pattern, a, by_a) and fits(pattern, b, by_b)
+  require every name: Text {
+    if has_variable(pattern, name) { a.get(name) == b.get(name) }
+  }
+
+  claim by_a == by_b
+
+  if pattern is :named(_, patterns) and by_a is :named(_, in_a) and by_b is :named(_, in_b) {
+    prove every at in 0..patterns.size { in_a[at] == in_b[at] } by {
+      same_filling(patterns[at], a, b, in_a[at], in_b[at])
+    }
+  }
+}
+
+pub spec fn binds_concretely(bindings: Bindings, pattern: Term) -> Bool {
+  every name: Text {
+    if has_variable(pattern, name) { bindings.get(name) is some(part) and is_concrete(part) }
+  }
+}
+
+// What a variable stands for is a part of the term that was matched.
+pub proof fn parts_are_concrete(pattern: Term, bindings: Bindings, term: Term) {
+  require fits(pattern, bindings, term) and is_concrete(term)
+  claim binds_concretely(bindings, pattern)
+
+  if pattern is :named(_, patterns) and term is :named(_, arguments) {
+    prove every at in 0..patterns.size { binds_concretely(bindings, patterns[at]) } by {
+      parts_are_concrete(patterns[at], bindings, arguments[at])
+    }
+  }
+}
+
+pub proof fn filling_is_concrete(pattern: Term, bindings: Bindings, term: Term) {
+  require fits(pattern, bindings, term) and binds_concretely(bindings, pattern)
+  claim is_concrete(term)
+
+  if pattern is :named(_, patterns) and term is :named(_, arguments) {
+    prove every at in 0..patterns.size { is_concrete(arguments[at]) } by {
+      filling_is_concrete(patterns[at], bindings, arguments[at])
+    }
+  }
+}
 
 pub proof fn matching_is_transitive(first: Term, second: Term, third: Term) {
   claim if matches(first, second) and matches(second, third) { matches(first, third) }

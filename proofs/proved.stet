@@ -1,4 +1,5 @@
-// Why no fault can be found among steps that are right, whichever call made them.
+// Why no fault can be found among steps that are right, whichever call made them, and why no eager
+// walk among them comes back to its start.
 part of proved
 
 spec fn are_right(rules: [Rule], steps: [Step]) -> Bool {
@@ -183,4 +184,20 @@ proof fn step_is_shared(rules: [Rule], steps: [Step], others: [Step], number: In
       hop_follows_step(rules, others, other, hop, goal)
     }
   }
+}
+
+// Each link from a step that isn't lazy leads to one that's earlier in the build order.
+proof fn eager_walks_lead_earlier(steps: [Step], order: [Size], walk: [Size], end: Int) {
+  require can_be_built(steps, order) and 1 <= end < walk.size
+  require every number in walk { number < steps.size and not steps[number].rule.is_lazy }
+
+  require every at in 1..walk.size { steps[walk[at - 1]].links_to(walk[at]) }
+  claim turn(order, walk[end]) < turn(order, walk[0])
+  decreases end
+
+  if end > 1 { eager_walks_lead_earlier(steps, order, walk, end - 1) }
+}
+
+spec fn turn(order: [Size], number: Size) -> Int {
+  order.find_where(built => built == number) else order.size
 }

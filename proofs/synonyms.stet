@@ -36,7 +36,7 @@ spec fn lists_uses(synonyms: [Synonym], term: Term, own: [Size]) -> Bool {
 }
 
 // Whether the synonyms are the declared ones, with their true uses and components.
-spec fn is_survey(
+spec fn is_use_graph(
   declared: [Synonym],
   limit: Size,
   synonyms: [Synonym],
@@ -64,7 +64,7 @@ proof fn use_is_listed(
   from: Size,
   to: Size,
 ) {
-  require is_survey(declared, limit, synonyms, uses, components)
+  require is_use_graph(declared, limit, synonyms, uses, components)
     and from < synonyms.size
     and to < synonyms.size
   claim if synonyms[from].is_sound(declared, limit)
@@ -92,7 +92,7 @@ proof fn cycles_never_rise(
   first: Size,
   last: Size,
 ) {
-  require is_survey(declared, limit, synonyms, uses, components)
+  require is_use_graph(declared, limit, synonyms, uses, components)
     and lead_around(declared, limit, cycle)
   require 0 <= end < cycle.size and first < synonyms.size and last < synonyms.size
   require synonyms[first] == cycle[0] and synonyms[last] == cycle[end]
@@ -127,7 +127,7 @@ proof fn trail_is_cycle(
   used: Size,
   at: Size,
 ) {
-  require is_survey(declared, limit, synonyms, uses, components) and at < synonyms.size
+  require is_use_graph(declared, limit, synonyms, uses, components) and at < synonyms.size
   require uses[at].has(used) and is_trail(uses, steps, used, at)
   claim synonyms[at].is_circular(declared, limit)
 
@@ -147,7 +147,7 @@ proof fn components_tell_cycles(
   components: [u32],
   at: Size,
 ) {
-  require is_survey(declared, limit, synonyms, uses, components) and at < synonyms.size
+  require is_use_graph(declared, limit, synonyms, uses, components) and at < synonyms.size
   claim synonyms[at].is_circular(declared, limit) == needs_own_component(uses, components, at)
 
   prove every used in uses[at] {
@@ -199,7 +199,7 @@ proof fn accepted_come_after_uses(
   uses: [List<Size>],
   components: [u32],
 ) {
-  require is_survey(declared, limit, synonyms, uses, components)
+  require is_use_graph(declared, limit, synonyms, uses, components)
   require every at, synonym in synonyms {
     synonym.is_sound(declared, limit) and not needs_own_component(uses, components, at)
   }
