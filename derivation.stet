@@ -3,7 +3,8 @@ part proofs/derivation
 
 import graph
 import ./chains {
-  chain_stays_inside, chain_through, loop_is_cycle, only_reach, shorter_chains_end_earlier,
+  chain_down, chain_stays_inside, chain_through, loop_is_cycle, only_reach,
+  shorter_chains_end_earlier,
 }
 import ./choice { is_chosen }
 import ./components
@@ -12,7 +13,7 @@ import ./failure { Failure, Hop, HopFields }
 import ./failure_spec {
   is_at_fault, is_chain, is_eager_loop, is_nearest_fault, is_nearest_loop, is_true,
 }
-import ./faults { Fault, cycle_fault_is_true, cycle_faults, faults_for }
+import ./faults { Fault, cycle_fault_is_true, cycle_faults }
 import ./knots { Knot, are_knots, finishes_knots, keeps_knots_together }
 import ./limits { Limits, is_within }
 import ./links { Link, back_references_lead_up, grow_from, is_forest, knots_are_tied, link_needs }
@@ -230,7 +231,8 @@ fn explore(book: Rulebook, given: Term, limits: Limits) -> List<Node> fails Fail
   if found.first_finding() is some(first) {
     proof finding_is_true(book.rules, [asked], limits, found, first)
     proof first_finding_is_nearest(book.rules, [asked], limits, found, first)
-    fail faults_for(Frozen.of(found.nodes), [first])[0].failure()
+    chain = chain_down(found.nodes, first.parent)
+    fail Failure { chain, goal: first.goal, reason: first.reason }
   }
 
   proof survey_is_complete(book.rules, [asked], limits, found)

@@ -50,6 +50,7 @@ pub fn judge(book: Rulebook, limits: Limits, goal: Term, number: Size, is_asked:
 
   claim if result.limit is some(limit) {
     is_refusal(book.rules, limits, goal, number, :over_limit(limit))
+      and result.pick is none
       and (result.fault is none or limits.max_goals == number == 0)
   } else {
     number < limits.max_goals

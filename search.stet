@@ -124,7 +124,7 @@ fn Survey.ask(edit self, book: Rulebook, goal: Term, limits: Limits) -> Bool {
   // Adding a goal hashes all of it, so one that's too large or too deep is judged without that. It
   // can't be a repeat, or the search would have stopped already.
   if passed_by(goal, limits) is not none {
-    @record(goal, none, judge(book, limits, goal, @picks.size, is_asked: true))
+    @refuse(goal, none, judge(book, limits, goal, @picks.size, is_asked: true))
     return false
   }
 
@@ -148,23 +148,28 @@ fn Survey.judge_new(edit self, book: Rulebook, limits: Limits, on_fault: OnFault
   for number in @picks.size..@goals.terms.size {
     invariant @picks.size == number and @last_straw is none and @has_judged_well(book.rules, limits)
 
-    goal = @goals.terms[number]
     parent = @goals.parents[number]
-    @record(goal, parent, judge(book, limits, goal, number, is_asked: parent is none))
-    if @last_straw is not none or (on_fault is :stop and not @findings.is_empty()) { return false }
+    judgment = judge(book, limits, @goals.terms[number], number, is_asked: parent is none)
+    if judgment.pick is not none {
+      @picks.push(judgment.pick)
+      continue
+    }
+
+    @refuse(@goals.terms[number], parent, judgment)
+    if @last_straw is not none or on_fault is :stop { return false }
   }
 
   true
 }
 
-// Records the judgment of the next goal.
-fn Survey.record(edit self, goal: Term, parent: Size?, take judgment: Judgment) {
+// Records what's wrong with the next goal.
+fn Survey.refuse(edit self, take goal: Term, parent: Size?, take judgment: Judgment) {
   number = @picks.size
   if judgment.fault is some(reason) { @findings.push(Finding { number, goal, parent, reason }) }
   if judgment.limit is some(limit) {
     @last_straw = Finding { number, goal, parent, reason: :over_limit(limit) }
   } else {
-    @picks.push(judgment.pick)
+    @picks.push(none)
   }
 }
 
