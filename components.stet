@@ -61,37 +61,51 @@ pub spec fn needs_own_component(needs: [List<Size>], components: [u32], step: In
     and any need in needs[step] { components[need] == components[step] }
 }
 
-// The graph library doesn't prove its answer, so that's checked.
-pub fn find_components(needs: [List<Size>]) -> List<u32> {
+// The graph library doesn't prove its answer, so that's checked. Most of the time goes on checking
+// that steps with the same number are tied, which a caller that doesn't rely on it can leave out.
+pub fn find_components(needs: [List<Size>], should_check_ties: Bool = true) -> List<u32> {
   proved require is_graph(needs)
-  claim are_components(needs, result)
+  claim never_rise(needs, result) and if should_check_ties { are_components(needs, result) }
 
   edges = Graph.of(needs, (edit added, own) => for need in own { added.add(need) })
   components = edges.strongly_connected_components().labels
-  if not check_components(needs, components) { library_is_wrong() }
+  is_right = if should_check_ties {
+    check_components(needs, components)
+  } else {
+    check_never_rise(needs, components)
+  }
+
+  if not is_right { library_is_wrong() }
   components
 }
 
 pub fn library_is_wrong() -> never { panic("the graph library gave a wrong answer") }
 
 pub fn is_on_cycle(needs: [List<Size>], components: [u32], step: Size) -> Bool {
-  proved require are_components(needs, components) and step < needs.size
+  proved require never_rise(needs, components) and step < needs.size
   claim result == needs_own_component(needs, components, step)
 
   needs[step].any(need => components[need] == components[step])
+}
+
+fn check_never_rise(needs: [List<Size>], components: [u32]) -> Bool {
+  proved require is_graph(needs)
+  claim if result { never_rise(needs, components) }
+
+  if components.size != needs.size { return false }
+  for from, own in needs {
+    if own.any(need => components[need] > components[from]) { return false }
+  }
+
+  true
 }
 
 pub fn check_components(needs: [List<Size>], components: [u32]) -> Bool {
   proved require is_graph(needs)
   claim if result { are_components(needs, components) }
 
-  if components.size != needs.size or components.any(component => component >= needs.size) {
-    return false
-  }
-
-  for from, own in needs {
-    if own.any(need => components[need] > components[from]) { return false }
-  }
+  if not check_never_rise(needs, components) { return false }
+  if components.any(component => component >= needs.size) { return false }
 
   // Steps with the same number are tied if they all lead to and from one leader.
   var leaders = List.filled(needs.size, Size(0))

@@ -8,3 +8,8 @@ test "components that are wrong are refused" {
   expect not check_components(two_cycles, [2, 1, 0]) and not check_components(two_cycles, [1, 1])
   expect not check_components([[1], []], [0, 0])
 }
+
+test "the quicker check refuses numbers that rise or are too few" {
+  expect check_never_rise(two_cycles, [1, 1, 0])
+  expect not check_never_rise(two_cycles, [2, 1, 0]) and not check_never_rise(two_cycles, [1, 1])
+}

@@ -57,7 +57,8 @@ pub fn find_cycles(needs: [List<Size>], wanted: Wanted) -> List<List<Size>> {
   claim if result.first() is some(first) { is_nearest_cycle(needs, first) }
   claim if wanted is :all { cover_cycles_once(needs, result.map(cycle => cycle[0])) }
 
-  components = find_components(needs)
+  // Numbers that never rise are enough to show that the first cycle found is the nearest.
+  components = find_components(needs, should_check_ties: wanted is :all)
   prove every other: List<Size> {
     if is_cycle(needs, other) { needs_own_component(needs, components, other[0]) }
   } by {
