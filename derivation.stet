@@ -227,15 +227,16 @@ fn explore(book: Rulebook, given: Term, limits: Limits) -> List<Node> fails Fail
 
   claim never panics except ["deep recursion", "deep values"]
 
-  found = survey(book, [given], limits, :stop)
-  if found.first_finding() is some(first) {
-    proof finding_is_true(book.rules, [asked], limits, found, first)
-    proof first_finding_is_nearest(book.rules, [asked], limits, found, first)
+  var found = survey(book, [given], limits, :stop)
+  spec searched = found
+  if found.take_first_finding() is some(first) {
+    proof finding_is_true(book.rules, [asked], limits, searched, first)
+    proof first_finding_is_nearest(book.rules, [asked], limits, searched, first)
     chain = chain_down(found.nodes, first.parent)
     fail Failure { chain, goal: first.goal, reason: first.reason }
   }
 
-  proof survey_is_complete(book.rules, [asked], limits, found)
+  proof survey_is_complete(book.rules, [asked], limits, searched)
   found.nodes
 }
 

@@ -165,12 +165,13 @@ fn Survey.judge_new(edit self, book: Rulebook, limits: Limits, on_fault: OnFault
 // Records what's wrong with the next goal.
 fn Survey.refuse(edit self, take goal: Term, parent: Size?, take judgment: Judgment) {
   number = @picks.size
-  if judgment.fault is some(reason) { @findings.push(Finding { number, goal, parent, reason }) }
   if judgment.limit is some(limit) {
     @last_straw = Finding { number, goal, parent, reason: :over_limit(limit) }
   } else {
     @picks.push(none)
   }
+
+  if judgment.fault is some(reason) { @findings.push(Finding { number, goal, parent, reason }) }
 }
 
 // Makes the node for the first goal that has none, which may add new goals.
@@ -199,4 +200,11 @@ fn Survey.expand_next(edit self, book: Rulebook) {
   @nodes.push(Node { status: :solved(hop, pick.bindings), needs, parent })
 }
 
-pub fn Survey.first_finding(self) -> Finding? { @findings.first() else @last_straw }
+pub spec fn Survey.first_finding(self) -> Finding? { @findings.first() else @last_straw }
+
+// This doesn't copy the finding, since a tie can have the names of thousands of rules.
+pub fn Survey.take_first_finding(edit self) -> Finding? {
+  claim result == (old self).first_finding() and identical(@nodes, old @nodes)
+
+  if @findings.is_empty() { @last_straw.take() } else { @findings.remove(0) }
+}
