@@ -85,7 +85,7 @@ pub fn find_cycles(needs: [List<Size>], wanted: Wanted) -> List<List<Size>> {
 
   prove every a: Size {
     every b: Size {
-      if a < needs.size and b < needs.size {
+      if wanted is :all and a < needs.size and b < needs.size {
         are_tied(needs, a, b) == (components[a] == components[b])
       }
     }
