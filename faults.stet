@@ -126,7 +126,7 @@ pub fn cycle_faults(nodes: Frozen<List<Node>>, cycles: [List<Size>]) -> List<Fau
     node = nodes[number]
     reason: Reason = :eager_cycle(depths[number])
     around = hops_along(nodes.value, cycle)
-    Fault { goal: node.goal(), reason, nodes, number, parent: node.parent, around }
+    Fault { goal: node.hop().goal, reason, nodes, number, parent: node.parent, around }
   })
 }
 
