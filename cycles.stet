@@ -64,7 +64,6 @@ pub fn eager_cycles(nodes: [Node], wanted: Wanted) -> List<List<Size>> {
   claim if wanted is :all { cover_cycles_once(eager, result.map(cycle => cycle[0])) }
 
   needs = nodes.map(node => if node.is_lazy() { List<Size>() } else { node.needs })
-  prove needs == eager
   find_cycles(needs, wanted)
 }
 

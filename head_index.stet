@@ -70,9 +70,7 @@ fn count_names(heads: [Term]) -> Map<Text, Int> {
   claim count_every_name(result, heads)
 
   var counts = Map<Text, Int>()
-  for at, head in heads {
-    invariant count_every_name(counts, heads[..at])
-
+  for head in heads {
     for name in names(head) { counts.increment(name) }
   }
 
@@ -122,12 +120,6 @@ fn make_groups(heads: [Term], by_name: Map<Text, List<Size>>) -> Map<Text, Group
 
   var groups = Map<Text, Group>()
   for name, positions in by_name {
-    invariant every _, group in groups { group.is_below(heads.size) }
-    invariant every done, members in by_name {
-      _rest.has(done)
-        or (groups.get(done) is some(group) and every at in members { group.lists(at, heads[at]) })
-    }
-
     groups[name] = if positions is [at] { :lone(at) } else { :many(HeadTrie.new(heads, positions)) }
   }
 

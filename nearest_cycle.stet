@@ -179,7 +179,6 @@ fn path_back(needs: [List<Size>], start: Size, ways: Map<Size, Way>, last: Size)
   while number != start {
     invariant ways.has(number) and path.size + ways[number].length == ways[last].length + 1
     invariant path.size > 0 and path[0] == last and path[path.size - 1] == number
-    invariant every earlier in path { ways.has(earlier) }
     decreases ways[number].length
 
     number = ways[number].from

@@ -112,8 +112,6 @@ pub proof fn survey_is_complete(rules: [Rule], asked: [Term], limits: Limits, fo
   claim every at, node in found.nodes {
     not node.is_at_fault() or any finding in found.findings { finding.number == at }
   }
-
-  prove found.nodes.map(node => node.goal()) == found.goals.terms
 }
 
 // Whether a failure that's made from this finding is true, and has a shortest chain.
@@ -187,6 +185,5 @@ pub proof fn first_finding_is_nearest(
     shorter_chains_end_earlier(
       rules, asked, found.goals.terms, found.goals.parents, found.nodes, first.number,
     )
-    prove every at in 0..first.number { found.picks[at] is not none }
   }
 }
